@@ -1,0 +1,17 @@
+# Notes
+
+## Open questions about the spec
+SPEC.md is silent on these. Each has the answer that the package gives today.
+- **Which rules does an inserted row get?** Those of the row before it, unless the caller asks for the row after it or for none.
+- **What happens to a test whose cell is removed?** The reference is lost for good, and its condition is false, even a "not equal". So a rule that locks a cell can stop locking it.
+- **Does a copy replace the rules at its destination, or add to them?** It replaces them, as pasting does.
+- **Are two rules that look alike ever joined?** No, since a cell's responsible rule would change. Only the fragments of one rule are.
+
+## Rules that must always hold
+1. Each property of a cell comes from the highest-priority matching rule that sets it and hasn't been stopped, and that rule is the one that's named.
+2. Inserting rows or columns never changes which existing cell another cell's test refers to, or which rules an existing cell has.
+3. Removing rows or columns never makes a test look at some other cell. It keeps its cell, or loses it if that cell was removed.
+4. A copied cell gets just the rules of its original, and no other cell's rules change.
+5. Rejoining fragments changes no cell's result.
+6. Fragments of a rule that have come to mean the same thing are one fragment again after every edit.
+7. A call that's refused changes nothing.
