@@ -1,0 +1,80 @@
+// Cells and rectangles. A "line" is a row or a column, and lines are counted from 0.
+
+// The most rows, or columns, that a grid can have. It leaves an Int room for the sum of a position,
+// an offset and a count.
+pub const max_lines = 1 << 60
+
+// The position of a line, or a number of lines.
+pub type Index = Int where 0 <= it <= max_lines
+
+pub type Axis = rows | columns
+
+pub fn Axis.other(self) -> Axis {
+  if self is :rows { :columns } else { :rows }
+}
+
+pub data Cell { row: Index, column: Index }
+
+pub fn Cell.line(self, axis: Axis) -> Index {
+  if axis is :rows { @row } else { @column }
+}
+
+// The lines from `start` up to, but not including, `end`.
+pub data Span { start: Index, end: Index } where start <= end
+
+pub fn Span.new(start: Index, end: Index) -> Span {
+  require start <= end
+
+  Span { start, end }
+}
+
+pub fn Span.size(self) -> Index { @end - @start }
+
+pub fn Span.has(self, line: Int) -> Bool { @start <= line < @end }
+
+// A rectangle of cells.
+pub data Area { rows: Span, columns: Span }
+
+pub fn Area.span(self, axis: Axis) -> Span {
+  if axis is :rows { @rows } else { @columns }
+}
+
+pub fn Area.with_span(self, axis: Axis, span: Span) -> Area {
+  if axis is :rows { Area { ..self, rows: span } } else { Area { ..self, columns: span } }
+}
+
+pub fn Area.is_empty(self) -> Bool { @rows.size() == 0 or @columns.size() == 0 }
+
+pub fn Area.has(self, cell: Cell) -> Bool { @rows.has(cell.row) and @columns.has(cell.column) }
+
+// Returns the cells that are in both areas, or none if they have no cell in common.
+pub fn Area.overlap(self, other: Area) -> Area? {
+  claim every cell: Cell {
+    (result is some(both) and both.has(cell)) == (@has(cell) and other.has(cell))
+  }
+
+  rows = try span_overlap(@rows, other.rows)
+  columns = try span_overlap(@columns, other.columns)
+  Area { rows, columns }
+}
+
+fn span_overlap(a: Span, b: Span) -> Span? {
+  start = max(a.start, b.start)
+  end = min(a.end, b.end)
+  if start < end { Span { start, end } } else { none }
+}
+
+// How many rows and columns a grid has.
+pub data Extent { rows: Index, columns: Index }
+
+pub fn Extent.lines(self, axis: Axis) -> Index {
+  if axis is :rows { @rows } else { @columns }
+}
+
+pub fn Extent.area(self) -> Area { Area { rows: Span(0, @rows), columns: Span(0, @columns) } }
+
+pub fn Extent.has(self, cell: Cell) -> Bool { cell.row < @rows and cell.column < @columns }
+
+pub fn Extent.encloses(self, area: Area) -> Bool {
+  area.rows.end <= @rows and area.columns.end <= @columns
+}

@@ -1,0 +1,17 @@
+const block = Area { rows: Span(2, 5), columns: Span(1, 3) }
+
+test "an area has its first lines, and not its ends" {
+  expect block.has(Cell { row: 2, column: 1 }) and block.has(Cell { row: 4, column: 2 })
+  expect not block.has(Cell { row: 5, column: 1 }) and not block.has(Cell { row: 2, column: 3 })
+}
+
+test "areas that only touch don't overlap" {
+  expect block.overlap(block.with_span(:rows, Span(5, 9))) is none
+  expect block.overlap(block.with_span(:rows, Span(4, 9))) == block.with_span(:rows, Span(4, 5))
+}
+
+test "a grid encloses an area that reaches its edges" {
+  expect Extent { rows: 5, columns: 3 }.encloses(block)
+  expect not Extent { rows: 4, columns: 3 }.encloses(block)
+  expect not Extent { rows: 5, columns: 2 }.encloses(block)
+}

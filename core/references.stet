@@ -1,0 +1,30 @@
+// How a test names another cell.
+import ./grid { Axis, Cell, Extent, Index, max_lines }
+
+pub type Offset = Int where -max_lines <= it <= max_lines
+
+// A fixed coordinate names the same line for every cell. A relative one counts from the cell that's
+// being tested.
+pub type Coordinate = fixed(Index) | relative(Offset)
+
+// The line that's meant by a cell on line `from`. It may be outside the grid.
+pub fn Coordinate.line(self, from: Index) -> Int {
+  match self {
+    :fixed(line) => line
+    :relative(offset) => from + offset
+  }
+}
+
+// A coordinate that's left out is the tested cell's own, so `Reference {}` is that cell.
+pub data Reference { row: Coordinate = :relative(0), column: Coordinate = :relative(0) }
+
+pub fn Reference.coordinate(self, axis: Axis) -> Coordinate {
+  if axis is :rows { @row } else { @column }
+}
+
+// Returns the cell that's meant when `from` is tested, or none if that's outside the grid.
+pub fn Reference.target(self, from: Cell, extent: Extent) -> Cell? {
+  row = @row.line(from.row)
+  column = @column.line(from.column)
+  if 0 <= row < extent.rows and 0 <= column < extent.columns { Cell { row, column } } else { none }
+}
