@@ -1,0 +1,44 @@
+const above = Operand.cell(Reference { row: :relative(-1) })
+const rising = Condition { comparison: :greater, operand: above }
+const small = Condition { comparison: :less, operand: :constant(:number(5.0)) }
+
+// Returns the rows that pass, in a column that holds 3, 4, 9 and 7.
+fn passing_rows(conditions: [Condition], needs: Needs) -> List<Int> {
+  column = [3.0, 4.0, 9.0, 7.0]
+  extent = Extent { rows: 4, columns: 1 }
+  (whole, references) = Test.of(conditions, needs)
+  [0, 1, 2, 3].filter(row => {
+    whole.passes(Cell { row, column: 0 }, references, extent, cell => :number(column[cell.row]))
+  })
+}
+
+test "a cell is tested against a constant, a relative cell or a fixed one" {
+  expect passing_rows([small], :all) == [0, 1]
+  expect passing_rows([rising], :all) == [1, 2]
+  last = Operand.cell(Reference { row: :fixed(3) })
+  expect passing_rows([Condition { comparison: :at_least, operand: last }], :all) == [2, 3]
+}
+
+test "the subject can be another cell" {
+  expect passing_rows([Condition { ..small, subject: above }], :all) == [1, 2]
+}
+
+test "all or any of the conditions have to hold" {
+  expect passing_rows([small, rising], :all) == [1]
+  expect passing_rows([small, rising], :any) == [0, 1, 2]
+  expect passing_rows([], :all) == [0, 1, 2, 3]
+  expect passing_rows([], :any) == []
+}
+
+test "a condition on a cell that's lost or outside the grid is false" {
+  comparison = each(Comparison.all)
+  missing = each(Operand.lost, :cell(Reference { column: :relative(1) }))
+  expect passing_rows([Condition { comparison, operand: missing }], :all) == []
+  expect passing_rows([Condition { ..small, subject: missing, comparison }], :all) == []
+  expect passing_rows([Condition { comparison, operand: missing }, small], :any) == [0, 1]
+}
+
+test "conditions come back as they went in" (conditions: List<Condition>) {
+  (whole, references) = Test.of(conditions, :all)
+  expect "{whole.conditions(references)}" == "{conditions}"  // As text, since NaN != NaN.
+}
