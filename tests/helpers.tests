@@ -1,0 +1,31 @@
+import cellrules { Area, Cell, Rule, Sheet, Span, Value }
+
+pub fn area(top: Int, bottom: Int, left: Int, right: Int) -> Area {
+  Area { rows: Span(top, bottom), columns: Span(left, right) }
+}
+
+// A rule that always matches, and sets each of `properties` to its own name.
+pub fn setter(name: Str, properties: [Str], areas: [Area]) -> Rule {
+  Rule { name, areas, sets: Map.of(properties, property => (copy property, Value.text(name))) }
+}
+
+pub fn sheet_of(rows: Int, columns: Int, rules: [Rule]) -> Sheet {
+  var sheet = Sheet(rows, columns)
+  for rule in rules { sheet.add_rule(rule) }
+  sheet
+}
+
+// Draws the grid with a word for each row, and for each cell the name of the rule that gives it
+// `property`, or a dot. Each cell holds the number of its row.
+pub fn picture(sheet: Sheet, property: Str = "fill") -> Text {
+  found = sheet.resolve(sheet.extent.area(), cell => :number(F64(cell.row)))
+  List
+    .filled_by(sheet.extent.rows, row => {
+      List
+        .filled_by(sheet.extent.columns, column => {
+          copy (found.get(Cell { row, column })?.properties.get(property)?.rule else ".")
+        })
+        .join("")
+    })
+    .join(" ")
+}
