@@ -30,6 +30,7 @@ pub type Operand = conditions.Operand
 pub type Reference = references.Reference
 pub type Value = values.Value
 
+pub type Fragment = rules.Fragment
 pub type Outcome = rules.Outcome
 pub type Rule = rules.Rule
 pub type Setting = rules.Setting
@@ -72,6 +73,12 @@ pub fn Sheet.set_priority(edit self, name: Str, priority: Int) fails Problem {
 
 // Lists the rules in the order in which they apply.
 pub fn Sheet.rule_names(self) -> List<Text> { @rules.map(rule => rule.name) }
+
+// Returns a rule's region and conditions as the edits so far have left them. No two fragments have
+// the same conditions, and no two areas overlap. A rule whose cells are all gone has no fragments.
+pub fn Sheet.fragments(self, name: Str) -> List<Fragment> fails Problem {
+  @rules[@position(name)].fragments()
+}
 
 // Returns the properties and responsible rules of each cell in `window` that some rule matches. The
 // window may reach past the grid. `value_at` is asked about the cells that the tests refer to,

@@ -32,6 +32,21 @@ pub fn Span.size(self) -> Index { @end - @start }
 
 pub fn Span.has(self, line: Int) -> Bool { @start <= line < @end }
 
+// Cuts the span just before each line in `cuts`, which are in order. No part is empty.
+pub fn Span.split(self, cuts: [Int]) -> List<Span> {
+  var parts = List<Span>(), start = @start
+  for cut in cuts[cuts.partition_point(cut => cut <= @start)..] {
+    if cut >= @end { break }
+    if cut > start {
+      parts.push(Span(start, cut))
+      start = cut
+    }
+  }
+
+  if start < @end { parts.push(Span(start, @end)) }
+  parts
+}
+
 // A rectangle of cells.
 pub data Area { rows: Span, columns: Span }
 

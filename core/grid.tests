@@ -15,3 +15,9 @@ test "a grid encloses an area that reaches its edges" {
   expect not Extent { rows: 4, columns: 3 }.encloses(block)
   expect not Extent { rows: 5, columns: 2 }.encloses(block)
 }
+
+test "a span is split only at the cuts inside it" {
+  expect Span(2, 7).split([-1, 2, 3, 3, 6, 7, 9]) == [Span(2, 3), Span(3, 6), Span(6, 7)]
+  expect Span(2, 7).split([]) == [Span(2, 7)]
+  expect Span(2, 2).split([2]) == []
+}

@@ -1,7 +1,8 @@
 // Rules, and what they do to the cells of a window.
 import ./conditions { Condition, Needs, Test }
 import ./grid { Area, Cell, Extent }
-import ./pieces { Piece }
+import ./pieces { Piece, rejoined }
+import ./references { Reference }
 import ./values { Value }
 
 pub data Rule {
@@ -27,8 +28,20 @@ pub data PlacedRule {
 pub fn PlacedRule.of(take rule: Rule) -> PlacedRule {
   Rule { name, priority, areas, conditions, needs, sets, stops } = take rule
   (condition, references) = Test.of(conditions, needs)
-  pieces = areas.map(area => Piece { area, references })
+  pieces = rejoined(areas.map(area => Piece { area, references }))
   PlacedRule { name, priority, condition, sets, stops, pieces }
+}
+
+// The part of a rule's region in which its conditions read the same.
+pub data Fragment { areas: List<Area>, conditions: List<Condition> }
+
+pub fn PlacedRule.fragments(self) -> List<Fragment> {
+  var groups = Map<List<Reference?>, List<Area>>()
+  for piece in @pieces { groups.get_or_insert(piece.references, []).push(piece.area) }
+  groups.map((references, areas) => Fragment {
+    areas,
+    conditions: @condition.conditions(references),
+  })
 }
 
 // A property's value, and the name of the rule that's responsible for it.

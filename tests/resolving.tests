@@ -1,4 +1,4 @@
-import cellrules { Cell, Condition, Outcome, Reference, Rule, Setting, Sheet }
+import cellrules { Cell, Condition, Fragment, Outcome, Reference, Rule, Setting, Sheet }
 import ./helpers { area, picture, setter, sheet_of }
 
 const from_row_2 = Condition { comparison: :at_least, operand: :constant(:number(2.0)) }
@@ -73,4 +73,11 @@ test "a refused change to the rules changes nothing" {
   expect sheet.remove_rule("b") fails :no_such_rule("b")
   expect sheet.set_priority("b", 1) fails :no_such_rule("b")
   expect sheet.rule_names() == ["a"] and picture(sheet) == "a. .."
+}
+
+test "a rule's rectangles are joined as it's added" {
+  halves = [area(0, 2, 1, 3), area(0, 2, 0, 2), area(1, 1, 0, 3)]
+  sheet = sheet_of(3, 3, [Rule { name: "a", areas: halves, conditions: [from_row_2] }])
+  expect sheet.fragments("a") == [Fragment { areas: [area(0, 2, 0, 3)], conditions: [from_row_2] }]
+  expect sheet.fragments("b") fails :no_such_rule("b")
 }

@@ -1,0 +1,39 @@
+import ./grid { Cell }
+
+fn piece(top: Int, bottom: Int, left: Int, right: Int) -> Piece {
+  Piece { area: Area { rows: Span(top, bottom), columns: Span(left, right) }, references: [] }
+}
+
+test "a pinwheel becomes one square, though no two of its pieces make a rectangle" {
+  arms = [piece(0, 1, 0, 2), piece(0, 2, 2, 3), piece(2, 3, 1, 3), piece(1, 3, 0, 1)]
+  expect rejoined(arms + [piece(1, 2, 1, 2)]) == [piece(0, 3, 0, 3)]
+}
+
+test "neighbors with different references stay apart" {
+  other = Piece { ..each(piece(1, 2, 0, 1), piece(0, 1, 1, 2)), references: [Reference {}] }
+  first = Piece { ..piece(0, 1, 0, 1), references: [none] }
+  expect rejoined([other, first]) == [first, other]
+}
+
+test "a piece isn't left in bands by one that it doesn't touch" {
+  apart = [piece(0, 9, 0, 1), piece(3, 4, 2, 3)]
+  expect rejoined(apart) == apart
+}
+
+type Line = Int where 0 <= it <= 6
+
+test "the form depends only on the cells" (corners: List<(Line, Line, Line, Line)>) {
+  given = corners.map(((a, b, c, d)) => piece(min(a, b), max(a, b), min(c, d), max(c, d)))
+  joined = rejoined(given)
+  var single_cells = List<Piece>()
+  for row in 0..7 {
+    for column in 0..7 {
+      cell = Cell { row, column }
+      is_covered = given.any(one => one.area.has(cell))
+      expect joined.count(one => one.area.has(cell)) == Int(is_covered)
+      if is_covered { single_cells.push(piece(row, row + 1, column, column + 1)) }
+    }
+  }
+
+  expect rejoined(single_cells) == joined
+}
