@@ -7,8 +7,10 @@ pub module
 
 import ./core/conditions
 import ./core/grid
+import ./core/pieces { rejoined }
 import ./core/references
 import ./core/rules { PlacedRule }
+import ./core/splices { Splice }
 import ./core/values
 
 pub type Offset = references.Offset
@@ -35,8 +37,12 @@ pub type Outcome = rules.Outcome
 pub type Rule = rules.Rule
 pub type Setting = rules.Setting
 
+// Which neighbor inserted lines get their rules from. At an edge of the grid there's only one
+// neighbor, and both `previous` and `next` mean that one.
+pub type Inherit = previous | next | nothing
+
 // Why a call was refused. A call that's refused changes nothing.
-pub type Problem = name_in_use(Text) | no_such_rule(Text) | outside_grid
+pub type Problem = name_in_use(Text) | no_such_rule(Text) | outside_grid | too_many_lines
 
 Problem is Shown {
   fn text(self) -> Text {
@@ -44,6 +50,7 @@ Problem is Shown {
       :name_in_use(name) => "there's already a rule called {name}"
       :no_such_rule(name) => "there's no rule called {name}"
       :outside_grid => "those rows or columns aren't all inside the grid"
+      :too_many_lines => "a grid can have at most {max_lines} rows, and as many columns"
     }
   }
 }
@@ -85,6 +92,36 @@ pub fn Sheet.fragments(self, name: Str) -> List<Fragment> fails Problem {
 // which are always in the grid but may be outside the window.
 pub fn Sheet.resolve(self, window: Area, value_at: fn(Cell) -> Value) -> Map<Cell, Outcome> {
   rules.outcomes(@rules, window, @extent, value_at)
+}
+
+// Inserts `count` rows or columns, the first of which is then at `at`. Every existing cell keeps
+// its rules, and its tests keep the cells that they refer to.
+pub fn Sheet.insert(edit self, axis: Axis, at: Index, count: Index, inherit: Inherit = :previous)
+    fails Problem {
+  size = @extent.lines(axis)
+  if at > size { fail :outside_grid }
+  if count > max_lines - size { fail :too_many_lines }
+
+  lines = Span(at, at + count)
+  splice = Splice.insertion(axis, lines, size)
+  model = inherit.line(at, size)
+  for edit rule in @rules {
+    var after = splice.apply(rule.pieces)
+    if model is some(line) { after.append(splice.inherited(rule.pieces, line, lines)) }
+    rule.pieces = rejoined(after)
+  }
+
+  @extent = @extent.with_lines(axis, size + count)
+}
+
+// The line whose rules are inherited by lines that are inserted at `at`, among `size` others.
+fn Inherit.line(self, at: Index, size: Index) -> Index? {
+  if size == 0 { return none }
+  match self {
+    :previous => max(at - 1, 0)
+    :next => min(at, size - 1)
+    :nothing => none
+  }
 }
 
 fn Sheet.position(self, name: Str) -> Size fails Problem {

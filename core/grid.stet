@@ -86,6 +86,10 @@ pub fn Extent.lines(self, axis: Axis) -> Index {
   if axis is :rows { @rows } else { @columns }
 }
 
+pub fn Extent.with_lines(self, axis: Axis, lines: Index) -> Extent {
+  if axis is :rows { Extent { ..self, rows: lines } } else { Extent { ..self, columns: lines } }
+}
+
 pub fn Extent.area(self) -> Area { Area { rows: Span(0, @rows), columns: Span(0, @columns) } }
 
 pub fn Extent.has(self, cell: Cell) -> Bool { cell.row < @rows and cell.column < @columns }

@@ -22,6 +22,14 @@ pub fn Reference.coordinate(self, axis: Axis) -> Coordinate {
   if axis is :rows { @row } else { @column }
 }
 
+pub fn Reference.with_coordinate(self, axis: Axis, coordinate: Coordinate) -> Reference {
+  if axis is :rows {
+    Reference { ..self, row: coordinate }
+  } else {
+    Reference { ..self, column: coordinate }
+  }
+}
+
 // Returns the cell that's meant when `from` is tested, or none if that's outside the grid.
 pub fn Reference.target(self, from: Cell, extent: Extent) -> Cell? {
   row = @row.line(from.row)

@@ -1,4 +1,4 @@
-import cellrules { Area, Cell, Rule, Sheet, Span, Value }
+import cellrules { Area, Cell, Condition, Fragment, Operand, Reference, Rule, Sheet, Span, Value }
 
 pub fn area(top: Int, bottom: Int, left: Int, right: Int) -> Area {
   Area { rows: Span(top, bottom), columns: Span(left, right) }
@@ -28,4 +28,22 @@ pub fn picture(sheet: Sheet, property: Str = "fill") -> Text {
         .join("")
     })
     .join(" ")
+}
+
+pub fn rows_away(offset: Int) -> Operand { :cell(Reference { row: :relative(offset) }) }
+
+pub fn fixed_row(row: Int) -> Operand { :cell(Reference { row: :fixed(row) }) }
+
+// A sheet of one column, with a rule "a" that compares each of its cells with `operand`.
+pub fn column_testing(rows: Int, operand: Operand) -> Sheet {
+  Fragment { areas, conditions } = fragment([(0, rows)], operand)
+  sheet_of(rows, 1, [Rule { name: "a", areas, conditions }])
+}
+
+// A fragment of that rule, which covers the given spans of rows.
+pub fn fragment(spans: [(Int, Int)], operand: Operand) -> Fragment {
+  Fragment {
+    areas: spans.map(((top, bottom)) => area(top, bottom, 0, 1)),
+    conditions: [Condition { comparison: :greater, operand }],
+  }
 }
