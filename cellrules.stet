@@ -114,6 +114,19 @@ pub fn Sheet.insert(edit self, axis: Axis, at: Index, count: Index, inherit: Inh
   @extent = @extent.with_lines(axis, size + count)
 }
 
+// Removes `count` rows or columns, starting with the one at `at`. A reference to a removed cell is
+// lost, and every other one keeps its cell.
+pub fn Sheet.remove(edit self, axis: Axis, at: Index, count: Index) fails Problem {
+  splice = Splice.removal(axis, @lines(axis, at, count))
+  for edit rule in @rules { rule.pieces = rejoined(splice.apply(rule.pieces)) }
+  @extent = @extent.with_lines(axis, @extent.lines(axis) - count)
+}
+
+fn Sheet.lines(self, axis: Axis, at: Index, count: Index) -> Span fails Problem {
+  if at + count > @extent.lines(axis) { fail :outside_grid }
+  Span(at, at + count)
+}
+
 // The line whose rules are inherited by lines that are inserted at `at`, among `size` others.
 fn Inherit.line(self, at: Index, size: Index) -> Index? {
   if size == 0 { return none }

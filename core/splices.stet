@@ -16,6 +16,10 @@ pub fn Splice.insertion(axis: Axis, lines: Span, old_size: Index) -> Splice {
   Splice { axis, start, end: start, shift: lines.size() }
 }
 
+pub fn Splice.removal(axis: Axis, lines: Span) -> Splice {
+  Splice { axis, start: lines.start, end: lines.end, shift: -lines.size() }
+}
+
 // Returns where a line goes, or none if it's removed.
 fn Splice.moved(self, line: Int) -> Int? {
   if line < @start { line } else if line >= @end { line + @shift } else { none }

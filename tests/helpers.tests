@@ -37,7 +37,7 @@ pub fn fixed_row(row: Int) -> Operand { :cell(Reference { row: :fixed(row) }) }
 // A sheet of one column, with a rule "a" that compares each of its cells with `operand`.
 pub fn column_testing(rows: Int, operand: Operand) -> Sheet {
   Fragment { areas, conditions } = fragment([(0, rows)], operand)
-  sheet_of(rows, 1, [Rule { name: "a", areas, conditions }])
+  sheet_of(rows, 1, [Rule { ..setter("a", ["fill"], areas), conditions }])
 }
 
 // A fragment of that rule, which covers the given spans of rows.

@@ -1,0 +1,73 @@
+import cellrules { Condition, Fragment, Reference, Rule }
+import ./helpers { area, column_testing, fixed_row, fragment, picture, rows_away, setter, sheet_of }
+
+test "a reference to a removed row is lost, and one across it is shortened" {
+  var sheet = column_testing(10, rows_away(-3))
+  sheet.remove(:rows, at: 4, count: 1)
+  expect sheet.extent.rows == 9
+  expect sheet.fragments("a") == [
+    fragment([(0, 4), (7, 9)], rows_away(-3)),
+    fragment([(4, 6)], rows_away(-2)),
+    fragment([(6, 7)], :lost),
+  ]
+
+  expect picture(sheet) == ". . . a a a . a a"
+}
+
+test "a fixed reference follows its cell until that's removed, and a new row doesn't revive it" {
+  var sheet = column_testing(10, fixed_row(5))
+  sheet.remove(:rows, at: 6, count: 1)
+  sheet.remove(:rows, at: 3, count: 2)
+  expect sheet.fragments("a") == [fragment([(0, 7)], fixed_row(3))]
+  sheet.remove(:rows, at: 3, count: 1)
+  sheet.insert(:rows, at: 3, count: 1)
+  expect sheet.fragments("a") == [fragment([(0, 7)], :lost)]
+}
+
+test "removing inserted rows rejoins what they split" {
+  operand = rows_away(each(-3, -1, 1, 3))
+  at = each(1..10)
+  var sheet = column_testing(10, operand)
+  sheet.insert(:rows, at, 2, each(:previous, :next, :nothing))
+  expect sheet.fragments("a").size > 1
+  sheet.remove(:rows, at, 2)
+  expect sheet.fragments("a") == [fragment([(0, 10)], operand)]
+}
+
+test "removing the columns between two rectangles joins them" {
+  var sheet = sheet_of(2, 6, [setter("a", ["fill"], [area(0, 2, 0, 2), area(0, 2, 4, 6)])])
+  sheet.remove(:columns, at: 1, count: 3)
+  expect sheet.fragments("a") == [Fragment { areas: [area(0, 2, 0, 3)], conditions: [] }]
+}
+
+test "fragments that differed are one when both references are lost" {
+  beside = Condition {
+    comparison: :equal,
+    operand: :cell(Reference { row: :relative(-1), column: :fixed(1) }),
+  }
+
+  var sheet = sheet_of(4, 2, [Rule { name: "a", areas: [area(0, 4, 0, 1)], conditions: [beside] }])
+  sheet.insert(:rows, at: 2, count: 1)
+  expect sheet.fragments("a").size == 2
+  sheet.remove(:columns, at: 1, count: 1)
+  lost = Condition { ..beside, operand: :lost }
+  expect sheet.fragments("a") == [Fragment { areas: [area(0, 5, 0, 1)], conditions: [lost] }]
+}
+
+test "a rule outlives its last cell" {
+  var sheet = column_testing(3, rows_away(1))
+  sheet.remove(:rows, at: 0, count: 3)
+  expect sheet.rule_names() == ["a"] and sheet.fragments("a") == []
+}
+
+test "a refused removal, or one of no rows, changes nothing" {
+  var sheet = column_testing(3, rows_away(-1))
+  expect sheet.remove(:rows, at: 2, count: 2) fails :outside_grid
+  expect sheet.remove(
+    :columns,
+    at: cellrules.max_lines,
+    count: cellrules.max_lines,
+  ) fails :outside_grid
+  sheet.remove(:rows, at: 1, count: 0)
+  expect sheet.extent.rows == 3 and sheet.fragments("a") == [fragment([(0, 3)], rows_away(-1))]
+}
