@@ -7,6 +7,7 @@ pub module
 
 import ./core/conditions
 import ./core/grid
+import ./core/pastes { Paste }
 import ./core/pieces { rejoined }
 import ./core/references
 import ./core/rules { PlacedRule }
@@ -120,6 +121,23 @@ pub fn Sheet.remove(edit self, axis: Axis, at: Index, count: Index) fails Proble
   splice = Splice.removal(axis, @lines(axis, at, count))
   for edit rule in @rules { rule.pieces = rejoined(splice.apply(rule.pieces)) }
   @extent = @extent.with_lines(axis, @extent.lines(axis) - count)
+}
+
+// Replaces the rules of `count` rows or columns, starting at `to`, with those of the ones starting
+// at `from`. To duplicate a row, insert one and then copy onto it.
+pub fn Sheet.copy_lines(edit self, axis: Axis, from: Index, count: Index, to: Index) fails Problem {
+  source = @extent.area().with_span(axis, @lines(axis, from, count))
+  @copy_cells(
+    source,
+    if axis is :rows { Cell { row: to, column: 0 } } else { Cell { row: 0, column: to } },
+  )
+}
+
+// Gives the rectangle that starts at `to` the rules of `source`, in place of its own. A relative
+// reference keeps its offset, and a fixed one keeps its cell. The two rectangles may overlap.
+pub fn Sheet.copy_cells(edit self, source: Area, to: Cell) fails Problem {
+  paste = Paste.of(source, to, @extent) else fail :outside_grid
+  for edit rule in @rules { rule.pieces = rejoined(paste.apply(rule.pieces)) }
 }
 
 fn Sheet.lines(self, axis: Axis, at: Index, count: Index) -> Span fails Problem {

@@ -73,6 +73,16 @@ pub fn Area.overlap(self, other: Area) -> Area? {
   Area { rows, columns }
 }
 
+// Returns the cells that aren't in `hole`, as up to four areas that don't overlap.
+pub fn Area.without(self, hole: Area) -> List<Area> {
+  gap = @overlap(hole) else return [self]
+  above = Area { ..self, rows: Span(@rows.start, gap.rows.start) }
+  below = Area { ..self, rows: Span(gap.rows.end, @rows.end) }
+  left = Area { ..gap, columns: Span(@columns.start, gap.columns.start) }
+  right = Area { ..gap, columns: Span(gap.columns.end, @columns.end) }
+  [above, below, left, right].filter(part => not part.is_empty())
+}
+
 fn span_overlap(a: Span, b: Span) -> Span? {
   start = max(a.start, b.start)
   end = min(a.end, b.end)
