@@ -1,0 +1,147 @@
+// Runs random histories of edits on a Sheet and on the model, and compares them after every step.
+import cellrules {
+  Area, Axis, Cell, Comparison, Condition, Coordinate, Inherit, Needs, Operand, Reference, Rule,
+  Sheet, Span,
+}
+import random { Rng }
+import ./helpers { area, setter, sheet_of }
+import ./model { Model, is_in }
+
+fn pick<T: Copy>(edit rng: Rng, choices: [T]) -> T { rng.choice(choices) else panic("no choices") }
+
+fn random_span(edit rng: Rng, size: Int) -> Span {
+  a = rng.below(size + 1)
+  b = rng.below(size + 1)
+  if rng.below(3) == 0 { Span(0, size) } else { Span(min(a, b), max(a, b)) }
+}
+
+fn random_area(edit rng: Rng, rows: Int, columns: Int) -> Area {
+  Area { rows: random_span(edit rng, rows), columns: random_span(edit rng, columns) }
+}
+
+fn random_coordinate(edit rng: Rng) -> Coordinate {
+  if rng.below(4) == 0 {
+    :fixed(rng.below(8))
+  } else {
+    :relative(pick(edit rng, [-3, -1, 0, 0, 1, 2]))
+  }
+}
+
+fn random_operand(edit rng: Rng) -> Operand {
+  match rng.below(12) {
+    0 => :lost
+    1..=3 => :constant(:number(F64(rng.below(3))))
+    4..=6 => :cell(Reference {})
+    else =>
+      :cell(Reference { row: random_coordinate(edit rng), column: random_coordinate(edit rng) })
+  }
+}
+
+fn random_rule(edit rng: Rng, name: Str, sheet: Sheet) -> Rule {
+  areas = List.filled_by(
+    1 + rng.below(3),
+    _ => random_area(edit rng, sheet.extent.rows, sheet.extent.columns),
+  )
+  Rule {
+    ..setter(name, ["fill", "bold", "lock"].filter(_ => rng.below(2) == 0), areas),
+    priority: rng.below(3),
+    conditions: List.filled_by(rng.below(3), _ => Condition {
+      subject: random_operand(edit rng),
+      comparison: pick(edit rng, Comparison.all),
+      operand: random_operand(edit rng),
+    }),
+    needs: pick(edit rng, [Needs.all, Needs.any]),
+    stops: rng.below(4) == 0,
+  }
+}
+
+fn take_step(edit rng: Rng, edit sheet: Sheet, edit model: Model) {
+  axis = pick(edit rng, Axis.all)
+  size = sheet.extent.lines(axis)
+  at = rng.below(size + 1)
+  match rng.below(9) {
+    0..=2 if size < 8 => {
+      count = rng.below(3)
+      inherit = pick(edit rng, Inherit.all)
+      sheet.insert(axis, at, count, inherit)
+      model.insert(axis, at, count, inherit)
+    }
+    0..=4 => {
+      count = min(rng.below(3), size - at)
+      sheet.remove(axis, at, count)
+      model.remove(axis, at, count)
+    }
+    5 => {
+      lines = random_span(edit rng, size)
+      to = rng.below(size - lines.size() + 1)
+      sheet.copy_lines(axis, lines.start, lines.size(), to)
+      corner = if axis is :rows { Cell { row: to, column: 0 } } else { Cell { row: 0, column: to } }
+      model.copy_cells(sheet.extent.area().with_span(axis, lines), corner)
+    }
+    6 | 7 => {
+      source = random_area(edit rng, sheet.extent.rows, sheet.extent.columns)
+      to = Cell {
+        row: rng.below(sheet.extent.rows - source.rows.size() + 1),
+        column: rng.below(sheet.extent.columns - source.columns.size() + 1),
+      }
+
+      sheet.copy_cells(source, to)
+      model.copy_cells(source, to)
+    }
+    else => {
+      name = pick(edit rng, sheet.rule_names())
+      priority = rng.below(3)
+      sheet.set_priority(name, priority)
+      model.set_priority(name, priority)
+    }
+  }
+}
+
+// Each cell is in just the fragment that the model says, and what could be joined has been.
+fn expect_same_fragments(sheet: Sheet, model: Model, name: Str) {
+  fragments = sheet.fragments(name)
+  for cell in model.cells() {
+    found = fragments.flat_map(fragment => {
+      fragment.areas.filter(one => is_in(cell, one)).map(_ => copy fragment.conditions)
+    })
+
+    expect found.size <= 1 and found.first() == model.conditions(name, cell)
+  }
+
+  for fragment in fragments {
+    expect fragments.count(other => other.conditions == fragment.conditions) == 1
+    areas = model.cells()
+      .filter(cell => fragment.areas.any(one => is_in(cell, one)))
+      .map(cell => area(cell.row, cell.row + 1, cell.column, cell.column + 1))
+
+    fresh = Rule { name, areas, conditions: fragment.conditions }
+    expect sheet_of(sheet.extent.rows, sheet.extent.columns, [fresh]).fragments(name) == [fragment]
+  }
+}
+
+fn expect_same_outcomes(edit rng: Rng, sheet: Sheet, model: Model) {
+  numbers = Map.of(model.cells(), cell => (cell, F64(rng.below(3))))
+  window = random_area(edit rng, sheet.extent.rows + 1, sheet.extent.columns + 1)
+  expected = model.cells()
+    .filter(cell => is_in(cell, window))
+    .filter_map(cell => (cell, try model.outcome(cell, other => numbers[other])))
+
+  expect sheet.resolve(window, cell => :number(numbers[cell])) == Map.of_pairs(expected)
+}
+
+test "a sheet agrees with the model after every edit" (seed: u64) {
+  set_time_limit(120s)
+  var rng = random.new(seed), sheet = Sheet(6, 5), model = Model(6, 5)
+  for step in 0..30 {
+    if step < 3 or step == 15 {
+      rule = random_rule(edit rng, "rule {step}", sheet)
+      sheet.add_rule(rule)
+      model.add_rule(rule)
+    } else {
+      take_step(edit rng, edit sheet, edit model)
+    }
+
+    for name in sheet.rule_names() { expect_same_fragments(sheet, model, name) }
+    expect_same_outcomes(edit rng, sheet, model)
+  }
+}

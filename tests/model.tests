@@ -1,0 +1,221 @@
+// A slow sheet to compare the real one with. It has no rectangles and no offsets: each row and
+// column has an identity, and each cell has its own conditions, pinned to those identities. So
+// inserting and removing lines rewrites nothing.
+import cellrules {
+  Area, Axis, Cell, Comparison, Condition, Coordinate, Inherit, Operand, Outcome, Reference, Rule,
+  Setting, Value,
+}
+
+// How many lines beyond each edge have an identity, for references that point outside the grid.
+const margin = 70
+
+// The identities of one axis's lines, in order.
+type Lines { ids: List<Int>, next_id: Int }
+
+fn Lines.new(size: Int) -> Lines {
+  Lines { ids: List.filled_by(size + 2 * margin, id => id), next_id: size + 2 * margin }
+}
+
+fn Lines.size(self) -> Int { @ids.size - 2 * margin }
+fn Lines.id(self, line: Int) -> Int { @ids[line + margin] }
+fn Lines.line(self, id: Int) -> Int? { (try @ids.find(id)) - margin }
+
+// At an edge, the grid grows over the lines that were beyond it.
+fn Lines.insert(edit self, at: Int, count: Int) {
+  place = if at == @size() { @ids.size } else if at == 0 { 0 } else { at + margin }
+  for _ in 0..count {
+    @ids.insert(place, @next_id)
+    @next_id += 1
+  }
+}
+
+type Pin { id: Int, is_fixed: Bool }
+
+fn Lines.pin(self, coordinate: Coordinate, from: Int) -> Pin {
+  match coordinate {
+    :fixed(line) => Pin { id: @id(line), is_fixed: true }
+    :relative(offset) => Pin { id: @id(from + offset), is_fixed: false }
+  }
+}
+
+fn Lines.coordinate(self, pin: Pin, from: Int) -> Coordinate? {
+  line = try @line(pin.id)
+  if pin.is_fixed { :fixed(line) } else { :relative(line - from) }
+}
+
+// The pin that line `to` gets by copying line `from` of the axis as it was `before`.
+fn Lines.copied(self, pin: Pin, before: Lines, from: Int, to: Int) -> Pin {
+  if before.coordinate(pin, from) is some(:relative(offset)) {
+    @pin(:relative(offset), to)
+  } else {
+    pin
+  }
+}
+
+type Side = constant(Value) | pinned(Pin, Pin) | lost
+type PinnedCondition { subject: Side, comparison: Comparison, operand: Side }
+type ModelRule { given: Rule, cells: Map<(Int, Int), List<PinnedCondition>> }
+
+// The rules are in the order in which they got their priorities.
+pub type Model { rows: Lines, columns: Lines, rules: List<ModelRule> }
+
+pub fn Model.new(rows: Int, columns: Int) -> Model {
+  Model { rows: Lines(rows), columns: Lines(columns), rules: [] }
+}
+
+pub fn Model.cells(self) -> List<Cell> {
+  width = @columns.size()
+  List.filled_by(@rows.size() * width, n => Cell { row: n / width, column: n % width })
+}
+
+fn Model.id(self, cell: Cell) -> (Int, Int) { (@rows.id(cell.row), @columns.id(cell.column)) }
+
+fn Model.side(self, operand: Operand, cell: Cell) -> Side {
+  match operand {
+    :constant(value) => :constant(value)
+    :cell(to) => :pinned(@rows.pin(to.row, cell.row), @columns.pin(to.column, cell.column))
+    :lost => :lost
+  }
+}
+
+fn Model.operand(self, side: Side, cell: Cell) -> Operand {
+  match side {
+    :constant(value) => :constant(value)
+    :pinned(row, column) => :cell(Reference {
+      row: @rows.coordinate(row, cell.row) else return :lost,
+      column: @columns.coordinate(column, cell.column) else return :lost,
+    })
+    :lost => :lost
+  }
+}
+
+pub fn Model.add_rule(edit self, rule: Rule) {
+  var cells = Map<(Int, Int), List<PinnedCondition>>()
+  for cell in @cells().filter(cell => rule.areas.any(area => is_in(cell, area))) {
+    cells[@id(cell)] = rule.conditions.map(condition => PinnedCondition {
+      subject: @side(condition.subject, cell),
+      comparison: condition.comparison,
+      operand: @side(condition.operand, cell),
+    })
+  }
+
+  @rules.push(ModelRule { given: rule, cells })
+}
+
+pub fn Model.set_priority(edit self, name: Str, priority: Int) {
+  var rule = @rules.remove(@rules.find_where(rule => rule.given.name == name) else panic("no rule"))
+  rule.given.priority = priority
+  @rules.push(rule)
+}
+
+pub fn Model.insert(edit self, axis: Axis, at: Int, count: Int, inherit: Inherit) {
+  before = copy self
+  edit lines = if axis is :rows { @rows } else { @columns }
+  size = lines.size()
+  lines.insert(at, count)
+  if inherit is :nothing or size == 0 { return }
+
+  from = if at == size or (inherit is :previous and at > 0) { at - 1 } else { at }
+  for cell in @cells() {
+    if axis is :rows and at <= cell.row < at + count {
+      @copy_cell(before, Cell { ..cell, row: from }, cell)
+    } else if axis is :columns and at <= cell.column < at + count {
+      @copy_cell(before, Cell { ..cell, column: from }, cell)
+    }
+  }
+}
+
+pub fn Model.remove(edit self, axis: Axis, at: Int, count: Int) {
+  edit lines = if axis is :rows { @rows } else { @columns }
+  lines.ids.remove_range(at + margin, at + margin + count)
+}
+
+pub fn Model.copy_cells(edit self, source: Area, to: Cell) {
+  before = copy self
+  for from in @cells().filter(cell => is_in(cell, source)) {
+    row = to.row + from.row - source.rows.start
+    @copy_cell(before, from, Cell { row, column: to.column + from.column - source.columns.start })
+  }
+}
+
+fn Model.copy_cell(edit self, before: Model, from: Cell, to: Cell) {
+  id = @id(to)
+  for index, rule in before.rules {
+    _ = @rules[index].cells.swap_remove(id)
+    conditions = rule.cells.get(before.id(from)) else continue
+    @rules[index].cells[id] = conditions.map(condition => PinnedCondition {
+      subject: @copied(condition.subject, before, from, to),
+      comparison: condition.comparison,
+      operand: @copied(condition.operand, before, from, to),
+    })
+  }
+}
+
+fn Model.copied(self, side: Side, before: Model, from: Cell, to: Cell) -> Side {
+  :pinned(row, column) = side else return side
+  :pinned(
+    @rows.copied(row, before.rows, from.row, to.row),
+    @columns.copied(column, before.columns, from.column, to.column),
+  )
+}
+
+// The conditions that a rule has at a cell, or none if it doesn't cover the cell.
+pub fn Model.conditions(self, name: Str, cell: Cell) -> List<Condition>? {
+  rule = try @rules.first_where(rule => rule.given.name == name)
+  (try rule.cells.get(@id(cell))).map(condition => Condition {
+    subject: @operand(condition.subject, cell),
+    comparison: condition.comparison,
+    operand: @operand(condition.operand, cell),
+  })
+}
+
+// Each cell holds the number that `number_at` gives it. Returns none if no rule matches.
+pub fn Model.outcome(self, cell: Cell, number_at: fn(Cell) -> F64) -> Outcome? {
+  var matching = @rules.filter(rule => @matches(rule, cell, number_at)).map(rule => rule.given)
+  if matching.is_empty() { return none }
+  matching.sort_by(rule => -rule.priority)
+  stop = matching.find_where(rule => rule.stops)
+  if stop is some(last) { matching.truncate(last + 1) }
+
+  var outcome = Outcome { stopped_by: stop.map(last => copy matching[last].name) }
+  for rule in reverse matching {
+    for property, value in rule.sets {
+      outcome.properties[property] = Setting { value, rule: rule.name }
+    }
+  }
+
+  outcome
+}
+
+fn Model.matches(self, rule: ModelRule, cell: Cell, number_at: fn(Cell) -> F64) -> Bool {
+  conditions = rule.cells.get(@id(cell)) else return false
+  holding = conditions.count(condition => {
+    a = @number(condition.subject, number_at) else return false
+    b = @number(condition.operand, number_at) else return false
+    match condition.comparison {
+      :equal => a == b
+      :not_equal => a != b
+      :less => a < b
+      :at_most => a <= b
+      :greater => a > b
+      :at_least => a >= b
+      :contains => false
+    }
+  })
+
+  if rule.given.needs is :all { holding == conditions.size } else { holding > 0 }
+}
+
+fn Model.number(self, side: Side, number_at: fn(Cell) -> F64) -> F64? {
+  if side is :constant(:number(number)) { return number }
+  :pinned(row_pin, column_pin) = side else return none
+  row = try @rows.line(row_pin.id)
+  column = try @columns.line(column_pin.id)
+  if not (0 <= row < @rows.size() and 0 <= column < @columns.size()) { return none }
+  number_at(Cell { row, column })
+}
+
+pub fn is_in(cell: Cell, area: Area) -> Bool {
+  area.rows.start <= cell.row < area.rows.end
+    and area.columns.start <= cell.column < area.columns.end
+}
