@@ -1,0 +1,83 @@
+// Times edits and windows on sheets with many rules, or with many fragments.
+import cellrules { Area, Cell, Condition, Reference, Rule, Sheet, Span, Value }
+import random
+
+const rows = 1_000_000
+const columns = 1_000
+
+fn rising(name: Str, areas: [Area]) -> Rule {
+  Rule {
+    name,
+    areas,
+    conditions: [
+      Condition { comparison: :greater, operand: :cell(Reference { row: :relative(-1) }) },
+    ],
+    sets: Map.of_pairs([("fill", Value.text("green"))]),
+  }
+}
+
+fn many_rules() -> Sheet {
+  var sheet = Sheet(rows, columns)
+  for n in 0..10_000 {
+    sheet.add_rule(rising("rule {n}", [
+      Area { rows: Span(n * 10, n * 10 + 100), columns: Span(0, 30) },
+    ]))
+  }
+
+  sheet
+}
+
+fn many_insertions() -> Sheet {
+  var sheet = Sheet(rows, columns)
+  sheet.add_rule(rising("rule", [sheet.extent.area()]))
+  for n in 0..5_000 { sheet.insert(:rows, at: n * 100 + 50, count: 1) }
+  sheet
+}
+
+fn scattered_cells() -> Sheet {
+  var sheet = Sheet(rows, columns), rng = random.new(1)
+  sheet.add_rule(rising("rule", List.filled_by(100_000, _ => {
+    row = rng.below(10_000)
+    column = rng.below(columns)
+    Area { rows: Span(row, row + 1), columns: Span(column, column + 1) }
+  })))
+
+  sheet
+}
+
+// Tall rectangles that all end on different rows are the hardest shape to rejoin.
+fn tall_bars() -> Sheet {
+  var sheet = Sheet(rows, columns)
+  sheet.add_rule(rising("rule", List.filled_by(columns / 2, n => {
+    Area { rows: Span(n, 1_000 + n), columns: Span(2 * n, 2 * n + 1) }
+  })))
+
+  sheet
+}
+
+fn timed<E>(label: Str, runs: Int, work: fn() fails E) fails E {
+  start = Clock.monotonic()
+  for _ in 0..runs { work() }
+  Console.print("  {label}: {(Clock.monotonic() - start) / runs}")
+}
+
+fn measure(title: Str, take sheet: Sheet) {
+  Console.print(title)
+  window = Area { rows: Span(500, 560), columns: Span(0, 30) }
+  var matched = 0
+  timed("resolve 60 x 30", 20, () => {
+    matched = sheet.resolve(window, cell => :number(F64(cell.row % 7))).size
+  })
+
+  timed("insert a row", 20, () => sheet.insert(:rows, at: 520, count: 1))
+  timed("remove a row", 20, () => sheet.remove(:rows, at: 520, count: 1))
+  timed("copy the window", 20, () => sheet.copy_cells(window, Cell { row: 700, column: 5 }))
+  Console.print("  ({matched} cells matched)")
+}
+
+fn main() {
+  measure("10,000 rules", many_rules())
+  measure("One rule, split by 5,000 insertions", many_insertions())
+  measure("One rule, on 100,000 scattered cells", scattered_cells())
+  measure("One rule, on 500 tall bars", tall_bars())
+}
