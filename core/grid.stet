@@ -34,8 +34,21 @@ pub fn Span.has(self, line: Int) -> Bool { @start <= line < @end }
 
 // Cuts the span just before each line in `cuts`, which are in order. No part is empty.
 pub fn Span.split(self, cuts: [Int]) -> List<Span> {
+  claim every line: Index {
+    @has(line) == any part in result { part.has(line) }
+  }
+
+  claim every part in result { @start <= part.start < part.end <= @end }
+
   var parts = List<Span>(), start = @start
   for cut in cuts[cuts.partition_point(cut => cut <= @start)..] {
+    invariant @start <= start <= @end
+    invariant every line: Index {
+      (@start <= line < start) == any part in parts { part.has(line) }
+    }
+
+    invariant every part in parts { @start <= part.start < part.end <= @end }
+
     if cut >= @end { break }
     if cut > start {
       parts.push(Span(start, cut))
