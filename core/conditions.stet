@@ -71,6 +71,8 @@ pub fn Test.passes(
   extent: Extent,
   value_at: fn(Cell) -> Value,
 ) -> Bool {
+  claim result == @is_met(cell, references, extent, value_at)
+
   match @needs {
     :all => @checks.all(check => check.holds(cell, references, extent, value_at))
     :any => @checks.any(check => check.holds(cell, references, extent, value_at))
@@ -99,5 +101,50 @@ fn Term.value(
   match self {
     :constant(value) => value
     :slot(slot) => value_at(try (try references[slot]).target(cell, extent))
+  }
+}
+
+// What `passes` means, for claims. It has an answer even if a slot is missing.
+pub spec fn Test.is_met(
+  self,
+  cell: Cell,
+  references: [Reference?],
+  extent: Extent,
+  value_at: fn(Cell) -> Value,
+) -> Bool {
+  match @needs {
+    :all => every check in @checks { check.is_met(cell, references, extent, value_at) }
+    :any => any check in @checks { check.is_met(cell, references, extent, value_at) }
+  }
+}
+
+spec fn Check.is_met(
+  self,
+  cell: Cell,
+  references: [Reference?],
+  extent: Extent,
+  value_at: fn(Cell) -> Value,
+) -> Bool {
+  @subject.meaning(cell, references, extent, value_at) is some(subject)
+    and @operand.meaning(cell, references, extent, value_at) is some(operand)
+    and @comparison.holds(subject, operand)
+}
+
+spec fn Term.meaning(
+  self,
+  cell: Cell,
+  references: [Reference?],
+  extent: Extent,
+  value_at: fn(Cell) -> Value,
+) -> Value? {
+  match self {
+    :constant(value) => value
+    :slot(slot) => if slot < references.size
+        and references[slot] is some(reference)
+        and reference.target(cell, extent) is some(target) {
+      value_at(target)
+    } else {
+      none
+    }
   }
 }

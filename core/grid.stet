@@ -75,6 +75,27 @@ pub fn Area.is_empty(self) -> Bool { @rows.size() == 0 or @columns.size() == 0 }
 
 pub fn Area.has(self, cell: Cell) -> Bool { @rows.has(cell.row) and @columns.has(cell.column) }
 
+// Lists the cells, a row at a time.
+pub fn Area.cells(self) -> List<Cell> {
+  claim every cell: Cell { result.has(cell) == @has(cell) }
+
+  var cells = List<Cell>()
+  for row in @rows.start..@rows.end {
+    invariant every cell: Cell { cells.has(cell) == (@has(cell) and cell.row < row) }
+
+    for column in @columns.start..@columns.end {
+      invariant every cell: Cell {
+        cells.has(cell)
+          == (@has(cell) and (cell.row < row or (cell.row == row and cell.column < column)))
+      }
+
+      cells.push(Cell { row, column })
+    }
+  }
+
+  cells
+}
+
 // Returns the cells that are in both areas, or none if they have no cell in common.
 pub fn Area.overlap(self, other: Area) -> Area? {
   claim every cell: Cell {

@@ -52,12 +52,31 @@ pub data Outcome { properties: Map<Text, Setting> = Map(), stopped_by: Text? = n
 
 // Takes in a matching rule, which has to come after all those that were taken in before.
 fn Outcome.apply(edit self, rule: PlacedRule) {
+  claim @follows(old self, rule)
+
   if @stopped_by is not none { return }
   for property, value in rule.sets {
     if not @properties.has(property) { @properties[property] = Setting { value, rule: rule.name } }
   }
 
   if rule.stops { @stopped_by = rule.name }
+}
+
+// Whether this is what `before` becomes when `rule` matches.
+spec fn Outcome.follows(self, before: Outcome, rule: PlacedRule) -> Bool {
+  is_open = before.stopped_by is none
+  @stopped_by == (if is_open and rule.stops { some(rule.name) } else { before.stopped_by })
+    and every property: Text {
+      if is_open and not before.properties.has(property) and rule.sets.has(property) {
+        @properties.get(property) is some(setting) and rule.is_source_of(property, setting)
+      } else {
+        identical(@properties.get(property), before.properties.get(property))
+      }
+    }
+}
+
+pub spec fn PlacedRule.is_source_of(self, property: Text, setting: Setting) -> Bool {
+  setting.rule == @name and identical(@sets.get(property), some(setting.value))
 }
 
 // Returns the outcome of each cell in the window that some rule matches. It goes a rule at a time,
@@ -68,14 +87,97 @@ pub fn outcomes(
   extent: Extent,
   value_at: fn(Cell) -> Value,
 ) -> Map<Cell, Outcome> {
+  claim every cell: Cell {
+    if window.has(cell) {
+      is_outcome(result.get(cell), rules, cell, extent, value_at)
+    } else {
+      not result.has(cell)
+    }
+  }
+
   var found = Map<Cell, Outcome>()
-  for rule in rules {
-    for cell in rule.matching_cells(window, extent, value_at) {
-      found.get_or_insert(cell, Outcome {}).apply(rule)
+  for at, rule in rules {
+    invariant every cell: Cell {
+      if window.has(cell) {
+        is_outcome(found.get(cell), rules[..at], cell, extent, value_at)
+      } else {
+        not found.has(cell)
+      }
+    }
+
+    spec before = found
+    rule.apply_to(rule.matching_cells(window, extent, value_at), edit found)
+    prove every cell: Cell {
+      if window.has(cell) {
+        is_outcome(found.get(cell), rules[..at + 1], cell, extent, value_at)
+      }
+    } by {
+      one_more_rule(before.get(cell), found.get(cell), rules, at, cell, extent, value_at)
     }
   }
 
   found
+}
+
+fn PlacedRule.apply_to(self, cells: [Cell], edit found: Map<Cell, Outcome>) {
+  claim every cell: Cell {
+    is_step((old found).get(cell), found.get(cell), self, cells.has(cell))
+  }
+
+  for at, matched in cells {
+    invariant every cell: Cell {
+      is_step((old found).get(cell), found.get(cell), self, cells[..at].has(cell))
+    }
+
+    found.get_or_insert(matched, Outcome {}).apply(self)
+  }
+}
+
+spec fn is_step(before: Outcome?, after: Outcome?, rule: PlacedRule, is_match: Bool) -> Bool {
+  if is_match {
+    after is some(outcome) and outcome.follows(before else Outcome {}, rule)
+  } else {
+    identical(after, before)
+  }
+}
+
+// Whether `found` is what `rules` give `cell`, if the earlier ones take precedence.
+pub spec fn is_outcome(
+  found: Outcome?,
+  rules: [PlacedRule],
+  cell: Cell,
+  extent: Extent,
+  value_at: fn(Cell) -> Value,
+) -> Bool {
+  outcome = found else return every rule in rules { not rule.matches(cell, extent, value_at) }
+  stopper = rules.find_where(rule => rule.matches(cell, extent, value_at) and rule.stops)
+  (any rule in rules { rule.matches(cell, extent, value_at) })
+    and outcome.stopped_by == (if stopper is some(at) { some(rules[at].name) } else { none })
+    and every property: Text {
+      first =
+        rules.find_where(rule => rule.matches(cell, extent, value_at) and rule.sets.has(property))
+      if first is some(at) and not (stopper is some(stop) and stop < at) {
+        outcome.properties.get(property) is some(setting)
+          and rules[at].is_source_of(property, setting)
+      } else {
+        not outcome.properties.has(property)
+      }
+    }
+}
+
+proof fn one_more_rule(
+  before: Outcome?,
+  after: Outcome?,
+  rules: [PlacedRule],
+  at: Size,
+  cell: Cell,
+  extent: Extent,
+  value_at: fn(Cell) -> Value,
+) {
+  require at < rules.size, is_outcome(before, rules[..at], cell, extent, value_at)
+  require is_step(before, after, rules[at], rules[at].matches(cell, extent, value_at))
+
+  claim is_outcome(after, rules[..at + 1], cell, extent, value_at)
 }
 
 fn PlacedRule.matching_cells(
@@ -84,16 +186,36 @@ fn PlacedRule.matching_cells(
   extent: Extent,
   value_at: fn(Cell) -> Value,
 ) -> List<Cell> {
+  claim every cell: Cell {
+    result.has(cell) == (window.has(cell) and @matches(cell, extent, value_at))
+  }
+
   var cells = List<Cell>()
-  for piece in @pieces {
-    visible = piece.area.overlap(window) else continue
-    for row in visible.rows.start..visible.rows.end {
-      for column in visible.columns.start..visible.columns.end {
-        cell = Cell { row, column }
-        if @condition.passes(cell, piece.references, extent, value_at) { cells.push(cell) }
-      }
+  for at, piece in @pieces {
+    invariant every cell: Cell {
+      cells.has(cell)
+        == (window.has(cell) and any done in @pieces[..at] {
+          done.area.has(cell) and @condition.is_met(cell, done.references, extent, value_at)
+        })
     }
+
+    visible = piece.area.overlap(window) else continue
+    cells.append(
+      visible.cells().filter(cell => @condition.passes(cell, piece.references, extent, value_at))
+    )
   }
 
   cells
+}
+
+// Whether the rule covers `cell`, and the cell passes its test.
+pub spec fn PlacedRule.matches(
+  self,
+  cell: Cell,
+  extent: Extent,
+  value_at: fn(Cell) -> Value,
+) -> Bool {
+  any piece in @pieces {
+    piece.area.has(cell) and @condition.is_met(cell, piece.references, extent, value_at)
+  }
 }
