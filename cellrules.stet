@@ -58,6 +58,11 @@ Problem is Shown {
 
 // The rules are kept in the order in which they apply.
 pub type Sheet { pub readonly extent: Extent, rules: List<PlacedRule> }
+  claim every i, later in @rules {
+    every earlier in @rules[..i] {
+      earlier.priority >= later.priority and earlier.name != later.name
+    }
+  }
 
 pub fn Sheet.new(rows: Index, columns: Index) -> Sheet {
   Sheet { extent: Extent { rows, columns }, rules: [] }
@@ -65,15 +70,28 @@ pub fn Sheet.new(rows: Index, columns: Index) -> Sheet {
 
 // Adds a rule. Among rules of the same priority, it comes last.
 pub fn Sheet.add_rule(edit self, take rule: Rule) fails Problem {
+  claim succeeds
+    == (not (old self).has_rule(old rule.name)
+      and every area in old rule.areas { @extent.encloses(area) })
+  claim if fails { identical(self, old self) }
+
   if @rules.any(other => other.name == rule.name) { fail :name_in_use(rule.name) }
   if not rule.areas.all(area => @extent.encloses(area)) { fail :outside_grid }
   @place(PlacedRule.of(rule))
 }
 
-pub fn Sheet.remove_rule(edit self, name: Str) fails Problem { _ = @rules.remove(@position(name)) }
+pub fn Sheet.remove_rule(edit self, name: Str) fails Problem {
+  claim succeeds == (old self).has_rule(name)
+  claim if fails { identical(self, old self) }
+
+  _ = @rules.remove(@position(name))
+}
 
 // Gives a rule a new priority. Among rules of that priority, it comes last.
 pub fn Sheet.set_priority(edit self, name: Str, priority: Int) fails Problem {
+  claim succeeds == (old self).has_rule(name)
+  claim if fails { identical(self, old self) }
+
   var rule = @rules.remove(@position(name))
   rule.priority = priority
   @place(rule)
@@ -92,6 +110,14 @@ pub fn Sheet.fragments(self, name: Str) -> List<Fragment> fails Problem {
 // window may reach past the grid. `value_at` is asked about the cells that the tests refer to,
 // which are always in the grid but may be outside the window.
 pub fn Sheet.resolve(self, window: Area, value_at: fn(Cell) -> Value) -> Map<Cell, Outcome> {
+  claim every cell: Cell {
+    if window.has(cell) {
+      rules.is_outcome(result.get(cell), @rules, cell, @extent, value_at)
+    } else {
+      not result.has(cell)
+    }
+  }
+
   rules.outcomes(@rules, window, @extent, value_at)
 }
 
@@ -160,6 +186,34 @@ fn Sheet.position(self, name: Str) -> Size fails Problem {
 }
 
 fn Sheet.place(edit self, take rule: PlacedRule) {
+  proved require not @has_rule(rule.name)
+
   at = @rules.find_where(other => other.priority < rule.priority) else @rules.size
   @rules.insert(at, rule)
+}
+
+// The rest of this file defines the words that the claims use. None of it is compiled.
+
+pub spec fn Sheet.has_rule(self, name: Str) -> Bool {
+  any rule in @rules { rule.name == name }
+}
+
+// Whether `setting` is from a rule that matches `cell`, and no matching rule of a higher priority
+// sets that property or stops.
+pub spec fn Sheet.is_rightful(
+  self,
+  cell: Cell,
+  property: Text,
+  setting: Setting,
+  value_at: fn(Cell) -> Value,
+) -> Bool {
+  any source in @rules {
+    source.is_source_of(property, setting)
+      and source.matches(cell, @extent, value_at)
+      and every other in @rules {
+        if other.priority > source.priority and other.matches(cell, @extent, value_at) {
+          not other.stops and not other.sets.has(property)
+        }
+      }
+  }
 }
