@@ -39,9 +39,17 @@ pub fn Span.split(self, cuts: [Int]) -> List<Span> {
   }
 
   claim every part in result { @start <= part.start < part.end <= @end }
+  claim if cuts.is_sorted() {
+    every part in result { part.is_uncut(cuts) }
+  }
 
   var parts = List<Span>(), start = @start
-  for cut in cuts[cuts.partition_point(cut => cut <= @start)..] {
+  first = cuts.partition_point(cut => cut <= @start)
+  for at in first..cuts.size {
+    invariant if cuts.is_sorted() {
+      (every i in 0..at { cuts[i] <= start }) and every part in parts { part.is_uncut(cuts) }
+    }
+
     invariant @start <= start <= @end
     invariant every line: Index {
       (@start <= line < start) == any part in parts { part.has(line) }
@@ -49,6 +57,7 @@ pub fn Span.split(self, cuts: [Int]) -> List<Span> {
 
     invariant every part in parts { @start <= part.start < part.end <= @end }
 
+    cut = cuts[at]
     if cut >= @end { break }
     if cut > start {
       parts.push(Span(start, cut))
@@ -58,6 +67,10 @@ pub fn Span.split(self, cuts: [Int]) -> List<Span> {
 
   if start < @end { parts.push(Span(start, @end)) }
   parts
+}
+
+pub spec fn Span.is_uncut(self, cuts: [Int]) -> Bool {
+  every cut in cuts { not (@start < cut < @end) }
 }
 
 // A rectangle of cells.

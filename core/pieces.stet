@@ -18,12 +18,31 @@ pub spec fn mean_the_same(a: [Piece], b: [Piece]) -> Bool {
   }
 }
 
+pub spec fn covers(pieces: [Piece], cell: Cell) -> Bool {
+  any piece in pieces { piece.area.has(cell) }
+}
+
+// Whether the region covers `cell`, and the reference in `slot` leads from there to `target`.
+pub spec fn refers(pieces: [Piece], cell: Cell, slot: Size, target: Cell) -> Bool {
+  any piece in pieces {
+    piece.area.has(cell) and leads(piece.references, cell, slot, target)
+  }
+}
+
+pub spec fn leads(references: [Reference?], cell: Cell, slot: Size, target: Cell) -> Bool {
+  slot < references.size and references[slot] is some(reference) and reference.leads(cell, target)
+}
+
 // Returns the same region in its one standard form: each row is divided into the widest runs that
 // have the same references, and equal runs in neighboring rows are joined. Only joining the pieces
 // as they come would get stuck on shapes such as a pinwheel, so they're first cut into bands.
 // Pieces may overlap if they have the same references.
 pub fn rejoined(take pieces: List<Piece>) -> List<Piece> {
   claim mean_the_same(result, old pieces)
+  claim every cell: Cell { covers(result, cell) == covers(old pieces, cell) }
+  claim every cell: Cell, slot: Size, target: Cell {
+    refers(result, cell, slot, target) == refers(old pieces, cell, slot, target)
+  }
 
   pieces.retain(piece => not piece.area.is_empty())
   if pieces.size <= 1 { return pieces }
@@ -49,6 +68,9 @@ pub fn Piece.split(self, axis: Axis, cuts: [Int]) -> List<Piece> {
   }
 
   claim every part in result { part.references == @references }
+  claim if cuts.is_sorted() {
+    every part in result { part.area.span(axis).is_uncut(cuts) }
+  }
 
   @area.span(axis).split(cuts).map(lines => Piece { ..self, area: @area.with_span(axis, lines) })
 }

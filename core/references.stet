@@ -32,7 +32,23 @@ pub fn Reference.with_coordinate(self, axis: Axis, coordinate: Coordinate) -> Re
 
 // Returns the cell that's meant when `from` is tested, or none if that's outside the grid.
 pub fn Reference.target(self, from: Cell, extent: Extent) -> Cell? {
+  claim every target: Cell {
+    (result == target) == (@leads(from, target) and extent.has(target))
+  }
+
   row = @row.line(from.row)
   column = @column.line(from.column)
   if 0 <= row < extent.rows and 0 <= column < extent.columns { Cell { row, column } } else { none }
+}
+
+// Whether the reference means `target` when `from` is tested, in a grid that's large enough.
+pub spec fn Reference.leads(self, from: Cell, target: Cell) -> Bool {
+  is_line(@row, from.row, target.row) and is_line(@column, from.column, target.column)
+}
+
+spec fn is_line(coordinate: Coordinate, from: Int, line: Int) -> Bool {
+  match coordinate {
+    :fixed(fixed) => line == fixed
+    :relative(offset) => line - from == offset
+  }
 }

@@ -1,12 +1,13 @@
 // Inserting and removing lines, so that each cell's test keeps the cells that it refers to.
-import ./grid { Axis, Index, Span, max_lines }
-import ./pieces { Piece }
+import ./grid { Axis, Cell, Index, Span, max_lines }
+import ./pieces { Piece, covers, leads, refers }
 import ./references { Coordinate, Offset, Reference }
 
 // Where an edit sends each line of one axis. Lines before `start` stay, those from `end` on move by
 // `shift`, and those between are removed. That includes the lines outside the grid, since a
 // reference may point there.
 pub type Splice { axis: Axis, start: Offset, end: Offset, shift: Offset }
+  where start <= end, start <= end + shift
 
 // New lines at an edge take the place of the nothing that was beyond it. So in a list that grows at
 // its end, a test of "the row below" finds the new row, and isn't pushed further away each time.
@@ -25,23 +26,61 @@ fn Splice.moved(self, line: Int) -> Int? {
   if line < @start { line } else if line >= @end { line + @shift } else { none }
 }
 
+pub spec fn Splice.sends(self, before: Cell, after: Cell) -> Bool {
+  line = before.line(@axis)
+  before.line(@axis.other()) == after.line(@axis.other())
+    and (line < @start or line >= @end)
+    and after.line(@axis) == if line < @start { line } else { line + @shift }
+}
+
+// Whether each surviving cell is still covered, or not, and still refers to the same survivors.
+pub spec fn Splice.keeps(self, before: [Piece], after: [Piece]) -> Bool {
+  every cell: Cell, moved: Cell {
+    if @sends(cell, moved) {
+      covers(after, moved) == covers(before, cell)
+        and every slot: Size, target: Cell, moved_target: Cell {
+          if @sends(target, moved_target) {
+            refers(after, moved, slot, moved_target) == refers(before, cell, slot, target)
+          }
+        }
+    }
+  }
+}
+
 // Returns the pieces that the surviving cells have after the edit.
 pub fn Splice.apply(self, pieces: [Piece]) -> List<Piece> {
+  claim @keeps(pieces, result)
+
+  parts = pieces.flat_map(piece => piece.split(@axis, @cuts(piece.references)))
+  prove every part in parts { @is_uniform(part.area.span(@axis), part.references) }
+  prove every cell: Cell { covers(parts, cell) == covers(pieces, cell) }
+  prove every cell: Cell, slot: Size, target: Cell {
+    refers(parts, cell, slot, target) == refers(pieces, cell, slot, target)
+  }
+
   var after = List<Piece>()
-  for piece in pieces {
-    for lines in piece.area.span(@axis).split(@cuts(piece.references)) {
-      if @moved_part(piece, lines) is some(part) { after.push(part) }
-    }
+  for at, part in parts {
+    invariant @keeps(parts[..at], after)
+
+    if @moved_part(part) is some(moved) { after.push(moved) }
   }
 
   after
 }
 
-// The lines at which a piece has to be cut, so that within each part the cells all move alike, and
-// so do the targets of each reference.
+// The lines at which a piece has to be cut, so that each part is uniform.
 fn Splice.cuts(self, references: [Reference?]) -> List<Int> {
+  claim result.is_sorted()
+  claim every lines: Span {
+    if lines.is_uncut(result) { @is_uniform(lines, references) }
+  }
+
   var cuts: List<Int> = [@start, @end]
-  for slot in references {
+  for at, slot in references {
+    invariant every lines: Span {
+      if lines.is_uncut(cuts) { @is_uniform(lines, references[..at]) }
+    }
+
     if slot is some(reference) and reference.coordinate(@axis) is :relative(offset) {
       cuts.extend([@start - offset, @end - offset])
     }
@@ -51,12 +90,44 @@ fn Splice.cuts(self, references: [Reference?]) -> List<Int> {
   cuts
 }
 
-// `lines` has no cut inside it, so its first line speaks for the rest.
-fn Splice.moved_part(self, piece: Piece, lines: Span) -> Piece? {
+// Whether all of `lines` move alike, and so do the targets of each reference from them.
+spec fn Splice.is_uniform(self, lines: Span, references: [Reference?]) -> Bool {
+  @moves_as_one(lines.start, lines.end) and every slot in references {
+    if slot is some(reference) and reference.coordinate(@axis) is :relative(offset) {
+      @moves_as_one(lines.start + offset, lines.end + offset)
+    }
+  }
+}
+
+spec fn Splice.moves_as_one(self, start: Int, end: Int) -> Bool {
+  not (start < @start < end) and not (start < @end < end)
+}
+
+// Moves a uniform piece, whose first line can speak for the rest.
+fn Splice.moved_part(self, part: Piece) -> Piece? {
+  proved require @is_uniform(part.area.span(@axis), part.references)
+
+  claim every cell: Cell, moved: Cell {
+    if @sends(cell, moved) {
+      (result is some(after) and after.area.has(moved)) == part.area.has(cell)
+    }
+  }
+
+  claim every cell: Cell, moved: Cell, slot: Size, target: Cell, moved_target: Cell {
+    if result is some(after)
+        and part.area.has(cell)
+        and @sends(cell, moved)
+        and @sends(target, moved_target) {
+      leads(after.references, moved, slot, moved_target)
+        == leads(part.references, cell, slot, target)
+    }
+  }
+
+  lines = part.area.span(@axis)
   start = try @moved(lines.start)
   Piece {
-    area: piece.area.with_span(@axis, Span(start, start + lines.size())),
-    references: piece.references.map(slot => @rewritten(try slot, lines.start, start)),
+    area: part.area.with_span(@axis, Span(start, start + lines.size())),
+    references: part.references.map(slot => @rewritten(try slot, lines.start, start)),
   }
 }
 
