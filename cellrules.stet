@@ -8,7 +8,7 @@ pub module
 import ./core/conditions
 import ./core/grid
 import ./core/pastes { Paste }
-import ./core/pieces { rejoined }
+import ./core/pieces { Piece, covers, refers, rejoined }
 import ./core/references
 import ./core/rules { PlacedRule }
 import ./core/splices { Splice }
@@ -125,6 +125,13 @@ pub fn Sheet.resolve(self, window: Area, value_at: fn(Cell) -> Value) -> Map<Cel
 // its rules, and its tests keep the cells that they refer to.
 pub fn Sheet.insert(edit self, axis: Axis, at: Index, count: Index, inherit: Inherit = :previous)
     fails Problem {
+  claim succeeds == (at <= old @extent.lines(axis) and old @extent.lines(axis) + count <= max_lines)
+  claim if succeeds {
+    @is_with_more_lines(old self, axis, at, count)
+  } else {
+    identical(self, old self)
+  }
+
   size = @extent.lines(axis)
   if at > size { fail :outside_grid }
   if count > max_lines - size { fail :too_many_lines }
@@ -133,9 +140,13 @@ pub fn Sheet.insert(edit self, axis: Axis, at: Index, count: Index, inherit: Inh
   splice = Splice.insertion(axis, lines, size)
   model = inherit.line(at, size)
   for edit rule in @rules {
+    spec before = rule.pieces
     var after = splice.apply(rule.pieces)
+    prove have_same_tests(before, after, @extent, axis, at, count)
     if model is some(line) { after.append(splice.inherited(rule.pieces, line, lines)) }
+    prove have_same_tests(before, after, @extent, axis, at, count)
     rule.pieces = rejoined(after)
+    prove have_same_tests(before, rule.pieces, @extent, axis, at, count)
   }
 
   @extent = @extent.with_lines(axis, size + count)
@@ -144,6 +155,13 @@ pub fn Sheet.insert(edit self, axis: Axis, at: Index, count: Index, inherit: Inh
 // Removes `count` rows or columns, starting with the one at `at`. A reference to a removed cell is
 // lost, and every other one keeps its cell.
 pub fn Sheet.remove(edit self, axis: Axis, at: Index, count: Index) fails Problem {
+  claim succeeds == (at + count <= old @extent.lines(axis))
+  claim if succeeds {
+    (old self).is_with_more_lines(self, axis, at, count)
+  } else {
+    identical(self, old self)
+  }
+
   splice = Splice.removal(axis, @lines(axis, at, count))
   for edit rule in @rules { rule.pieces = rejoined(splice.apply(rule.pieces)) }
   @extent = @extent.with_lines(axis, @extent.lines(axis) - count)
@@ -215,5 +233,58 @@ pub spec fn Sheet.is_rightful(
           not other.stops and not other.sets.has(property)
         }
       }
+  }
+}
+
+// Whether this sheet is `smaller` with `count` more lines at `at`, whatever rules those lines have.
+pub spec fn Sheet.is_with_more_lines(
+  self,
+  smaller: Sheet,
+  axis: Axis,
+  at: Int,
+  count: Int,
+) -> Bool {
+  @extent.lines(axis) == smaller.extent.lines(axis) + count
+    and @extent.lines(axis.other()) == smaller.extent.lines(axis.other())
+    and @rules.size == smaller.rules.size
+    and every i, rule in smaller.rules {
+      differ_only_in_region(rule, @rules[i])
+        and have_same_tests(rule.pieces, @rules[i].pieces, smaller.extent, axis, at, count)
+    }
+}
+
+spec fn differ_only_in_region(a: PlacedRule, b: PlacedRule) -> Bool {
+  identical(a, PlacedRule { ..b, pieces: a.pieces })
+}
+
+// Whether each cell of the smaller grid, whose size is `extent`, is covered in both regions or in
+// neither, and refers to the same ones of that grid's cells in both.
+spec fn have_same_tests(
+  smaller: [Piece],
+  larger: [Piece],
+  extent: Extent,
+  axis: Axis,
+  at: Int,
+  count: Int,
+) -> Bool {
+  every cell: Cell, pushed: Cell {
+    if extent.has(cell) and is_pushed(cell, pushed, axis, at, count) {
+      covers(smaller, cell) == covers(larger, pushed)
+        and every slot: Size, target: Cell, pushed_target: Cell {
+          if extent.has(target) and is_pushed(target, pushed_target, axis, at, count) {
+            refers(smaller, cell, slot, target) == refers(larger, pushed, slot, pushed_target)
+          }
+        }
+    }
+  }
+}
+
+// Whether `cell` is at `pushed` once there are `count` more lines at `at`.
+spec fn is_pushed(cell: Cell, pushed: Cell, axis: Axis, at: Int, count: Int) -> Bool {
+  match axis {
+    :rows => pushed.column == cell.column
+      and pushed.row == cell.row + if cell.row < at { 0 } else { count }
+    :columns => pushed.row == cell.row
+      and pushed.column == cell.column + if cell.column < at { 0 } else { count }
   }
 }

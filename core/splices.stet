@@ -147,6 +147,8 @@ fn Splice.rewritten(self, reference: Reference, from: Index, to: Index) -> Refer
 // Returns the pieces that the inserted `lines` get from the line that was at `model` before the
 // insertion. As in a copy, relative references keep their offsets and fixed ones keep their cells.
 pub fn Splice.inherited(self, pieces: [Piece], model: Index, lines: Span) -> List<Piece> {
+  claim every piece in result { piece.area.span(@axis) == lines }
+
   pieces.filter(piece => piece.area.span(@axis).has(model)).map(piece => Piece {
     area: piece.area.with_span(@axis, lines),
     references: piece.references.map(slot => {
