@@ -7,7 +7,7 @@ pub module
 
 import ./core/conditions
 import ./core/grid
-import ./core/pastes { Paste }
+import ./core/pastes { Paste, is_pasted }
 import ./core/pieces { Piece, covers, refers, rejoined }
 import ./core/references
 import ./core/rules { PlacedRule }
@@ -170,6 +170,23 @@ pub fn Sheet.remove(edit self, axis: Axis, at: Index, count: Index) fails Proble
 // Replaces the rules of `count` rows or columns, starting at `to`, with those of the ones starting
 // at `from`. To duplicate a row, insert one and then copy onto it.
 pub fn Sheet.copy_lines(edit self, axis: Axis, from: Index, count: Index, to: Index) fails Problem {
+  claim succeeds == (max(from, to) + count <= @extent.lines(axis))
+  claim if fails { identical(self, old self) }
+  claim if succeeds {
+    match axis {
+      :rows => @is_copied(
+        old self,
+        Area { rows: Span(from, from + count), columns: Span(0, @extent.columns) },
+        Cell { row: to, column: 0 },
+      )
+      :columns => @is_copied(
+        old self,
+        Area { rows: Span(0, @extent.rows), columns: Span(from, from + count) },
+        Cell { row: 0, column: to },
+      )
+    }
+  }
+
   source = @extent.area().with_span(axis, @lines(axis, from, count))
   @copy_cells(
     source,
@@ -180,6 +197,12 @@ pub fn Sheet.copy_lines(edit self, axis: Axis, from: Index, count: Index, to: In
 // Gives the rectangle that starts at `to` the rules of `source`, in place of its own. A relative
 // reference keeps its offset, and a fixed one keeps its cell. The two rectangles may overlap.
 pub fn Sheet.copy_cells(edit self, source: Area, to: Cell) fails Problem {
+  claim succeeds
+    == (@extent.encloses(source)
+      and to.row + source.rows.size() <= @extent.rows
+      and to.column + source.columns.size() <= @extent.columns)
+  claim if succeeds { @is_copied(old self, source, to) } else { identical(self, old self) }
+
   paste = Paste.of(source, to, @extent) else fail :outside_grid
   for edit rule in @rules { rule.pieces = rejoined(paste.apply(rule.pieces)) }
 }
@@ -251,6 +274,14 @@ pub spec fn Sheet.is_with_more_lines(
       differ_only_in_region(rule, @rules[i])
         and have_same_tests(rule.pieces, @rules[i].pieces, smaller.extent, axis, at, count)
     }
+}
+
+// Whether this sheet is `before` with the rules of `source` copied to `corner`.
+pub spec fn Sheet.is_copied(self, before: Sheet, source: Area, corner: Cell) -> Bool {
+  @extent == before.extent and @rules.size == before.rules.size and every i, rule in before.rules {
+    differ_only_in_region(rule, @rules[i])
+      and is_pasted(rule.pieces, @rules[i].pieces, source, corner)
+  }
 }
 
 spec fn differ_only_in_region(a: PlacedRule, b: PlacedRule) -> Bool {

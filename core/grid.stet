@@ -122,6 +122,10 @@ pub fn Area.overlap(self, other: Area) -> Area? {
 
 // Returns the cells that aren't in `hole`, as up to four areas that don't overlap.
 pub fn Area.without(self, hole: Area) -> List<Area> {
+  claim every cell: Cell {
+    (any part in result { part.has(cell) }) == (@has(cell) and not hole.has(cell))
+  }
+
   gap = @overlap(hole) else return [self]
   above = Area { ..self, rows: Span(@rows.start, gap.rows.start) }
   below = Area { ..self, rows: Span(gap.rows.end, @rows.end) }

@@ -1,6 +1,7 @@
 // Copying the rules of one rectangle onto another.
 import ./grid { Area, Cell, Extent, Span }
-import ./pieces { Piece }
+import ./pieces { Piece, gives }
+import ./references { Reference }
 
 // The two areas are the same size, and may overlap.
 pub type Paste { source: Area, destination: Area }
@@ -9,6 +10,12 @@ pub type Paste { source: Area, destination: Area }
 
 // `corner` is where the source's first cell goes. Returns none unless both areas are in the grid.
 pub fn Paste.of(source: Area, corner: Cell, extent: Extent) -> Paste? {
+  claim if result is some(paste) {
+    paste.source == source
+      and paste.destination.rows.start == corner.row
+      and paste.destination.columns.start == corner.column
+  }
+
   bottom = corner.row + source.rows.size()
   right = corner.column + source.columns.size()
   if not extent.encloses(source) or bottom > extent.rows or right > extent.columns { return none }
@@ -21,18 +28,28 @@ pub fn Paste.of(source: Area, corner: Cell, extent: Extent) -> Paste? {
 // Returns the pieces after the copy. References are copied as they are, so a relative one keeps its
 // offset and a fixed one keeps its cell.
 pub fn Paste.apply(self, pieces: [Piece]) -> List<Piece> {
-  var after = List<Piece>()
-  for piece in pieces {
-    for area in piece.area.without(@destination) {
-      after.push(Piece { area, references: piece.references })
-    }
+  claim is_pasted(pieces, result, @source, Cell {
+    row: @destination.rows.start,
+    column: @destination.columns.start,
+  })
 
-    if piece.area.overlap(@source) is some(copied) {
-      after.push(Piece { area: @moved(copied), references: piece.references })
+  pieces.flat_map(piece => @areas_after(piece.area).map(area => Piece { ..piece, area }))
+}
+
+// Returns what the copy leaves of `area`, along with the copy of its part of the source.
+fn Paste.areas_after(self, area: Area) -> List<Area> {
+  claim every cell: Cell, origin: Cell {
+    if is_origin(origin, cell, @source, Cell {
+      row: @destination.rows.start,
+      column: @destination.columns.start,
+    }) {
+      (any part in result { part.has(cell) }) == area.has(origin)
     }
   }
 
-  after
+  var areas = area.without(@destination)
+  if area.overlap(@source) is some(copied) { areas.push(@moved(copied)) }
+  areas
 }
 
 // Returns where a part of the source goes.
@@ -42,5 +59,26 @@ fn Paste.moved(self, part: Area) -> Area {
   Area {
     rows: Span(part.rows.start + down, part.rows.end + down),
     columns: Span(part.columns.start + right, part.columns.end + right),
+  }
+}
+
+// Whether each cell has in `after` what its origin had in `before`.
+pub spec fn is_pasted(before: [Piece], after: [Piece], source: Area, corner: Cell) -> Bool {
+  every cell: Cell, origin: Cell, references: List<Reference?> {
+    if is_origin(origin, cell, source, corner) {
+      gives(after, cell, references) == gives(before, origin, references)
+    }
+  }
+}
+
+// A cell that's pasted over comes from the source, and any other is its own origin.
+spec fn is_origin(origin: Cell, cell: Cell, source: Area, corner: Cell) -> Bool {
+  row = source.rows.start + cell.row - corner.row
+  column = source.columns.start + cell.column - corner.column
+  if source.rows.start <= row < source.rows.end
+      and source.columns.start <= column < source.columns.end {
+    origin.row == row and origin.column == column
+  } else {
+    origin == cell
   }
 }
