@@ -14,8 +14,6 @@ import ./core/rules { PlacedRule }
 import ./core/splices { Splice }
 import ./core/values
 
-pub type Offset = references.Offset
-
 pub const max_lines = grid.max_lines
 
 pub type Area = grid.Area
@@ -29,6 +27,7 @@ pub type Comparison = values.Comparison
 pub type Condition = conditions.Condition
 pub type Coordinate = references.Coordinate
 pub type Needs = conditions.Needs
+pub type Offset = references.Offset
 pub type Operand = conditions.Operand
 pub type Reference = references.Reference
 pub type Value = values.Value
@@ -73,7 +72,7 @@ pub fn Sheet.add_rule(edit self, take rule: Rule) fails Problem {
   claim succeeds
     == (not (old self).has_rule(old rule.name)
       and every area in old rule.areas { @extent.encloses(area) })
-  claim if fails { identical(self, old self) }
+  claim if succeeds { @is_with_rule(old self, old rule) } else { identical(self, old self) }
 
   if @rules.any(other => other.name == rule.name) { fail :name_in_use(rule.name) }
   if not rule.areas.all(area => @extent.encloses(area)) { fail :outside_grid }
@@ -82,7 +81,11 @@ pub fn Sheet.add_rule(edit self, take rule: Rule) fails Problem {
 
 pub fn Sheet.remove_rule(edit self, name: Str) fails Problem {
   claim succeeds == (old self).has_rule(name)
-  claim if fails { identical(self, old self) }
+  claim if (old self).index_of(name) is some(at) {
+    identical(@rules, (old @rules).without(at))
+  } else {
+    identical(self, old self)
+  }
 
   _ = @rules.remove(@position(name))
 }
@@ -90,7 +93,14 @@ pub fn Sheet.remove_rule(edit self, name: Str) fails Problem {
 // Gives a rule a new priority. Among rules of that priority, it comes last.
 pub fn Sheet.set_priority(edit self, name: Str, priority: Int) fails Problem {
   claim succeeds == (old self).has_rule(name)
-  claim if fails { identical(self, old self) }
+  claim if (old self).index_of(name) is some(at) {
+    identical(@rules, with_rule((old @rules).without(at), PlacedRule {
+      ..(old @rules)[at],
+      priority,
+    }))
+  } else {
+    identical(self, old self)
+  }
 
   var rule = @rules.remove(@position(name))
   rule.priority = priority
@@ -229,6 +239,8 @@ fn Sheet.position(self, name: Str) -> Size fails Problem {
 fn Sheet.place(edit self, take rule: PlacedRule) {
   proved require not @has_rule(rule.name)
 
+  claim identical(@rules, with_rule(old @rules, old rule))
+
   at = @rules.find_where(other => other.priority < rule.priority) else @rules.size
   @rules.insert(at, rule)
 }
@@ -237,6 +249,20 @@ fn Sheet.place(edit self, take rule: PlacedRule) {
 
 pub spec fn Sheet.has_rule(self, name: Str) -> Bool {
   any rule in @rules { rule.name == name }
+}
+
+pub spec fn Sheet.index_of(self, name: Str) -> Int? { @rules.find_where(rule => rule.name == name) }
+
+pub spec fn Sheet.is_with_rule(self, before: Sheet, rule: Rule) -> Bool {
+  any placed in @rules {
+    placed.stands_for(rule) and identical(@rules, with_rule(before.rules, placed))
+  }
+}
+
+// Puts `rule` after those of its own priority or higher.
+spec fn with_rule(others: [PlacedRule], rule: PlacedRule) -> [PlacedRule] {
+  at = others.find_where(other => other.priority < rule.priority) else others.size
+  others[..at] + [rule] + others[at..]
 }
 
 // Whether `setting` is from a rule that matches `cell`, and no matching rule of a higher priority

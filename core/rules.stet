@@ -1,7 +1,7 @@
 // Rules, and what they do to the cells of a window.
 import ./conditions { Condition, Needs, Test }
 import ./grid { Area, Cell, Extent }
-import ./pieces { Piece, rejoined }
+import ./pieces { Piece, covers, rejoined }
 import ./references { Reference }
 import ./values { Value }
 
@@ -26,10 +26,23 @@ pub data PlacedRule {
 }
 
 pub fn PlacedRule.of(take rule: Rule) -> PlacedRule {
+  claim result.stands_for(old rule)
+
   Rule { name, priority, areas, conditions, needs, sets, stops } = take rule
   (condition, references) = Test.of(conditions, needs)
   pieces = rejoined(areas.map(area => Piece { area, references }))
   PlacedRule { name, priority, condition, sets, stops, pieces }
+}
+
+// Whether this is `rule` as it was given, leaving aside its conditions.
+pub spec fn PlacedRule.stands_for(self, rule: Rule) -> Bool {
+  @name == rule.name
+    and @priority == rule.priority
+    and @stops == rule.stops
+    and identical(@sets, rule.sets)
+    and every cell: Cell {
+      covers(@pieces, cell) == any area in rule.areas { area.has(cell) }
+    }
 }
 
 // The part of a rule's region in which its conditions read the same.
