@@ -1,0 +1,55 @@
+import cellrules { Axis, Cell, Index, Inherit, Offset, Problem, Sheet, max_lines }
+import ./helpers { area, column_testing, fixed_row, fragment, rows_away }
+
+type Step =
+  | insert(Axis, Index, Index, Inherit)
+  | remove(Axis, Index, Index)
+  | copy_rows(Index, Index, Index)
+
+fn Step.take_on(self, edit sheet: Sheet) {
+  match self {
+    :insert(axis, at, count, inherit) => sheet.insert(axis, at, count, inherit)
+    :remove(axis, at, count) => sheet.remove(axis, at, count)
+    :copy_rows(from, count, to) => sheet.copy_lines(:rows, from, count, to)
+  }
+}
+
+test "edits of any size keep a rule inside the grid" (
+  rows: Index,
+  offset: Offset,
+  steps: List<Step>,
+) {
+  var sheet = column_testing(rows, rows_away(offset))
+  for step in steps {
+    // Many are refused, which is proved to be harmless.
+    step.take_on(edit sheet) catch _ { continue }
+    for part in sheet.fragments("a") { expect part.areas.all(one => sheet.extent.encloses(one)) }
+  }
+}
+
+test "references keep their cells across the largest grid" {
+  last = max_lines - 1
+  var sheet = column_testing(2, rows_away(-1))
+  sheet.insert(:rows, at: 1, count: max_lines - 2)
+  expect sheet.fragments("a")
+    == [fragment([(0, last)], rows_away(-1)), fragment([(last, max_lines)], rows_away(-last))]
+
+  found = sheet.resolve(area(last, max_lines, 0, max_lines), cell => :number(F64(cell.row)))
+  expect found.keys() == [Cell { row: last, column: 0 }]
+  sheet.remove(:rows, at: 1, count: max_lines - 2)
+  expect sheet.fragments("a") == [fragment([(0, 2)], rows_away(-1))]
+}
+
+test "five hundred insertions, undone in another order, leave one rectangle" {
+  var sheet = column_testing(501, fixed_row(250))
+  for n in 0..500 {
+    sheet.insert(:rows, at: 2 * n + 1, count: 1, inherit: :nothing)
+  }
+
+  expect sheet.fragments("a")[0].areas.size == 501
+  for n in 0..500 { sheet.remove(:rows, at: n + 1, count: 1) }
+  expect sheet.fragments("a") == [fragment([(0, 501)], fixed_row(250))]
+}
+
+expect "{Problem.too_many_lines}"
+  == "a grid can have at most 1152921504606846976 rows, and as many columns"
