@@ -51,11 +51,6 @@ pub fn Span.split(self, cuts: [Int]) -> List<Span> {
     }
 
     invariant @start <= start <= @end
-    invariant every line: Index {
-      (@start <= line < start) == any part in parts { part.has(line) }
-    }
-
-    invariant every part in parts { @start <= part.start < part.end <= @end }
 
     cut = cuts[at]
     if cut >= @end { break }
@@ -94,16 +89,7 @@ pub fn Area.cells(self) -> List<Cell> {
 
   var cells = List<Cell>()
   for row in @rows.start..@rows.end {
-    invariant every cell: Cell { cells.has(cell) == (@has(cell) and cell.row < row) }
-
-    for column in @columns.start..@columns.end {
-      invariant every cell: Cell {
-        cells.has(cell)
-          == (@has(cell) and (cell.row < row or (cell.row == row and cell.column < column)))
-      }
-
-      cells.push(Cell { row, column })
-    }
+    for column in @columns.start..@columns.end { cells.push(Cell { row, column }) }
   }
 
   cells

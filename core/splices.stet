@@ -52,6 +52,8 @@ pub fn Splice.apply(self, pieces: [Piece]) -> List<Piece> {
   claim @keeps(pieces, result)
 
   parts = pieces.flat_map(piece => piece.split(@axis, @cuts(piece.references)))
+
+  // Splitting changes no cell's test, and leaves parts that can each be moved whole.
   prove every part in parts { @is_uniform(part.area.span(@axis), part.references) }
   prove every cell: Cell { covers(parts, cell) == covers(pieces, cell) }
   prove every cell: Cell, slot: Size, target: Cell {
@@ -76,11 +78,7 @@ fn Splice.cuts(self, references: [Reference?]) -> List<Int> {
   }
 
   var cuts: List<Int> = [@start, @end]
-  for at, slot in references {
-    invariant every lines: Span {
-      if lines.is_uncut(cuts) { @is_uniform(lines, references[..at]) }
-    }
-
+  for slot in references {
     if slot is some(reference) and reference.coordinate(@axis) is :relative(offset) {
       cuts.extend([@start - offset, @end - offset])
     }
