@@ -15,3 +15,15 @@ SPEC.md is silent on these. Each has the answer that the package gives today.
 5. Rejoining fragments changes no cell's result.
 6. Fragments of a rule that have come to mean the same thing are one fragment again after every edit.
 7. A call that's refused changes nothing.
+
+## Other rules that a user would notice
+- An inserted line gets the offsets that its neighbor had just before the insertion. So it also inherits an offset that an earlier edit stretched, or a lost reference.
+- At an edge of the grid, inserted lines inherit from the only neighbor, whether the caller asked for the previous one or the next.
+- A reference that points past an edge finds the new lines that are inserted at that edge. An insertion anywhere else leaves it outside the grid, and it's lost if it would then be more than 2^60 lines out.
+- A lost reference stays lost, even if a line is inserted where its cell was.
+- Fragments are the same when their conditions read the same. A fixed and a relative reference to one cell aren't, since they're copied differently.
+- A rule whose cells have all been removed or copied over stays in the sheet, with no fragments.
+- A rule with no conditions always matches if it needs all of them, and never if it needs any.
+- Only numbers and texts have an order. Texts are compared by their bytes, so case matters. NaN is unequal to everything.
+- A property that's set to a blank is still set, and hides lower rules' values.
+- `resolve` may ask for a cell's value more than once, and for a rule that turns out to be stopped.
