@@ -127,7 +127,7 @@ spec fn Check.is_met(
 ) -> Bool {
   @subject.meaning(cell, references, extent, value_at) is some(subject)
     and @operand.meaning(cell, references, extent, value_at) is some(operand)
-    and @comparison.holds(subject, operand)
+    and @comparison.is_true_of(subject, operand)
 }
 
 spec fn Term.meaning(

@@ -1,7 +1,7 @@
 // Runs random histories of edits on a Sheet and on the model, and compares them after every step.
 import cellrules {
   Area, Axis, Cell, Comparison, Condition, Coordinate, Inherit, Needs, Operand, Reference, Rule,
-  Sheet, Span,
+  Sheet, Span, Value,
 }
 import random { Rng }
 import ./helpers { area, setter, sheet_of }
@@ -27,10 +27,20 @@ fn random_coordinate(edit rng: Rng) -> Coordinate {
   }
 }
 
+// There are few of each kind, so that two are often equal, or one text is part of another.
+fn random_value(edit rng: Rng) -> Value {
+  match rng.below(10) {
+    0 => :blank
+    1 => :boolean(rng.below(2) == 0)
+    2..=5 => :text(pick(edit rng, ["", "a", "b", "ab", "aba", "B"]))
+    else => :number(F64(rng.below(3)))
+  }
+}
+
 fn random_operand(edit rng: Rng) -> Operand {
   match rng.below(12) {
     0 => :lost
-    1..=3 => :constant(:number(F64(rng.below(3))))
+    1..=3 => :constant(random_value(edit rng))
     4..=6 => :cell(Reference {})
     else =>
       :cell(Reference { row: random_coordinate(edit rng), column: random_coordinate(edit rng) })
@@ -120,13 +130,13 @@ fn expect_same_fragments(sheet: Sheet, model: Model, name: Str) {
 }
 
 fn expect_same_outcomes(edit rng: Rng, sheet: Sheet, model: Model) {
-  numbers = Map.of(model.cells(), cell => (cell, F64(rng.below(3))))
+  values = Map.of(model.cells(), cell => (cell, random_value(edit rng)))
   window = random_area(edit rng, sheet.extent.rows + 1, sheet.extent.columns + 1)
   expected = model.cells()
     .filter(cell => is_in(cell, window))
-    .filter_map(cell => (cell, try model.outcome(cell, other => numbers[other])))
+    .filter_map(cell => (cell, try model.outcome(cell, other => values[other])))
 
-  expect sheet.resolve(window, cell => :number(numbers[cell])) == Map.of_pairs(expected)
+  expect sheet.resolve(window, cell => values[cell]) == Map.of_pairs(expected)
 }
 
 test "a sheet agrees with the model after every edit" (seed: u64) {

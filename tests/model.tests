@@ -169,9 +169,9 @@ pub fn Model.conditions(self, name: Str, cell: Cell) -> List<Condition>? {
   })
 }
 
-// Each cell holds the number that `number_at` gives it. Returns none if no rule matches.
-pub fn Model.outcome(self, cell: Cell, number_at: fn(Cell) -> F64) -> Outcome? {
-  var matching = @rules.filter(rule => @matches(rule, cell, number_at)).map(rule => rule.given)
+// Returns none if no rule matches.
+pub fn Model.outcome(self, cell: Cell, value_at: fn(Cell) -> Value) -> Outcome? {
+  var matching = @rules.filter(rule => @matches(rule, cell, value_at)).map(rule => rule.given)
   if matching.is_empty() { return none }
   matching.sort_by(rule => -rule.priority)
   stop = matching.find_where(rule => rule.stops)
@@ -187,32 +187,62 @@ pub fn Model.outcome(self, cell: Cell, number_at: fn(Cell) -> F64) -> Outcome? {
   outcome
 }
 
-fn Model.matches(self, rule: ModelRule, cell: Cell, number_at: fn(Cell) -> F64) -> Bool {
+fn Model.matches(self, rule: ModelRule, cell: Cell, value_at: fn(Cell) -> Value) -> Bool {
   conditions = rule.cells.get(@id(cell)) else return false
   holding = conditions.count(condition => {
-    a = @number(condition.subject, number_at) else return false
-    b = @number(condition.operand, number_at) else return false
-    match condition.comparison {
-      :equal => a == b
-      :not_equal => a != b
-      :less => a < b
-      :at_most => a <= b
-      :greater => a > b
-      :at_least => a >= b
-      :contains => false
-    }
+    a = @value(condition.subject, value_at) else return false
+    b = @value(condition.operand, value_at) else return false
+    true_comparisons(a, b).has(condition.comparison)
   })
 
   if rule.given.needs is :all { holding == conditions.size } else { holding > 0 }
 }
 
-fn Model.number(self, side: Side, number_at: fn(Cell) -> F64) -> F64? {
-  if side is :constant(:number(number)) { return number }
+fn Model.value(self, side: Side, value_at: fn(Cell) -> Value) -> Value? {
+  if side is :constant(value) { return value }
   :pinned(row_pin, column_pin) = side else return none
   row = try @rows.line(row_pin.id)
   column = try @columns.line(column_pin.id)
   if not (0 <= row < @rows.size() and 0 <= column < @columns.size()) { return none }
-  number_at(Cell { row, column })
+  value_at(Cell { row, column })
+}
+
+// Lists the comparisons that hold, in the order in which they're declared.
+pub fn true_comparisons(left: Value, right: Value) -> List<Comparison> {
+  match (left, right) {
+    (:number(a), :number(b)) if not a.is_nan() and not b.is_nan() =>
+      by_sign(Int(a > b) - Int(a < b))
+    (:text(a), :text(b)) => {
+      var holding = by_sign(first_difference(a.bytes, b.bytes))
+      if is_part(b.bytes, a.bytes) { holding.push(:contains) }
+      holding
+    }
+    (:boolean(a), :boolean(b)) if a == b => [:equal]
+    (:blank, :blank) => [:equal]
+    else => [:not_equal]
+  }
+}
+
+fn by_sign(difference: Int) -> List<Comparison> {
+  if difference < 0 { return [:not_equal, :less, :at_most] }
+  if difference > 0 { return [:not_equal, :greater, :at_least] }
+  [:equal, :at_most, :at_least]
+}
+
+fn first_difference(a: [u8], b: [u8]) -> Int {
+  for at in 0..min(a.size, b.size) {
+    if a[at] != b[at] { return Int(a[at]) - Int(b[at]) }
+  }
+
+  a.size - b.size
+}
+
+fn is_part(part: [u8], whole: [u8]) -> Bool {
+  for at in 0..=whole.size - part.size {
+    if whole[at..at + part.size] == part { return true }
+  }
+
+  false
 }
 
 pub fn is_in(cell: Cell, area: Area) -> Bool {
