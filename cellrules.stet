@@ -73,6 +73,7 @@ pub fn Sheet.add_rule(edit self, take rule: Rule) fails Problem {
     == (not (old self).has_rule(old rule.name)
       and every area in old rule.areas { @extent.encloses(area) })
   claim if succeeds { @is_with_rule(old self, old rule) } else { identical(self, old self) }
+  claim @extent == old @extent
 
   if @rules.any(other => other.name == rule.name) { fail :name_in_use(rule.name) }
   if not rule.areas.all(area => @extent.encloses(area)) { fail :outside_grid }
@@ -86,6 +87,8 @@ pub fn Sheet.remove_rule(edit self, name: Str) fails Problem {
   } else {
     identical(self, old self)
   }
+
+  claim @extent == old @extent
 
   _ = @rules.remove(@position(name))
 }
@@ -101,6 +104,8 @@ pub fn Sheet.set_priority(edit self, name: Str, priority: Int) fails Problem {
   } else {
     identical(self, old self)
   }
+
+  claim @extent == old @extent
 
   var rule = @rules.remove(@position(name))
   rule.priority = priority
@@ -240,6 +245,7 @@ fn Sheet.place(edit self, take rule: PlacedRule) {
   proved require not @has_rule(rule.name)
 
   claim identical(@rules, with_rule(old @rules, old rule))
+  claim @extent == old @extent
 
   at = @rules.find_where(other => other.priority < rule.priority) else @rules.size
   @rules.insert(at, rule)

@@ -65,11 +65,11 @@ fn random_rule(edit rng: Rng, name: Str, sheet: Sheet) -> Rule {
   }
 }
 
-fn take_step(edit rng: Rng, edit sheet: Sheet, edit model: Model) {
+fn edit_grid(edit rng: Rng, edit sheet: Sheet, edit model: Model) {
   axis = pick(edit rng, Axis.all)
   size = sheet.extent.lines(axis)
   at = rng.below(size + 1)
-  match rng.below(9) {
+  match rng.below(8) {
     0..=2 if size < 8 => {
       count = rng.below(3)
       inherit = pick(edit rng, Inherit.all)
@@ -88,7 +88,7 @@ fn take_step(edit rng: Rng, edit sheet: Sheet, edit model: Model) {
       corner = if axis is :rows { Cell { row: to, column: 0 } } else { Cell { row: 0, column: to } }
       model.copy_cells(sheet.extent.area().with_span(axis, lines), corner)
     }
-    6 | 7 => {
+    else => {
       source = random_area(edit rng, sheet.extent.rows, sheet.extent.columns)
       to = Cell {
         row: rng.below(sheet.extent.rows - source.rows.size() + 1),
@@ -98,13 +98,29 @@ fn take_step(edit rng: Rng, edit sheet: Sheet, edit model: Model) {
       sheet.copy_cells(source, to)
       model.copy_cells(source, to)
     }
-    else => {
-      name = pick(edit rng, sheet.rule_names())
-      priority = rng.below(3)
-      sheet.set_priority(name, priority)
-      model.set_priority(name, priority)
-    }
   }
+}
+
+// There are only five names, so a removed rule's is often used again.
+fn edit_rules(edit rng: Rng, edit sheet: Sheet, edit model: Model) {
+  name = "rule {rng.below(5)}"
+  if not model.rule_names().has(name) {
+    expect sheet.remove_rule(name) fails :no_such_rule(_)
+    add_rule(edit rng, name, edit sheet, edit model)
+  } else if rng.below(2) == 0 {
+    sheet.remove_rule(name)
+    model.remove_rule(name)
+  } else {
+    priority = rng.below(3)
+    sheet.set_priority(name, priority)
+    model.set_priority(name, priority)
+  }
+}
+
+fn add_rule(edit rng: Rng, name: Str, edit sheet: Sheet, edit model: Model) {
+  rule = random_rule(edit rng, name, sheet)
+  sheet.add_rule(rule)
+  model.add_rule(rule)
 }
 
 // Each cell is in just the fragment that the model says, and what could be joined has been.
@@ -139,19 +155,30 @@ fn expect_same_outcomes(edit rng: Rng, sheet: Sheet, model: Model) {
   expect sheet.resolve(window, cell => values[cell]) == Map.of_pairs(expected)
 }
 
+fn expect_same(edit rng: Rng, sheet: Sheet, model: Model) {
+  expect sheet.extent == model.extent() and sheet.rule_names() == model.rule_names()
+  for name in sheet.rule_names() { expect_same_fragments(sheet, model, name) }
+  expect_same_outcomes(edit rng, sheet, model)
+}
+
 test "a sheet agrees with the model after every edit" (seed: u64) {
   set_time_limit(120s)
   var rng = random.new(seed), sheet = Sheet(6, 5), model = Model(6, 5)
-  for step in 0..30 {
-    if step < 3 or step == 15 {
-      rule = random_rule(edit rng, "rule {step}", sheet)
-      sheet.add_rule(rule)
-      model.add_rule(rule)
+  for step in 0..36 {
+    if step < 3 {
+      add_rule(edit rng, "rule {step}", edit sheet, edit model)
+    } else if rng.below(4) == 0 {
+      edit_rules(edit rng, edit sheet, edit model)
     } else {
-      take_step(edit rng, edit sheet, edit model)
+      edit_grid(edit rng, edit sheet, edit model)
     }
 
-    for name in sheet.rule_names() { expect_same_fragments(sheet, model, name) }
-    expect_same_outcomes(edit rng, sheet, model)
+    expect_same(edit rng, sheet, model)
+  }
+
+  for name in model.rule_names() {
+    sheet.remove_rule(name)
+    model.remove_rule(name)
+    expect_same(edit rng, sheet, model)
   }
 }

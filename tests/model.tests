@@ -2,8 +2,8 @@
 // column has an identity, and each cell has its own conditions, pinned to those identities. So
 // inserting and removing lines rewrites nothing.
 import cellrules {
-  Area, Axis, Cell, Comparison, Condition, Coordinate, Inherit, Operand, Outcome, Reference, Rule,
-  Setting, Value,
+  Area, Axis, Cell, Comparison, Condition, Coordinate, Extent, Inherit, Operand, Outcome, Reference,
+  Rule, Setting, Value,
 }
 
 // How many lines beyond each edge have an identity, for references that point outside the grid.
@@ -63,6 +63,8 @@ pub fn Model.new(rows: Int, columns: Int) -> Model {
   Model { rows: Lines(rows), columns: Lines(columns), rules: [] }
 }
 
+pub fn Model.extent(self) -> Extent { Extent { rows: @rows.size(), columns: @columns.size() } }
+
 pub fn Model.cells(self) -> List<Cell> {
   width = @columns.size()
   List.filled_by(@rows.size() * width, n => Cell { row: n / width, column: n % width })
@@ -100,6 +102,12 @@ pub fn Model.add_rule(edit self, rule: Rule) {
   }
 
   @rules.push(ModelRule { given: rule, cells })
+}
+
+pub fn Model.remove_rule(edit self, name: Str) { @rules.retain(rule => rule.given.name != name) }
+
+pub fn Model.rule_names(self) -> List<Text> {
+  @rules.sorted_by(rule => -rule.given.priority).map(rule => rule.given.name)
 }
 
 pub fn Model.set_priority(edit self, name: Str, priority: Int) {

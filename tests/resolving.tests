@@ -53,6 +53,14 @@ test "a tie goes to the rule that had the priority first" {
   expect picture(sheet) == "a"
 }
 
+test "a grid keeps its size when its last rule is removed" {
+  var sheet = sheet_of(2, 3, [setter("a", ["fill"], [area(0, 1, 0, 1)])])
+  sheet.remove_rule("a")
+  expect picture(sheet) == "... ..."
+  sheet.add_rule(setter("a", ["fill"], [area(1, 2, 2, 3)]))
+  expect picture(sheet) == "... ..a"
+}
+
 test "only the window is resolved, but its tests look outside it" {
   size = cellrules.max_lines
   like_first = Condition { comparison: :equal, operand: :cell(Reference { row: :fixed(0) }) }
