@@ -253,6 +253,9 @@ fn Sheet.place(edit self, take rule: PlacedRule) {
 
 // The rest of this file defines the words that the claims use. None of it is compiled.
 
+// The rules in the order in which they apply, for the laws in proved.stet.
+internal spec fn Sheet.placed(self) -> [PlacedRule] { @rules }
+
 pub spec fn Sheet.has_rule(self, name: Str) -> Bool {
   any rule in @rules { rule.name == name }
 }

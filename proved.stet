@@ -1,7 +1,8 @@
 // This file is only here for its proofs, and the package's users can't import it.
-import ./cellrules { Area, Cell, Outcome, Extent, Sheet, Value }
+import ./cellrules { Area, Cell, Extent, Outcome, Rule, Sheet, Value }
 import ./core/pieces { rejoined }
 import ./core/rules { PlacedRule }
+import ./laws/written
 
 // A function that takes a closure is proved for the closures that it's given. This one can hold any
 // values at all.
@@ -31,4 +32,14 @@ pub proof fn rejoining_changes_no_match(
     extent,
     other => values.get(other) else :blank,
   ) == rule.matches(cell, extent, other => values.get(other) else :blank)
+}
+
+// The laws in laws/ take a closure too, so these calls have them proved for any values at all.
+pub fn rules_resolve_as_written(
+  extent: Extent,
+  rules: [Rule],
+  window: Area,
+  values: Map<Cell, Value>,
+) -> Map<Cell, Outcome> {
+  written.rules_resolve_as_written(extent, rules, window, cell => values.get(cell) else :blank)
 }

@@ -27,8 +27,13 @@ type Term = constant(Value) | slot(Size)
 
 // Splits conditions into a Test and the references for its slots.
 pub fn Test.of(conditions: [Condition], needs: Needs) -> (Test, List<Reference?>) {
+  claim result.0.stands_for(conditions, needs, result.1)
+
   var checks = List<Check>(), references = List<Reference?>()
-  for condition in conditions {
+  for at, condition in conditions {
+    invariant checks.size == at
+    invariant every i in 0..at { checks[i].stands_for(conditions[i], references) }
+
     subject = to_term(condition.subject, edit references)
     operand = to_term(condition.operand, edit references)
     checks.push(Check { subject, comparison: condition.comparison, operand })
@@ -101,6 +106,80 @@ fn Term.value(
   match self {
     :constant(value) => value
     :slot(slot) => value_at(try (try references[slot]).target(cell, extent))
+  }
+}
+
+// Whether this test, with `references` in its slots, reads as `conditions` do.
+pub spec fn Test.stands_for(
+  self,
+  conditions: [Condition],
+  needs: Needs,
+  references: [Reference?],
+) -> Bool {
+  @needs == needs
+    and @checks.size == conditions.size
+    and every i, check in @checks { check.stands_for(conditions[i], references) }
+}
+
+spec fn Check.stands_for(self, condition: Condition, references: [Reference?]) -> Bool {
+  @comparison == condition.comparison
+    and @subject.stands_for(condition.subject, references)
+    and @operand.stands_for(condition.operand, references)
+}
+
+spec fn Term.stands_for(self, operand: Operand, references: [Reference?]) -> Bool {
+  match (self, operand) {
+    (:constant(kept), :constant(given)) => identical(kept, given)
+    (:slot(slot), :cell(reference)) => slot < references.size and references[slot] == reference
+    (:slot(slot), :lost) => slot < references.size and references[slot] is none
+    else => false
+  }
+}
+
+// Whether `cell` meets the conditions as a caller wrote them.
+pub spec fn are_met(
+  conditions: [Condition],
+  needs: Needs,
+  cell: Cell,
+  extent: Extent,
+  value_at: fn(Cell) -> Value,
+) -> Bool {
+  match needs {
+    :all => every condition in conditions { condition.is_met(cell, extent, value_at) }
+    :any => any condition in conditions { condition.is_met(cell, extent, value_at) }
+  }
+}
+
+spec fn Condition.is_met(self, cell: Cell, extent: Extent, value_at: fn(Cell) -> Value) -> Bool {
+  @subject.meaning(cell, extent, value_at) is some(subject)
+    and @operand.meaning(cell, extent, value_at) is some(operand)
+    and @comparison.is_true_of(subject, operand)
+}
+
+spec fn Operand.meaning(self, cell: Cell, extent: Extent, value_at: fn(Cell) -> Value) -> Value? {
+  match self {
+    :constant(value) => value
+    :cell(reference) => value_at(try reference.target(cell, extent))
+    :lost => none
+  }
+}
+
+pub proof fn Test.is_met_as_written(
+  self,
+  references: [Reference?],
+  conditions: [Condition],
+  needs: Needs,
+  cell: Cell,
+  extent: Extent,
+  value_at: fn(Cell) -> Value,
+) {
+  require @stands_for(conditions, needs, references)
+
+  claim @is_met(cell, references, extent, value_at)
+    == are_met(conditions, needs, cell, extent, value_at)
+
+  prove every i, check in @checks {
+    check.is_met(cell, references, extent, value_at) == conditions[i].is_met(cell, extent, value_at)
   }
 }
 

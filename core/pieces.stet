@@ -18,6 +18,13 @@ pub spec fn mean_the_same(a: [Piece], b: [Piece]) -> Bool {
   }
 }
 
+// Whether each of `pieces` has the references of one of `sources`.
+pub spec fn has_references_of(pieces: [Piece], sources: [Piece]) -> Bool {
+  every piece in pieces {
+    any source in sources { source.references == piece.references }
+  }
+}
+
 pub spec fn covers(pieces: [Piece], cell: Cell) -> Bool {
   any piece in pieces { piece.area.has(cell) }
 }
@@ -39,6 +46,7 @@ pub spec fn leads(references: [Reference?], cell: Cell, slot: Size, target: Cell
 // Pieces may overlap if they have the same references.
 pub fn rejoined(take pieces: List<Piece>) -> List<Piece> {
   claim mean_the_same(result, old pieces)
+  claim has_references_of(result, old pieces)
   claim every cell: Cell { covers(result, cell) == covers(old pieces, cell) }
   claim every cell: Cell, slot: Size, target: Cell {
     refers(result, cell, slot, target) == refers(old pieces, cell, slot, target)
@@ -52,6 +60,7 @@ pub fn rejoined(take pieces: List<Piece>) -> List<Piece> {
 // Cuts pieces so that any two have either the same rows or none in common.
 fn banded(pieces: [Piece]) -> List<Piece> {
   claim mean_the_same(result, pieces)
+  claim has_references_of(result, pieces)
 
   var cuts = List<Int>()
   for piece in pieces { cuts.extend([piece.area.rows.start, piece.area.rows.end]) }
@@ -78,6 +87,7 @@ pub fn Piece.split(self, axis: Axis, cuts: [Int]) -> List<Piece> {
 // Joins pieces that continue each other along `axis`.
 fn joined_along(take pieces: List<Piece>, axis: Axis) -> List<Piece> {
   claim mean_the_same(result, old pieces)
+  claim has_references_of(result, old pieces)
 
   pieces.sort_by(piece => {
     across = piece.area.span(axis.other())
@@ -88,6 +98,7 @@ fn joined_along(take pieces: List<Piece>, axis: Axis) -> List<Piece> {
   spec sorted = pieces
   for at, piece in take pieces {
     invariant mean_the_same(joined, sorted[..at])
+    invariant has_references_of(joined, sorted)
 
     if joined.last() is some(last) and last.joined_area(piece, axis) is some(area) {
       joined[joined.size - 1].area = area

@@ -1,5 +1,5 @@
 // Rules, and what they do to the cells of a window.
-import ./conditions { Condition, Needs, Test }
+import ./conditions { Condition, Needs, Test, are_met }
 import ./grid { Area, Cell, Extent }
 import ./pieces { Piece, covers, rejoined }
 import ./references { Reference }
@@ -34,15 +34,44 @@ pub fn PlacedRule.of(take rule: Rule) -> PlacedRule {
   PlacedRule { name, priority, condition, sets, stops, pieces }
 }
 
-// Whether this is `rule` as it was given, leaving aside its conditions.
+// Whether this is `rule` as it was given.
 pub spec fn PlacedRule.stands_for(self, rule: Rule) -> Bool {
   @name == rule.name
     and @priority == rule.priority
     and @stops == rule.stops
     and identical(@sets, rule.sets)
+    and (every piece in @pieces {
+      @condition.stands_for(rule.conditions, rule.needs, piece.references)
+    })
     and every cell: Cell {
       covers(@pieces, cell) == any area in rule.areas { area.has(cell) }
     }
+}
+
+// Whether the rule, as a caller wrote it, covers `cell` and has its conditions met there.
+pub spec fn Rule.matches(self, cell: Cell, extent: Extent, value_at: fn(Cell) -> Value) -> Bool {
+  (any area in @areas { area.has(cell) }) and are_met(@conditions, @needs, cell, extent, value_at)
+}
+
+pub proof fn PlacedRule.matches_as_written(
+  self,
+  rule: Rule,
+  cell: Cell,
+  extent: Extent,
+  value_at: fn(Cell) -> Value,
+) {
+  require @stands_for(rule)
+
+  claim @matches(cell, extent, value_at) == rule.matches(cell, extent, value_at)
+
+  prove every piece in @pieces {
+    @condition.is_met(cell, piece.references, extent, value_at)
+      == are_met(rule.conditions, rule.needs, cell, extent, value_at)
+  } by {
+    @condition.is_met_as_written(
+      piece.references, rule.conditions, rule.needs, cell, extent, value_at,
+    )
+  }
 }
 
 // The part of a rule's region in which its conditions read the same.
