@@ -62,6 +62,7 @@ pub type Sheet { pub readonly extent: Extent, rules: List<PlacedRule> }
       earlier.priority >= later.priority and earlier.name != later.name
     }
   }
+  claim every rule in @rules { rule.is_valid(@extent) }
 
 pub fn Sheet.new(rows: Index, columns: Index) -> Sheet {
   Sheet { extent: Extent { rows, columns }, rules: [] }
@@ -178,8 +179,17 @@ pub fn Sheet.remove(edit self, axis: Axis, at: Index, count: Index) fails Proble
   }
 
   splice = Splice.removal(axis, @lines(axis, at, count))
-  for edit rule in @rules { rule.pieces = rejoined(splice.apply(rule.pieces)) }
-  @extent = @extent.with_lines(axis, @extent.lines(axis) - count)
+  extent = @extent.with_lines(axis, @extent.lines(axis) - count)
+  for edit rule in @rules {
+    spec before = rule.pieces
+    after = splice.apply(rule.pieces)
+    prove have_same_tests(after, before, extent, axis, at, count)
+    rule.pieces = rejoined(after)
+    prove have_same_tests(rule.pieces, before, extent, axis, at, count)
+    prove rule.is_valid(extent)
+  }
+
+  @extent = extent
 }
 
 // Replaces the rules of `count` rows or columns, starting at `to`, with those of the ones starting
@@ -242,7 +252,7 @@ fn Sheet.position(self, name: Str) -> Size fails Problem {
 }
 
 fn Sheet.place(edit self, take rule: PlacedRule) {
-  proved require not @has_rule(rule.name)
+  proved require not @has_rule(rule.name), rule.is_valid(@extent)
 
   claim identical(@rules, with_rule(old @rules, old rule))
   claim @extent == old @extent

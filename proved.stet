@@ -43,3 +43,14 @@ pub fn rules_resolve_as_written(
 ) -> Map<Cell, Outcome> {
   written.rules_resolve_as_written(extent, rules, window, cell => values.get(cell) else :blank)
 }
+
+// A rule matches if any of its pieces does, so a cell in two of them would get two chances.
+pub proof fn no_cell_is_in_two_pieces(sheet: Sheet, cell: Cell) {
+  claim every rule in sheet.placed() {
+    every i, piece in rule.pieces {
+      every j, other in rule.pieces {
+        if piece.area.has(cell) and other.area.has(cell) { i == j }
+      }
+    }
+  }
+}

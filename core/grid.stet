@@ -43,6 +43,11 @@ pub fn Span.split(self, cuts: [Int]) -> List<Span> {
     every part in result { part.is_uncut(cuts) }
   }
 
+  claim every part in result { part.ends_at(self, cuts) }
+  claim every a in result {
+    every b in result { a == b or a.end <= b.start or b.end <= a.start }
+  }
+
   var parts = List<Span>(), start = @start
   first = cuts.partition_point(cut => cut <= @start)
   for at in first..cuts.size {
@@ -51,6 +56,8 @@ pub fn Span.split(self, cuts: [Int]) -> List<Span> {
     }
 
     invariant @start <= start <= @end
+    invariant start == @start or cuts.has(start)
+    invariant every part in parts { part.ends_at(self, cuts) and part.end <= start }
 
     cut = cuts[at]
     if cut >= @end { break }
@@ -68,6 +75,13 @@ pub spec fn Span.is_uncut(self, cuts: [Int]) -> Bool {
   every cut in cuts { not (@start < cut < @end) }
 }
 
+// Whether each end of this part of `whole` is at a cut, or at that end of `whole`.
+pub spec fn Span.ends_at(self, whole: Span, cuts: [Int]) -> Bool {
+  (@start == whole.start or cuts.has(@start)) and (@end == whole.end or cuts.has(@end))
+}
+
+pub spec fn Span.encloses(self, part: Span) -> Bool { @start <= part.start and part.end <= @end }
+
 // A rectangle of cells.
 pub data Area { rows: Span, columns: Span }
 
@@ -82,6 +96,22 @@ pub fn Area.with_span(self, axis: Axis, span: Span) -> Area {
 pub fn Area.is_empty(self) -> Bool { @rows.size() == 0 or @columns.size() == 0 }
 
 pub fn Area.has(self, cell: Cell) -> Bool { @rows.has(cell.row) and @columns.has(cell.column) }
+
+pub spec fn Area.encloses(self, part: Area) -> Bool {
+  @rows.encloses(part.rows) and @columns.encloses(part.columns)
+}
+
+// Whether the two areas have a cell in common.
+pub spec fn Area.meets(self, other: Area) -> Bool {
+  claim result == any cell: Cell { @has(cell) and other.has(cell) }
+
+  corner = Cell {
+    row: max(@rows.start, other.rows.start),
+    column: max(@columns.start, other.columns.start),
+  }
+
+  @has(corner) and other.has(corner)
+}
 
 // Lists the cells, a row at a time.
 pub fn Area.cells(self) -> List<Cell> {
@@ -101,6 +131,8 @@ pub fn Area.overlap(self, other: Area) -> Area? {
     (result is some(both) and both.has(cell)) == (@has(cell) and other.has(cell))
   }
 
+  claim if result is some(both) { @encloses(both) and other.encloses(both) }
+
   rows = try span_overlap(@rows, other.rows)
   columns = try span_overlap(@columns, other.columns)
   Area { rows, columns }
@@ -111,6 +143,8 @@ pub fn Area.without(self, hole: Area) -> List<Area> {
   claim every cell: Cell {
     (any part in result { part.has(cell) }) == (@has(cell) and not hole.has(cell))
   }
+
+  claim every part in result { @encloses(part) }
 
   gap = @overlap(hole) else return [self]
   above = Area { ..self, rows: Span(@rows.start, gap.rows.start) }

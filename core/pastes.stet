@@ -1,6 +1,6 @@
 // Copying the rules of one rectangle onto another.
 import ./grid { Area, Cell, Extent, Span }
-import ./pieces { Piece, gives }
+import ./pieces { Piece, agree, gives, lie_in }
 import ./references { Reference }
 
 // The two areas are the same size, and may overlap.
@@ -33,6 +33,11 @@ pub fn Paste.apply(self, pieces: [Piece]) -> List<Piece> {
     column: @destination.columns.start,
   })
 
+  claim if agree(pieces) { agree(result) }
+  claim every extent: Extent {
+    if lie_in(pieces, extent) and extent.encloses(@destination) { lie_in(result, extent) }
+  }
+
   pieces.flat_map(piece => @areas_after(piece.area).map(area => Piece { ..piece, area }))
 }
 
@@ -46,6 +51,8 @@ fn Paste.areas_after(self, area: Area) -> List<Area> {
       (any part in result { part.has(cell) }) == area.has(origin)
     }
   }
+
+  claim every part in result { area.encloses(part) or @destination.encloses(part) }
 
   var areas = area.without(@destination)
   if area.overlap(@source) is some(copied) { areas.push(@moved(copied)) }

@@ -1,6 +1,6 @@
 // Where a rule applies. Its region is a list of pieces, which say what its references are in each
 // part.
-import ./grid { Area, Axis, Cell, Span }
+import ./grid { Area, Axis, Cell, Extent, Span }
 import ./references { Reference }
 
 // A rectangle in which the rule's test has the same references. There's one for each of the test's
@@ -25,6 +25,35 @@ pub spec fn has_references_of(pieces: [Piece], sources: [Piece]) -> Bool {
   }
 }
 
+// Whether no cell is in two of the pieces.
+pub spec fn are_apart(pieces: [Piece]) -> Bool {
+  every i, later in pieces {
+    every j in 0..i { not pieces[j].area.meets(later.area) }
+  }
+}
+
+// The same, except that a piece may be listed twice.
+pub spec fn meet_only_themselves(pieces: [Piece]) -> Bool {
+  every a in pieces {
+    every b in pieces {
+      if a.area.meets(b.area) { a == b }
+    }
+  }
+}
+
+// Whether pieces only overlap where they have the same references.
+pub spec fn agree(pieces: [Piece]) -> Bool {
+  every a in pieces {
+    every b in pieces {
+      if a.area.meets(b.area) { a.references == b.references }
+    }
+  }
+}
+
+pub spec fn lie_in(pieces: [Piece], extent: Extent) -> Bool {
+  every piece in pieces { extent.encloses(piece.area) }
+}
+
 pub spec fn covers(pieces: [Piece], cell: Cell) -> Bool {
   any piece in pieces { piece.area.has(cell) }
 }
@@ -47,6 +76,11 @@ pub spec fn leads(references: [Reference?], cell: Cell, slot: Size, target: Cell
 pub fn rejoined(take pieces: List<Piece>) -> List<Piece> {
   claim mean_the_same(result, old pieces)
   claim has_references_of(result, old pieces)
+  claim if agree(old pieces) { are_apart(result) }
+  claim every extent: Extent {
+    if lie_in(old pieces, extent) { lie_in(result, extent) }
+  }
+
   claim every cell: Cell { covers(result, cell) == covers(old pieces, cell) }
   claim every cell: Cell, slot: Size, target: Cell {
     refers(result, cell, slot, target) == refers(old pieces, cell, slot, target)
@@ -61,13 +95,43 @@ pub fn rejoined(take pieces: List<Piece>) -> List<Piece> {
 fn banded(pieces: [Piece]) -> List<Piece> {
   claim mean_the_same(result, pieces)
   claim has_references_of(result, pieces)
+  claim every extent: Extent {
+    if lie_in(pieces, extent) { lie_in(result, extent) }
+  }
+
+  claim if agree(pieces) and every piece in pieces { not piece.area.is_empty() } {
+    can_join(result, :columns)
+  }
 
   var cuts = List<Int>()
-  for piece in pieces { cuts.extend([piece.area.rows.start, piece.area.rows.end]) }
+  for at, piece in pieces {
+    invariant every done in pieces[..at] {
+      cuts.has(done.area.rows.start) and cuts.has(done.area.rows.end)
+    }
+
+    cuts.extend([piece.area.rows.start, piece.area.rows.end])
+  }
+
   cuts.sort()
   cuts.dedup()
 
-  pieces.flat_map(piece => piece.split(:rows, cuts))
+  prove cuts.is_sorted()
+  prove every piece in pieces {
+    cuts.has(piece.area.rows.start) and cuts.has(piece.area.rows.end)
+  }
+
+  bands = pieces.flat_map(piece => piece.split(:rows, cuts))
+  prove every band in bands {
+    any piece in pieces { band.is_part_of(piece, :rows) }
+  }
+
+  prove every band in bands {
+    band.area.rows.is_uncut(cuts)
+      and cuts.has(band.area.rows.start)
+      and cuts.has(band.area.rows.end)
+  }
+
+  bands
 }
 
 // Cuts the piece just before each line in `cuts`, which are in order.
@@ -76,7 +140,9 @@ pub fn Piece.split(self, axis: Axis, cuts: [Int]) -> List<Piece> {
     @area.has(cell) == any part in result { part.area.has(cell) }
   }
 
-  claim every part in result { part.references == @references }
+  claim every part in result { part.is_part_of(self, axis) }
+  claim every part in result { part.area.span(axis).ends_at(@area.span(axis), cuts) }
+  claim meet_only_themselves(result)
   claim if cuts.is_sorted() {
     every part in result { part.area.span(axis).is_uncut(cuts) }
   }
@@ -84,10 +150,49 @@ pub fn Piece.split(self, axis: Axis, cuts: [Int]) -> List<Piece> {
   @area.span(axis).split(cuts).map(lines => Piece { ..self, area: @area.with_span(axis, lines) })
 }
 
+// Whether this is some of `whole`'s lines along `axis`, and not none of them.
+pub spec fn Piece.is_part_of(self, whole: Piece, axis: Axis) -> Bool {
+  lines = @area.span(axis)
+  @references == whole.references
+    and @area.span(axis.other()) == whole.area.span(axis.other())
+    and whole.area.span(axis).start <= lines.start < lines.end <= whole.area.span(axis).end
+}
+
+// Whether joining along `axis` leaves no overlap: no piece is empty, and any two that meet line up.
+spec fn can_join(pieces: [Piece], axis: Axis) -> Bool {
+  every a in pieces {
+    not a.area.is_empty() and every b in pieces { a.fits_with(b, axis) }
+  }
+}
+
+spec fn Piece.fits_with(self, other: Piece, axis: Axis) -> Bool {
+  if @area.meets(other.area) {
+    @references == other.references and @area.span(axis.other()) == other.area.span(axis.other())
+  } else {
+    true
+  }
+}
+
+// The order in which `joined_along` sorts pieces.
+spec fn Piece.is_no_later(self, other: Piece, axis: Axis) -> Bool {
+  a = @area.span(axis.other())
+  b = other.area.span(axis.other())
+  if a.start != b.start { return a.start < b.start }
+  if a.end != b.end { return a.end < b.end }
+  @area.span(axis).start <= other.area.span(axis).start
+}
+
 // Joins pieces that continue each other along `axis`.
 fn joined_along(take pieces: List<Piece>, axis: Axis) -> List<Piece> {
   claim mean_the_same(result, old pieces)
   claim has_references_of(result, old pieces)
+  claim every extent: Extent {
+    if lie_in(old pieces, extent) { lie_in(result, extent) }
+  }
+
+  claim if can_join(old pieces, axis) {
+    are_apart(result) and every piece in result { not piece.area.is_empty() }
+  }
 
   pieces.sort_by(piece => {
     across = piece.area.span(axis.other())
@@ -96,9 +201,16 @@ fn joined_along(take pieces: List<Piece>, axis: Axis) -> List<Piece> {
 
   var joined = List<Piece>()
   spec sorted = pieces
+  prove is_in_order(sorted, axis)
+  prove if can_join(old pieces, axis) { can_join(sorted, axis) }
   for at, piece in take pieces {
     invariant mean_the_same(joined, sorted[..at])
     invariant has_references_of(joined, sorted)
+    invariant every extent: Extent {
+      if lie_in(sorted, extent) { lie_in(joined, extent) }
+    }
+
+    invariant if can_join(sorted, axis) { is_joined_up_to(joined, sorted, at, axis) }
 
     if joined.last() is some(last) and last.joined_area(piece, axis) is some(area) {
       joined[joined.size - 1].area = area
@@ -123,4 +235,25 @@ fn Piece.joined_area(self, next: Piece, axis: Axis) -> Area? {
   touches = first.start <= second.start <= first.end
   if not (lines_up and touches and @references == next.references) { return none }
   @area.with_span(axis, Span(first.start, max(first.end, second.end)))
+}
+
+spec fn is_in_order(pieces: [Piece], axis: Axis) -> Bool {
+  every i, later in pieces {
+    every j in 0..i { pieces[j].is_no_later(later, axis) }
+  }
+}
+
+// Only the last joined piece can meet one that's still to come, and then the two line up.
+spec fn is_joined_up_to(joined: [Piece], sorted: [Piece], at: Int, axis: Axis) -> Bool {
+  are_apart(joined) and every i, done in joined {
+    not done.area.is_empty() and every k, next in sorted {
+      if k >= at {
+        if i == joined.size - 1 {
+          done.is_no_later(next, axis) and done.fits_with(next, axis)
+        } else {
+          not done.area.meets(next.area)
+        }
+      }
+    }
+  }
 }

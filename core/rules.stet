@@ -1,7 +1,7 @@
 // Rules, and what they do to the cells of a window.
 import ./conditions { Condition, Needs, Test, are_met }
 import ./grid { Area, Cell, Extent }
-import ./pieces { Piece, covers, rejoined }
+import ./pieces { Piece, are_apart, covers, lie_in, rejoined }
 import ./references { Reference }
 import ./values { Value }
 
@@ -27,11 +27,19 @@ pub data PlacedRule {
 
 pub fn PlacedRule.of(take rule: Rule) -> PlacedRule {
   claim result.stands_for(old rule)
+  claim every extent: Extent {
+    if every area in old rule.areas { extent.encloses(area) } { result.is_valid(extent) }
+  }
 
   Rule { name, priority, areas, conditions, needs, sets, stops } = take rule
   (condition, references) = Test.of(conditions, needs)
   pieces = rejoined(areas.map(area => Piece { area, references }))
   PlacedRule { name, priority, condition, sets, stops, pieces }
+}
+
+// What's true of every rule in a grid of that size.
+pub spec fn PlacedRule.is_valid(self, extent: Extent) -> Bool {
+  are_apart(@pieces) and lie_in(@pieces, extent)
 }
 
 // Whether this is `rule` as it was given.

@@ -1,6 +1,6 @@
 // Inserting and removing lines, so that each cell's test keeps the cells that it refers to.
-import ./grid { Axis, Cell, Index, Span, max_lines }
-import ./pieces { Piece, covers, leads, refers }
+import ./grid { Area, Axis, Cell, Index, Span, max_lines }
+import ./pieces { Piece, agree, are_apart, covers, leads, meet_only_themselves, refers }
 import ./references { Coordinate, Offset, Reference }
 
 // Where an edit sends each line of one axis. Lines before `start` stay, those from `end` on move by
@@ -47,22 +47,58 @@ pub spec fn Splice.keeps(self, before: [Piece], after: [Piece]) -> Bool {
   }
 }
 
+// Whether `after` is where some of the lines of `before` go.
+pub spec fn Splice.moves(self, before: Area, after: Area) -> Bool {
+  from = before.span(@axis)
+  to = after.span(@axis)
+  stays = from.encloses(to) and to.end <= @start
+  shifts = max(from.start, @end) <= to.start - @shift and to.end - @shift <= from.end
+  before.span(@axis.other()) == after.span(@axis.other()) and (stays or shifts)
+}
+
 // Returns the pieces that the surviving cells have after the edit.
 pub fn Splice.apply(self, pieces: [Piece]) -> List<Piece> {
   claim @keeps(pieces, result)
-
-  parts = pieces.flat_map(piece => piece.split(@axis, @cuts(piece.references)))
-
-  // Splitting changes no cell's test, and leaves parts that can each be moved whole.
-  prove every part in parts { @is_uniform(part.area.span(@axis), part.references) }
-  prove every cell: Cell { covers(parts, cell) == covers(pieces, cell) }
-  prove every cell: Cell, slot: Size, target: Cell {
-    refers(parts, cell, slot, target) == refers(pieces, cell, slot, target)
+  claim if are_apart(pieces) { agree(result) }
+  claim every piece in result {
+    any source in pieces { @moves(source.area, piece.area) }
   }
+
+  @moved_parts(@uniform_parts(pieces))
+}
+
+// Splitting changes no cell's test, and leaves parts that can each be moved whole.
+fn Splice.uniform_parts(self, pieces: [Piece]) -> List<Piece> {
+  claim every part in result { @is_uniform(part.area.span(@axis), part.references) }
+  claim every part in result {
+    any source in pieces { part.is_part_of(source, @axis) }
+  }
+
+  claim if are_apart(pieces) { meet_only_themselves(result) }
+  claim every cell: Cell { covers(result, cell) == covers(pieces, cell) }
+  claim every cell: Cell, slot: Size, target: Cell {
+    refers(result, cell, slot, target) == refers(pieces, cell, slot, target)
+  }
+
+  pieces.flat_map(piece => piece.split(@axis, @cuts(piece.references)))
+}
+
+fn Splice.moved_parts(self, parts: [Piece]) -> List<Piece> {
+  proved require every part in parts { @is_uniform(part.area.span(@axis), part.references) }
+
+  claim @keeps(parts, result)
+  claim every piece in result {
+    any part in parts { @moved_part(part) == piece }
+  }
+
+  claim if meet_only_themselves(parts) { agree(result) }
 
   var after = List<Piece>()
   for at, part in parts {
     invariant @keeps(parts[..at], after)
+    invariant every piece in after {
+      any source in parts { @moved_part(source) == piece }
+    }
 
     if @moved_part(part) is some(moved) { after.push(moved) }
   }
@@ -146,6 +182,12 @@ fn Splice.rewritten(self, reference: Reference, from: Index, to: Index) -> Refer
 // insertion. As in a copy, relative references keep their offsets and fixed ones keep their cells.
 pub fn Splice.inherited(self, pieces: [Piece], model: Index, lines: Span) -> List<Piece> {
   claim every piece in result { piece.area.span(@axis) == lines }
+  claim if are_apart(pieces) { agree(result) }
+  claim every piece in result {
+    any source in pieces {
+      piece.area.span(@axis.other()) == source.area.span(@axis.other())
+    }
+  }
 
   pieces.filter(piece => piece.area.span(@axis).has(model)).map(piece => Piece {
     area: piece.area.with_span(@axis, lines),
