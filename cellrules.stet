@@ -5,10 +5,13 @@
 
 pub module
 
+// The stricter `must not panic` would also ask for a proof of each caller's `value_at`.
+must only panic explicitly
+
 import ./core/conditions
 import ./core/grid
 import ./core/pastes { Paste, is_pasted }
-import ./core/pieces { Piece, covers, refers, rejoined }
+import ./core/pieces { Piece, agree, covers, lie_in, refers, rejoined }
 import ./core/references
 import ./core/rules { PlacedRule }
 import ./core/splices { Splice }
@@ -155,17 +158,26 @@ pub fn Sheet.insert(edit self, axis: Axis, at: Index, count: Index, inherit: Inh
   lines = Span(at, at + count)
   splice = Splice.insertion(axis, lines, size)
   model = inherit.line(at, size)
+  extent = @extent.with_lines(axis, size + count)
   for edit rule in @rules {
     spec before = rule.pieces
     var after = splice.apply(rule.pieces)
+    prove every piece in after {
+      piece.area.span(axis).end <= at or piece.area.span(axis).start >= at + count
+    }
+
     prove have_same_tests(before, after, @extent, axis, at, count)
     if model is some(line) { after.append(splice.inherited(rule.pieces, line, lines)) }
     prove have_same_tests(before, after, @extent, axis, at, count)
+    prove agree(after)
+    prove lie_in(after, extent)
+    prove every piece in after { rule.condition.fits(piece.references) }
     rule.pieces = rejoined(after)
     prove have_same_tests(before, rule.pieces, @extent, axis, at, count)
+    prove rule.is_valid(extent)
   }
 
-  @extent = @extent.with_lines(axis, size + count)
+  @extent = extent
 }
 
 // Removes `count` rows or columns, starting with the one at `at`. A reference to a removed cell is
@@ -248,6 +260,8 @@ fn Inherit.line(self, at: Index, size: Index) -> Index? {
 }
 
 fn Sheet.position(self, name: Str) -> Size fails Problem {
+  claim if succeeds { result < @rules.size }
+
   @rules.find_where(rule => rule.name == name) else fail :no_such_rule(name)
 }
 

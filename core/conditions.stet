@@ -1,5 +1,5 @@
 // The test that a rule makes of a cell.
-import ./grid { Cell, Extent }
+import ./grid { Area, Cell, Extent }
 import ./references { Reference }
 import ./values { Comparison, Value }
 
@@ -54,6 +54,8 @@ fn to_term(operand: Operand, edit references: List<Reference?>) -> Term {
 
 // Puts references back in the slots, which undoes `Test.of`.
 pub fn Test.conditions(self, references: [Reference?]) -> List<Condition> {
+  proved require @fits(references)
+
   @checks.map(check => Condition {
     subject: check.subject.operand(references),
     comparison: check.comparison,
@@ -62,10 +64,40 @@ pub fn Test.conditions(self, references: [Reference?]) -> List<Condition> {
 }
 
 fn Term.operand(self, references: [Reference?]) -> Operand {
+  proved require @fits(references)
+
   match self {
     :constant(value) => :constant(value)
     :slot(slot) => if references[slot] is some(reference) { :cell(reference) } else { :lost }
   }
+}
+
+// Lists the cells of `area` that pass.
+pub fn Test.passing(
+  self,
+  area: Area,
+  references: [Reference?],
+  extent: Extent,
+  value_at: fn(Cell) -> Value,
+) -> List<Cell> {
+  proved require @fits(references)
+
+  claim every cell: Cell {
+    result.has(cell) == (area.has(cell) and @is_met(cell, references, extent, value_at))
+  }
+
+  candidates = area.cells()
+  var passed = List<Cell>()
+  for at, candidate in candidates {
+    invariant every cell: Cell {
+      passed.has(cell)
+        == (candidates[..at].has(cell) and @is_met(cell, references, extent, value_at))
+    }
+
+    if @passes(candidate, references, extent, value_at) { passed.push(candidate) }
+  }
+
+  passed
 }
 
 // Whether `cell` passes. `value_at` is only asked about cells inside the grid.
@@ -76,6 +108,8 @@ pub fn Test.passes(
   extent: Extent,
   value_at: fn(Cell) -> Value,
 ) -> Bool {
+  proved require @fits(references)
+
   claim result == @is_met(cell, references, extent, value_at)
 
   match @needs {
@@ -91,6 +125,8 @@ fn Check.holds(
   extent: Extent,
   value_at: fn(Cell) -> Value,
 ) -> Bool {
+  proved require @subject.fits(references), @operand.fits(references)
+
   subject = @subject.value(cell, references, extent, value_at) else return false
   operand = @operand.value(cell, references, extent, value_at) else return false
   @comparison.holds(subject, operand)
@@ -103,10 +139,23 @@ fn Term.value(
   extent: Extent,
   value_at: fn(Cell) -> Value,
 ) -> Value? {
+  proved require @fits(references)
+
   match self {
     :constant(value) => value
     :slot(slot) => value_at(try (try references[slot]).target(cell, extent))
   }
+}
+
+// Whether there's a reference, or a lost one, for each of the test's slots.
+pub spec fn Test.fits(self, references: [Reference?]) -> Bool {
+  every check in @checks {
+    check.subject.fits(references) and check.operand.fits(references)
+  }
+}
+
+spec fn Term.fits(self, references: [Reference?]) -> Bool {
+  if self is :slot(slot) { slot < references.size } else { true }
 }
 
 // Whether this test, with `references` in its slots, reads as `conditions` do.

@@ -1,6 +1,6 @@
 // Copying the rules of one rectangle onto another.
 import ./grid { Area, Cell, Extent, Span }
-import ./pieces { Piece, agree, gives, lie_in }
+import ./pieces { Piece, agree, gives, has_references_of, lie_in }
 import ./references { Reference }
 
 // The two areas are the same size, and may overlap.
@@ -34,6 +34,7 @@ pub fn Paste.apply(self, pieces: [Piece]) -> List<Piece> {
   })
 
   claim if agree(pieces) { agree(result) }
+  claim has_references_of(result, pieces)
   claim every extent: Extent {
     if lie_in(pieces, extent) and extent.encloses(@destination) { lie_in(result, extent) }
   }
@@ -61,6 +62,9 @@ fn Paste.areas_after(self, area: Area) -> List<Area> {
 
 // Returns where a part of the source goes.
 fn Paste.moved(self, part: Area) -> Area {
+  require @source.rows.start <= part.rows.start, part.rows.end <= @source.rows.end
+  require @source.columns.start <= part.columns.start, part.columns.end <= @source.columns.end
+
   down = @destination.rows.start - @source.rows.start
   right = @destination.columns.start - @source.columns.start
   Area {

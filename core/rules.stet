@@ -39,7 +39,11 @@ pub fn PlacedRule.of(take rule: Rule) -> PlacedRule {
 
 // What's true of every rule in a grid of that size.
 pub spec fn PlacedRule.is_valid(self, extent: Extent) -> Bool {
-  are_apart(@pieces) and lie_in(@pieces, extent)
+  are_apart(@pieces) and lie_in(@pieces, extent) and @has_every_reference()
+}
+
+pub spec fn PlacedRule.has_every_reference(self) -> Bool {
+  every piece in @pieces { @condition.fits(piece.references) }
 }
 
 // Whether this is `rule` as it was given.
@@ -86,6 +90,8 @@ pub proof fn PlacedRule.matches_as_written(
 pub data Fragment { areas: List<Area>, conditions: List<Condition> }
 
 pub fn PlacedRule.fragments(self) -> List<Fragment> {
+  proved require @has_every_reference()
+
   var groups = Map<List<Reference?>, List<Area>>()
   for piece in @pieces { groups.get_or_insert(piece.references, []).push(piece.area) }
   groups.map((references, areas) => Fragment {
@@ -137,6 +143,8 @@ pub fn outcomes(
   extent: Extent,
   value_at: fn(Cell) -> Value,
 ) -> Map<Cell, Outcome> {
+  proved require every rule in rules { rule.has_every_reference() }
+
   claim every cell: Cell {
     if window.has(cell) {
       is_outcome(result.get(cell), rules, cell, extent, value_at)
@@ -236,6 +244,8 @@ fn PlacedRule.matching_cells(
   extent: Extent,
   value_at: fn(Cell) -> Value,
 ) -> List<Cell> {
+  proved require @has_every_reference()
+
   claim every cell: Cell {
     result.has(cell) == (window.has(cell) and @matches(cell, extent, value_at))
   }
@@ -250,9 +260,7 @@ fn PlacedRule.matching_cells(
     }
 
     visible = piece.area.overlap(window) else continue
-    cells.append(
-      visible.cells().filter(cell => @condition.passes(cell, piece.references, extent, value_at))
-    )
+    cells.append(@condition.passing(visible, piece.references, extent, value_at))
   }
 
   cells

@@ -21,8 +21,11 @@ pub fn Splice.removal(axis: Axis, lines: Span) -> Splice {
   Splice { axis, start: lines.start, end: lines.end, shift: -lines.size() }
 }
 
+// A line that a reference can point to, from anywhere in any grid.
+type Reach = Int where -max_lines <= it <= 2 * max_lines
+
 // Returns where a line goes, or none if it's removed.
-fn Splice.moved(self, line: Int) -> Int? {
+fn Splice.moved(self, line: Reach) -> Int? {
   if line < @start { line } else if line >= @end { line + @shift } else { none }
 }
 
@@ -47,6 +50,12 @@ pub spec fn Splice.keeps(self, before: [Piece], after: [Piece]) -> Bool {
   }
 }
 
+// Whether the lines of `area` that move stay inside the largest grid.
+pub spec fn Splice.has_room_for(self, area: Area) -> Bool {
+  lines = area.span(@axis)
+  lines.end < @end or (max(lines.start, @end) + @shift >= 0 and lines.end + @shift <= max_lines)
+}
+
 // Whether `after` is where some of the lines of `before` go.
 pub spec fn Splice.moves(self, before: Area, after: Area) -> Bool {
   from = before.span(@axis)
@@ -58,10 +67,14 @@ pub spec fn Splice.moves(self, before: Area, after: Area) -> Bool {
 
 // Returns the pieces that the surviving cells have after the edit.
 pub fn Splice.apply(self, pieces: [Piece]) -> List<Piece> {
+  proved require every piece in pieces { @has_room_for(piece.area) }
+
   claim @keeps(pieces, result)
   claim if are_apart(pieces) { agree(result) }
   claim every piece in result {
-    any source in pieces { @moves(source.area, piece.area) }
+    any source in pieces {
+      @moves(source.area, piece.area) and piece.references.size == source.references.size
+    }
   }
 
   @moved_parts(@uniform_parts(pieces))
@@ -85,6 +98,7 @@ fn Splice.uniform_parts(self, pieces: [Piece]) -> List<Piece> {
 
 fn Splice.moved_parts(self, parts: [Piece]) -> List<Piece> {
   proved require every part in parts { @is_uniform(part.area.span(@axis), part.references) }
+  proved require every part in parts { @has_room_for(part.area) }
 
   claim @keeps(parts, result)
   claim every piece in result {
@@ -139,7 +153,7 @@ spec fn Splice.moves_as_one(self, start: Int, end: Int) -> Bool {
 
 // Moves a uniform piece, whose first line can speak for the rest.
 fn Splice.moved_part(self, part: Piece) -> Piece? {
-  proved require @is_uniform(part.area.span(@axis), part.references)
+  proved require @is_uniform(part.area.span(@axis), part.references), @has_room_for(part.area)
 
   claim every cell: Cell, moved: Cell {
     if @sends(cell, moved) {
@@ -186,6 +200,7 @@ pub fn Splice.inherited(self, pieces: [Piece], model: Index, lines: Span) -> Lis
   claim every piece in result {
     any source in pieces {
       piece.area.span(@axis.other()) == source.area.span(@axis.other())
+        and piece.references.size == source.references.size
     }
   }
 
