@@ -1,4 +1,9 @@
 import cellrules { Area, Cell, Condition, Fragment, Operand, Reference, Rule, Sheet, Span, Value }
+import random { Rng }
+
+pub fn pick<T: Copy>(edit rng: Rng, choices: [T]) -> T {
+  rng.choice(choices) else panic("no choices")
+}
 
 pub fn area(top: Int, bottom: Int, left: Int, right: Int) -> Area {
   Area { rows: Span(top, bottom), columns: Span(left, right) }

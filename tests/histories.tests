@@ -4,10 +4,8 @@ import cellrules {
   Sheet, Span, Value,
 }
 import random { Rng }
-import ./helpers { area, setter, sheet_of }
+import ./helpers { area, pick, setter, sheet_of }
 import ./model { Model, is_in }
-
-fn pick<T: Copy>(edit rng: Rng, choices: [T]) -> T { rng.choice(choices) else panic("no choices") }
 
 fn random_span(edit rng: Rng, size: Int) -> Span {
   a = rng.below(size + 1)

@@ -1,16 +1,18 @@
-import cellrules { Axis, Cell, Index, Inherit, Offset, Problem, Sheet, max_lines }
+import cellrules { Area, Axis, Cell, Index, Inherit, Offset, Problem, Sheet, max_lines }
 import ./helpers { area, column_testing, fixed_row, fragment, rows_away }
 
 type Step =
   | insert(Axis, Index, Index, Inherit)
   | remove(Axis, Index, Index)
   | copy_rows(Index, Index, Index)
+  | copy_cells(Area, Cell)
 
 fn Step.take_on(self, edit sheet: Sheet) {
   match self {
     :insert(axis, at, count, inherit) => sheet.insert(axis, at, count, inherit)
     :remove(axis, at, count) => sheet.remove(axis, at, count)
     :copy_rows(from, count, to) => sheet.copy_lines(:rows, from, count, to)
+    :copy_cells(source, to) => sheet.copy_cells(source, to)
   }
 }
 
