@@ -11,7 +11,7 @@ must only panic explicitly
 import ./core/conditions
 import ./core/grid
 import ./core/pastes { Paste, is_pasted }
-import ./core/pieces { Piece, agree, covers, lie_in, refers, rejoined }
+import ./core/pieces { Piece, agree, covers, lie_in, looks_past, refers, rejoined }
 import ./core/references
 import ./core/rules { PlacedRule }
 import ./core/splices { Splice }
@@ -151,6 +151,12 @@ pub fn Sheet.insert(edit self, axis: Axis, at: Index, count: Index, inherit: Inh
     identical(self, old self)
   }
 
+  claim if succeeds {
+    every i, rule in old @rules {
+      sees_only_past_edge(rule.pieces, @rules[i].pieces, old @extent, axis, at, count)
+    }
+  }
+
   size = @extent.lines(axis)
   if at > size { fail :outside_grid }
   if count > max_lines - size { fail :too_many_lines }
@@ -167,13 +173,16 @@ pub fn Sheet.insert(edit self, axis: Axis, at: Index, count: Index, inherit: Inh
     }
 
     prove have_same_tests(before, after, @extent, axis, at, count)
+    prove sees_only_past_edge(before, after, @extent, axis, at, count)
     if model is some(line) { after.append(splice.inherited(rule.pieces, line, lines)) }
     prove have_same_tests(before, after, @extent, axis, at, count)
+    prove sees_only_past_edge(before, after, @extent, axis, at, count)
     prove agree(after)
     prove lie_in(after, extent)
     prove every piece in after { rule.condition.fits(piece.references) }
     rule.pieces = rejoined(after)
     prove have_same_tests(before, rule.pieces, @extent, axis, at, count)
+    prove sees_only_past_edge(before, rule.pieces, @extent, axis, at, count)
     prove rule.is_valid(extent)
   }
 
@@ -369,8 +378,28 @@ spec fn have_same_tests(
   }
 }
 
+// Whether a cell of the smaller grid only refers to one of the new cells if those are at an edge,
+// and it used to look past that edge.
+spec fn sees_only_past_edge(
+  smaller: [Piece],
+  larger: [Piece],
+  extent: Extent,
+  axis: Axis,
+  at: Int,
+  count: Int,
+) -> Bool {
+  every cell: Cell, pushed: Cell, slot: Size, target: Cell {
+    if extent.has(cell)
+        and is_pushed(cell, pushed, axis, at, count)
+        and refers(larger, pushed, slot, target)
+        and at <= target.line(axis) < at + count {
+      looks_past(smaller, cell, extent, axis, at)
+    }
+  }
+}
+
 // Whether `cell` is at `pushed` once there are `count` more lines at `at`.
-spec fn is_pushed(cell: Cell, pushed: Cell, axis: Axis, at: Int, count: Int) -> Bool {
+internal spec fn is_pushed(cell: Cell, pushed: Cell, axis: Axis, at: Int, count: Int) -> Bool {
   match axis {
     :rows => pushed.column == cell.column
       and pushed.row == cell.row + if cell.row < at { 0 } else { count }

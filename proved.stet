@@ -1,7 +1,8 @@
 // This file is only here for its proofs, and the package's users can't import it.
-import ./cellrules { Area, Cell, Extent, Outcome, Rule, Sheet, Value }
+import ./cellrules { Area, Axis, Cell, Extent, Index, Inherit, Outcome, Rule, Sheet, Value }
 import ./core/pieces { rejoined }
 import ./core/rules { PlacedRule }
+import ./laws/moving { Resolved }
 import ./laws/written
 
 // A function that takes a closure is proved for the closures that it's given. This one can hold any
@@ -42,6 +43,52 @@ pub fn rules_resolve_as_written(
   values: Map<Cell, Value>,
 ) -> Map<Cell, Outcome> {
   written.rules_resolve_as_written(extent, rules, window, cell => values.get(cell) else :blank)
+}
+
+pub fn insertion_keeps_outcomes(
+  sheet: Sheet,
+  axis: Axis,
+  at: Index,
+  count: Index,
+  inherit: Inherit,
+  old_window: Area,
+  new_window: Area,
+  old_values: Map<Cell, Value>,
+  new_values: Map<Cell, Value>,
+) -> Resolved {
+  moving.insertion_keeps_outcomes(
+    sheet,
+    axis,
+    at,
+    count,
+    inherit,
+    old_window,
+    new_window,
+    cell => old_values.get(cell) else :blank,
+    cell => new_values.get(cell) else :blank,
+  )
+}
+
+pub fn removal_keeps_outcomes(
+  sheet: Sheet,
+  axis: Axis,
+  at: Index,
+  count: Index,
+  old_window: Area,
+  new_window: Area,
+  old_values: Map<Cell, Value>,
+  new_values: Map<Cell, Value>,
+) -> Resolved {
+  moving.removal_keeps_outcomes(
+    sheet,
+    axis,
+    at,
+    count,
+    old_window,
+    new_window,
+    cell => old_values.get(cell) else :blank,
+    cell => new_values.get(cell) else :blank,
+  )
 }
 
 // A rule matches if any of its pieces does, so a cell in two of them would get two chances.

@@ -267,12 +267,24 @@ spec fn Term.meaning(
 ) -> Value? {
   match self {
     :constant(value) => value
-    :slot(slot) => if slot < references.size
-        and references[slot] is some(reference)
-        and reference.target(cell, extent) is some(target) {
-      value_at(target)
-    } else {
-      none
-    }
+    :slot(slot) => slot_value(references, slot, cell, extent, value_at)
+  }
+}
+
+pub spec fn slot_value(
+  references: [Reference?],
+  slot: Size,
+  cell: Cell,
+  extent: Extent,
+  value_at: fn(Cell) -> Value,
+) -> Value? {
+  value_at(try slot_target(references, slot, cell, extent))
+}
+
+pub spec fn slot_target(references: [Reference?], slot: Size, cell: Cell, extent: Extent) -> Cell? {
+  if slot < references.size and references[slot] is some(reference) {
+    reference.target(cell, extent)
+  } else {
+    none
   }
 }

@@ -69,6 +69,28 @@ pub spec fn leads(references: [Reference?], cell: Cell, slot: Size, target: Cell
   slot < references.size and references[slot] is some(reference) and reference.leads(cell, target)
 }
 
+// Whether the region covers `cell`, and a reference points from there to `line` of `axis`, which
+// may be outside the grid.
+pub spec fn points_to(pieces: [Piece], cell: Cell, axis: Axis, line: Int) -> Bool {
+  any piece in pieces {
+    piece.area.has(cell) and has_line(piece.references, cell, axis, line)
+  }
+}
+
+pub spec fn has_line(references: [Reference?], cell: Cell, axis: Axis, line: Int) -> Bool {
+  any slot in references {
+    slot is some(reference) and reference.coordinate(axis).line(cell.line(axis)) == line
+  }
+}
+
+// Whether `at` is an edge of the grid, and a reference from `cell` points past that edge.
+pub spec fn looks_past(pieces: [Piece], cell: Cell, extent: Extent, axis: Axis, at: Int) -> Bool {
+  any line: Int {
+    points_to(pieces, cell, axis, line)
+      and ((at == 0 and line < 0) or (at == extent.lines(axis) and line >= at))
+  }
+}
+
 // Returns the same region in its one standard form: each row is divided into the widest runs that
 // have the same references, and equal runs in neighboring rows are joined. Only joining the pieces
 // as they come would get stuck on shapes such as a pinwheel, so they're first cut into bands.

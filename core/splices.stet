@@ -1,6 +1,8 @@
 // Inserting and removing lines, so that each cell's test keeps the cells that it refers to.
 import ./grid { Area, Axis, Cell, Index, Span, max_lines }
-import ./pieces { Piece, agree, are_apart, covers, leads, meet_only_themselves, refers }
+import ./pieces {
+  Piece, agree, are_apart, covers, has_line, leads, meet_only_themselves, points_to, refers,
+}
 import ./references { Coordinate, Offset, Reference }
 
 // Where an edit sends each line of one axis. Lines before `start` stay, those from `end` on move by
@@ -50,6 +52,21 @@ pub spec fn Splice.keeps(self, before: [Piece], after: [Piece]) -> Bool {
   }
 }
 
+// Whether each surviving cell only refers to lines that it pointed to before, in the grid or not.
+pub spec fn Splice.adds_no_target(self, before: [Piece], after: [Piece]) -> Bool {
+  every cell: Cell, moved: Cell, slot: Size, target: Cell {
+    if @sends(cell, moved) and refers(after, moved, slot, target) {
+      @origin(target) is some(line) and points_to(before, cell, @axis, line)
+    }
+  }
+}
+
+// The line that's sent to `cell`'s, or none if no line is.
+spec fn Splice.origin(self, cell: Cell) -> Int? {
+  line = cell.line(@axis)
+  if line < @start { line } else if line - @shift >= @end { line - @shift } else { none }
+}
+
 // Whether the lines of `area` that move stay inside the largest grid.
 pub spec fn Splice.has_room_for(self, area: Area) -> Bool {
   lines = area.span(@axis)
@@ -70,6 +87,7 @@ pub fn Splice.apply(self, pieces: [Piece]) -> List<Piece> {
   proved require every piece in pieces { @has_room_for(piece.area) }
 
   claim @keeps(pieces, result)
+  claim @adds_no_target(pieces, result)
   claim if are_apart(pieces) { agree(result) }
   claim every piece in result {
     any source in pieces {
@@ -101,6 +119,7 @@ fn Splice.moved_parts(self, parts: [Piece]) -> List<Piece> {
   proved require every part in parts { @has_room_for(part.area) }
 
   claim @keeps(parts, result)
+  claim @adds_no_target(parts, result)
   claim every piece in result {
     any part in parts { @moved_part(part) == piece }
   }
@@ -110,6 +129,7 @@ fn Splice.moved_parts(self, parts: [Piece]) -> List<Piece> {
   var after = List<Piece>()
   for at, part in parts {
     invariant @keeps(parts[..at], after)
+    invariant @adds_no_target(parts, after)
     invariant every piece in after {
       any source in parts { @moved_part(source) == piece }
     }
@@ -168,6 +188,15 @@ fn Splice.moved_part(self, part: Piece) -> Piece? {
         and @sends(target, moved_target) {
       leads(after.references, moved, slot, moved_target)
         == leads(part.references, cell, slot, target)
+    }
+  }
+
+  claim every cell: Cell, moved: Cell, slot: Size, target: Cell {
+    if result is some(after)
+        and part.area.has(cell)
+        and @sends(cell, moved)
+        and leads(after.references, moved, slot, target) {
+      @origin(target) is some(line) and has_line(part.references, cell, @axis, line)
     }
   }
 
