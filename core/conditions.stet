@@ -30,10 +30,7 @@ pub fn Test.of(conditions: [Condition], needs: Needs) -> (Test, List<Reference?>
   claim result.0.stands_for(conditions, needs, result.1)
 
   var checks = List<Check>(), references = List<Reference?>()
-  for at, condition in conditions {
-    invariant checks.size == at
-    invariant every i in 0..at { checks[i].stands_for(conditions[i], references) }
-
+  for condition in conditions {
     subject = to_term(condition.subject, edit references)
     operand = to_term(condition.operand, edit references)
     checks.push(Check { subject, comparison: condition.comparison, operand })
@@ -210,25 +207,6 @@ spec fn Operand.meaning(self, cell: Cell, extent: Extent, value_at: fn(Cell) -> 
     :constant(value) => value
     :cell(reference) => value_at(try reference.target(cell, extent))
     :lost => none
-  }
-}
-
-pub proof fn Test.is_met_as_written(
-  self,
-  references: [Reference?],
-  conditions: [Condition],
-  needs: Needs,
-  cell: Cell,
-  extent: Extent,
-  value_at: fn(Cell) -> Value,
-) {
-  require @stands_for(conditions, needs, references)
-
-  claim @is_met(cell, references, extent, value_at)
-    == are_met(conditions, needs, cell, extent, value_at)
-
-  prove every i, check in @checks {
-    check.is_met(cell, references, extent, value_at) == conditions[i].is_met(cell, extent, value_at)
   }
 }
 

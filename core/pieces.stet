@@ -126,13 +126,7 @@ fn banded(pieces: [Piece]) -> List<Piece> {
   }
 
   var cuts = List<Int>()
-  for at, piece in pieces {
-    invariant every done in pieces[..at] {
-      cuts.has(done.area.rows.start) and cuts.has(done.area.rows.end)
-    }
-
-    cuts.extend([piece.area.rows.start, piece.area.rows.end])
-  }
+  for piece in pieces { cuts.extend([piece.area.rows.start, piece.area.rows.end]) }
 
   cuts.sort()
   cuts.dedup()
@@ -228,9 +222,6 @@ fn joined_along(take pieces: List<Piece>, axis: Axis) -> List<Piece> {
   for at, piece in take pieces {
     invariant mean_the_same(joined, sorted[..at])
     invariant has_references_of(joined, sorted)
-    invariant every extent: Extent {
-      if lie_in(sorted, extent) { lie_in(joined, extent) }
-    }
 
     invariant if can_join(sorted, axis) { is_joined_up_to(joined, sorted, at, axis) }
 

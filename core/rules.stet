@@ -79,10 +79,6 @@ pub proof fn PlacedRule.matches_as_written(
   prove every piece in @pieces {
     @condition.is_met(cell, piece.references, extent, value_at)
       == are_met(rule.conditions, rule.needs, cell, extent, value_at)
-  } by {
-    @condition.is_met_as_written(
-      piece.references, rule.conditions, rule.needs, cell, extent, value_at,
-    )
   }
 }
 

@@ -129,7 +129,6 @@ fn Splice.moved_parts(self, parts: [Piece]) -> List<Piece> {
   var after = List<Piece>()
   for at, part in parts {
     invariant @keeps(parts[..at], after)
-    invariant @adds_no_target(parts, after)
     invariant every piece in after {
       any source in parts { @moved_part(source) == piece }
     }

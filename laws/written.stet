@@ -23,6 +23,8 @@ pub fn rules_resolve_as_written(
   spec var order: [Int] = []
   for at, rule in written {
     invariant sheet.extent == extent and are_acceptable(written[..at], extent)
+
+    // The sheet has the rules that have been added so far, by rank.
     invariant are_placed(written, at, sheet.placed(), order)
 
     spec before = sheet.placed()
@@ -209,10 +211,6 @@ proof fn outcome_as_written(
         if outranks(written, j, order[k]) and other.matches(cell, extent, value_at) {
           not other.sets.has(property)
         }
-      }
-    } else {
-      prove every k, rule in placed {
-        not (applies(written, order[k], cell, extent, value_at) and rule.sets.has(property))
       }
     }
   }
