@@ -140,8 +140,15 @@ fn Term.value(
 
   match self {
     :constant(value) => value
-    :slot(slot) => value_at(try (try references[slot]).target(cell, extent))
+    :slot(slot) => value_at(try target_of(references, slot, cell, extent))
   }
+}
+
+// This takes no closure, so that its index is proved once, and not for each caller's `value_at`.
+fn target_of(references: [Reference?], slot: Size, cell: Cell, extent: Extent) -> Cell? {
+  proved require slot < references.size
+
+  (try references[slot]).target(cell, extent)
 }
 
 // Whether there's a reference, or a lost one, for each of the test's slots.
