@@ -15,6 +15,9 @@ SPEC.md is silent on these. Each has the answer that the package gives today.
 5. Rejoining fragments changes no cell's result.
 6. Fragments of a rule that have come to mean the same thing are one fragment again after every edit.
 7. A call that's refused changes nothing.
+8. If the values move with their cells, inserting or removing lines leaves each other cell with the same properties from the same rules, unless its test referred to a removed cell, or past the edge at which lines were inserted.
+9. No cell is in two rectangles of one rule, and no rectangle reaches outside the grid.
+10. Only inserting and removing lines change the grid's size.
 
 ## Other rules that a user would notice
 - An inserted line gets the offsets that its neighbor had just before the insertion. So it also inherits an offset that an earlier edit stretched, or a lost reference.

@@ -80,18 +80,32 @@ The last is the worst shape, since rejoining it takes time and memory in the squ
 
 ## What's proved
 These hold for every call that returns, given a `value_at` that only looks values up.
-- Each property of a cell in the window comes from the highest-priority matching rule that sets it and hasn't been stopped, and names that rule. No such property is left out. What each comparison means is only tested, and so is that a rule's conditions are stored as they were written.
-- A rule covers just the rectangles that it was added with. Adding, removing or reprioritizing it leaves the other rules as they were.
-- After an insertion, each existing cell is covered by the same rules, and each of its references leads to the same existing cell. One that led to no cell still leads to no existing cell.
-- After a removal, the same is true of the cells that remain. So a reference to a removed cell doesn't land on another.
+
+**Resolving**
+- Each property of a cell in the window comes from the highest-priority matching rule that sets it and hasn't been stopped, and names that rule. No such property is left out.
+- That holds of the rules as you wrote them, with their rectangles, conditions and `needs`, and with a tie going to the rule that was added first (laws/written.stet).
+- Each comparison means what's said above. Numbers are ordered by size, texts by the first byte that differs, and `:contains` finds a text anywhere in another.
+- No cell is in two of a rule's rectangles, and each rectangle is inside the grid.
+
+**Editing**
+- Adding, removing or reprioritizing a rule leaves the other rules, and the grid's size, as they were.
+- After an insertion or a removal, each cell that was there and still is has the same rules, and each of its references leads to the same one of those cells. So a reference to a removed cell doesn't land on another.
+- If you move the values with their cells, each of those cells gets the same properties from the same rules as before (laws/moving.stet). There are two exceptions: one of the cell's tests referred to a removed cell, or it looked past the edge at which the lines were inserted.
 - After a copy, each destination cell has just the rules and references that its original had, and every other cell keeps its own.
 - Rejoining changes no cell's references, and so no rule's matches.
 - A change is refused exactly for the reasons above, and then changes nothing.
 
+**Panics**
+- No index, range or sum in the package can fail, at any size, and it never calls `panic`. That doesn't cover your `value_at`, a bad `Span` or position of yours, or running out of memory, as `resolve` would if rules covered billions of cells of one window.
+- Your program's first release repeats the proofs that this needs, which takes about a minute.
+
+The proofs take a few one-line definitions as given, such as which cells an `Area` has. Those are tested.
+
 ## What's only tested
-Random histories of edits are compared with a cell-by-cell model after each step. That's what checks:
+Random histories of edits on small grids are compared with a cell-by-cell model after each step. On grids of up to the largest size, random edits are checked at cells near the rectangles' edges. That's what checks:
 - which rules and references inserted lines get
 - that a reference stays fixed or relative, becomes `:lost` when it should, and where it points while that's outside the grid
-- that rejoining is complete, that a rule's rectangles never overlap, and what `fragments` returns
+- that rejoining is complete (on small grids), and what `fragments` and `rule_names` return
+- that `value_at` is only asked about cells in the grid
 
-That no call panics is tested too, up to the largest sizes. A few indexes and ranges are checked at run time.
+Examples check which `Problem` a refused call fails with. slow/user.sh adds the package to a new program and releases the example above. `stet test` doesn't run it, so run it after a change to the code.
