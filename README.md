@@ -71,12 +71,13 @@ A call fails with a `Problem` if it edits outside the grid, makes the grid too l
 
 | Sheet | A window of 60 by 30 | An edit |
 |-|-:|-:|
-| 10,000 rules | 0.8 ms | 1.5 ms |
-| One rule, split by 5,000 insertions | 0.2 ms | 1.5 ms |
-| One rule, on 100,000 scattered cells | 0.3 ms | 40 ms |
-| One rule, on 500 tall bars that all end on different rows | 0.1 ms | 50 ms |
+| 10,000 rules | 0.9 ms | 2 ms |
+| One rule, split by 5,000 insertions | 0.1 ms | 2 ms |
+| One rule, on 100,000 scattered cells | 0.2 ms | 50 ms |
+| One rule, on 500 tall bars that all end on different rows | 0.1 ms | 6 ms |
+| One rule, on 499 whole columns and 10,000 cells | 0.1 ms | 13 ms |
 
-The last is the worst shape, since rejoining it takes time and memory in the square of the number of bars.
+An edit's time and memory grow a little faster than the number of rectangles, whatever their shape. `add_rule` also pays for each place where two of the given areas cross, so 2,000 tall ones across 2,000 wide ones take 0.4 s. And it looks through the other rules, so adding 10,000 takes 0.1 s in all, and 40,000 take 4 s.
 
 ## What's proved
 These hold for every call that returns, given a `value_at` that only looks values up.
@@ -108,4 +109,4 @@ Random histories of edits on small grids are compared with a cell-by-cell model 
 - that rejoining is complete (on small grids), and what `fragments` and `rule_names` return
 - that `value_at` is only asked about cells in the grid
 
-Examples check which `Problem` a refused call fails with. slow/user.sh adds the package to a new program and releases the example above. `stet test` doesn't run it, so run it after a change to the code.
+Drawn rules of 2,400 rectangles are edited under a limit on memory, and test/largest.stet edits rules of 50,000 under one on time too. Examples check which `Problem` a refused call fails with. slow/user.sh adds the package to a new program and releases the example above. `stet test` doesn't run it, so run it after a change to the code.

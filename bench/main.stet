@@ -55,6 +55,17 @@ fn tall_bars() -> Sheet {
   sheet
 }
 
+fn stripes_and_cells() -> Sheet {
+  stripes = List.filled_by(columns / 2 - 1, n => {
+    Area { rows: Span(0, rows), columns: Span(2 * n + 2, 2 * n + 3) }
+  })
+
+  cells = List.filled_by(10_000, n => Area { rows: Span(2 * n, 2 * n + 1), columns: Span(0, 1) })
+  var sheet = Sheet(rows, columns)
+  sheet.add_rule(rising("rule", stripes + cells))
+  sheet
+}
+
 fn timed<E>(label: Str, runs: Int, work: fn() fails E) fails E {
   start = Clock.monotonic()
   for _ in 0..runs { work() }
@@ -80,4 +91,5 @@ fn main() {
   measure("One rule, split by 5,000 insertions", many_insertions())
   measure("One rule, on 100,000 scattered cells", scattered_cells())
   measure("One rule, on 500 tall bars", tall_bars())
+  measure("One rule, on 499 whole columns and 10,000 cells", stripes_and_cells())
 }

@@ -1,7 +1,8 @@
 // Where a rule applies. Its region is a list of pieces, which say what its references are in each
 // part.
-import ./grid { Area, Axis, Cell, Extent, Span }
+import ./grid { Area, Axis, Cell, Extent, Index, Span }
 import ./references { Reference }
+import ./shadows { Shadow }
 
 // A rectangle in which the rule's test has the same references. There's one for each of the test's
 // slots, and none stands for a lost one.
@@ -50,6 +51,10 @@ pub spec fn agree(pieces: [Piece]) -> Bool {
   }
 }
 
+spec fn have_cells(pieces: [Piece]) -> Bool {
+  every piece in pieces { not piece.area.is_empty() }
+}
+
 pub spec fn lie_in(pieces: [Piece], extent: Extent) -> Bool {
   every piece in pieces { extent.encloses(piece.area) }
 }
@@ -93,7 +98,7 @@ pub spec fn looks_past(pieces: [Piece], cell: Cell, extent: Extent, axis: Axis, 
 
 // Returns the same region in its one standard form: each row is divided into the widest runs that
 // have the same references, and equal runs in neighboring rows are joined. Only joining the pieces
-// as they come would get stuck on shapes such as a pinwheel, so they're first cut into bands.
+// as they come would get stuck on shapes such as a pinwheel, so they're cut up first.
 // Pieces may overlap if they have the same references.
 pub fn rejoined(take pieces: List<Piece>) -> List<Piece> {
   claim mean_the_same(result, old pieces)
@@ -110,31 +115,201 @@ pub fn rejoined(take pieces: List<Piece>) -> List<Piece> {
 
   pieces.retain(piece => not piece.area.is_empty())
   if pieces.size <= 1 { return pieces }
-  joined_along(joined_along(banded(pieces), :columns), :rows)
+  cuts = row_edges(pieces)
+  joined = joined_along(widest_runs(pieces, cuts), :rows)
+  proof is_within(joined, old pieces)
+  joined
+}
+
+// What's true of the pieces' cells is true of the pieces, so long as each has a cell.
+proof fn is_within(part: [Piece], whole: [Piece]) {
+  require have_cells(part)
+  require every cell: Cell, references: List<Reference?> {
+    if gives(part, cell, references) { gives(whole, cell, references) }
+  }
+
+  claim has_references_of(part, whole)
+  claim if agree(whole) { agree(part) }
+  claim every extent: Extent {
+    if lie_in(whole, extent) { lie_in(part, extent) }
+  }
+
+  prove every piece in part {
+    gives(
+      whole,
+      Cell { row: piece.area.rows.end - 1, column: piece.area.columns.end - 1 },
+      piece.references,
+    )
+  }
+}
+
+// Returns pieces that are each as wide as they can be in all of their rows.
+//
+// Cutting them all into bands does that, but cuts a tall piece at the edges of every other, however
+// far to the side. Where that's too many cuts, the pieces that need none are set aside, and the
+// rest are dealt with half of the rows at a time. So a piece is cut about twice for each halving.
+fn widest_runs(pieces: [Piece], cuts: [Index]) -> List<Piece> {
+  proved require have_cells(pieces), are_edges(cuts, pieces)
+  decreases cuts.size
+
+  claim mean_the_same(result, pieces)
+  claim have_cells(result)
+  claim if agree(pieces) { meet_only_themselves(result) }
+
+  if cuts.size <= 2 or has_few_bands(pieces, cuts) {
+    return joined_along(banded(pieces, cuts), :columns)
+  }
+
+  (finished, rest) = set_aside(pieces, cuts)
+  middle = cuts.size / 2
+
+  // allow(deep-input): Each level halves the cuts, so there are fewer than 60.
+  above = widest_runs(clipped(rest, cuts, 0, middle), cuts[..middle + 1])
+
+  // allow(deep-input): As above.
+  below = widest_runs(clipped(rest, cuts, middle, cuts.size - 1), cuts[middle..])
+
+  spec upper = Span(cuts[0], cuts[middle])
+  spec lower = Span(cuts[middle], cuts[cuts.size - 1])
+  prove is_clipped(above, rest, upper) and is_clipped(below, rest, lower)
+  prove every cell: Cell, references: List<Reference?> {
+    gives(rest, cell, references)
+      == (gives(above, cell, references) or gives(below, cell, references))
+  }
+
+  prove if agree(pieces) { meet_only_themselves(finished + above + below) } by {
+    prove meet_only_themselves(above) and meet_only_themselves(below)
+    halves_stay_apart(finished, rest, above, below, upper, lower)
+  }
+
+  finished + above + below
+}
+
+proof fn halves_stay_apart(
+  finished: [Piece],
+  rest: [Piece],
+  above: [Piece],
+  below: [Piece],
+  upper: Span,
+  lower: Span,
+) {
+  require meet_only_themselves(finished), meet_only_themselves(above), meet_only_themselves(below)
+  require never_meet(finished, rest), upper.end <= lower.start
+  require is_clipped(above, rest, upper), is_clipped(below, rest, lower)
+
+  claim meet_only_themselves(finished + above + below)
+
+  prove every piece in above {
+    every cell: Cell {
+      if piece.area.has(cell) { upper.has(cell.row) and gives(rest, cell, piece.references) }
+    }
+  }
+
+  prove every piece in below {
+    every cell: Cell {
+      if piece.area.has(cell) { lower.has(cell.row) and gives(rest, cell, piece.references) }
+    }
+  }
+
+  prove never_meet(above, below)
+  prove never_meet(finished, above)
+  prove never_meet(finished, below)
+}
+
+spec fn never_meet(some_pieces: [Piece], others: [Piece]) -> Bool {
+  every a in some_pieces {
+    every b in others { not a.area.meets(b.area) }
+  }
+}
+
+// Whether `part` is what `whole` has in `rows`.
+spec fn is_clipped(part: [Piece], whole: [Piece], rows: Span) -> Bool {
+  every cell: Cell, references: List<Reference?> {
+    gives(part, cell, references) == (rows.has(cell.row) and gives(whole, cell, references))
+  }
+}
+
+// Joins the pieces that reach from the first cut to the last. Returns those of them that touch no
+// shorter piece, and then all the other pieces.
+fn set_aside(pieces: [Piece], cuts: [Index]) -> (List<Piece>, List<Piece>) {
+  proved require cuts.size > 0, have_cells(pieces), are_edges(cuts, pieces)
+
+  claim mean_the_same(result.0 + result.1, pieces)
+  claim have_cells(result.0) and have_cells(result.1) and are_edges(cuts, result.1)
+  claim if agree(pieces) {
+    meet_only_themselves(result.0) and never_meet(result.0, result.1) and agree(result.1)
+  }
+
+  rows = Span(cuts[0], cuts[cuts.size - 1])
+  tall = joined_along(pieces.filter(piece => piece.area.rows == rows), :columns)
+  short = pieces.filter(piece => piece.area.rows != rows)
+  shadow = Shadow.of(short.map(piece => piece.area.columns))
+  finished = tall.filter(piece => not shadow.touches(piece.area.columns))
+
+  prove if agree(pieces) { meet_only_themselves(tall) }
+  prove every piece in short { shadow.hides(piece.area.columns) }
+  prove never_meet(finished, short)
+
+  rest = short + tall.filter(piece => shadow.touches(piece.area.columns))
+  prove mean_the_same(finished + rest, pieces)
+  proof is_within(rest, pieces)
+  (finished, rest)
+}
+
+// Lists the rows at which a piece starts or ends, in order.
+fn row_edges(pieces: [Piece]) -> List<Index> {
+  claim are_edges(result, pieces)
+
+  var edges = List<Index>()
+  for piece in pieces { edges.extend([piece.area.rows.start, piece.area.rows.end]) }
+
+  edges.sort()
+  edges.dedup()
+  edges
+}
+
+spec fn are_edges(cuts: [Int], pieces: [Piece]) -> Bool {
+  cuts.is_sorted() and every piece in pieces {
+    cuts.has(piece.area.rows.start) and cuts.has(piece.area.rows.end)
+  }
+}
+
+// Whether `banded` would make no more than four bands for each piece. Only the speed depends on it.
+fn has_few_bands(pieces: [Piece], cuts: [Int]) -> Bool {
+  var spare = 4 * pieces.size
+  for piece in pieces {
+    rows = piece.area.rows
+    bands =
+      cuts[cuts.partition_point(cut => cut < rows.start)..].partition_point(cut => cut < rows.end)
+    if bands > spare { return false }
+    spare -= bands
+  }
+
+  true
+}
+
+// Returns the parts of the pieces that are between two of the cuts.
+fn clipped(pieces: [Piece], cuts: [Index], first: Size, last: Size) -> List<Piece> {
+  proved require first <= last < cuts.size, are_edges(cuts, pieces)
+
+  claim is_clipped(result, pieces, Span(cuts[first], cuts[last]))
+  claim if agree(pieces) { agree(result) }
+  claim have_cells(result) and are_edges(cuts[first..last + 1], result)
+
+  rows = Span(cuts[first], cuts[last])
+  pieces.filter_map(piece => Piece {
+    ..piece,
+    area: try piece.area.overlap(piece.area.with_span(:rows, rows)),
+  })
 }
 
 // Cuts pieces so that any two have either the same rows or none in common.
-fn banded(pieces: [Piece]) -> List<Piece> {
+fn banded(pieces: [Piece], cuts: [Int]) -> List<Piece> {
+  proved require have_cells(pieces), are_edges(cuts, pieces)
+
   claim mean_the_same(result, pieces)
-  claim has_references_of(result, pieces)
-  claim every extent: Extent {
-    if lie_in(pieces, extent) { lie_in(result, extent) }
-  }
-
-  claim if agree(pieces) and every piece in pieces { not piece.area.is_empty() } {
-    can_join(result, :columns)
-  }
-
-  var cuts = List<Int>()
-  for piece in pieces { cuts.extend([piece.area.rows.start, piece.area.rows.end]) }
-
-  cuts.sort()
-  cuts.dedup()
-
-  prove cuts.is_sorted()
-  prove every piece in pieces {
-    cuts.has(piece.area.rows.start) and cuts.has(piece.area.rows.end)
-  }
+  claim have_cells(result)
+  claim if agree(pieces) { can_join(result, :columns) }
 
   bands = pieces.flat_map(piece => piece.split(:rows, cuts))
   prove every band in bands {
@@ -201,14 +376,9 @@ spec fn Piece.is_no_later(self, other: Piece, axis: Axis) -> Bool {
 // Joins pieces that continue each other along `axis`.
 fn joined_along(take pieces: List<Piece>, axis: Axis) -> List<Piece> {
   claim mean_the_same(result, old pieces)
-  claim has_references_of(result, old pieces)
-  claim every extent: Extent {
-    if lie_in(old pieces, extent) { lie_in(result, extent) }
-  }
-
-  claim if can_join(old pieces, axis) {
-    are_apart(result) and every piece in result { not piece.area.is_empty() }
-  }
+  claim if have_cells(old pieces) { have_cells(result) }
+  claim line_up_with(result, old pieces, axis)
+  claim if can_join(old pieces, axis) { are_apart(result) }
 
   pieces.sort_by(piece => {
     across = piece.area.span(axis.other())
@@ -221,7 +391,8 @@ fn joined_along(take pieces: List<Piece>, axis: Axis) -> List<Piece> {
   prove if can_join(old pieces, axis) { can_join(sorted, axis) }
   for at, piece in take pieces {
     invariant mean_the_same(joined, sorted[..at])
-    invariant has_references_of(joined, sorted)
+    invariant if have_cells(sorted) { have_cells(joined) }
+    invariant line_up_with(joined, sorted, axis)
 
     invariant if can_join(sorted, axis) { is_joined_up_to(joined, sorted, at, axis) }
 
@@ -248,6 +419,15 @@ fn Piece.joined_area(self, next: Piece, axis: Axis) -> Area? {
   touches = first.start <= second.start <= first.end
   if not (lines_up and touches and @references == next.references) { return none }
   @area.with_span(axis, Span(first.start, max(first.end, second.end)))
+}
+
+// Whether each of `pieces` has the same lines across `axis` as one of `sources`.
+spec fn line_up_with(pieces: [Piece], sources: [Piece], axis: Axis) -> Bool {
+  every piece in pieces {
+    any source in sources {
+      source.area.span(axis.other()) == piece.area.span(axis.other())
+    }
+  }
 }
 
 spec fn is_in_order(pieces: [Piece], axis: Axis) -> Bool {

@@ -1,3 +1,4 @@
+import random { Rng }
 import ./grid { Cell }
 
 fn piece(top: Int, bottom: Int, left: Int, right: Int) -> Piece {
@@ -36,4 +37,34 @@ test "the form depends only on the cells" (corners: List<(Line, Line, Line, Line
   }
 
   expect rejoined(single_cells) == joined
+}
+
+// Thin bars, many of them next to each other or overlapping, in stripes of two sets of references.
+fn random_bars(edit rng: Rng) -> List<Piece> {
+  List.filled_by(40, _ => {
+    left = rng.below(48)
+    right = min(left + 1 + rng.below(2), left / 8 * 8 + 8)
+    top = pick_row(edit rng)
+    bottom = pick_row(edit rng)
+    Piece {
+      ..piece(min(top, bottom), max(top, bottom), left, right),
+      references: if left / 8 % 2 == 0 { [none] } else { [Reference {}] },
+    }
+  })
+}
+
+fn pick_row(edit rng: Rng) -> Int { (rng.below(40) - 8).clamp(0, 24) }
+
+// Single cells are never too many to cut into bands, so they take the other way to the same form.
+test "tall pieces that are rejoined by halves get the same form as their cells" (seed: u64) {
+  var rng = random.new(seed)
+  bars = random_bars(edit rng)
+  single_cells = bars.flat_map(bar => {
+    bar.area.cells().map(cell => Piece {
+      ..piece(cell.row, cell.row + 1, cell.column, cell.column + 1),
+      references: bar.references,
+    })
+  })
+
+  expect rejoined(bars) == rejoined(single_cells)
 }

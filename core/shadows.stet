@@ -1,0 +1,37 @@
+// Says quickly whether a span touches any of many others.
+import ./grid { Span }
+
+// The spans in order of their starts, each stretched to the furthest end of those before it.
+pub type Shadow { reaches: List<Span> }
+  claim every i, later in @reaches {
+    every j in 0..i {
+      @reaches[j].start <= later.start and @reaches[j].end <= later.end
+    }
+  }
+
+pub fn Shadow.of(take spans: List<Span>) -> Shadow {
+  claim every span in old spans { result.hides(span) }
+
+  spans.sort_by(span => span.start)
+  var reaches = List<Span>(), furthest = 0
+  for span in spans {
+    furthest = max(furthest, span.end)
+    reaches.push(Span(span.start, furthest))
+  }
+
+  Shadow { reaches }
+}
+
+// Whether `lines` overlaps one of the spans, or is next to one.
+pub fn Shadow.touches(self, lines: Span) -> Bool {
+  claim every span: Span {
+    if @hides(span) and span.start <= lines.end and lines.start <= span.end { result }
+  }
+
+  count = @reaches.partition_point(reach => reach.start <= lines.end)
+  count > 0 and @reaches[count - 1].end >= lines.start
+}
+
+pub spec fn Shadow.hides(self, span: Span) -> Bool {
+  any reach in @reaches { reach.encloses(span) }
+}
