@@ -143,31 +143,32 @@ proof fn is_within(part: [Piece], whole: [Piece]) {
   }
 }
 
+// No list is long enough to be halved more often. The count shows that the stack can't run out.
+const max_halvings = 56
+
+type Halvings = Int where 0 <= it <= max_halvings
+
 // Returns pieces that are each as wide as they can be in all of their rows.
 //
 // Cutting them all into bands does that, but cuts a tall piece at the edges of every other, however
 // far to the side. Where that's too many cuts, the pieces that need none are set aside, and the
 // rest are dealt with half of the rows at a time. So a piece is cut about twice for each halving.
-fn widest_runs(pieces: [Piece], cuts: [Index]) -> List<Piece> {
+fn widest_runs(pieces: [Piece], cuts: [Index], halvings: Halvings = max_halvings) -> List<Piece> {
   proved require have_cells(pieces), are_edges(cuts, pieces)
-  decreases cuts.size
+  decreases halvings
 
   claim mean_the_same(result, pieces)
   claim have_cells(result)
   claim if agree(pieces) { meet_only_themselves(result) }
 
-  if cuts.size <= 2 or has_few_bands(pieces, cuts) {
+  if halvings == 0 or cuts.size <= 2 or has_few_bands(pieces, cuts) {
     return joined_along(banded(pieces, cuts), :columns)
   }
 
   (finished, rest) = set_aside(pieces, cuts)
   middle = cuts.size / 2
-
-  // allow(deep-input): Each level halves the cuts, so there are fewer than 60.
-  above = widest_runs(clipped(rest, cuts, 0, middle), cuts[..middle + 1])
-
-  // allow(deep-input): As above.
-  below = widest_runs(clipped(rest, cuts, middle, cuts.size - 1), cuts[middle..])
+  above = widest_runs(clipped(rest, cuts, 0, middle), cuts[..middle + 1], halvings - 1)
+  below = widest_runs(clipped(rest, cuts, middle, cuts.size - 1), cuts[middle..], halvings - 1)
 
   spec upper = Span(cuts[0], cuts[middle])
   spec lower = Span(cuts[middle], cuts[cuts.size - 1])
@@ -232,7 +233,8 @@ spec fn is_clipped(part: [Piece], whole: [Piece], rows: Span) -> Bool {
 // Joins the pieces that reach from the first cut to the last. Returns those of them that touch no
 // shorter piece, and then all the other pieces.
 fn set_aside(pieces: [Piece], cuts: [Index]) -> (List<Piece>, List<Piece>) {
-  proved require cuts.size > 0, have_cells(pieces), are_edges(cuts, pieces)
+  require cuts.size > 0
+  proved require have_cells(pieces), are_edges(cuts, pieces)
 
   claim mean_the_same(result.0 + result.1, pieces)
   claim have_cells(result.0) and have_cells(result.1) and are_edges(cuts, result.1)
@@ -240,9 +242,10 @@ fn set_aside(pieces: [Piece], cuts: [Index]) -> (List<Piece>, List<Piece>) {
     meet_only_themselves(result.0) and never_meet(result.0, result.1) and agree(result.1)
   }
 
-  rows = Span(cuts[0], cuts[cuts.size - 1])
-  tall = joined_along(pieces.filter(piece => piece.area.rows == rows), :columns)
-  short = pieces.filter(piece => piece.area.rows != rows)
+  top = cuts[0]
+  bottom = cuts[cuts.size - 1]
+  tall = joined_along(pieces.filter(piece => piece.reaches(top, bottom)), :columns)
+  short = pieces.filter(piece => not piece.reaches(top, bottom))
   shadow = Shadow.of(short.map(piece => piece.area.columns))
   finished = tall.filter(piece => not shadow.touches(piece.area.columns))
 
@@ -254,6 +257,10 @@ fn set_aside(pieces: [Piece], cuts: [Index]) -> (List<Piece>, List<Piece>) {
   prove mean_the_same(finished + rest, pieces)
   proof is_within(rest, pieces)
   (finished, rest)
+}
+
+fn Piece.reaches(self, top: Index, bottom: Index) -> Bool {
+  @area.rows.start == top and @area.rows.end == bottom
 }
 
 // Lists the rows at which a piece starts or ends, in order.
@@ -290,16 +297,18 @@ fn has_few_bands(pieces: [Piece], cuts: [Int]) -> Bool {
 
 // Returns the parts of the pieces that are between two of the cuts.
 fn clipped(pieces: [Piece], cuts: [Index], first: Size, last: Size) -> List<Piece> {
-  proved require first <= last < cuts.size, are_edges(cuts, pieces)
+  require first <= last < cuts.size
+  proved require have_cells(pieces), are_edges(cuts, pieces)
 
   claim is_clipped(result, pieces, Span(cuts[first], cuts[last]))
   claim if agree(pieces) { agree(result) }
   claim have_cells(result) and are_edges(cuts[first..last + 1], result)
 
-  rows = Span(cuts[first], cuts[last])
-  pieces.filter_map(piece => Piece {
-    ..piece,
-    area: try piece.area.overlap(piece.area.with_span(:rows, rows)),
+  pieces.filter_map(piece => {
+    top = max(piece.area.rows.start, cuts[first])
+    bottom = min(piece.area.rows.end, cuts[last])
+    if top >= bottom { return none }
+    Piece { ..piece, area: piece.area.with_span(:rows, Span(top, bottom)) }
   })
 }
 
