@@ -16,4 +16,16 @@ sed -n '/^```stet/,/^```$/p' "$package/README.md" | grep -v '^```' >src/main.ste
 stet release
 test "$(out/main)" = "9 is filled by rising
 7 is filled by rising"
+
+cat >src/main.stet <<'END'
+import grids/cellrules { Rule, Sheet }
+
+fn main() {
+  var sheet = Sheet(rows: 3, columns: 3)
+  sheet.add_rule(Rule { name: "all", areas: [sheet.extent.area()] })
+  Console.print("{sheet.fragments("all").size}")
+}
+END
+stet release
+test "$(out/main)" = 1
 echo "user.sh passed"
