@@ -1,7 +1,8 @@
 #!/bin/sh
-# Adds the package to a new program, as a user would, and releases the README's example. A user's
-# release proves the package's guards again, for that user's `value_at`, so it can fail where the
-# package's own proofs pass. It takes about a minute.
+# Adds the package to a new program, as a user would, and releases the README's example and then a
+# program that makes every call. A user's release proves the package's guards again, for the calls
+# that it makes and its own `value_at`, so it can fail where the package's own proofs pass. It takes
+# over a minute.
 set -eu
 package=$(cd "$(dirname "$0")/.." && pwd)
 program=$(mktemp -d)
@@ -17,15 +18,14 @@ stet release
 test "$(out/main)" = "9 is filled by rising
 7 is filled by rising"
 
-cat >src/main.stet <<'END'
-import grids/cellrules { Rule, Sheet }
+for call in $(sed -n 's/^pub fn Sheet\.\([a-z_]*\).*/\1/p' "$package/cellrules.stet"); do
+  if ! grep -q -F ".$call(" "$package/slow/every_call.stet"; then
+    echo "slow/every_call.stet has to call $call"
+    exit 1
+  fi
+done
 
-fn main() {
-  var sheet = Sheet(rows: 3, columns: 3)
-  sheet.add_rule(Rule { name: "all", areas: [sheet.extent.area()] })
-  Console.print("{sheet.fragments("all").size}")
-}
-END
+sed 's|^import cellrules|import grids/cellrules|' "$package/slow/every_call.stet" >src/main.stet
 stet release
-test "$(out/main)" = 1
+test "$(out/main)" = "kept: 3 fragments, 4 matches"
 echo "user.sh passed"

@@ -1,0 +1,27 @@
+// A program that makes each of a Sheet's calls, for user.sh to release as a user would.
+import cellrules { Cell, Condition, Reference, Rule, Sheet, Value }
+
+fn main() {
+  var sheet = Sheet.new(rows: 3, columns: 2)
+  rising = Condition { comparison: :greater, operand: :cell(Reference { row: :relative(-1) }) }
+  for name in ["kept", "dropped"] {
+    sheet.add_rule(Rule { name, areas: [sheet.extent.area()], conditions: [rising] })
+  }
+
+  sheet.set_priority("kept", 1)
+  sheet.remove_rule("dropped")
+  sheet.insert(:rows, at: 1, count: 2)
+  sheet.remove(:rows, at: 1, count: 1)
+  sheet.copy_lines(:columns, from: 0, count: 1, to: 1)
+  sheet.copy_cells(sheet.extent.area(), to: Cell { row: 0, column: 0 })
+
+  // A real `value_at` may keep state, or use a port.
+  var cache = Map<Cell, Value>()
+  outcomes = sheet.resolve(sheet.extent.area(), cell => {
+    cache.get_or_insert(cell, :number(F64(cell.row) + F64(Random.below(2)) / 2.0))
+  })
+
+  for name in sheet.rule_names() {
+    Console.print("{name}: {sheet.fragments(name).size} fragments, {outcomes.size} matches")
+  }
+}
