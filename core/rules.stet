@@ -90,10 +90,14 @@ pub fn PlacedRule.fragments(self) -> List<Fragment> {
 
   var groups = Map<List<Reference?>, List<Area>>()
   for piece in @pieces { groups.get_or_insert(piece.references, []).push(piece.area) }
-  groups.map((references, areas) => Fragment {
-    areas,
-    conditions: @condition.conditions(references),
-  })
+
+  // With `groups.map`, a user's release can't prove that each key is the references of a piece.
+  var fragments = List<Fragment>()
+  for references, areas in groups {
+    fragments.push(Fragment { areas, conditions: @condition.conditions(references) })
+  }
+
+  fragments
 }
 
 // A property's value, and the name of the rule that's responsible for it.
