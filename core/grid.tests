@@ -21,3 +21,7 @@ test "a span is split only at the cuts inside it" {
   expect Span(2, 7).split([]) == [Span(2, 7)]
   expect Span(2, 2).split([2]) == []
 }
+
+test "the tallest grid lists no cells if it has no columns" {
+  expect Extent { rows: max_lines, columns: 0 }.area().cells() == []
+}
