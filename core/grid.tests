@@ -25,3 +25,11 @@ test "a span is split only at the cuts inside it" {
 test "the tallest grid lists no cells if it has no columns" {
   expect Extent { rows: max_lines, columns: 0 }.area().cells() == []
 }
+
+type Few = Int where 0 <= it <= 3
+
+test "an area with few cells lists them at once, however long its sides" (long: Span, few: Few) {
+  sides = if few == 0 { long } else { Span(long.start, min(long.end, long.start + 3)) }
+  area = Area { rows: sides, columns: sides }.with_span(each(Axis.all), Span(5, 5 + few))
+  expect area.cells().size == few * sides.size()
+}
