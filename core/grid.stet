@@ -117,6 +117,8 @@ pub spec fn Area.meets(self, other: Area) -> Bool {
 pub fn Area.cells(self) -> List<Cell> {
   claim every cell: Cell { result.has(cell) == @has(cell) }
 
+  if @is_empty() { return [] }  // It may still have a huge number of rows.
+
   var cells = List<Cell>()
   for row in @rows.start..@rows.end {
     for column in @columns.start..@columns.end { cells.push(Cell { row, column }) }
