@@ -32,12 +32,15 @@ test "a column between a rule and the cells it tests changes only the column's o
   expect sheet.fragments("a") == [Fragment { areas: [area(0, 3, 0, 1)], conditions: [further] }]
 }
 
-fn after_inserting(at: Int, inherit: Inherit) -> Text {
-  var sheet = sheet_of(2, 1, [
+fn a_above_b() -> Sheet {
+  sheet_of(2, 1, [
     setter("a", ["fill"], [area(0, 1, 0, 1)]),
     setter("b", ["fill"], [area(1, 2, 0, 1)]),
   ])
+}
 
+fn after_inserting(at: Int, inherit: Inherit) -> Text {
+  var sheet = a_above_b()
   sheet.insert(:rows, at, 2, inherit)
   picture(sheet)
 }
@@ -48,6 +51,12 @@ test "new rows get the rules of the chosen neighbor, or of the only one" {
   expect after_inserting(1, :nothing) == "a . . b"
   expect after_inserting(0, each(:previous, :next)) == "a a a b"
   expect after_inserting(2, each(:previous, :next)) == "a b b b"
+}
+
+test "a new row gets the previous one's rules by default" {
+  var sheet = a_above_b()
+  sheet.insert(:rows, at: 1, count: 1)
+  expect picture(sheet) == "a a b"
 }
 
 test "a list that grows at either end stays one fragment" {

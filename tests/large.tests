@@ -229,6 +229,21 @@ fn expect_resolved(sheet: Sheet, cell: Cell, conditions: [Condition]) {
   )
 }
 
+// Whether two rectangles could be one, or one of them could be wider in some of its rows.
+fn could_join(a: Area, b: Area) -> Bool {
+  share_a_row = a.rows.start < b.rows.end and b.rows.start < a.rows.end
+  (share_a_row and a.columns.end == b.columns.start)
+    or (a.columns == b.columns and a.rows.end == b.rows.start)
+}
+
+fn expect_rejoined(sheet: Sheet) {
+  fragments = sheet.fragments("a")
+  for fragment in fragments {
+    expect fragments.count(other => other.conditions == fragment.conditions) == 1
+    expect not fragment.areas.any(a => a.is_empty() or fragment.areas.any(b => could_join(a, b)))
+  }
+}
+
 test "edits of a huge grid give each cell that's looked at the right conditions" (seed: u64) {
   set_time_limit(120s)
   var rng = random.new(seed), sheet = random_sheet(edit rng)
@@ -236,6 +251,7 @@ test "edits of a huge grid give each cell that's looked at the right conditions"
     before = copy sheet
     change = random_edit(edit rng, before.extent)
     change.make(edit sheet)
+    expect_rejoined(sheet)
 
     extent = sheet.extent
     if extent.area().is_empty() { continue }
