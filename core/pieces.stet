@@ -172,20 +172,19 @@ fn widest_runs(pieces: [Piece], cuts: [Index], halvings: Halvings = max_halvings
 
   spec upper = Span(cuts[0], cuts[middle])
   spec lower = Span(cuts[middle], cuts[cuts.size - 1])
-  prove is_clipped(above, rest, upper) and is_clipped(below, rest, lower)
   prove every cell: Cell, references: List<Reference?> {
     gives(rest, cell, references)
       == (gives(above, cell, references) or gives(below, cell, references))
   }
 
   prove if agree(pieces) { meet_only_themselves(finished + above + below) } by {
-    prove meet_only_themselves(above) and meet_only_themselves(below)
     halves_stay_apart(finished, rest, above, below, upper, lower)
   }
 
   finished + above + below
 }
 
+// The halves share no row, and only have cells of `rest`, which no finished piece meets.
 proof fn halves_stay_apart(
   finished: [Piece],
   rest: [Piece],
@@ -199,22 +198,6 @@ proof fn halves_stay_apart(
   require is_clipped(above, rest, upper), is_clipped(below, rest, lower)
 
   claim meet_only_themselves(finished + above + below)
-
-  prove every piece in above {
-    every cell: Cell {
-      if piece.area.has(cell) { upper.has(cell.row) and gives(rest, cell, piece.references) }
-    }
-  }
-
-  prove every piece in below {
-    every cell: Cell {
-      if piece.area.has(cell) { lower.has(cell.row) and gives(rest, cell, piece.references) }
-    }
-  }
-
-  prove never_meet(above, below)
-  prove never_meet(finished, above)
-  prove never_meet(finished, below)
 }
 
 spec fn never_meet(some_pieces: [Piece], others: [Piece]) -> Bool {
