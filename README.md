@@ -98,7 +98,7 @@ These hold for every call that returns, given a `value_at` that only looks value
 
 **Panics**
 - No index, range or sum in the package can fail, at any size, and it never calls `panic`. That doesn't cover your `value_at`, a bad `Span` or position of yours, or running out of memory, as `resolve` would if rules covered billions of cells of one window.
-- Your program's first release repeats the proofs that this needs, which takes about a minute.
+- Your program's first release repeats the proofs that this needs, which takes about a minute. A program with `must not panic` can't use them, and is refused if it calls `insert` or `resolve`.
 
 The proofs take a few one-line definitions as given, such as which cells an `Area` has. Those are tested.
 
@@ -106,7 +106,7 @@ The proofs take a few one-line definitions as given, such as which cells an `Are
 Random histories of edits on small grids are compared with a cell-by-cell model after each step. On grids of up to the largest size, random edits are checked at cells near the rectangles' edges. That's what checks:
 - which rules and references inserted lines get
 - that a reference stays fixed or relative, becomes `:lost` when it should, and where it points while that's outside the grid
-- that rejoining is complete (on small grids), and what `fragments` and `rule_names` return
+- that rejoining is complete, and what `fragments` and `rule_names` return
 - that `value_at` is only asked about cells in the grid
 
-Drawn rules of 2,400 rectangles are edited under a limit on memory, and test/largest.stet edits rules of 50,000 under one on time too. Examples check which `Problem` a refused call fails with. slow/user.sh adds the package to a new program and releases the example above. `stet test` doesn't run it, so run it after a change to the code.
+Drawn rules of 2,400 rectangles are edited under a limit on memory, and test/largest.stet edits rules of 50,000 under one on time too. Examples check which `Problem` a refused call fails with. slow/user.sh adds the package to a new program, and releases the example above and a program that makes every call. `stet test` doesn't run it, so run it after a change to the code.
