@@ -2,14 +2,7 @@
 
 ## Open questions about the spec
 SPEC.md is silent on these. Each has the answer that the package gives today.
-- **Which rules does an inserted row get?** Those of the row before it, unless the caller asks for the row after it or for none.
-- **What happens to a test whose cell is removed?** The reference is lost for good, and its condition is false, even a "not equal". So a rule that locks a cell can stop locking it.
 - **Should a new row inherit its neighbor's stretched or lost reference?** It does. Under a rule that looks at the row below, removing the last row loses the reference of the row before it, and the rule then never matches in a row that's appended. Under one that looks at the row above, inserting before the last row makes each row that's appended look two rows up. The alternative is to give new rows the offsets that the rule was written with.
-- **Should a test that looks past an edge find a row that's inserted there?** It does, so a header that's inserted at the top can change the first row's result. The alternative keeps the test outside the grid, and then a list that grows never finds "the row below".
-- **Should a rule come back when an emptied grid is refilled?** It doesn't. Once all its cells are removed, it stays in the sheet with no fragments, and has to be removed and added again.
-- **Do two fragments mean the same if neither can ever match?** Not today. If one side of a condition is lost, fragments that differ on the other side stay apart. Joining them would drop the references that survive.
-- **Does a copy replace the rules at its destination, or add to them?** It replaces them, as pasting does.
-- **Are two rules that look alike ever joined?** No, since a cell's responsible rule would change. Only the fragments of one rule are.
 
 ## Rules that must always hold
 1. Each property of a cell comes from the highest-priority matching rule that sets it and hasn't been stopped, and that rule is the one that's named.
@@ -24,12 +17,16 @@ SPEC.md is silent on these. Each has the answer that the package gives today.
 10. Only inserting and removing lines change the grid's size.
 
 ## Other rules that a user would notice
+- Inserted lines get the rules of the previous line, unless the caller asks for the next one or for none.
 - An inserted line gets the offsets that its neighbor had just before the insertion.
 - At an edge of the grid, inserted lines inherit from the only neighbor, whether the caller asked for the previous one or the next.
-- A reference that points past an edge finds the new lines that are inserted at that edge. An insertion anywhere else leaves it outside the grid, and it's lost if its fixed line or its offset would then be more than 2^60.
+- A reference that points past an edge finds the new lines that are inserted at that edge, even a header. An insertion anywhere else leaves it outside the grid, and it's lost if its fixed line or its offset would then be more than 2^60.
+- A condition on a removed cell is false, even a "not equal". So a rule that locks a cell can stop locking it.
 - A lost reference stays lost, even if a line is inserted where its cell was.
-- Fragments are the same when their conditions read the same. A fixed and a relative reference to one cell aren't, since they're copied differently.
-- A rule whose cells have all been copied over stays in the sheet too, with no fragments.
+- Fragments are the same when their conditions read the same. A fixed and a relative reference to one cell aren't, since they're copied differently. Fragments that read differently stay apart, even if neither can match.
+- Two rules are never joined, however alike they are.
+- A copy replaces the rules at its destination.
+- A rule whose cells have all been removed or copied over stays in the sheet, with no fragments. It doesn't come back when the grid is refilled.
 - A rule with no conditions always matches if it needs all of them, and never if it needs any.
 - Only numbers and texts have an order. Texts are compared by their bytes, so case matters. NaN is unequal to everything.
 - A property that's set to a blank is still set, and hides lower rules' values.
