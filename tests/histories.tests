@@ -180,3 +180,28 @@ test "a sheet agrees with the model after every edit" (seed: u64) {
     expect_same(edit rng, sheet, model)
   }
 }
+
+// Every cell starts with references that cross both rows and columns, so they're often lost along
+// one axis, moved or copied along the other, and then inherited.
+test "a rule on the whole grid agrees with the model after every edit" (seed: u64) {
+  set_time_limit(120s)
+  var rng = random.new(seed), model = Model(5, 5)
+  coordinates = [Coordinate.relative(-2), :relative(-1), :relative(1), :fixed(2)]
+  sides = List.filled_by(2, _ => Operand.cell(Reference {
+    row: pick(edit rng, coordinates),
+    column: pick(edit rng, coordinates),
+  }))
+
+  rule = Rule {
+    name: "a",
+    areas: [area(0, 5, 0, 5)],
+    conditions: [Condition { subject: sides[0], comparison: :not_equal, operand: sides[1] }],
+  }
+
+  var sheet = sheet_of(5, 5, [rule])
+  model.add_rule(rule)
+  for _ in 0..20 {
+    edit_grid(edit rng, edit sheet, edit model)
+    expect_same(edit rng, sheet, model)
+  }
+}

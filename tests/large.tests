@@ -1,5 +1,6 @@
 // Random edits of grids of up to the largest size. Those are too large for the model, so each edit
-// is checked at some cells on either side of the rectangles' edges, before it and after.
+// is checked at some cells on either side of the rectangles' edges, before it and after. Each of
+// those is traced back through the edits to the rule as it was added.
 import cellrules {
   Area, Axis, Cell, Condition, Coordinate, Extent, Inherit, Operand, Reference, Rule, Sheet, Span,
   max_lines,
@@ -36,24 +37,17 @@ fn random_operand(edit rng: Rng, extent: Extent) -> Operand {
   })
 }
 
-fn random_sheet(edit rng: Rng) -> Sheet {
-  extent = Extent {
-    rows: random_line(edit rng, max_lines),
-    columns: random_line(edit rng, max_lines),
+fn random_rule(edit rng: Rng, extent: Extent) -> Rule {
+  Rule {
+    name: "a",
+    areas: List.filled_by(3, _ => random_area(edit rng, extent)),
+    conditions: List.filled_by(2, _ => Condition {
+      subject: random_operand(edit rng, extent),
+      comparison: :equal,
+      operand: random_operand(edit rng, extent),
+    }),
+    needs: :any,
   }
-
-  sheet_of(extent.rows, extent.columns, [
-    Rule {
-      name: "a",
-      areas: List.filled_by(3, _ => random_area(edit rng, extent)),
-      conditions: List.filled_by(2, _ => Condition {
-        subject: random_operand(edit rng, extent),
-        comparison: :equal,
-        operand: random_operand(edit rng, extent),
-      }),
-      needs: :any,
-    },
-  ])
 }
 
 type Edit =
@@ -95,36 +89,68 @@ fn Edit.make(self, edit sheet: Sheet) {
   }
 }
 
-// The conditions that `cell` should have after the edit, or none if the rule shouldn't cover it.
-fn Edit.expected(self, before: Sheet, cell: Cell) -> List<Condition>? {
+// Each edit comes with the size that the grid had before it.
+type History = added(Rule) | edited(History, Extent, Edit)
+
+// One side of a condition. A coordinate is none once its line is removed or out of reach.
+type Side { written: Reference, row: Coordinate?, column: Coordinate? }
+
+fn Side.new(operand: Operand) -> Side {
+  :cell(written) = operand else panic("only references are drawn")
+  Side { written, row: written.row, column: written.column }
+}
+
+fn Side.operand(self) -> Operand {
+  :cell(Reference { row: @row else return :lost, column: @column else return :lost })
+}
+
+// The conditions that `cell` should have, or none if the rule shouldn't cover it.
+fn History.conditions(self, cell: Cell) -> List<Condition>? {
+  sides = try @sides(cell)
+  sides.chunks(2).map(pair => Condition {
+    subject: pair[0].operand(),
+    comparison: :equal,
+    operand: pair[1].operand(),
+  })
+}
+
+fn History.sides(self, cell: Cell) -> List<Side>? {
   match self {
-    :insert(axis, lines, inherit) => after_insertion(before, axis, lines, inherit, cell)
+    :added(rule) => {
+      if not rule.areas.any(one => is_in(cell, one)) { return none }
+      rule.conditions.flat_map(condition => [Side(condition.subject), Side(condition.operand)])
+    }
+    :edited(before, extent, change) => change.expected(before, extent, cell)
+  }
+}
+
+fn Edit.expected(self, before: History, extent: Extent, cell: Cell) -> List<Side>? {
+  match self {
+    :insert(axis, lines, inherit) =>
+      after_insertion(before, extent.lines(axis), axis, lines, inherit, cell)
     :remove(axis, lines) => after_removal(before, axis, lines, cell)
     :copy_lines(axis, lines, to) => {
       line = cell.line(axis)
       is_pasted = to <= line < to + lines.size()
-      conditions_at(
-        before,
-        if is_pasted { on_line(cell, axis, line - to + lines.start) } else { cell },
-      )
+      before.sides(if is_pasted { on_line(cell, axis, line - to + lines.start) } else { cell })
     }
     :copy_cells(source, to) => {
       row = cell.row - to.row + source.rows.start
       column = cell.column - to.column + source.columns.start
       is_pasted = source.rows.has(row) and source.columns.has(column)
-      conditions_at(before, if is_pasted { Cell { row, column } } else { cell })
+      before.sides(if is_pasted { Cell { row, column } } else { cell })
     }
   }
 }
 
 fn after_insertion(
-  before: Sheet,
+  before: History,
+  size: Int,
   axis: Axis,
   lines: Span,
   inherit: Inherit,
   cell: Cell,
-) -> List<Condition>? {
-  size = before.extent.lines(axis)
+) -> List<Side>? {
   at = lines.start
   to = cell.line(axis)
   is_new = lines.has(to)
@@ -132,21 +158,21 @@ fn after_insertion(
 
   neighbor = if at == size or (inherit is :previous and at > 0) { at - 1 } else { at }
   from = if is_new { neighbor } else if to < at { to } else { to - lines.size() }
-  rewritten(try conditions_at(before, on_line(cell, axis, from)), axis, coordinate => {
-    if is_new and coordinate is :relative(_) { return coordinate }
-    target = pointed_at(coordinate, from)
+  rewritten(try before.sides(on_line(cell, axis, from)), axis, (written, current) => {
+    if is_new and written is :relative(_) { return written }
+    target = pointed_at(try current, from)
     is_pushed = at < size and (at == 0 or target >= at)
-    pointing(coordinate, to, if is_pushed { target + lines.size() } else { target })
+    pointing(written, to, if is_pushed { target + lines.size() } else { target })
   })
 }
 
-fn after_removal(before: Sheet, axis: Axis, lines: Span, cell: Cell) -> List<Condition>? {
+fn after_removal(before: History, axis: Axis, lines: Span, cell: Cell) -> List<Side>? {
   to = cell.line(axis)
   from = if to < lines.start { to } else { to + lines.size() }
-  rewritten(try conditions_at(before, on_line(cell, axis, from)), axis, coordinate => {
-    target = pointed_at(coordinate, from)
+  rewritten(try before.sides(on_line(cell, axis, from)), axis, (written, current) => {
+    target = pointed_at(try current, from)
     if lines.has(target) { return none }
-    pointing(coordinate, to, if target < lines.start { target } else { target - lines.size() })
+    pointing(written, to, if target < lines.start { target } else { target - lines.size() })
   })
 }
 
@@ -172,28 +198,16 @@ fn pointing(like: Coordinate, from: Int, target: Int) -> Coordinate? {
   none
 }
 
+// `change` is given each side's coordinate as it was written, and as it is now.
 fn rewritten(
-  conditions: [Condition],
+  sides: [Side],
   axis: Axis,
-  change: fn(Coordinate) -> Coordinate?,
-) -> List<Condition> {
-  conditions.map(condition => Condition {
-    ..condition,
-    subject: rewritten_operand(condition.subject, axis, change),
-    operand: rewritten_operand(condition.operand, axis, change),
+  change: fn(Coordinate, Coordinate?) -> Coordinate?,
+) -> List<Side> {
+  sides.map(side => match axis {
+    :rows => Side { ..side, row: change(side.written.row, side.row) }
+    :columns => Side { ..side, column: change(side.written.column, side.column) }
   })
-}
-
-fn rewritten_operand(
-  operand: Operand,
-  axis: Axis,
-  change: fn(Coordinate) -> Coordinate?,
-) -> Operand {
-  :cell(reference) = operand else return operand
-  match axis {
-    :rows => :cell(Reference { ..reference, row: change(reference.row) else return :lost })
-    :columns => :cell(Reference { ..reference, column: change(reference.column) else return :lost })
-  }
 }
 
 fn conditions_at(sheet: Sheet, cell: Cell) -> List<Condition>? {
@@ -246,11 +260,16 @@ fn expect_rejoined(sheet: Sheet) {
 
 test "edits of a huge grid give each cell that's looked at the right conditions" (seed: u64) {
   set_time_limit(120s)
-  var rng = random.new(seed), sheet = random_sheet(edit rng)
+  var rng = random.new(seed)
+  rows = random_line(edit rng, max_lines)
+  columns = random_line(edit rng, max_lines)
+  rule = random_rule(edit rng, Extent { rows, columns })
+  var sheet = sheet_of(rows, columns, [rule]), history = History.added(rule)
   for _ in 0..10 {
     before = copy sheet
     change = random_edit(edit rng, before.extent)
     change.make(edit sheet)
+    history = :edited(history, before.extent, change)
     expect_rejoined(sheet)
 
     extent = sheet.extent
@@ -262,7 +281,7 @@ test "edits of a huge grid give each cell that's looked at the right conditions"
         column: line_near(edit rng, areas.map(one => one.columns), extent.columns),
       }
 
-      expected = change.expected(before, cell)
+      expected = history.conditions(cell)
       expect conditions_at(sheet, cell) == expected
       expect_resolved(sheet, cell, expected else [])
     }

@@ -124,12 +124,39 @@ pub fn Model.insert(edit self, axis: Axis, at: Int, count: Int, inherit: Inherit
   if inherit is :nothing or size == 0 { return }
 
   from = if at == size or (inherit is :previous and at > 0) { at - 1 } else { at }
-  for cell in @cells() {
-    if axis is :rows and at <= cell.row < at + count {
-      @copy_cell(before, Cell { ..cell, row: from }, cell)
-    } else if axis is :columns and at <= cell.column < at + count {
-      @copy_cell(before, Cell { ..cell, column: from }, cell)
+  for cell in @cells().filter(cell => at <= cell.line(axis) < at + count) {
+    neighbor = if axis is :rows {
+      Cell { ..cell, row: from }
+    } else {
+      Cell { ..cell, column: from }
     }
+
+    @copy_cell(before, neighbor, cell)
+    @renew_cell(cell, axis)
+  }
+}
+
+// Pins a new cell's relative rows, or columns, as its rules were written.
+fn Model.renew_cell(edit self, cell: Cell, axis: Axis) {
+  id = @id(cell)
+  for index in 0..@rules.size {
+    conditions = @rules[index].cells.get(id) else continue
+    written = @rules[index].given.conditions
+    @rules[index].cells[id] = List.filled_by(written.size, n => PinnedCondition {
+      subject: @renewed(conditions[n].subject, written[n].subject, cell, axis),
+      comparison: written[n].comparison,
+      operand: @renewed(conditions[n].operand, written[n].operand, cell, axis),
+    })
+  }
+}
+
+fn Model.renewed(self, side: Side, written: Operand, cell: Cell, axis: Axis) -> Side {
+  :pinned(row, column) = side else return side
+  :cell(to) = written else panic("only a reference is pinned")
+  match axis {
+    :rows if to.row is :relative(_) => :pinned(@rows.pin(to.row, cell.row), column)
+    :columns if to.column is :relative(_) => :pinned(row, @columns.pin(to.column, cell.column))
+    else => side
   }
 }
 
