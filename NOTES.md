@@ -1,28 +1,28 @@
 # Notes
 
 ## Open questions about the spec
-SPEC.md is silent on these. Each has the answer that the package gives today.
-- **Should a new row inherit its neighbor's stretched or lost reference?** It does. Under a rule that looks at the row below, removing the last row loses the reference of the row before it, and the rule then never matches in a row that's appended. Under one that looks at the row above, inserting before the last row makes each row that's appended look two rows up. The alternative is to give new rows the offsets that the rule was written with.
+None.
 
 ## Rules that must always hold
 1. Each property of a cell comes from the highest-priority matching rule that sets it and hasn't been stopped, and that rule is the one that's named.
-2. Inserting rows or columns never changes which existing cell another cell's test refers to, or which rules an existing cell has.
+2. Inserting rows or columns never changes which existing cell another cell's test refers to, or which rules an existing cell has, and never revives an existing cell's lost reference.
 3. Removing rows or columns never makes a test look at some other cell. It keeps its cell, or loses it if that cell was removed.
 4. A copied cell gets just the rules of its original, and no other cell's rules change.
 5. Rejoining fragments changes no cell's result.
-6. Fragments of a rule that have come to mean the same thing are one fragment again after every edit.
+6. Cells of one rule whose conditions read the same are one fragment after every edit. Fragments and their rectangles don't depend on how a reference came to be lost.
 7. A call that's refused changes nothing.
 8. If the values move with their cells, inserting or removing lines leaves each other cell with the same properties from the same rules, unless its test referred to a removed cell, or past the edge at which lines were inserted.
 9. No cell is in two rectangles of one rule, and no rectangle reaches outside the grid.
 10. Only inserting and removing lines change the grid's size.
+11. Whatever edits came before, a relative reference in a new row looks as many rows away as the rule was written to, unless its column is gone. The same goes for a new column.
 
 ## Other rules that a user would notice
 - Inserted lines get the rules of the previous line, unless the caller asks for the next one or for none.
-- An inserted line gets the offsets that its neighbor had just before the insertion.
+- A side of a condition that was written as `:lost` is lost in new lines too.
 - At an edge of the grid, inserted lines inherit from the only neighbor, whether the caller asked for the previous one or the next.
-- A reference that points past an edge finds the new lines that are inserted at that edge, even a header. An insertion anywhere else leaves it outside the grid, and it's lost if its fixed line or its offset would then be more than 2^60.
+- A reference that points past an edge finds the new lines that are inserted at that edge, even a header. An insertion anywhere else leaves it outside the grid, and it's lost if its fixed line or its offset would then be more than 2^60. A new line treats that loss as it would a removed line.
 - A condition on a removed cell is false, even a "not equal". So a rule that locks a cell can stop locking it.
-- A lost reference stays lost, even if a line is inserted where its cell was.
+- A lost reference stays lost in its cell and in copies of that cell, even if a line is inserted where its cell was.
 - Fragments are the same when their conditions read the same. A fixed and a relative reference to one cell aren't, since they're copied differently. Fragments that read differently stay apart, even if neither can match.
 - Two rules are never joined, however alike they are.
 - A copy replaces the rules at its destination.

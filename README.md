@@ -66,6 +66,17 @@ An edit can split a rule into fragments. In the example, the 7 now looks two row
 
 A call fails with a `Problem` if it edits outside the grid, makes the grid too large, or names a rule wrongly. A negative position or a backward `Span` is the caller's bug, and panics where it's made.
 
+## What a new row's tests refer to
+A new row gets its rules from its neighbor. In each reference, on either side of a condition:
+- A relative row is the offset that the rule was added with, even if the neighbor's has been stretched, shortened or lost.
+- A fixed row follows its row. If that row was removed, the reference is lost in the new row too.
+- The column, fixed or relative, is the neighbor's, as the edits have left it. If that column was removed, the reference is lost in the new row too.
+- If the neighbor's reference was lost only by its row, the new row gets the column that the neighbor would have had by now, after any column edits and copies since. The neighbor's own reference stays lost.
+
+For a new column, swap "row" and "column".
+
+This can't suit every layout. If a rule compares two blocks of rows, and they've since been pushed apart, a new row gets the distance as first written. To give it its neighbor's offsets instead, copy the neighbor onto it with `copy_lines`.
+
 ## Speed
 `resolve` glances at each rectangle, and then only works on the visible cells. An edit rewrites all the rectangles. These times are from bench/main.stet, on one core.
 

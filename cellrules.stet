@@ -141,7 +141,9 @@ pub fn Sheet.resolve(self, window: Area, value_at: fn(Cell) -> Value) -> Map<Cel
 }
 
 // Inserts `count` rows or columns, the first of which is then at `at`. Every existing cell keeps
-// its rules, and its tests keep the cells that they refer to.
+// its rules, and its tests keep the cells that they refer to. A new row's references look as many
+// rows away as their rule was written to, in the same columns as its neighbor's, and a new column's
+// do the reverse.
 pub fn Sheet.insert(edit self, axis: Axis, at: Index, count: Index, inherit: Inherit = :previous)
     fails Problem {
   claim succeeds == (at <= old @extent.lines(axis) and old @extent.lines(axis) + count <= max_lines)
@@ -171,7 +173,10 @@ pub fn Sheet.insert(edit self, axis: Axis, at: Index, count: Index, inherit: Inh
 
     prove have_same_tests(before, after, @extent, axis, at, count)
     prove sees_only_past_edge(before, after, @extent, axis, at, count)
-    if model is some(line) { after.append(splice.inherited(rule.pieces, line, lines)) }
+    if model is some(line) {
+      after.append(splice.inherited(rule.pieces, rule.written, line, lines))
+    }
+
     prove have_same_tests(before, after, @extent, axis, at, count)
     prove sees_only_past_edge(before, after, @extent, axis, at, count)
 

@@ -75,6 +75,7 @@ fn timed<E>(label: Str, runs: Int, work: fn() fails E) fails E {
 fn measure(title: Str, take sheet: Sheet) {
   Console.print(title)
   window = Area { rows: Span(500, 560), columns: Span(0, 30) }
+  name = sheet.rule_names()[0]
   var matched = 0
   timed("resolve 60 x 30", 20, () => {
     matched = sheet.resolve(window, cell => :number(F64(cell.row % 7))).size
@@ -83,6 +84,7 @@ fn measure(title: Str, take sheet: Sheet) {
   timed("insert a row", 20, () => sheet.insert(:rows, at: 520, count: 1))
   timed("remove a row", 20, () => sheet.remove(:rows, at: 520, count: 1))
   timed("copy the window", 20, () => sheet.copy_cells(window, Cell { row: 700, column: 5 }))
+  timed("list the fragments", 20, () => { _ = sheet.fragments(name) })
   Console.print("  ({matched} cells matched)")
 }
 

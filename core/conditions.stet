@@ -1,6 +1,6 @@
 // The test that a rule makes of a cell.
 import ./grid { Area, Cell, Extent }
-import ./references { Reference }
+import ./references { Link, Reference, lost_link }
 import ./values { Comparison, Value }
 
 // `lost` is what a reference becomes when its cell is removed, like a spreadsheet's #REF!.
@@ -19,17 +19,16 @@ pub type Needs = all | any
 
 // A rule's conditions with their references taken out. Edits only change references, so all the
 // fragments of a rule share one Test, and each has its own list of references to go in its slots.
-// In such a list, none is a lost reference.
 pub type Test { needs: Needs, checks: List<Check> }
 
 type Check { subject: Term, comparison: Comparison, operand: Term }
 type Term = constant(Value) | slot(Size)
 
 // Splits conditions into a Test and the references for its slots.
-pub fn Test.of(conditions: [Condition], needs: Needs) -> (Test, List<Reference?>) {
+pub fn Test.of(conditions: [Condition], needs: Needs) -> (Test, List<Link>) {
   claim result.0.stands_for(conditions, needs, result.1)
 
-  var checks = List<Check>(), references = List<Reference?>()
+  var checks = List<Check>(), references = List<Link>()
   for condition in conditions {
     subject = to_term(condition.subject, edit references)
     operand = to_term(condition.operand, edit references)
@@ -39,18 +38,18 @@ pub fn Test.of(conditions: [Condition], needs: Needs) -> (Test, List<Reference?>
   (Test { needs, checks }, references)
 }
 
-fn to_term(operand: Operand, edit references: List<Reference?>) -> Term {
+fn to_term(operand: Operand, edit references: List<Link>) -> Term {
   match operand {
     :constant(value) => return :constant(value)
-    :cell(reference) => references.push(reference)
-    :lost => references.push(none)
+    :cell(reference) => references.push(Link.of(reference))
+    :lost => references.push(lost_link)
   }
 
   :slot(references.size - 1)
 }
 
 // Puts references back in the slots, which undoes `Test.of`.
-pub fn Test.conditions(self, references: [Reference?]) -> List<Condition> {
+pub fn Test.conditions(self, references: [Link]) -> List<Condition> {
   proved require @fits(references)
 
   @checks.map(check => Condition {
@@ -60,12 +59,16 @@ pub fn Test.conditions(self, references: [Reference?]) -> List<Condition> {
   })
 }
 
-fn Term.operand(self, references: [Reference?]) -> Operand {
+fn Term.operand(self, references: [Link]) -> Operand {
   proved require @fits(references)
 
   match self {
     :constant(value) => :constant(value)
-    :slot(slot) => if references[slot] is some(reference) { :cell(reference) } else { :lost }
+    :slot(slot) => if references[slot].reference() is some(reference) {
+      :cell(reference)
+    } else {
+      :lost
+    }
   }
 }
 
@@ -73,7 +76,7 @@ fn Term.operand(self, references: [Reference?]) -> Operand {
 pub fn Test.passing(
   self,
   area: Area,
-  references: [Reference?],
+  references: [Link],
   extent: Extent,
   value_at: fn(Cell) -> Value,
 ) -> List<Cell> {
@@ -101,7 +104,7 @@ pub fn Test.passing(
 pub fn Test.passes(
   self,
   cell: Cell,
-  references: [Reference?],
+  references: [Link],
   extent: Extent,
   value_at: fn(Cell) -> Value,
 ) -> Bool {
@@ -118,7 +121,7 @@ pub fn Test.passes(
 fn Check.holds(
   self,
   cell: Cell,
-  references: [Reference?],
+  references: [Link],
   extent: Extent,
   value_at: fn(Cell) -> Value,
 ) -> Bool {
@@ -132,7 +135,7 @@ fn Check.holds(
 fn Term.value(
   self,
   cell: Cell,
-  references: [Reference?],
+  references: [Link],
   extent: Extent,
   value_at: fn(Cell) -> Value,
 ) -> Value? {
@@ -145,20 +148,20 @@ fn Term.value(
 }
 
 // This takes no closure, so that its index is proved once, and not for each caller's `value_at`.
-fn target_of(references: [Reference?], slot: Size, cell: Cell, extent: Extent) -> Cell? {
+fn target_of(references: [Link], slot: Size, cell: Cell, extent: Extent) -> Cell? {
   proved require slot < references.size
 
-  (try references[slot]).target(cell, extent)
+  (try references[slot].reference()).target(cell, extent)
 }
 
 // Whether there's a reference, or a lost one, for each of the test's slots.
-pub spec fn Test.fits(self, references: [Reference?]) -> Bool {
+pub spec fn Test.fits(self, references: [Link]) -> Bool {
   every check in @checks {
     check.subject.fits(references) and check.operand.fits(references)
   }
 }
 
-spec fn Term.fits(self, references: [Reference?]) -> Bool {
+spec fn Term.fits(self, references: [Link]) -> Bool {
   if self is :slot(slot) { slot < references.size } else { true }
 }
 
@@ -167,24 +170,25 @@ pub spec fn Test.stands_for(
   self,
   conditions: [Condition],
   needs: Needs,
-  references: [Reference?],
+  references: [Link],
 ) -> Bool {
   @needs == needs
     and @checks.size == conditions.size
     and every i, check in @checks { check.stands_for(conditions[i], references) }
 }
 
-spec fn Check.stands_for(self, condition: Condition, references: [Reference?]) -> Bool {
+spec fn Check.stands_for(self, condition: Condition, references: [Link]) -> Bool {
   @comparison == condition.comparison
     and @subject.stands_for(condition.subject, references)
     and @operand.stands_for(condition.operand, references)
 }
 
-spec fn Term.stands_for(self, operand: Operand, references: [Reference?]) -> Bool {
+spec fn Term.stands_for(self, operand: Operand, references: [Link]) -> Bool {
   match (self, operand) {
     (:constant(kept), :constant(given)) => identical(kept, given)
-    (:slot(slot), :cell(reference)) => slot < references.size and references[slot] == reference
-    (:slot(slot), :lost) => slot < references.size and references[slot] is none
+    (:slot(slot), :cell(reference)) =>
+      slot < references.size and references[slot] == Link.of(reference)
+    (:slot(slot), :lost) => slot < references.size and references[slot] == lost_link
     else => false
   }
 }
@@ -221,7 +225,7 @@ spec fn Operand.meaning(self, cell: Cell, extent: Extent, value_at: fn(Cell) -> 
 pub spec fn Test.is_met(
   self,
   cell: Cell,
-  references: [Reference?],
+  references: [Link],
   extent: Extent,
   value_at: fn(Cell) -> Value,
 ) -> Bool {
@@ -234,7 +238,7 @@ pub spec fn Test.is_met(
 spec fn Check.is_met(
   self,
   cell: Cell,
-  references: [Reference?],
+  references: [Link],
   extent: Extent,
   value_at: fn(Cell) -> Value,
 ) -> Bool {
@@ -246,7 +250,7 @@ spec fn Check.is_met(
 spec fn Term.meaning(
   self,
   cell: Cell,
-  references: [Reference?],
+  references: [Link],
   extent: Extent,
   value_at: fn(Cell) -> Value,
 ) -> Value? {
@@ -257,7 +261,7 @@ spec fn Term.meaning(
 }
 
 pub spec fn slot_value(
-  references: [Reference?],
+  references: [Link],
   slot: Size,
   cell: Cell,
   extent: Extent,
@@ -266,8 +270,8 @@ pub spec fn slot_value(
   value_at(try slot_target(references, slot, cell, extent))
 }
 
-pub spec fn slot_target(references: [Reference?], slot: Size, cell: Cell, extent: Extent) -> Cell? {
-  if slot < references.size and references[slot] is some(reference) {
+pub spec fn slot_target(references: [Link], slot: Size, cell: Cell, extent: Extent) -> Cell? {
+  if slot < references.size and references[slot].reference() is some(reference) {
     reference.target(cell, extent)
   } else {
     none

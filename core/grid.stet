@@ -93,6 +93,12 @@ pub fn Area.with_span(self, axis: Axis, span: Span) -> Area {
   if axis is :rows { Area { ..self, rows: span } } else { Area { ..self, columns: span } }
 }
 
+// Sorting by this brings together the areas that line up along `axis`, in order.
+pub fn Area.sort_key(self, axis: Axis) -> (Index, Index, Index) {
+  across = @span(axis.other())
+  (across.start, across.end, @span(axis).start)
+}
+
 pub fn Area.is_empty(self) -> Bool { @rows.size() == 0 or @columns.size() == 0 }
 
 pub fn Area.has(self, cell: Cell) -> Bool { @rows.has(cell.row) and @columns.has(cell.column) }

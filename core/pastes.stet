@@ -1,7 +1,7 @@
 // Copying the rules of one rectangle onto another.
 import ./grid { Area, Cell, Extent, Span }
 import ./pieces { Piece, agree, gives, has_references_of, lie_in }
-import ./references { Reference }
+import ./references { Link }
 
 // The two areas are the same size, and may overlap.
 pub type Paste { source: Area, destination: Area }
@@ -75,7 +75,7 @@ fn Paste.moved(self, part: Area) -> Area {
 
 // Whether each cell has in `after` what its origin had in `before`.
 pub spec fn is_pasted(before: [Piece], after: [Piece], source: Area, corner: Cell) -> Bool {
-  every cell: Cell, origin: Cell, references: List<Reference?> {
+  every cell: Cell, origin: Cell, references: List<Link> {
     if is_origin(origin, cell, source, corner) {
       gives(after, cell, references) == gives(before, origin, references)
     }

@@ -1,20 +1,20 @@
 // Where a rule applies. Its region is a list of pieces, which say what its references are in each
 // part.
 import ./grid { Area, Axis, Cell, Extent, Index, Span }
-import ./references { Reference }
+import ./references { Link }
 import ./shadows { Shadow }
 
 // A rectangle in which the rule's test has the same references. There's one for each of the test's
-// slots, and none stands for a lost one.
-pub data Piece { area: Area, references: List<Reference?> }
+// slots.
+pub data Piece { area: Area, references: List<Link> }
 
 // Whether the region covers `cell`, with those references. That's all that a list of pieces means.
-pub spec fn gives(pieces: [Piece], cell: Cell, references: [Reference?]) -> Bool {
+pub spec fn gives(pieces: [Piece], cell: Cell, references: [Link]) -> Bool {
   any piece in pieces { piece.area.has(cell) and piece.references == references }
 }
 
 pub spec fn mean_the_same(a: [Piece], b: [Piece]) -> Bool {
-  every cell: Cell, references: List<Reference?> {
+  every cell: Cell, references: List<Link> {
     gives(a, cell, references) == gives(b, cell, references)
   }
 }
@@ -70,8 +70,10 @@ pub spec fn refers(pieces: [Piece], cell: Cell, slot: Size, target: Cell) -> Boo
   }
 }
 
-pub spec fn leads(references: [Reference?], cell: Cell, slot: Size, target: Cell) -> Bool {
-  slot < references.size and references[slot] is some(reference) and reference.leads(cell, target)
+pub spec fn leads(references: [Link], cell: Cell, slot: Size, target: Cell) -> Bool {
+  slot < references.size
+    and references[slot].reference() is some(reference)
+    and reference.leads(cell, target)
 }
 
 // Whether the region covers `cell`, and a reference points from there to `line` of `axis`, which
@@ -82,9 +84,9 @@ pub spec fn points_to(pieces: [Piece], cell: Cell, axis: Axis, line: Int) -> Boo
   }
 }
 
-pub spec fn has_line(references: [Reference?], cell: Cell, axis: Axis, line: Int) -> Bool {
-  any slot in references {
-    slot is some(reference) and reference.coordinate(axis).line(cell.line(axis)) == line
+pub spec fn has_line(references: [Link], cell: Cell, axis: Axis, line: Int) -> Bool {
+  any link in references {
+    link.reference() is some(reference) and reference.coordinate(axis).line(cell.line(axis)) == line
   }
 }
 
@@ -124,7 +126,7 @@ pub fn rejoined(take pieces: List<Piece>) -> List<Piece> {
 // What's true of the pieces' cells is true of the pieces, so long as each has a cell.
 proof fn is_within(part: [Piece], whole: [Piece]) {
   require have_cells(part)
-  require every cell: Cell, references: List<Reference?> {
+  require every cell: Cell, references: List<Link> {
     if gives(part, cell, references) { gives(whole, cell, references) }
   }
 
@@ -172,7 +174,7 @@ fn widest_runs(pieces: [Piece], cuts: [Index], halvings: Halvings = max_halvings
 
   spec upper = Span(cuts[0], cuts[middle])
   spec lower = Span(cuts[middle], cuts[cuts.size - 1])
-  prove every cell: Cell, references: List<Reference?> {
+  prove every cell: Cell, references: List<Link> {
     gives(rest, cell, references)
       == (gives(above, cell, references) or gives(below, cell, references))
   }
@@ -208,7 +210,7 @@ spec fn never_meet(some_pieces: [Piece], others: [Piece]) -> Bool {
 
 // Whether `part` is what `whole` has in `rows`.
 spec fn is_clipped(part: [Piece], whole: [Piece], rows: Span) -> Bool {
-  every cell: Cell, references: List<Reference?> {
+  every cell: Cell, references: List<Link> {
     gives(part, cell, references) == (rows.has(cell.row) and gives(whole, cell, references))
   }
 }
@@ -372,11 +374,7 @@ fn joined_along(take pieces: List<Piece>, axis: Axis) -> List<Piece> {
   claim line_up_with(result, old pieces, axis)
   claim if can_join(old pieces, axis) { are_apart(result) }
 
-  pieces.sort_by(piece => {
-    across = piece.area.span(axis.other())
-    (across.start, across.end, piece.area.span(axis).start)
-  })
-
+  pieces.sort_by(piece => piece.area.sort_key(axis))
   var joined = List<Piece>()
   spec sorted = pieces
   prove is_in_order(sorted, axis)

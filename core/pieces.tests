@@ -1,5 +1,6 @@
 import random { Rng }
 import ./grid { Cell }
+import ./references { Reference, lost_link }
 
 fn piece(top: Int, bottom: Int, left: Int, right: Int) -> Piece {
   Piece { area: Area { rows: Span(top, bottom), columns: Span(left, right) }, references: [] }
@@ -11,8 +12,12 @@ test "a pinwheel becomes one square, though no two of its pieces make a rectangl
 }
 
 test "neighbors with different references stay apart" {
-  other = Piece { ..each(piece(1, 2, 0, 1), piece(0, 1, 1, 2)), references: [Reference {}] }
-  first = Piece { ..piece(0, 1, 0, 1), references: [none] }
+  other = Piece {
+    ..each(piece(1, 2, 0, 1), piece(0, 1, 1, 2)),
+    references: [Link.of(Reference {})],
+  }
+
+  first = Piece { ..piece(0, 1, 0, 1), references: [lost_link] }
   expect rejoined([other, first]) == [first, other]
 }
 
@@ -48,7 +53,7 @@ fn random_bars(edit rng: Rng) -> List<Piece> {
     bottom = pick_row(edit rng)
     Piece {
       ..piece(min(top, bottom), max(top, bottom), left, right),
-      references: if left / 8 % 2 == 0 { [none] } else { [Reference {}] },
+      references: if left / 8 % 2 == 0 { [lost_link] } else { [Link.of(Reference {})] },
     }
   })
 }

@@ -18,16 +18,8 @@ pub fn Coordinate.line(self, from: Index) -> Int {
 // A coordinate that's left out is the tested cell's own, so `Reference {}` is that cell.
 pub data Reference { row: Coordinate = :relative(0), column: Coordinate = :relative(0) }
 
-pub fn Reference.coordinate(self, axis: Axis) -> Coordinate {
+pub spec fn Reference.coordinate(self, axis: Axis) -> Coordinate {
   if axis is :rows { @row } else { @column }
-}
-
-pub fn Reference.with_coordinate(self, axis: Axis, coordinate: Coordinate) -> Reference {
-  if axis is :rows {
-    Reference { ..self, row: coordinate }
-  } else {
-    Reference { ..self, column: coordinate }
-  }
 }
 
 // Returns the cell that's meant when `from` is tested, or none if that's outside the grid.
@@ -51,4 +43,27 @@ spec fn is_line(coordinate: Coordinate, from: Int, line: Int) -> Bool {
     :fixed(fixed) => line == fixed
     :relative(offset) => line - from == offset
   }
+}
+
+// A reference as the edits have left it. A coordinate is none once it's lost, and the reference
+// then reads as lost. The other one is still kept up to date, since a new line may inherit it.
+pub data Link { row: Coordinate?, column: Coordinate? }
+
+pub const lost_link = Link { row: none, column: none }
+
+pub fn Link.of(reference: Reference) -> Link {
+  Link { row: reference.row, column: reference.column }
+}
+
+// Returns how the link reads, which is none if it's lost.
+pub fn Link.reference(self) -> Reference? { Reference { row: try @row, column: try @column } }
+
+pub fn Link.is_lost(self) -> Bool { @reference() is none }
+
+pub fn Link.coordinate(self, axis: Axis) -> Coordinate? {
+  if axis is :rows { @row } else { @column }
+}
+
+pub fn Link.with_coordinate(self, axis: Axis, coordinate: Coordinate?) -> Link {
+  if axis is :rows { Link { ..self, row: coordinate } } else { Link { ..self, column: coordinate } }
 }

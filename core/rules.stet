@@ -2,7 +2,7 @@
 import ./conditions { Condition, Needs, Test, are_met }
 import ./grid { Area, Cell, Extent }
 import ./pieces { Piece, are_apart, covers, lie_in, rejoined }
-import ./references { Reference }
+import ./references { Link, lost_link }
 import ./values { Value }
 
 pub data Rule {
@@ -20,6 +20,7 @@ pub data PlacedRule {
   name: Text,
   priority: Int,
   condition: Test,
+  written: List<Link>,  // The references that it was added with, which no edit changes.
   sets: Map<Text, Value>,
   stops: Bool,
   pieces: List<Piece>,
@@ -34,7 +35,7 @@ pub fn PlacedRule.of(take rule: Rule) -> PlacedRule {
   Rule { name, priority, areas, conditions, needs, sets, stops } = take rule
   (condition, references) = Test.of(conditions, needs)
   pieces = rejoined(areas.map(area => Piece { area, references }))
-  PlacedRule { name, priority, condition, sets, stops, pieces }
+  PlacedRule { name, priority, condition, written: references, sets, stops, pieces }
 }
 
 // What's true of every rule in a grid of that size.
@@ -43,7 +44,9 @@ pub spec fn PlacedRule.is_valid(self, extent: Extent) -> Bool {
 }
 
 pub spec fn PlacedRule.has_every_reference(self) -> Bool {
-  every piece in @pieces { @condition.fits(piece.references) }
+  every piece in @pieces {
+    @condition.fits(piece.references) and piece.references.size == @written.size
+  }
 }
 
 // Whether this is `rule` as it was given.
@@ -88,8 +91,18 @@ pub data Fragment { areas: List<Area>, conditions: List<Condition> }
 pub fn PlacedRule.fragments(self) -> List<Fragment> {
   proved require @has_every_reference()
 
-  var groups = Map<List<Reference?>, List<Area>>()
-  for piece in @pieces { groups.get_or_insert(piece.references, []).push(piece.area) }
+  var groups = Map<List<Link>, List<Area>>(), with_losses = List<Piece>()
+  for piece in @pieces {
+    if piece.references.any(link => link.is_lost()) {
+      references = piece.references.map(link => if link.is_lost() { lost_link } else { link })
+      with_losses.push(Piece { area: piece.area, references })
+    } else {
+      groups.get_or_insert(piece.references, []).push(piece.area)
+    }
+  }
+
+  // What's left of a lost reference keeps pieces apart, but mustn't show in a fragment.
+  for piece in rejoined(with_losses) { groups.get_or_insert(piece.references, []).push(piece.area) }
 
   // With `groups.map`, a user's release can't prove that each key is the references of a piece.
   var fragments = List<Fragment>()
@@ -97,6 +110,8 @@ pub fn PlacedRule.fragments(self) -> List<Fragment> {
     fragments.push(Fragment { areas, conditions: @condition.conditions(references) })
   }
 
+  // This is the order that rejoining all the pieces would give, at 20 times the cost.
+  fragments.sort_by(fragment => fragment.areas[0].sort_key(:rows))
   fragments
 }
 

@@ -3,7 +3,7 @@ import ./grid { Area, Axis, Cell, Index, Span, max_lines }
 import ./pieces {
   Piece, agree, are_apart, covers, has_line, leads, meet_only_themselves, points_to, refers,
 }
-import ./references { Coordinate, Offset, Reference }
+import ./references { Coordinate, Link, Offset, lost_link }
 
 // Where an edit sends each line of one axis. Lines before `start` stay, those from `end` on move by
 // `shift`, and those between are removed. That includes the lines outside the grid, since a
@@ -140,15 +140,15 @@ fn Splice.moved_parts(self, parts: [Piece]) -> List<Piece> {
 }
 
 // The lines at which a piece has to be cut, so that each part is uniform.
-fn Splice.cuts(self, references: [Reference?]) -> List<Int> {
+fn Splice.cuts(self, references: [Link]) -> List<Int> {
   claim result.is_sorted()
   claim every lines: Span {
     if lines.is_uncut(result) { @is_uniform(lines, references) }
   }
 
   var cuts: List<Int> = [@start, @end]
-  for slot in references {
-    if slot is some(reference) and reference.coordinate(@axis) is :relative(offset) {
+  for link in references {
+    if link.coordinate(@axis) is some(:relative(offset)) {
       cuts.extend([@start - offset, @end - offset])
     }
   }
@@ -158,9 +158,9 @@ fn Splice.cuts(self, references: [Reference?]) -> List<Int> {
 }
 
 // Whether all of `lines` move alike, and so do the targets of each reference from them.
-spec fn Splice.is_uniform(self, lines: Span, references: [Reference?]) -> Bool {
-  @moves_as_one(lines.start, lines.end) and every slot in references {
-    if slot is some(reference) and reference.coordinate(@axis) is :relative(offset) {
+spec fn Splice.is_uniform(self, lines: Span, references: [Link]) -> Bool {
+  @moves_as_one(lines.start, lines.end) and every link in references {
+    if link.coordinate(@axis) is some(:relative(offset)) {
       @moves_as_one(lines.start + offset, lines.end + offset)
     }
   }
@@ -203,26 +203,40 @@ fn Splice.moved_part(self, part: Piece) -> Piece? {
   start = try @moved(lines.start)
   Piece {
     area: part.area.with_span(@axis, Span(start, start + lines.size())),
-    references: part.references.map(slot => @rewritten(try slot, lines.start, start)),
+    references: part.references.map(link => @rewritten(link, lines.start, start)),
   }
 }
 
-// Rewrites a reference for a cell that moves from line `from` to line `to`. It's lost if its target
-// is removed, or was outside the grid and is now further out than any grid could reach.
-fn Splice.rewritten(self, reference: Reference, from: Index, to: Index) -> Reference? {
-  before = reference.coordinate(@axis)
-  target = try @moved(before.line(from))
-  after: Coordinate = match before {
+// Rewrites a link for a cell that moves from line `from` to line `to`. No new line gets a fixed
+// coordinate back, so a link that loses one drops its other too, and stops splitting pieces.
+fn Splice.rewritten(self, link: Link, from: Index, to: Index) -> Link {
+  before = link.coordinate(@axis) else return link
+  after = @followed(before, from, to)
+  if before is :fixed(_) and after is none { return lost_link }
+  link.with_coordinate(@axis, after)
+}
+
+// A coordinate is lost if its target is removed, or was outside the grid and is now further out
+// than any grid could reach.
+fn Splice.followed(self, coordinate: Coordinate, from: Index, to: Index) -> Coordinate? {
+  target = try @moved(coordinate.line(from))
+  match coordinate {
     :fixed(_) => :fixed(try Index.of(target))
     :relative(_) => :relative(try Offset.of(target - to))
   }
-
-  reference.with_coordinate(@axis, after)
 }
 
 // Returns the pieces that the inserted `lines` get from the line that was at `model` before the
-// insertion. As in a copy, relative references keep their offsets and fixed ones keep their cells.
-pub fn Splice.inherited(self, pieces: [Piece], model: Index, lines: Span) -> List<Piece> {
+// insertion. `written` has the references that the rule was added with.
+pub fn Splice.inherited(
+  self,
+  pieces: [Piece],
+  written: [Link],
+  model: Index,
+  lines: Span,
+) -> List<Piece> {
+  proved require every piece in pieces { piece.references.size == written.size }
+
   claim every piece in result { piece.area.span(@axis) == lines }
   claim if are_apart(pieces) { agree(result) }
   claim every piece in result {
@@ -234,10 +248,21 @@ pub fn Splice.inherited(self, pieces: [Piece], model: Index, lines: Span) -> Lis
 
   pieces.filter(piece => piece.area.span(@axis).has(model)).map(piece => Piece {
     area: piece.area.with_span(@axis, lines),
-    references: piece.references.map(slot => {
-      reference = try slot
-      if reference.coordinate(@axis) is :relative(_) { return reference }
-      @rewritten(reference, model, lines.start)
+    references: List.filled_by(written.size, slot => {
+      @renewed(piece.references[slot], written[slot], model, lines.start)
     }),
   })
+}
+
+// Returns what the new line `to` makes of a link of line `from`. Along the axis, a relative
+// coordinate starts again as it was written. Across it, the coordinate stays the neighbor's.
+fn Splice.renewed(self, link: Link, written: Link, from: Index, to: Index) -> Link {
+  across = @axis.other()
+  is_lost_for_good =
+    written.coordinate(across) is some(:fixed(_)) and link.coordinate(across) is none
+  if written.coordinate(@axis) is some(:relative(_)) and not is_lost_for_good {
+    link.with_coordinate(@axis, written.coordinate(@axis))
+  } else {
+    @rewritten(link, from, to)
+  }
 }

@@ -1,6 +1,6 @@
 // Adds and edits rules of 50,000 rectangles in the built package. Work in the square of that number
 // would take minutes, and tests/scale.tests is too small to notice it.
-import cellrules { Area, Fragment, Rule, Sheet, Span }
+import cellrules { Area, Condition, Fragment, Reference, Rule, Sheet, Span }
 import tasks
 
 const count = 50_000
@@ -22,6 +22,20 @@ fn edited(areas: [Area]) -> List<Area> {
   })
 }
 
+// Each insertion would split this rule, if its reference still had its fixed column. Without it the
+// rule has to stay one piece, or each insertion would be slower than the last.
+fn grown_after_a_loss() -> List<Area> {
+  tasks.isolated(limits: limits, () => {
+    var sheet = Sheet(rows: count + 1, columns: 2)
+    above = Reference { row: :relative(-1), column: :fixed(1) }
+    conditions = [Condition { comparison: :greater, operand: :cell(above) }]
+    sheet.add_rule(Rule { name: "a", areas: [sheet.extent.area()], conditions })
+    sheet.remove(:columns, at: 1, count: 1)
+    for n in 0..count { sheet.insert(:rows, at: 2 * n + 1, count: 1) }
+    sheet.fragments("a").flat_map(fragment => fragment.areas)
+  })
+}
+
 fn main() {
   bars = List.filled_by(count, n => area(n, count + n, 2 * n, 2 * n + 1))
   if edited(bars) != bars { panic("the staggered bars changed") }
@@ -33,4 +47,6 @@ fn main() {
 
   nested = List.filled_by(count, n => area(0, 2 * n + 2, 0, 5))
   if edited(nested) != [area(0, 2 * count, 0, 5)] { panic("the nested areas weren't joined") }
+
+  if grown_after_a_loss() != [area(0, 2 * count + 1, 0, 1)] { panic("the lost rule was split") }
 }

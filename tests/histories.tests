@@ -132,6 +132,8 @@ fn expect_same_fragments(sheet: Sheet, model: Model, name: Str) {
     expect found.size <= 1 and found.first() == model.conditions(name, cell)
   }
 
+  firsts = fragments.map(fragment => fragment.areas[0])
+  expect firsts.map(first => (first.columns.start, first.columns.end, first.rows.start)).is_sorted()
   for fragment in fragments {
     expect fragments.count(other => other.conditions == fragment.conditions) == 1
     areas = model.cells()
