@@ -93,6 +93,8 @@ pub fn PlacedRule.fragments(self) -> List<Fragment> {
 
   var groups = Map<List<Link>, List<Area>>(), with_losses = List<Piece>()
   for piece in @pieces {
+    invariant @can_show(groups) and every other in with_losses { @condition.fits(other.references) }
+
     if piece.references.any(link => link.is_lost()) {
       references = piece.references.map(link => if link.is_lost() { lost_link } else { link })
       with_losses.push(Piece { area: piece.area, references })
@@ -102,17 +104,27 @@ pub fn PlacedRule.fragments(self) -> List<Fragment> {
   }
 
   // What's left of a lost reference keeps pieces apart, but mustn't show in a fragment.
-  for piece in rejoined(with_losses) { groups.get_or_insert(piece.references, []).push(piece.area) }
+  for piece in rejoined(with_losses) {
+    invariant @can_show(groups)
+
+    groups.get_or_insert(piece.references, []).push(piece.area)
+  }
 
   // With `groups.map`, a user's release can't prove that each key is the references of a piece.
   var fragments = List<Fragment>()
   for references, areas in groups {
+    invariant every fragment in fragments { fragment.areas.size > 0 }
+
     fragments.push(Fragment { areas, conditions: @condition.conditions(references) })
   }
 
-  // This is the order that rejoining all the pieces would give, at 20 times the cost.
+  // Rejoining all the pieces would give this order too, but take 20 times as long.
   fragments.sort_by(fragment => fragment.areas[0].sort_key(:rows))
   fragments
+}
+
+spec fn PlacedRule.can_show(self, groups: Map<List<Link>, List<Area>>) -> Bool {
+  every references, areas in groups { @condition.fits(references) and areas.size > 0 }
 }
 
 // A property's value, and the name of the rule that's responsible for it.
