@@ -103,6 +103,7 @@ These hold for every call that returns, given a `value_at` that only looks value
 - Adding, removing or reprioritizing a rule leaves the other rules, and the grid's size, as they were.
 - After an insertion or a removal, each cell that was there and still is has the same rules, and each of its references leads to the same one of those cells. So a reference to a removed cell doesn't land on another.
 - If you move the values with their cells, each of those cells gets the same properties from the same rules as before (laws/moving.stet). There are two exceptions: one of the cell's tests referred to a removed cell, or it looked past the edge at which the lines were inserted.
+- A new row that inherits has just its neighbor's rules. Each of its references whose row was written as relative has that offset, and the column that's kept for the neighbor, unless that column is lost. The same goes for a new column.
 - After a copy, each destination cell has just the rules and references that its original had, and every other cell keeps its own.
 - Rejoining changes no cell's references, and so no rule's matches.
 - A change is refused exactly for the reasons above, and then changes nothing.
@@ -115,7 +116,8 @@ The proofs take a few one-line definitions as given, such as which cells an `Are
 
 ## What's only tested
 Random histories of edits on small grids are compared with a cell-by-cell model after each step. On grids of up to the largest size, random edits are checked at cells near the rectangles' edges. That's what checks:
-- which rules and references inserted lines get
+- which neighbor a new row inherits from, if any, and its references to fixed rows, and likewise for columns
+- that the column that's kept for a reference that has lost its row, or the reverse, follows later insertions and removals
 - that a reference stays fixed or relative, becomes `:lost` when it should, and where it points while that's outside the grid
 - that rejoining is complete, and what `fragments` and `rule_names` return
 - that `value_at` is only asked about cells in the grid

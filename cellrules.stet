@@ -14,7 +14,7 @@ import ./core/pastes { Paste, is_pasted }
 import ./core/pieces { Piece, agree, covers, lie_in, looks_past, refers, rejoined }
 import ./core/references
 import ./core/rules { PlacedRule }
-import ./core/splices { Splice }
+import ./core/splices { Splice, inherits }
 import ./core/values
 
 pub const max_lines = grid.max_lines
@@ -159,6 +159,12 @@ pub fn Sheet.insert(edit self, axis: Axis, at: Index, count: Index, inherit: Inh
     }
   }
 
+  claim if succeeds and inherit.line(at, old @extent.lines(axis)) is some(line) {
+    every i, rule in old @rules {
+      inherits(rule.pieces, @rules[i].pieces, rule.written, axis, line, at, at + count)
+    }
+  }
+
   size = @extent.lines(axis)
   if at > size { fail :outside_grid }
   if count > max_lines - size { fail :too_many_lines }
@@ -184,7 +190,15 @@ pub fn Sheet.insert(edit self, axis: Axis, at: Index, count: Index, inherit: Inh
     prove agree(after)
     prove lie_in(after, extent)
     prove every piece in after { rule.condition.fits(piece.references) }
+    prove if model is some(line) {
+      inherits(before, after, rule.written, axis, line, at, at + count)
+    }
+
     rule.pieces = rejoined(after)
+    prove if model is some(line) {
+      inherits(before, rule.pieces, rule.written, axis, line, at, at + count)
+    }
+
     prove have_same_tests(before, rule.pieces, @extent, axis, at, count)
     prove sees_only_past_edge(before, rule.pieces, @extent, axis, at, count)
   }

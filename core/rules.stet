@@ -55,6 +55,7 @@ pub spec fn PlacedRule.stands_for(self, rule: Rule) -> Bool {
     and @priority == rule.priority
     and @stops == rule.stops
     and identical(@sets, rule.sets)
+    and @condition.stands_for(rule.conditions, rule.needs, @written)
     and (every piece in @pieces {
       @condition.stands_for(rule.conditions, rule.needs, piece.references)
     })

@@ -1,7 +1,7 @@
 // Inserting and removing lines, so that each cell's test keeps the cells that it refers to.
 import ./grid { Area, Axis, Cell, Index, Span, max_lines }
 import ./pieces {
-  Piece, agree, are_apart, covers, has_line, leads, meet_only_themselves, points_to, refers,
+  Piece, agree, are_apart, covers, gives, has_line, leads, meet_only_themselves, points_to, refers,
 }
 import ./references { Coordinate, Link, Offset, lost_link }
 
@@ -237,6 +237,10 @@ pub fn Splice.inherited(
 ) -> List<Piece> {
   proved require every piece in pieces { piece.references.size == written.size }
 
+  claim if are_apart(pieces) {
+    inherits(pieces, result, written, @axis, model, lines.start, lines.end)
+  }
+
   claim every piece in result { piece.area.span(@axis) == lines }
   claim if are_apart(pieces) { agree(result) }
   claim every piece in result {
@@ -257,6 +261,8 @@ pub fn Splice.inherited(
 // Returns what the new line `to` makes of a link of line `from`. Along the axis, a relative
 // coordinate starts again as it was written. Across it, the coordinate stays the neighbor's.
 fn Splice.renewed(self, link: Link, written: Link, from: Index, to: Index) -> Link {
+  claim is_as_written(result, link, written, @axis)
+
   across = @axis.other()
   is_lost_for_good =
     written.coordinate(across) is some(:fixed(_)) and link.coordinate(across) is none
@@ -265,4 +271,44 @@ fn Splice.renewed(self, link: Link, written: Link, from: Index, to: Index) -> Li
   } else {
     @rewritten(link, from, to)
   }
+}
+
+// Whether each cell of the lines from `start` up to `end` is covered just if its neighbor in line
+// `model` was, and has the written offsets.
+pub spec fn inherits(
+  before: [Piece],
+  after: [Piece],
+  written: [Link],
+  axis: Axis,
+  model: Int,
+  start: Int,
+  end: Int,
+) -> Bool {
+  every cell: Cell, neighbor: Cell {
+    if start <= cell.line(axis) < end
+        and neighbor.line(axis) == model
+        and neighbor.line(axis.other()) == cell.line(axis.other()) {
+      covers(after, cell) == covers(before, neighbor)
+        and every own: List<Link>, neighbors: List<Link> {
+          if gives(after, cell, own) and gives(before, neighbor, neighbors) {
+            are_as_written(own, neighbors, written, axis)
+          }
+        }
+    }
+  }
+}
+
+spec fn are_as_written(own: [Link], neighbors: [Link], written: [Link], axis: Axis) -> Bool {
+  own.size == written.size
+    and neighbors.size == written.size
+    and every slot, link in own { is_as_written(link, neighbors[slot], written[slot], axis) }
+}
+
+// For a new row, whether a link whose row was written as relative has its neighbor's column, and
+// has the written row unless that column is lost.
+spec fn is_as_written(link: Link, neighbor: Link, written: Link, axis: Axis) -> Bool {
+  if written.coordinate(axis) is not some(:relative(_)) { return true }
+  across = neighbor.coordinate(axis.other())
+  link.coordinate(axis.other()) == across
+    and (across is none or link.coordinate(axis) == written.coordinate(axis))
 }
