@@ -102,6 +102,7 @@ These hold for every call that returns, given a `value_at` that only looks value
 **Editing**
 - Adding, removing or reprioritizing a rule leaves the other rules, and the grid's size, as they were.
 - After an insertion or a removal, each cell that was there and still is has the same rules, and each of its references leads to the same one of those cells. So a reference to a removed cell doesn't land on another.
+- An insertion never revives an existing cell's lost reference.
 - If you move the values with their cells, each of those cells gets the same properties from the same rules as before (laws/moving.stet). There are two exceptions: one of the cell's tests referred to a removed cell, or it looked past the edge at which the lines were inserted.
 - A new row that inherits has just its neighbor's rules. Each of its references whose row was written as relative has that offset, and the column that's kept for the neighbor, unless that column is lost. The same goes for a new column.
 - After a copy, each destination cell has just the rules and references that its original had, and every other cell keeps its own.

@@ -11,7 +11,7 @@ must only panic explicitly
 import ./core/conditions
 import ./core/grid
 import ./core/pastes { Paste, is_pasted }
-import ./core/pieces { Piece, agree, covers, lie_in, looks_past, refers, rejoined }
+import ./core/pieces { Piece, agree, covers, has_lost, lie_in, looks_past, refers, rejoined }
 import ./core/references
 import ./core/rules { PlacedRule }
 import ./core/splices { Splice, inherits }
@@ -156,6 +156,7 @@ pub fn Sheet.insert(edit self, axis: Axis, at: Index, count: Index, inherit: Inh
   claim if succeeds {
     every i, rule in old @rules {
       sees_only_past_edge(rule.pieces, @rules[i].pieces, old @extent, axis, at, count)
+        and revives_nothing(rule.pieces, @rules[i].pieces, axis, at, count)
     }
   }
 
@@ -179,12 +180,14 @@ pub fn Sheet.insert(edit self, axis: Axis, at: Index, count: Index, inherit: Inh
 
     prove have_same_tests(before, after, @extent, axis, at, count)
     prove sees_only_past_edge(before, after, @extent, axis, at, count)
+    prove revives_nothing(before, after, axis, at, count)
     if model is some(line) {
       after.append(splice.inherited(rule.pieces, rule.written, line, lines))
     }
 
     prove have_same_tests(before, after, @extent, axis, at, count)
     prove sees_only_past_edge(before, after, @extent, axis, at, count)
+    prove revives_nothing(before, after, axis, at, count)
 
     // The moved pieces leave the new lines free, so the inherited ones overlap none of them.
     prove agree(after)
@@ -201,6 +204,7 @@ pub fn Sheet.insert(edit self, axis: Axis, at: Index, count: Index, inherit: Inh
 
     prove have_same_tests(before, rule.pieces, @extent, axis, at, count)
     prove sees_only_past_edge(before, rule.pieces, @extent, axis, at, count)
+    prove revives_nothing(before, rule.pieces, axis, at, count)
   }
 
   @extent = extent
@@ -411,6 +415,21 @@ spec fn sees_only_past_edge(
         and refers(larger, pushed, slot, target)
         and at <= target.line(axis) < at + count {
       looks_past(smaller, cell, extent, axis, at)
+    }
+  }
+}
+
+// Whether each reference that's lost in the smaller grid is lost in the larger one too.
+spec fn revives_nothing(
+  smaller: [Piece],
+  larger: [Piece],
+  axis: Axis,
+  at: Int,
+  count: Int,
+) -> Bool {
+  every cell: Cell, pushed: Cell, slot: Size {
+    if is_pushed(cell, pushed, axis, at, count) and has_lost(smaller, cell, slot) {
+      has_lost(larger, pushed, slot)
     }
   }
 }

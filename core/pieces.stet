@@ -76,6 +76,13 @@ pub spec fn leads(references: [Link], cell: Cell, slot: Size, target: Cell) -> B
     and reference.leads(cell, target)
 }
 
+// Whether the region covers `cell`, and the reference in `slot` is lost there.
+pub spec fn has_lost(pieces: [Piece], cell: Cell, slot: Size) -> Bool {
+  any piece in pieces {
+    piece.area.has(cell) and slot < piece.references.size and piece.references[slot].is_lost()
+  }
+}
+
 // Whether the region covers `cell`, and a reference points from there to `line` of `axis`, which
 // may be outside the grid.
 pub spec fn points_to(pieces: [Piece], cell: Cell, axis: Axis, line: Int) -> Bool {

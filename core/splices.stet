@@ -1,7 +1,8 @@
 // Inserting and removing lines, so that each cell's test keeps the cells that it refers to.
 import ./grid { Area, Axis, Cell, Index, Span, max_lines }
 import ./pieces {
-  Piece, agree, are_apart, covers, gives, has_line, leads, meet_only_themselves, points_to, refers,
+  Piece, agree, are_apart, covers, gives, has_line, has_lost, leads, meet_only_themselves,
+  points_to, refers,
 }
 import ./references { Coordinate, Link, Offset, lost_link }
 
@@ -61,6 +62,13 @@ pub spec fn Splice.adds_no_target(self, before: [Piece], after: [Piece]) -> Bool
   }
 }
 
+// Whether each surviving cell's lost references are still lost.
+pub spec fn Splice.keeps_losses(self, before: [Piece], after: [Piece]) -> Bool {
+  every cell: Cell, moved: Cell, slot: Size {
+    if @sends(cell, moved) and has_lost(before, cell, slot) { has_lost(after, moved, slot) }
+  }
+}
+
 // The line that's sent to `cell`'s, or none if no line is.
 spec fn Splice.origin(self, cell: Cell) -> Int? {
   line = cell.line(@axis)
@@ -88,6 +96,7 @@ pub fn Splice.apply(self, pieces: [Piece]) -> List<Piece> {
 
   claim @keeps(pieces, result)
   claim @adds_no_target(pieces, result)
+  claim @keeps_losses(pieces, result)
   claim if are_apart(pieces) { agree(result) }
   claim every piece in result {
     any source in pieces {
@@ -111,6 +120,10 @@ fn Splice.uniform_parts(self, pieces: [Piece]) -> List<Piece> {
     refers(result, cell, slot, target) == refers(pieces, cell, slot, target)
   }
 
+  claim every cell: Cell, slot: Size {
+    has_lost(result, cell, slot) == has_lost(pieces, cell, slot)
+  }
+
   pieces.flat_map(piece => piece.split(@axis, @cuts(piece.references)))
 }
 
@@ -120,6 +133,7 @@ fn Splice.moved_parts(self, parts: [Piece]) -> List<Piece> {
 
   claim @keeps(parts, result)
   claim @adds_no_target(parts, result)
+  claim @keeps_losses(parts, result)
   claim every piece in result {
     any part in parts { @moved_part(part) == piece }
   }
@@ -129,6 +143,7 @@ fn Splice.moved_parts(self, parts: [Piece]) -> List<Piece> {
   var after = List<Piece>()
   for at, part in parts {
     invariant @keeps(parts[..at], after)
+    invariant @keeps_losses(parts[..at], after)
     invariant every piece in after {
       any source in parts { @moved_part(source) == piece }
     }
