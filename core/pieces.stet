@@ -122,6 +122,10 @@ pub fn rejoined(take pieces: List<Piece>) -> List<Piece> {
     refers(result, cell, slot, target) == refers(old pieces, cell, slot, target)
   }
 
+  claim every cell: Cell, slot: Size {
+    has_lost(result, cell, slot) == has_lost(old pieces, cell, slot)
+  }
+
   pieces.retain(piece => not piece.area.is_empty())
   if pieces.size <= 1 { return pieces }
   cuts = row_edges(pieces)
@@ -385,7 +389,6 @@ fn joined_along(take pieces: List<Piece>, axis: Axis) -> List<Piece> {
   var joined = List<Piece>()
   spec sorted = pieces
   prove is_in_order(sorted, axis)
-  prove if can_join(old pieces, axis) { can_join(sorted, axis) }
   for at, piece in take pieces {
     invariant mean_the_same(joined, sorted[..at])
     invariant if have_cells(sorted) { have_cells(joined) }

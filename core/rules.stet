@@ -114,8 +114,6 @@ pub fn PlacedRule.fragments(self) -> List<Fragment> {
   // With `groups.map`, a user's release can't prove that each key is the references of a piece.
   var fragments = List<Fragment>()
   for references, areas in groups {
-    invariant every fragment in fragments { fragment.areas.size > 0 }
-
     fragments.push(Fragment { areas, conditions: @condition.conditions(references) })
   }
 
