@@ -90,6 +90,8 @@ This can't suit every layout. If a rule compares two blocks of rows, and they've
 
 An edit's time and memory grow a little faster than the number of rectangles, whatever their shape. `add_rule` also pays for each place where two of the given areas cross, so 2,000 tall ones across 2,000 wide ones take 0.4 s. And it looks through the other rules, so adding 10,000 takes 0.1 s in all, and 40,000 take 4 s.
 
+A reference that has lost only a relative row still follows its column, for new rows to inherit, and the reverse. So edits cost what they would without that loss, even where `fragments` shows one rectangle. `fragments` then has to rejoin that rule's lost rectangles, which can take as long as an edit.
+
 ## What's proved
 These hold for every call that returns, given a `value_at` that only looks values up.
 
@@ -120,7 +122,7 @@ Random histories of edits on small grids are compared with a cell-by-cell model 
 - which neighbor a new row inherits from, if any, and its references to fixed rows, and likewise for columns
 - that the column that's kept for a reference that has lost its row, or the reverse, follows later insertions and removals
 - that a reference stays fixed or relative, becomes `:lost` when it should, and where it points while that's outside the grid
-- that rejoining is complete, and what `fragments` and `rule_names` return
+- that rejoining is complete, so that cells whose conditions read the same are one fragment, and what `fragments` and `rule_names` return
 - that `value_at` is only asked about cells in the grid
 
 Drawn rules of 2,400 rectangles are edited under a limit on memory, and test/largest.stet edits rules of 50,000 under one on time too. Examples check which `Problem` a refused call fails with. slow/user.sh adds the package to a new program, and releases the example above and a program that makes every call. `stet test` doesn't run it, so run it after a change to the code.

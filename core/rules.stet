@@ -92,11 +92,15 @@ pub data Fragment { areas: List<Area>, conditions: List<Condition> }
 pub fn PlacedRule.fragments(self) -> List<Fragment> {
   proved require @has_every_reference()
 
+  // What's left of a lost reference can keep pieces apart, but mustn't show in a fragment. So it's
+  // dropped, and the pieces with lost references are rejoined.
+  has_remains =
+    @pieces.any(piece => piece.references.any(link => link.is_lost() and link != lost_link))
   var groups = Map<List<Link>, List<Area>>(), with_losses = List<Piece>()
   for piece in @pieces {
     invariant @can_show(groups) and every other in with_losses { @condition.fits(other.references) }
 
-    if piece.references.any(link => link.is_lost()) {
+    if has_remains and piece.references.any(link => link.is_lost()) {
       references = piece.references.map(link => if link.is_lost() { lost_link } else { link })
       with_losses.push(Piece { area: piece.area, references })
     } else {
@@ -104,7 +108,6 @@ pub fn PlacedRule.fragments(self) -> List<Fragment> {
     }
   }
 
-  // What's left of a lost reference keeps pieces apart, but mustn't show in a fragment.
   for piece in rejoined(with_losses) {
     invariant @can_show(groups)
 
