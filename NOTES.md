@@ -14,19 +14,26 @@ None.
 8. If the values move with their cells, inserting or removing lines leaves each other cell with the same properties from the same rules, unless its test referred to a removed cell, or past the edge at which lines were inserted.
 9. No cell is in two rectangles of one rule, and no rectangle reaches outside the grid.
 10. Only inserting and removing lines change the grid's size.
-11. Whatever edits came before, a relative reference in a new row looks as many rows away as the rule was written to, unless its column is gone. The same goes for a new column.
+11. Whatever edits came before, a relative reference in a new row looks as many rows away as the rule was written to, unless its column is gone. The same goes for a new column. A rule is written when it's added, and again whenever it's changed.
+12. Reading a rule and giving it back unchanged makes no difference, then or after any later edits.
+13. Changing a rule never changes which cell a kept reference leads to, from a cell that stays in the rule.
+14. Changing, clearing or repairing one rule leaves every other rule as it was. Clearing and repairing change no cell outside the rectangle.
+15. Repairing never makes a cell join or leave a rule, and never brings back a removed fixed line.
 
 ## Other rules that a user would notice
 - Inserted lines get the rules of the previous line, unless the caller asks for the next one or for none.
-- A side of a condition that was written as `:lost` is lost in new lines too.
+- A side of a condition that was written as `:lost` is lost in new lines too, and can't be repaired.
 - At an edge of the grid, inserted lines inherit from the only neighbor, whether the caller asked for the previous one or the next.
-- A reference that points past an edge finds the new lines that are inserted at that edge, even a header. An insertion anywhere else leaves it outside the grid, and it's lost if its fixed line or its offset would then be more than 2^60. A new line treats that loss as it would a removed line.
+- A reference that points past an edge finds the new lines that are inserted at that edge, even a header. An insertion anywhere else leaves it outside the grid, and it's lost if its fixed line or its offset would then be more than 2^60. New lines, reading and repairing treat that loss as they would a removed line.
 - A condition on a removed cell is false, even a "not equal". So a rule that locks a cell can stop locking it.
-- A lost reference stays lost in its cell and in copies of that cell, even if a line is inserted where its cell was.
+- A lost reference stays lost in its cell and in copies of that cell, even if a line is inserted where its cell was. Only repairing it, or changing the rule to another reference, ends that.
 - Fragments are the same when their conditions read the same. A fixed and a relative reference to one cell aren't, since they're copied differently. Fragments that read differently stay apart, even if neither can match.
 - Two rules are never joined, however alike they are.
 - A copy replaces the rules at its destination.
 - A rule whose cells have all been removed or copied over stays in the sheet, with no fragments. It doesn't come back when the grid is refilled.
+- A rectangle with no cells lists no rules. One that's given to cover, clear or repair still has to be inside the grid.
+- A cell that's named in a change has to be in the old rule even if no cell is gained. One that's outside the grid is refused as not in the rule.
+- A change that gives a rule the priority that it has keeps its place, but `set_priority` puts it last among that priority.
 - A rule with no conditions always matches if it needs all of them, and never if it needs any.
 - Only numbers and texts have an order. Texts are compared by their bytes, so case matters. NaN is unequal to everything.
 - A property that's set to a blank is still set, and hides lower rules' values.
