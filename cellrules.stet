@@ -119,6 +119,11 @@ pub fn Sheet.set_priority(edit self, name: Str, priority: Int) fails Problem {
 // Lists the rules in the order in which they apply.
 pub fn Sheet.rule_names(self) -> List<Text> { @rules.map(rule => rule.name) }
 
+// Lists the rules that cover any cell of `area`, in the same order. It may reach past the grid.
+pub fn Sheet.rule_names_in(self, area: Area) -> List<Text> {
+  @rules.filter_map(rule => if rule.covers_any_of(area) { copy rule.name } else { none })
+}
+
 // Returns a rule's region and conditions as the edits so far have left them. No two fragments have
 // the same conditions, and no two areas overlap. A rule whose cells are all gone has no fragments.
 pub fn Sheet.fragments(self, name: Str) -> List<Fragment> fails Problem {

@@ -86,6 +86,10 @@ pub proof fn PlacedRule.matches_as_written(
   }
 }
 
+pub fn PlacedRule.covers_any_of(self, area: Area) -> Bool {
+  @pieces.any(piece => piece.area.overlap(area) is not none)
+}
+
 // The part of a rule's region in which its conditions read the same.
 pub data Fragment { areas: List<Area>, conditions: List<Condition> }
 

@@ -158,6 +158,8 @@ fn expect_same_outcomes(edit rng: Rng, sheet: Sheet, model: Model) {
 fn expect_same(edit rng: Rng, sheet: Sheet, model: Model) {
   expect sheet.extent == model.extent() and sheet.rule_names() == model.rule_names()
   for name in sheet.rule_names() { expect_same_fragments(sheet, model, name) }
+  window = random_area(edit rng, sheet.extent.rows + 1, sheet.extent.columns + 1)
+  expect sheet.rule_names_in(window) == model.rule_names_in(window)
   expect_same_outcomes(edit rng, sheet, model)
 }
 

@@ -110,6 +110,11 @@ pub fn Model.rule_names(self) -> List<Text> {
   @rules.sorted_by(rule => -rule.given.priority).map(rule => rule.given.name)
 }
 
+pub fn Model.rule_names_in(self, area: Area) -> List<Text> {
+  cells = @cells().filter(cell => is_in(cell, area))
+  @rule_names().filter(name => cells.any(cell => @conditions(name, cell) is not none))
+}
+
 pub fn Model.set_priority(edit self, name: Str, priority: Int) {
   var rule = @rules.remove(@rules.find_where(rule => rule.given.name == name) else panic("no rule"))
   rule.given.priority = priority
