@@ -124,6 +124,11 @@ pub fn Sheet.rule_names_in(self, area: Area) -> List<Text> {
   @rules.filter_map(rule => if rule.covers_any_of(area) { copy rule.name } else { none })
 }
 
+// Returns a rule in the form in which rules are added. Its offsets are as written, whatever the
+// edits have made of them in its cells. Its fixed lines have followed the edits, and a side whose
+// fixed line is gone is `:lost`.
+pub fn Sheet.rule(self, name: Str) -> Rule fails Problem { @rules[@position(name)].as_written() }
+
 // Returns a rule's region and conditions as the edits so far have left them. No two fragments have
 // the same conditions, and no two areas overlap. A rule whose cells are all gone has no fragments.
 pub fn Sheet.fragments(self, name: Str) -> List<Fragment> fails Problem {
@@ -203,6 +208,7 @@ pub fn Sheet.insert(edit self, axis: Axis, at: Index, count: Index, inherit: Inh
     }
 
     rule.pieces = rejoined(after)
+    rule.written = splice.with_fixed_lines_moved(rule.written)
     prove if model is some(line) {
       inherits(before, rule.pieces, rule.written, axis, line, at, at + count)
     }
@@ -232,6 +238,7 @@ pub fn Sheet.remove(edit self, axis: Axis, at: Index, count: Index) fails Proble
     after = splice.apply(rule.pieces)
     prove have_same_tests(after, before, extent, axis, at, count)
     rule.pieces = rejoined(after)
+    rule.written = splice.with_fixed_lines_moved(rule.written)
     prove have_same_tests(rule.pieces, before, extent, axis, at, count)
     prove rule.is_valid(extent)
   }

@@ -19,7 +19,7 @@ pub type Needs = all | any
 
 // A rule's conditions with their references taken out. Edits only change references, so all the
 // fragments of a rule share one Test, and each has its own list of references to go in its slots.
-pub type Test { needs: Needs, checks: List<Check> }
+pub type Test { pub readonly needs: Needs, checks: List<Check> }
 
 type Check { subject: Term, comparison: Comparison, operand: Term }
 type Term = constant(Value) | slot(Size)

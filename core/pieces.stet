@@ -134,6 +134,11 @@ pub fn rejoined(take pieces: List<Piece>) -> List<Piece> {
   joined
 }
 
+// Returns the rectangles that the region would have if its references were the same everywhere.
+pub fn outline(pieces: [Piece]) -> List<Area> {
+  rejoined(pieces.map(piece => Piece { area: piece.area, references: [] })).map(piece => piece.area)
+}
+
 // What's true of the pieces' cells is true of the pieces, so long as each has a cell.
 proof fn is_within(part: [Piece], whole: [Piece]) {
   require have_cells(part)

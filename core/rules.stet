@@ -1,7 +1,7 @@
 // Rules, and what they do to the cells of a window.
 import ./conditions { Condition, Needs, Test, are_met }
 import ./grid { Area, Cell, Extent }
-import ./pieces { Piece, are_apart, covers, lie_in, rejoined }
+import ./pieces { Piece, are_apart, covers, lie_in, outline, rejoined }
 import ./references { Link, lost_link }
 import ./values { Value }
 
@@ -20,7 +20,7 @@ pub data PlacedRule {
   name: Text,
   priority: Int,
   condition: Test,
-  written: List<Link>,  // The references that it was added with, which no edit changes.
+  written: List<Link>,  // The references that it was given. Edits only move their fixed lines.
   sets: Map<Text, Value>,
   stops: Bool,
   pieces: List<Piece>,
@@ -38,13 +38,27 @@ pub fn PlacedRule.of(take rule: Rule) -> PlacedRule {
   PlacedRule { name, priority, condition, written: references, sets, stops, pieces }
 }
 
+pub fn PlacedRule.as_written(self) -> Rule {
+  proved require @condition.fits(@written)
+
+  Rule {
+    name: @name,
+    priority: @priority,
+    areas: outline(@pieces),
+    conditions: @condition.conditions(@written),
+    needs: @condition.needs,
+    sets: @sets,
+    stops: @stops,
+  }
+}
+
 // What's true of every rule in a grid of that size.
 pub spec fn PlacedRule.is_valid(self, extent: Extent) -> Bool {
   are_apart(@pieces) and lie_in(@pieces, extent) and @has_every_reference()
 }
 
 pub spec fn PlacedRule.has_every_reference(self) -> Bool {
-  every piece in @pieces {
+  @condition.fits(@written) and every piece in @pieces {
     @condition.fits(piece.references) and piece.references.size == @written.size
   }
 }

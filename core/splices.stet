@@ -222,6 +222,16 @@ fn Splice.moved_part(self, part: Piece) -> Piece? {
   }
 }
 
+// Returns a rule's written references after the edit. They belong to no cell, so their offsets
+// stay.
+pub fn Splice.with_fixed_lines_moved(self, take written: List<Link>) -> List<Link> {
+  for edit link in written {
+    if link.coordinate(@axis) is some(:fixed(_)) { link = @rewritten(link, 0, 0) }
+  }
+
+  written
+}
+
 // Rewrites a link for a cell that moves from line `from` to line `to`. No new line gets a fixed
 // coordinate back, so a link that loses one drops its other too, and stops splitting pieces.
 fn Splice.rewritten(self, link: Link, from: Index, to: Index) -> Link {
@@ -242,7 +252,7 @@ fn Splice.followed(self, coordinate: Coordinate, from: Index, to: Index) -> Coor
 }
 
 // Returns the pieces that the inserted `lines` get from the line that was at `model` before the
-// insertion. `written` has the references that the rule was added with.
+// insertion. `written` has the rule's written references, as they were then.
 pub fn Splice.inherited(
   self,
   pieces: [Piece],
@@ -278,10 +288,7 @@ pub fn Splice.inherited(
 fn Splice.renewed(self, link: Link, written: Link, from: Index, to: Index) -> Link {
   claim is_as_written(result, link, written, @axis)
 
-  across = @axis.other()
-  is_lost_for_good =
-    written.coordinate(across) is some(:fixed(_)) and link.coordinate(across) is none
-  if written.coordinate(@axis) is some(:relative(_)) and not is_lost_for_good {
+  if written.coordinate(@axis) is some(:relative(_)) {
     link.with_coordinate(@axis, written.coordinate(@axis))
   } else {
     @rewritten(link, from, to)

@@ -1,4 +1,6 @@
-import cellrules { Area, Cell, Condition, Fragment, Operand, Reference, Rule, Sheet, Span, Value }
+import cellrules {
+  Area, Cell, Condition, Coordinate, Fragment, Operand, Reference, Rule, Sheet, Span, Value,
+}
 import random { Rng }
 
 pub fn pick<T: Copy>(edit rng: Rng, choices: [T]) -> T {
@@ -51,4 +53,21 @@ pub fn fragment(spans: [(Int, Int)], operand: Operand) -> Fragment {
     areas: spans.map(((top, bottom)) => area(top, bottom, 0, 1)),
     conditions: [Condition { comparison: :greater, operand }],
   }
+}
+
+pub fn cell_at(row: Coordinate, column: Coordinate) -> Operand { :cell(Reference { row, column }) }
+
+pub fn greater(areas: [Area], operand: Operand) -> Fragment {
+  Fragment { areas, conditions: [Condition { comparison: :greater, operand }] }
+}
+
+// A sheet with a rule "a" that compares each cell of `covered` with `operand`.
+pub fn grid_testing(rows: Int, columns: Int, covered: Area, operand: Operand) -> Sheet {
+  Fragment { areas, conditions } = greater([covered], operand)
+  sheet_of(rows, columns, [Rule { name: "a", areas, conditions }])
+}
+
+// A condition for each of `operands`, that the cell is greater.
+pub fn greater_than(operands: [Operand]) -> List<Condition> {
+  operands.map(operand => Condition { comparison: :greater, operand })
 }

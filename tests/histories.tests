@@ -145,6 +145,14 @@ fn expect_same_fragments(sheet: Sheet, model: Model, name: Str) {
   }
 }
 
+// A rule reads as the model's does, with the rectangles of one fragment of all its cells.
+fn expect_same_rule(sheet: Sheet, model: Model, name: Str) {
+  expected = model.rule(name)
+  fresh = sheet_of(sheet.extent.rows, sheet.extent.columns, [expected])
+  areas = fresh.fragments(name).flat_map(fragment => fragment.areas)
+  expect sheet.rule(name) == Rule { ..expected, areas }
+}
+
 fn expect_same_outcomes(edit rng: Rng, sheet: Sheet, model: Model) {
   values = Map.of(model.cells(), cell => (cell, random_value(edit rng)))
   window = random_area(edit rng, sheet.extent.rows + 1, sheet.extent.columns + 1)
@@ -157,7 +165,11 @@ fn expect_same_outcomes(edit rng: Rng, sheet: Sheet, model: Model) {
 
 fn expect_same(edit rng: Rng, sheet: Sheet, model: Model) {
   expect sheet.extent == model.extent() and sheet.rule_names() == model.rule_names()
-  for name in sheet.rule_names() { expect_same_fragments(sheet, model, name) }
+  for name in sheet.rule_names() {
+    expect_same_fragments(sheet, model, name)
+    expect_same_rule(sheet, model, name)
+  }
+
   window = random_area(edit rng, sheet.extent.rows + 1, sheet.extent.columns + 1)
   expect sheet.rule_names_in(window) == model.rule_names_in(window)
   expect_same_outcomes(edit rng, sheet, model)

@@ -1,17 +1,7 @@
 // The references that new lines get, when their neighbor's have been stretched or lost.
-import cellrules { Area, Condition, Coordinate, Fragment, Operand, Reference, Rule, Sheet }
-import ./helpers { area, column_testing, fixed_row, fragment, rows_away, sheet_of }
-
-fn cell_at(row: Coordinate, column: Coordinate) -> Operand { :cell(Reference { row, column }) }
-
-fn greater(areas: [Area], operand: Operand) -> Fragment {
-  Fragment { areas, conditions: [Condition { comparison: :greater, operand }] }
-}
-
-// A sheet with a rule "a" that compares each cell of `covered` with `operand`.
-fn grid_testing(rows: Int, columns: Int, covered: Area, operand: Operand) -> Sheet {
-  Fragment { areas, conditions } = greater([covered], operand)
-  sheet_of(rows, columns, [Rule { name: "a", areas, conditions }])
+import cellrules { Sheet }
+import ./helpers {
+  area, cell_at, column_testing, fixed_row, fragment, greater, grid_testing, rows_away,
 }
 
 fn matching_rows(sheet: Sheet, values: [Int]) -> List<Int> {

@@ -3,7 +3,7 @@
 // inserting and removing lines rewrites nothing.
 import cellrules {
   Area, Axis, Cell, Comparison, Condition, Coordinate, Extent, Inherit, Operand, Outcome, Reference,
-  Rule, Setting, Value,
+  Rule, Setting, Span, Value,
 }
 
 // How many lines beyond each edge have an identity, for references that point outside the grid.
@@ -54,7 +54,13 @@ fn Lines.copied(self, pin: Pin, before: Lines, from: Int, to: Int) -> Pin {
 
 type Side = constant(Value) | pinned(Pin, Pin) | lost
 type PinnedCondition { subject: Side, comparison: Comparison, operand: Side }
-type ModelRule { given: Rule, cells: Map<(Int, Int), List<PinnedCondition>> }
+
+// `anchors` has the given conditions as the first cell would pin them, for their fixed lines.
+type ModelRule {
+  given: Rule,
+  anchors: List<PinnedCondition>,
+  cells: Map<(Int, Int), List<PinnedCondition>>,
+}
 
 // The rules are in the order in which they got their priorities.
 pub type Model { rows: Lines, columns: Lines, rules: List<ModelRule> }
@@ -91,17 +97,58 @@ fn Model.operand(self, side: Side, cell: Cell) -> Operand {
   }
 }
 
+fn Model.pinned(self, conditions: [Condition], cell: Cell) -> List<PinnedCondition> {
+  conditions.map(condition => PinnedCondition {
+    subject: @side(condition.subject, cell),
+    comparison: condition.comparison,
+    operand: @side(condition.operand, cell),
+  })
+}
+
 pub fn Model.add_rule(edit self, rule: Rule) {
   var cells = Map<(Int, Int), List<PinnedCondition>>()
   for cell in @cells().filter(cell => rule.areas.any(area => is_in(cell, area))) {
-    cells[@id(cell)] = rule.conditions.map(condition => PinnedCondition {
-      subject: @side(condition.subject, cell),
-      comparison: condition.comparison,
-      operand: @side(condition.operand, cell),
-    })
+    cells[@id(cell)] = @pinned(rule.conditions, cell)
   }
 
-  @rules.push(ModelRule { given: rule, cells })
+  anchors = @pinned(rule.conditions, Cell { row: 0, column: 0 })
+  @rules.push(ModelRule { given: rule, anchors, cells })
+}
+
+fn Model.position(self, name: Str) -> Int {
+  @rules.find_where(rule => rule.given.name == name) else panic("no rule")
+}
+
+// Reads a rule back, with an area for each of its cells.
+pub fn Model.rule(self, name: Str) -> Rule {
+  rule = @rules[@position(name)]
+  Rule {
+    ..rule.given,
+    areas: @cells().filter(cell => rule.cells.has(@id(cell))).map(cell => Area {
+      rows: Span(cell.row, cell.row + 1),
+      columns: Span(cell.column, cell.column + 1),
+    }),
+    conditions: List.filled_by(rule.anchors.size, n => {
+      given = rule.given.conditions[n]
+      Condition {
+        subject: @read_side(given.subject, rule.anchors[n].subject),
+        comparison: given.comparison,
+        operand: @read_side(given.operand, rule.anchors[n].operand),
+      }
+    }),
+  }
+}
+
+fn Model.read_side(self, given: Operand, anchor: Side) -> Operand {
+  (:cell(to), :pinned(row, column)) = (given, anchor) else return given
+  :cell(Reference {
+    row: if row.is_fixed { :fixed(@rows.line(row.id) else return :lost) } else { to.row },
+    column: if column.is_fixed {
+      :fixed(@columns.line(column.id) else return :lost)
+    } else {
+      to.column
+    },
+  })
 }
 
 pub fn Model.remove_rule(edit self, name: Str) { @rules.retain(rule => rule.given.name != name) }
@@ -116,7 +163,7 @@ pub fn Model.rule_names_in(self, area: Area) -> List<Text> {
 }
 
 pub fn Model.set_priority(edit self, name: Str, priority: Int) {
-  var rule = @rules.remove(@rules.find_where(rule => rule.given.name == name) else panic("no rule"))
+  var rule = @rules.remove(@position(name))
   rule.given.priority = priority
   @rules.push(rule)
 }
