@@ -116,6 +116,19 @@ pub fn Sheet.set_priority(edit self, name: Str, priority: Int) fails Problem {
   @place(rule)
 }
 
+// Takes the cells of `area` out of one rule, which stays in the sheet even if it has no others.
+pub fn Sheet.clear_rule(edit self, name: Str, area: Area) fails Problem {
+  at = @position(name)
+  if not @extent.encloses(area) { fail :outside_grid }
+  @rules[at].clear(area)
+}
+
+// Takes the cells of `area` out of every rule.
+pub fn Sheet.clear(edit self, area: Area) fails Problem {
+  if not @extent.encloses(area) { fail :outside_grid }
+  for edit rule in @rules { rule.clear(area) }
+}
+
 // Lists the rules in the order in which they apply.
 pub fn Sheet.rule_names(self) -> List<Text> { @rules.map(rule => rule.name) }
 

@@ -3,6 +3,7 @@ import ./conditions { Condition, Needs, Test, are_met }
 import ./grid { Area, Cell, Extent }
 import ./pieces { Piece, are_apart, covers, lie_in, outline, rejoined }
 import ./references { Link, lost_link }
+import ./regions { outside }
 import ./values { Value }
 
 pub data Rule {
@@ -51,6 +52,8 @@ pub fn PlacedRule.as_written(self) -> Rule {
     stops: @stops,
   }
 }
+
+pub fn PlacedRule.clear(edit self, area: Area) { @pieces = rejoined(outside(@pieces, area)) }
 
 // What's true of every rule in a grid of that size.
 pub spec fn PlacedRule.is_valid(self, extent: Extent) -> Bool {

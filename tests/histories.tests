@@ -115,6 +115,23 @@ fn edit_rules(edit rng: Rng, edit sheet: Sheet, edit model: Model) {
   }
 }
 
+// Makes one of the calls that a dialog for managing rules would.
+fn manage_rules(edit rng: Rng, edit sheet: Sheet, edit model: Model) {
+  names = model.rule_names()
+  name = rng.choice(names) else return
+  part = random_area(edit rng, sheet.extent.rows, sheet.extent.columns)
+  match rng.below(2) {
+    0 => {
+      sheet.clear(part)
+      for one in names { model.clear_rule(one, part) }
+    }
+    else => {
+      sheet.clear_rule(name, part)
+      model.clear_rule(name, part)
+    }
+  }
+}
+
 fn add_rule(edit rng: Rng, name: Str, edit sheet: Sheet, edit model: Model) {
   rule = random_rule(edit rng, name, sheet)
   sheet.add_rule(rule)
@@ -218,6 +235,21 @@ test "a rule on the whole grid agrees with the model after every edit" (seed: u6
   model.add_rule(rule)
   for _ in 0..20 {
     edit_grid(edit rng, edit sheet, edit model)
+    expect_same(edit rng, sheet, model)
+  }
+}
+
+test "rules that are managed between edits agree with the model after every call" (seed: u64) {
+  set_time_limit(120s)
+  var rng = random.new(seed), sheet = Sheet(5, 5), model = Model(5, 5)
+  for n in 0..2 { add_rule(edit rng, "rule {n}", edit sheet, edit model) }
+  for _ in 0..30 {
+    if rng.below(2) == 0 {
+      manage_rules(edit rng, edit sheet, edit model)
+    } else {
+      edit_grid(edit rng, edit sheet, edit model)
+    }
+
     expect_same(edit rng, sheet, model)
   }
 }

@@ -168,6 +168,14 @@ pub fn Model.set_priority(edit self, name: Str, priority: Int) {
   @rules.push(rule)
 }
 
+pub fn Model.clear_rule(edit self, name: Str, area: Area) {
+  at = @position(name)
+  for cell in @cells().filter(cell => is_in(cell, area)) {
+    id = @id(cell)
+    _ = @rules[at].cells.swap_remove(id)
+  }
+}
+
 pub fn Model.insert(edit self, axis: Axis, at: Int, count: Int, inherit: Inherit) {
   before = copy self
   edit lines = if axis is :rows { @rows } else { @columns }
