@@ -129,6 +129,14 @@ pub fn Sheet.clear(edit self, area: Area) fails Problem {
   for edit rule in @rules { rule.clear(area) }
 }
 
+// Gives each of a rule's cells in `area` the references that a new row would inherit from it, or a
+// new column. So a relative coordinate along `axis` is as written again, even if it was lost.
+pub fn Sheet.repair_rule(edit self, name: Str, area: Area, axis: Axis) fails Problem {
+  at = @position(name)
+  if not @extent.encloses(area) { fail :outside_grid }
+  @rules[at].repair(area, axis)
+}
+
 // Lists the rules in the order in which they apply.
 pub fn Sheet.rule_names(self) -> List<Text> { @rules.map(rule => rule.name) }
 

@@ -67,3 +67,9 @@ pub fn Link.coordinate(self, axis: Axis) -> Coordinate? {
 pub fn Link.with_coordinate(self, axis: Axis, coordinate: Coordinate?) -> Link {
   if axis is :rows { Link { ..self, row: coordinate } } else { Link { ..self, column: coordinate } }
 }
+
+// If the coordinate along `axis` was written as relative, puts that offset back.
+pub fn Link.repaired(self, written: Link, axis: Axis) -> Link {
+  coordinate = written.coordinate(axis)
+  if coordinate is some(:relative(_)) { @with_coordinate(axis, coordinate) } else { self }
+}

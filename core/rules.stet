@@ -1,9 +1,9 @@
 // Rules, and what they do to the cells of a window.
 import ./conditions { Condition, Needs, Test, are_met }
-import ./grid { Area, Cell, Extent }
+import ./grid { Area, Axis, Cell, Extent }
 import ./pieces { Piece, are_apart, covers, lie_in, outline, rejoined }
 import ./references { Link, lost_link }
-import ./regions { outside }
+import ./regions { inside, outside }
 import ./values { Value }
 
 pub data Rule {
@@ -54,6 +54,20 @@ pub fn PlacedRule.as_written(self) -> Rule {
 }
 
 pub fn PlacedRule.clear(edit self, area: Area) { @pieces = rejoined(outside(@pieces, area)) }
+
+pub fn PlacedRule.repair(edit self, area: Area, axis: Axis) {
+  proved require @has_every_reference()
+
+  repaired = inside(@pieces, area).map(piece => Piece {
+    area: piece.area,
+    references: List.filled_by(
+      @written.size,
+      slot => piece.references[slot].repaired(@written[slot], axis),
+    ),
+  })
+
+  @pieces = rejoined(outside(@pieces, area) + repaired)
+}
 
 // What's true of every rule in a grid of that size.
 pub spec fn PlacedRule.is_valid(self, extent: Extent) -> Bool {

@@ -288,11 +288,7 @@ pub fn Splice.inherited(
 fn Splice.renewed(self, link: Link, written: Link, from: Index, to: Index) -> Link {
   claim is_as_written(result, link, written, @axis)
 
-  if written.coordinate(@axis) is some(:relative(_)) {
-    link.with_coordinate(@axis, written.coordinate(@axis))
-  } else {
-    @rewritten(link, from, to)
-  }
+  @rewritten(link, from, to).repaired(written, @axis)
 }
 
 // Whether each cell of the lines from `start` up to `end` is covered just if its neighbor in line

@@ -120,14 +120,19 @@ fn manage_rules(edit rng: Rng, edit sheet: Sheet, edit model: Model) {
   names = model.rule_names()
   name = rng.choice(names) else return
   part = random_area(edit rng, sheet.extent.rows, sheet.extent.columns)
-  match rng.below(2) {
+  match rng.below(5) {
     0 => {
       sheet.clear(part)
       for one in names { model.clear_rule(one, part) }
     }
-    else => {
+    1 => {
       sheet.clear_rule(name, part)
       model.clear_rule(name, part)
+    }
+    else => {
+      axis = pick(edit rng, Axis.all)
+      sheet.repair_rule(name, part, axis)
+      model.repair_rule(name, part, axis)
     }
   }
 }

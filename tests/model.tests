@@ -192,22 +192,26 @@ pub fn Model.insert(edit self, axis: Axis, at: Int, count: Int, inherit: Inherit
     }
 
     @copy_cell(before, neighbor, cell)
-    @renew_cell(cell, axis)
+    for index in 0..@rules.size { @renew_cell(index, cell, axis) }
   }
 }
 
-// Pins a new cell's relative rows, or columns, as its rules were written.
-fn Model.renew_cell(edit self, cell: Cell, axis: Axis) {
-  id = @id(cell)
-  for index in 0..@rules.size {
-    conditions = @rules[index].cells.get(id) else continue
-    written = @rules[index].given.conditions
-    @rules[index].cells[id] = List.filled_by(written.size, n => PinnedCondition {
-      subject: @renewed(conditions[n].subject, written[n].subject, cell, axis),
-      comparison: written[n].comparison,
-      operand: @renewed(conditions[n].operand, written[n].operand, cell, axis),
-    })
+pub fn Model.repair_rule(edit self, name: Str, area: Area, axis: Axis) {
+  for cell in @cells().filter(cell => is_in(cell, area)) {
+    @renew_cell(@position(name), cell, axis)
   }
+}
+
+// Pins a cell's relative rows, or columns, as one of its rules was written.
+fn Model.renew_cell(edit self, index: Int, cell: Cell, axis: Axis) {
+  id = @id(cell)
+  conditions = @rules[index].cells.get(id) else return
+  written = @rules[index].given.conditions
+  @rules[index].cells[id] = List.filled_by(written.size, n => PinnedCondition {
+    subject: @renewed(conditions[n].subject, written[n].subject, cell, axis),
+    comparison: written[n].comparison,
+    operand: @renewed(conditions[n].operand, written[n].operand, cell, axis),
+  })
 }
 
 fn Model.renewed(self, side: Side, written: Operand, cell: Cell, axis: Axis) -> Side {
