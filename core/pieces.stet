@@ -162,9 +162,9 @@ proof fn is_within(part: [Piece], whole: [Piece]) {
 }
 
 // No list is long enough to be halved more often. The count shows that the stack can't run out.
-const max_halvings = 56
+pub const max_halvings = 56
 
-type Halvings = Int where 0 <= it <= max_halvings
+pub type Halvings = Int where 0 <= it <= max_halvings
 
 // Returns pieces that are each as wide as they can be in all of their rows.
 //

@@ -1,4 +1,4 @@
-// Says quickly whether a span touches any of many others.
+// Says quickly whether a span touches any of many others, and what they leave of it.
 import ./grid { Span }
 
 // The spans in order of their starts, each stretched to the furthest end of those before it.
@@ -30,6 +30,21 @@ pub fn Shadow.touches(self, lines: Span) -> Bool {
 
   count = @reaches.partition_point(reach => reach.start <= lines.end)
   count > 0 and @reaches[count - 1].end >= lines.start
+}
+
+// Returns the parts of `lines` that are in none of the spans.
+pub fn Shadow.gaps(self, lines: Span) -> List<Span> {
+  var gaps = List<Span>(), start = lines.start
+  first = @reaches.partition_point(reach => reach.end <= lines.start)
+  for at in first..@reaches.size {
+    reach = @reaches[at]
+    if reach.start >= lines.end { break }
+    if start < reach.start { gaps.push(Span(start, reach.start)) }
+    start = max(start, reach.end)
+  }
+
+  if start < lines.end { gaps.push(Span(start, lines.end)) }
+  gaps
 }
 
 pub spec fn Shadow.hides(self, span: Span) -> Bool {

@@ -12,3 +12,17 @@ test "a shadow touches just what one of its spans does" (
   expect Shadow.of(spans).touches(lines)
     == spans.any(one => max(one.start, lines.start) <= min(one.end, lines.end))
 }
+
+test "a shadow's gaps have just the lines that none of its spans does" (
+  ends: List<(Line, Line)>,
+  a: Line,
+  b: Line,
+) {
+  spans = ends.map(((start, end)) => span(start, end))
+  lines = span(a, b)
+  gaps = Shadow.of(spans).gaps(lines)
+  for line in 0..=12 {
+    expect gaps.count(gap => gap.has(line))
+      == Int(lines.has(line) and not spans.any(one => one.has(line)))
+  }
+}
