@@ -116,6 +116,28 @@ pub fn Sheet.set_priority(edit self, name: Str, priority: Int) fails Problem {
   @place(rule)
 }
 
+// Replaces the rule that's called `name`. It keeps its place, unless its priority differs.
+//
+// A reference is kept if it equals one that `rule(name)` has. In the cells that stay in the rule,
+// it remains what the edits have made of it. Any other reference is as given, and so are all of
+// those in the cells that the rule gains.
+pub fn Sheet.change_rule(edit self, name: Str, take rule: Rule) fails Problem {
+  at = @position(name)
+  if rule.name != name and @rules.any(other => other.name == rule.name) {
+    fail :name_in_use(rule.name)
+  }
+
+  if not rule.areas.all(area => @extent.encloses(area)) { fail :outside_grid }
+
+  changed = @rules[at].changed_to(rule)
+  if changed.priority == @rules[at].priority {
+    @rules[at] = changed
+  } else {
+    _ = @rules.remove(at)
+    @place(changed)
+  }
+}
+
 // Takes the cells of `area` out of one rule, which stays in the sheet even if it has no others.
 pub fn Sheet.clear_rule(edit self, name: Str, area: Area) fails Problem {
   at = @position(name)

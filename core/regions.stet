@@ -1,6 +1,7 @@
 // The parts of a rule's region that are inside some rectangles, or outside them.
 import ./grid { Area, Index, Span, max_lines }
-import ./pieces { Halvings, Piece, max_halvings }
+import ./pieces { Halvings, Piece, max_halvings, outline, rejoined }
+import ./references { Link }
 import ./shadows { Shadow }
 
 // Returns the parts of the pieces that are in `area`.
@@ -16,6 +17,22 @@ pub fn outside(pieces: [Piece], hole: Area) -> List<Piece> {
   pieces.flat_map(piece => piece.area.without(hole).map(area => Piece { ..piece, area }))
 }
 
+// Returns the region that has the cells of `areas`. Those that are in `pieces` keep their
+// references, and the others get `gained`.
+pub fn reshaped(take pieces: List<Piece>, areas: [Area], gained: [Link]) -> List<Piece> {
+  wanted = rejoined(areas.map(area => Piece { area, references: gained }))
+  wanted_areas = wanted.map(piece => piece.area)
+
+  // The work below grows with the places where a piece crosses a wanted area. So it's skipped if
+  // the cells are the same, and for the pieces that a gained cell couldn't be told from.
+  if wanted_areas == outline(pieces) { return rejoined(pieces) }
+  distinct = rejoined(pieces.filter(piece => piece.references != gained))
+
+  dropped = outside_all(distinct, wanted_areas)
+  kept = outside_all(distinct, dropped.map(piece => piece.area))
+  rejoined(kept + outside_all(wanted, distinct.map(piece => piece.area)))
+}
+
 const every_line = Span(0, max_lines)
 
 // This many holes are quicker to take out one at a time. Only the speed depends on it.
@@ -26,7 +43,7 @@ const few_holes = 4
 // Taking the holes out one at a time would try each on every piece. So those that reach through all
 // the rows are taken out together, and the rest are dealt with half of the rows at a time. A piece
 // is only halved if it has a column of one of those, or is next to one.
-pub fn outside_all(
+fn outside_all(
   pieces: [Piece],
   holes: [Area],
   rows: Span = every_line,

@@ -3,7 +3,7 @@ import ./conditions { Condition, Needs, Test, are_met }
 import ./grid { Area, Axis, Cell, Extent }
 import ./pieces { Piece, are_apart, covers, lie_in, outline, rejoined }
 import ./references { Link, lost_link }
-import ./regions { inside, outside }
+import ./regions { inside, outside, reshaped }
 import ./values { Value }
 
 pub data Rule {
@@ -51,6 +51,30 @@ pub fn PlacedRule.as_written(self) -> Rule {
     sets: @sets,
     stops: @stops,
   }
+}
+
+// Returns `rule` as this one's replacement, with what the edits have made of the kept references.
+pub fn PlacedRule.changed_to(self, take rule: Rule) -> PlacedRule {
+  proved require @has_every_reference()
+
+  Rule { name, priority, areas, conditions, needs, sets, stops } = take rule
+  (condition, written) = Test.of(conditions, needs)
+  old_slots = written.map(link => @written.find(link))
+  rewritten = @pieces.map(piece => Piece {
+    area: piece.area,
+    references: carried_over(piece.references, written, old_slots),
+  })
+
+  pieces = reshaped(rewritten, areas, written)
+  PlacedRule { name, priority, condition, written, sets, stops, pieces }
+}
+
+// Returns a cell's references after a change. Each that's kept has the slot where it used to be. If
+// it was in several, any will do, since the edits treat equal references alike.
+fn carried_over(before: [Link], written: [Link], old_slots: [Int?]) -> List<Link> {
+  List.filled_by(written.size, slot => {
+    if old_slots[slot] is some(old_slot) { before[old_slot] } else { written[slot] }
+  })
 }
 
 pub fn PlacedRule.clear(edit self, area: Area) { @pieces = rejoined(outside(@pieces, area)) }

@@ -22,6 +22,8 @@ test "cells are cleared from one rule or from all, and an emptied rule stays" {
   expect sheet.rule("a").areas == [area(0, 1, 0, 3)]
   expect sheet.rule_names() == ["b", "a"] and sheet.fragments("b") == []
 
+  twice_wrong = Rule { ..sheet.rule("a"), name: "b", areas: [area(0, 4, 0, 3)] }
+  expect sheet.change_rule("a", twice_wrong) fails :name_in_use("b")
   expect sheet.clear(area(0, 4, 0, 3)) fails :outside_grid
   expect sheet.rule("a").areas == [area(0, 1, 0, 3)]
 }

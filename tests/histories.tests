@@ -120,7 +120,7 @@ fn manage_rules(edit rng: Rng, edit sheet: Sheet, edit model: Model) {
   names = model.rule_names()
   name = rng.choice(names) else return
   part = random_area(edit rng, sheet.extent.rows, sheet.extent.columns)
-  match rng.below(5) {
+  match rng.below(10) {
     0 => {
       sheet.clear(part)
       for one in names { model.clear_rule(one, part) }
@@ -129,11 +129,41 @@ fn manage_rules(edit rng: Rng, edit sheet: Sheet, edit model: Model) {
       sheet.clear_rule(name, part)
       model.clear_rule(name, part)
     }
-    else => {
+    2..=4 => {
       axis = pick(edit rng, Axis.all)
       sheet.repair_rule(name, part, axis)
       model.repair_rule(name, part, axis)
     }
+    else => change_rule(edit rng, name, edit sheet, edit model)
+  }
+}
+
+fn change_rule(edit rng: Rng, name: Str, edit sheet: Sheet, edit model: Model) {
+  rule = random_change(edit rng, sheet.rule(name), sheet)
+  if rule.name != name and model.rule_names().has(rule.name) {
+    expect sheet.change_rule(name, rule) fails :name_in_use(_)
+  } else {
+    sheet.change_rule(name, rule)
+    model.change_rule(name, rule)
+  }
+}
+
+// Any field may differ, and the old references often turn up in other conditions or on other sides.
+fn random_change(edit rng: Rng, read: Rule, sheet: Sheet) -> Rule {
+  other = random_rule(edit rng, pick(edit rng, [read.name, "rule {rng.below(3)}"]), sheet)
+  sides = read.conditions.flat_map(condition => [condition.subject, condition.operand])
+    + [random_operand(edit rng), random_operand(edit rng)]
+  mixed = List.filled_by(1 + rng.below(3), _ => Condition {
+    subject: pick(edit rng, sides),
+    comparison: pick(edit rng, Comparison.all),
+    operand: pick(edit rng, sides),
+  })
+
+  Rule {
+    ..other,
+    priority: pick(edit rng, [read.priority, other.priority]),
+    areas: pick(edit rng, [read.areas, other.areas, read.areas + other.areas]),
+    conditions: pick(edit rng, [read.conditions, other.conditions, mixed, mixed]),
   }
 }
 
@@ -175,6 +205,13 @@ fn expect_same_rule(sheet: Sheet, model: Model, name: Str) {
   expect sheet.rule(name) == Rule { ..expected, areas }
 }
 
+// The sheets are equal in what they hide too, so no later edit can tell them apart.
+fn expect_round_trip(sheet: Sheet, name: Str) {
+  var given_back = copy sheet
+  given_back.change_rule(name, sheet.rule(name))
+  expect given_back == sheet
+}
+
 fn expect_same_outcomes(edit rng: Rng, sheet: Sheet, model: Model) {
   values = Map.of(model.cells(), cell => (cell, random_value(edit rng)))
   window = random_area(edit rng, sheet.extent.rows + 1, sheet.extent.columns + 1)
@@ -190,6 +227,7 @@ fn expect_same(edit rng: Rng, sheet: Sheet, model: Model) {
   for name in sheet.rule_names() {
     expect_same_fragments(sheet, model, name)
     expect_same_rule(sheet, model, name)
+    expect_round_trip(sheet, name)
   }
 
   window = random_area(edit rng, sheet.extent.rows + 1, sheet.extent.columns + 1)

@@ -168,6 +168,38 @@ pub fn Model.set_priority(edit self, name: Str, priority: Int) {
   @rules.push(rule)
 }
 
+// Adds the new rule beside the old one, hands over the kept references, and removes the old one.
+pub fn Model.change_rule(edit self, name: Str, rule: Rule) {
+  at = @position(name)
+  read = @rule(name).conditions
+  @add_rule(rule)
+  var changed = @rules.remove(@rules.size - 1)
+  for id in changed.cells.keys() {
+    before = @rules[at].cells.get(id) else continue
+    given = changed.cells[id]
+    changed.cells[id] = List.filled_by(given.size, n => PinnedCondition {
+      subject: kept_side(rule.conditions[n].subject, read, before) else given[n].subject,
+      comparison: given[n].comparison,
+      operand: kept_side(rule.conditions[n].operand, read, before) else given[n].operand,
+    })
+  }
+
+  place = if @rules[at].given.priority == rule.priority { at } else { @rules.size - 1 }
+  _ = @rules.remove(at)
+  @rules.insert(place, changed)
+}
+
+// What a cell had for the reference that read as `operand`. A sheet looks for the first of those,
+// and this for the last.
+fn kept_side(operand: Operand, read: [Condition], before: [PinnedCondition]) -> Side? {
+  for n, condition in reverse read {
+    if condition.operand == operand { return before[n].operand }
+    if condition.subject == operand { return before[n].subject }
+  }
+
+  none
+}
+
 pub fn Model.clear_rule(edit self, name: Str, area: Area) {
   at = @position(name)
   for cell in @cells().filter(cell => is_in(cell, area)) {
@@ -216,6 +248,7 @@ fn Model.renew_cell(edit self, index: Int, cell: Cell, axis: Axis) {
 
 fn Model.renewed(self, side: Side, written: Operand, cell: Cell, axis: Axis) -> Side {
   :pinned(row, column) = side else return side
+  if written is :lost { return side }  // It was given back after its fixed line was removed.
   :cell(to) = written else panic("only a reference is pinned")
   match axis {
     :rows if to.row is :relative(_) => :pinned(@rows.pin(to.row, cell.row), column)

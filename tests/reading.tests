@@ -1,5 +1,5 @@
 // Finding rules, and reading them back.
-import cellrules { Rule, Value, max_lines }
+import cellrules { Fragment, Rule, Value, max_lines }
 import ./helpers {
   area, cell_at, column_testing, fixed_row, greater_than, rows_away, setter, sheet_of,
 }
@@ -50,6 +50,14 @@ test "a rule reads with its written offsets, and follows its fixed lines even wi
     areas: [],
     conditions: greater_than([rows_away(-1), cell_at(:fixed(3), :fixed(0))]),
   }
+
+  sheet.change_rule("a", Rule { ..sheet.rule("a"), areas: [area(0, 2, 1, 2)] })
+  expect sheet.fragments("a") == [
+    Fragment {
+      areas: [area(0, 2, 1, 2)],
+      conditions: greater_than([rows_away(-1), cell_at(:fixed(3), :fixed(0))]),
+    },
+  ]
 
   sheet.remove(:rows, at: 3, count: 1)
   expect sheet.rule("a").conditions == greater_than([rows_away(-1), :lost])

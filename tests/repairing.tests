@@ -9,6 +9,7 @@ test "repairing rows leaves the columns as they are, and the reverse" {
   var sheet = grid_testing(4, 3, area(0, 4, 1, 3), near)
   sheet.remove(:rows, at: 1, count: 1)
   sheet.insert(:columns, at: 2, count: 1)
+  sheet.change_rule("a", sheet.rule("a"))
   expect sheet.fragments("a").has(greater([area(1, 2, 1, 4)], :lost))
 
   sheet.repair_rule("a", area(1, 2, 2, 4), :rows)
