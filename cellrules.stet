@@ -45,13 +45,19 @@ pub type Setting = rules.Setting
 pub type Inherit = previous | next | nothing
 
 // Why a call was refused. A call that's refused changes nothing.
-pub type Problem = name_in_use(Text) | no_such_rule(Text) | outside_grid | too_many_lines
+pub type Problem =
+  | name_in_use(Text)
+  | no_such_rule(Text)
+  | not_in_rule(Cell)
+  | outside_grid
+  | too_many_lines
 
 Problem is Shown {
   fn text(self) -> Text {
     match self {
       :name_in_use(name) => "there's already a rule called {name}"
       :no_such_rule(name) => "there's no rule called {name}"
+      :not_in_rule(cell) => "the cell at row {cell.row}, column {cell.column} isn't in the rule"
       :outside_grid => "those rows or columns aren't all inside the grid"
       :too_many_lines => "a grid can have at most {max_lines} rows, and as many columns"
     }
@@ -120,16 +126,18 @@ pub fn Sheet.set_priority(edit self, name: Str, priority: Int) fails Problem {
 //
 // A reference is kept if it equals one that `rule(name)` has. In the cells that stay in the rule,
 // it remains what the edits have made of it. Any other reference is as given, and so are all of
-// those in the cells that the rule gains.
-pub fn Sheet.change_rule(edit self, name: Str, take rule: Rule) fails Problem {
+// those in the cells that the rule gains. But if `like` is a cell of the old rule, gained cells get
+// its kept references, as a copy of it would.
+pub fn Sheet.change_rule(edit self, name: Str, take rule: Rule, like: Cell? = none) fails Problem {
   at = @position(name)
   if rule.name != name and @rules.any(other => other.name == rule.name) {
     fail :name_in_use(rule.name)
   }
 
   if not rule.areas.all(area => @extent.encloses(area)) { fail :outside_grid }
+  if like is some(cell) and @rules[at].references_at(cell) is none { fail :not_in_rule(cell) }
 
-  changed = @rules[at].changed_to(rule)
+  changed = @rules[at].changed_to(rule, like)
   if changed.priority == @rules[at].priority {
     @rules[at] = changed
   } else {

@@ -54,7 +54,7 @@ pub fn PlacedRule.as_written(self) -> Rule {
 }
 
 // Returns `rule` as this one's replacement, with what the edits have made of the kept references.
-pub fn PlacedRule.changed_to(self, take rule: Rule) -> PlacedRule {
+pub fn PlacedRule.changed_to(self, take rule: Rule, like: Cell?) -> PlacedRule {
   proved require @has_every_reference()
 
   Rule { name, priority, areas, conditions, needs, sets, stops } = take rule
@@ -65,7 +65,13 @@ pub fn PlacedRule.changed_to(self, take rule: Rule) -> PlacedRule {
     references: carried_over(piece.references, written, old_slots),
   })
 
-  pieces = reshaped(rewritten, areas, written)
+  gained = if like is some(cell) and @references_at(cell) is some(references) {
+    carried_over(references, written, old_slots)
+  } else {
+    written
+  }
+
+  pieces = reshaped(rewritten, areas, gained)
   PlacedRule { name, priority, condition, written, sets, stops, pieces }
 }
 
@@ -143,6 +149,11 @@ pub proof fn PlacedRule.matches_as_written(
 
 pub fn PlacedRule.covers_any_of(self, area: Area) -> Bool {
   @pieces.any(piece => piece.area.overlap(area) is not none)
+}
+
+// Returns none if the rule doesn't cover `cell`.
+pub fn PlacedRule.references_at(self, cell: Cell) -> [Link]? {
+  (try @pieces.first_where(piece => piece.area.has(cell))).references
 }
 
 // The part of a rule's region in which its conditions read the same.

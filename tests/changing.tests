@@ -1,4 +1,4 @@
-import cellrules { Condition, Fragment, Rule, Value, max_lines }
+import cellrules { Cell, Condition, Fragment, Problem, Rule, Value, max_lines }
 import ./helpers { area, cell_at, greater, greater_than, grid_testing, rows_away, setter, sheet_of }
 
 const left = cell_at(:relative(0), :relative(-1))
@@ -55,25 +55,41 @@ test "a kept reference stays stretched or lost in another condition, and a new o
   expect sheet.fragments("a") == [Fragment { areas: [area(0, 6, 1, 2)], conditions }]
 }
 
-test "a gained cell gets the references as given" {
+test "a gained cell gets the references as given, or those of the cell that's named" {
   var sheet = grid_testing(6, 2, area(0, 3, 1, 2), left)
   sheet.insert(:columns, at: 1, count: 1, inherit: :nothing)
-  sheet.change_rule("a", Rule { ..sheet.rule("a"), areas: [area(1, 5, 2, 3)] })
-  expect sheet.fragments("a") == [
-    greater([area(1, 3, 2, 3)], cell_at(:relative(0), :relative(-2))),
-    greater([area(3, 5, 2, 3)], left),
-  ]
+  var named = copy sheet
+  moved = Rule { ..sheet.rule("a"), areas: [area(1, 5, 2, 3)] }
+  far_left = cell_at(:relative(0), :relative(-2))
+
+  sheet.change_rule("a", moved)
+  expect sheet.fragments("a")
+    == [greater([area(1, 3, 2, 3)], far_left), greater([area(3, 5, 2, 3)], left)]
+
+  expect named.change_rule("a", moved, like: Cell { row: 3, column: 2 }) fails :not_in_rule(Cell {
+    row: 3,
+    column: 2,
+  })
+
+  named.change_rule("a", moved, like: Cell { row: 0, column: 2 })
+  expect named.fragments("a") == [greater([area(1, 5, 2, 3)], far_left)]
+  expect named.rule("a") == moved and moved.conditions == greater_than([left])
 }
 
 test "a change is refused for the first thing that's wrong, and then changes nothing" {
   before = sheet_of(2, 2, [setter("a", [], [area(0, 1, 0, 1)]), setter("b", [], [])])
   var sheet = copy before
   wrong = Rule { name: "b", priority: 1, areas: [area(0, 2, 0, 2), area(0, 3, 0, 1)] }
-  expect sheet.change_rule("c", wrong) fails :no_such_rule("c")
-  expect sheet.change_rule("a", wrong) fails :name_in_use("b")
-  expect sheet.change_rule("b", wrong) fails :outside_grid
+  like = each(Cell { row: 1, column: 1 }, Cell { row: max_lines, column: 0 })
+  expect sheet.change_rule("c", wrong, like) fails :no_such_rule("c")
+  expect sheet.change_rule("a", wrong, like) fails :name_in_use("b")
+  expect sheet.change_rule("b", wrong, like) fails :outside_grid
+  expect sheet.change_rule("a", sheet.rule("a"), like) fails :not_in_rule(_)
   expect sheet == before
 }
+
+expect "{Problem.not_in_rule(Cell { row: 3, column: 2 })}"
+  == "the cell at row 3, column 2 isn't in the rule"
 
 test "a rule on the largest grid is changed, repaired and cleared" {
   whole = area(0, max_lines, 0, max_lines)

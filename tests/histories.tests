@@ -140,11 +140,16 @@ fn manage_rules(edit rng: Rng, edit sheet: Sheet, edit model: Model) {
 
 fn change_rule(edit rng: Rng, name: Str, edit sheet: Sheet, edit model: Model) {
   rule = random_change(edit rng, sheet.rule(name), sheet)
+  own_cell = rng.choice(model.cells().filter(cell => model.conditions(name, cell) is not none))
+  any_cell = some(Cell { row: rng.below(8), column: rng.below(8) })
+  like = pick(edit rng, [none, none, own_cell, own_cell, any_cell])
   if rule.name != name and model.rule_names().has(rule.name) {
-    expect sheet.change_rule(name, rule) fails :name_in_use(_)
+    expect sheet.change_rule(name, rule, like) fails :name_in_use(_)
+  } else if like is some(cell) and model.conditions(name, cell) is none {
+    expect sheet.change_rule(name, rule, like) fails :not_in_rule(_)
   } else {
-    sheet.change_rule(name, rule)
-    model.change_rule(name, rule)
+    sheet.change_rule(name, rule, like)
+    model.change_rule(name, rule, like)
   }
 }
 

@@ -169,13 +169,18 @@ pub fn Model.set_priority(edit self, name: Str, priority: Int) {
 }
 
 // Adds the new rule beside the old one, hands over the kept references, and removes the old one.
-pub fn Model.change_rule(edit self, name: Str, rule: Rule) {
+pub fn Model.change_rule(edit self, name: Str, rule: Rule, like: Cell?) {
   at = @position(name)
   read = @rule(name).conditions
   @add_rule(rule)
   var changed = @rules.remove(@rules.size - 1)
-  for id in changed.cells.keys() {
-    before = @rules[at].cells.get(id) else continue
+
+  // To see what a gained cell gets, the named cell is copied onto it in a scratch model.
+  var scratch = copy self
+  for cell in @cells().filter(cell => changed.cells.has(@id(cell))) {
+    id = @id(cell)
+    if like is some(from) and not @rules[at].cells.has(id) { scratch.copy_cell(self, from, cell) }
+    before = scratch.rules[at].cells.get(id) else continue
     given = changed.cells[id]
     changed.cells[id] = List.filled_by(given.size, n => PinnedCondition {
       subject: kept_side(rule.conditions[n].subject, read, before) else given[n].subject,
