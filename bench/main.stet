@@ -85,6 +85,16 @@ fn measure(title: Str, take sheet: Sheet) {
   timed("remove a row", 20, () => sheet.remove(:rows, at: 520, count: 1))
   timed("copy the window", 20, () => sheet.copy_cells(window, Cell { row: 700, column: 5 }))
   timed("list the fragments", 20, () => { _ = sheet.fragments(name) })
+  timed("find the window's rules", 20, () => { _ = sheet.rule_names_in(window) })
+  timed("read a rule and give it back", 5, () => sheet.change_rule(name, sheet.rule(name)))
+  timed("read a rule and add the window", 5, () => {
+    var changed = copy sheet, rule = sheet.rule(name)
+    rule.areas.push(window)
+    changed.change_rule(name, rule)
+  })
+
+  timed("repair the window", 20, () => sheet.repair_rule(name, window, :rows))
+  timed("clear the window", 20, () => sheet.clear(window))
   Console.print("  ({matched} cells matched)")
 }
 

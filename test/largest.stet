@@ -1,6 +1,7 @@
-// Adds and edits rules of 50,000 rectangles in the built package. Work in the square of that number
-// would take minutes, and tests/scale.tests is too small to notice it.
+// Adds, edits and changes rules of 50,000 rectangles in the built package. Work in the square of
+// that number would take minutes, and tests/scale.tests is too small to notice it.
 import cellrules { Area, Condition, Fragment, Reference, Rule, Sheet, Span }
+import random
 import tasks
 
 const count = 50_000
@@ -36,6 +37,76 @@ fn grown_after_a_loss() -> List<Area> {
   })
 }
 
+fn looking_left(distance: Int) -> List<Condition> {
+  [Condition { comparison: :greater, operand: :cell(Reference { column: :relative(-distance) }) }]
+}
+
+// Moves a rule from some cells to others, and returns its rectangles once it's repaired. If it's
+// stretched first, none of its cells has the references that a gained one gets.
+fn moved(from: [Area], to: [Area], is_stretched: Bool) -> List<Area> {
+  tasks.isolated(limits: limits, () => {
+    var sheet = Sheet(rows: 3 * count, columns: 6 * count)
+    areas = from.map(one => {
+      Area { ..one, columns: Span(one.columns.start + 3 * count, one.columns.end + 3 * count) }
+    })
+
+    sheet.add_rule(Rule {
+      name: "a",
+      areas,
+      conditions: looking_left(if is_stretched { 7 * count } else { 0 }),
+    })
+
+    sheet.remove(:columns, at: 0, count: 3 * count)
+    sheet.change_rule("a", Rule { ..sheet.rule("a"), areas: to })
+    sheet.repair_rule("a", sheet.extent.area(), :columns)
+    sheet.clear(area(3 * count - 1, 3 * count, 0, 3 * count))
+    [fragment] = sheet.fragments("a") else panic("the repaired rule isn't one fragment")
+    copy fragment.areas
+  })
+}
+
+fn expect_moved(title: Str, from: [Area], to: [Area], is_stretched: Bool = true) {
+  if Set.of(moved(from, to, is_stretched)) != Set.of(to) {
+    panic("wrong cells after moving {title}")
+  }
+}
+
+// Every row of the rule is a rectangle of its own when it's read, and crosses 2,048 tall pieces.
+fn give_back_ragged_rows() {
+  tasks.isolated(limits: limits, () => {
+    var sheet = Sheet(rows: count, columns: 2_050)
+    edge = List.filled_by(count / 2, n => area(2 * n, 2 * n + 1, 2_049, 2_050))
+    areas = [area(0, count, 0, 2_049)] + edge
+    sheet.add_rule(Rule { name: "a", areas, conditions: looking_left(1) })
+    sheet.insert(:columns, at: 1, count: 1)
+    for n in 1..11 {
+      sheet.copy_lines(:columns, from: 1, count: 1 << n, to: 1 + (1 << n))
+    }
+
+    give_back(sheet)
+  })
+}
+
+// This should take about a second at most. The limit leaves room for a script's slower build.
+fn give_back_scattered_cells() {
+  var sheet = Sheet(rows: 10_000, columns: 1_000), rng = random.new(1)
+  areas = List.filled_by(100_000, _ => {
+    row = rng.below(10_000)
+    column = rng.below(1_000)
+    area(row, row + 1, column, column + 1)
+  })
+
+  sheet.add_rule(Rule { name: "a", areas, conditions: looking_left(1) })
+  sheet.insert(:columns, at: 500, count: 1)
+  tasks.isolated(limits: tasks.Limits { ..limits, cpu: :total(4s) }, () => give_back(sheet))
+}
+
+fn give_back(sheet: Sheet) {
+  var after = copy sheet
+  after.change_rule("a", sheet.rule("a"))
+  if after.fragments("a") != sheet.fragments("a") { panic("giving a rule back changed it") }
+}
+
 fn main() {
   bars = List.filled_by(count, n => area(n, count + n, 2 * n, 2 * n + 1))
   if edited(bars) != bars { panic("the staggered bars changed") }
@@ -49,4 +120,20 @@ fn main() {
   if edited(nested) != [area(0, 2 * count, 0, 5)] { panic("the nested areas weren't joined") }
 
   if grown_after_a_loss() != [area(0, 2 * count + 1, 0, 1)] { panic("the lost rule was split") }
+
+  whole = [area(0, 2 * count, 0, 2 * count)]
+  cells =
+    List.filled_by(count, n => area(2 * n, 2 * n + 1, 7_919 * n % count, 7_919 * n % count + 1))
+  rows = List.filled_by(count, n => area(2 * n, 2 * n + 1, 0, 2 * count))
+  columns = List.filled_by(count, n => area(0, 2 * count, 2 * n, 2 * n + 1))
+  some_bars = bars[..count / 2]  // They're the slowest shape, and each move rejoins them often.
+  expect_moved("bars to all but one", some_bars, some_bars[1..])
+  expect_moved("bars to the whole", some_bars, whole)
+  expect_moved("the whole to bars", whole, some_bars)
+  expect_moved("the whole to cells", whole, cells)
+  expect_moved("cells to rows", cells, rows)
+  expect_moved("columns to cells", columns, cells)
+  expect_moved("rows to columns", rows, columns, is_stretched: false)
+  give_back_ragged_rows()
+  give_back_scattered_cells()
 }
