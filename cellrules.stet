@@ -12,8 +12,8 @@ import ./core/conditions
 import ./core/grid
 import ./core/pastes { Paste, is_pasted }
 import ./core/pieces { Piece, agree, covers, has_lost, lie_in, looks_past, refers, rejoined }
-import ./core/references
-import ./core/rules { PlacedRule }
+import ./core/references { Link }
+import ./core/rules { PlacedRule, differ_only_in_region }
 import ./core/splices { Splice, inherits }
 import ./core/values
 
@@ -227,6 +227,14 @@ pub fn Sheet.insert(edit self, axis: Axis, at: Index, count: Index, inherit: Inh
     }
   }
 
+  // A fixed line that's past the end stays put when lines are added there.
+  claim if succeeds {
+    added = if at == old @extent.lines(axis) { 0 } else { count }
+    every i, rule in old @rules {
+      are_followed(rule.written, @rules[i].written, axis, at, 0, added)
+    }
+  }
+
   size = @extent.lines(axis)
   if at > size { fail :outside_grid }
   if count > max_lines - size { fail :too_many_lines }
@@ -280,6 +288,12 @@ pub fn Sheet.remove(edit self, axis: Axis, at: Index, count: Index) fails Proble
     (old self).is_with_more_lines(self, axis, at, count)
   } else {
     identical(self, old self)
+  }
+
+  claim if succeeds {
+    every i, rule in old @rules {
+      are_followed(rule.written, @rules[i].written, axis, at, count, 0)
+    }
   }
 
   splice = Splice.removal(axis, @lines(axis, at, count))
@@ -423,7 +437,7 @@ pub spec fn Sheet.is_with_more_lines(
     and @extent.lines(axis.other()) == smaller.extent.lines(axis.other())
     and @rules.size == smaller.rules.size
     and every i, rule in smaller.rules {
-      differ_only_in_region(rule, @rules[i])
+      differ_only_in_region(rule, PlacedRule { ..@rules[i], written: rule.written })
         and have_same_tests(rule.pieces, @rules[i].pieces, smaller.extent, axis, at, count)
     }
 }
@@ -436,8 +450,30 @@ pub spec fn Sheet.is_copied(self, before: Sheet, source: Area, corner: Cell) -> 
   }
 }
 
-spec fn differ_only_in_region(a: PlacedRule, b: PlacedRule) -> Bool {
-  identical(a, PlacedRule { ..b, pieces: a.pieces })
+// Whether the references that a rule was written with are as they should be once `removed` lines at
+// `at` have made way for `added` others. Only a fixed line of that axis changes.
+spec fn are_followed(
+  before: [Link],
+  after: [Link],
+  axis: Axis,
+  at: Int,
+  removed: Int,
+  added: Int,
+) -> Bool {
+  after.size == before.size and every slot, link in before {
+    if link.coordinate(axis) is some(:fixed(line)) and line >= at {
+      moved = line - removed + added
+      if line < at + removed or moved > max_lines {
+        after[slot].is_lost()
+      } else {
+        after[slot].coordinate(axis) is some(:fixed(now))
+          and now == moved
+          and after[slot].coordinate(axis.other()) == link.coordinate(axis.other())
+      }
+    } else {
+      after[slot] == link
+    }
+  }
 }
 
 // Whether each cell of the smaller grid, whose size is `extent`, is covered in both regions or in

@@ -1,6 +1,6 @@
 // The test that a rule makes of a cell.
 import ./grid { Area, Cell, Extent }
-import ./references { Link, Reference, lost_link }
+import ./references { Link, Reference, are_written, lost_link }
 import ./values { Comparison, Value }
 
 // `lost` is what a reference becomes when its cell is removed, like a spreadsheet's #REF!.
@@ -27,6 +27,7 @@ type Term = constant(Value) | slot(Size)
 // Splits conditions into a Test and the references for its slots.
 pub fn Test.of(conditions: [Condition], needs: Needs) -> (Test, List<Link>) {
   claim result.0.stands_for(conditions, needs, result.1)
+  claim are_written(result.1)
 
   var checks = List<Check>(), references = List<Link>()
   for condition in conditions {

@@ -107,6 +107,10 @@ pub spec fn Area.encloses(self, part: Area) -> Bool {
   @rows.encloses(part.rows) and @columns.encloses(part.columns)
 }
 
+pub spec fn is_in_any(areas: [Area], cell: Cell) -> Bool {
+  any area in areas { area.has(cell) }
+}
+
 // Whether the two areas have a cell in common.
 pub spec fn Area.meets(self, other: Area) -> Bool {
   claim result == any cell: Cell { @has(cell) and other.has(cell) }

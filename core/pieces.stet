@@ -1,7 +1,7 @@
 // Where a rule applies. Its region is a list of pieces, which say what its references are in each
 // part.
-import ./grid { Area, Axis, Cell, Extent, Index, Span }
-import ./references { Link }
+import ./grid { Area, Axis, Cell, Extent, Index, Span, is_in_any }
+import ./references { Link, stem_from }
 import ./shadows { Shadow }
 
 // A rectangle in which the rule's test has the same references. There's one for each of the test's
@@ -51,7 +51,7 @@ pub spec fn agree(pieces: [Piece]) -> Bool {
   }
 }
 
-spec fn have_cells(pieces: [Piece]) -> Bool {
+pub spec fn have_cells(pieces: [Piece]) -> Bool {
   every piece in pieces { not piece.area.is_empty() }
 }
 
@@ -59,8 +59,20 @@ pub spec fn lie_in(pieces: [Piece], extent: Extent) -> Bool {
   every piece in pieces { extent.encloses(piece.area) }
 }
 
+pub spec fn all_stem_from(pieces: [Piece], written: [Link]) -> Bool {
+  every piece in pieces { stem_from(piece.references, written) }
+}
+
 pub spec fn covers(pieces: [Piece], cell: Cell) -> Bool {
   any piece in pieces { piece.area.has(cell) }
+}
+
+pub proof fn gives_if_covers(pieces: [Piece], cell: Cell) {
+  claim covers(pieces, cell) == any references: List<Link> { gives(pieces, cell, references) }
+
+  if pieces.first_where(piece => piece.area.has(cell)) is some(piece) {
+    prove gives(pieces, cell, piece.references)
+  }
 }
 
 // Whether the region covers `cell`, and the reference in `slot` leads from there to `target`.
@@ -112,6 +124,7 @@ pub spec fn looks_past(pieces: [Piece], cell: Cell, extent: Extent, axis: Axis, 
 pub fn rejoined(take pieces: List<Piece>) -> List<Piece> {
   claim mean_the_same(result, old pieces)
   claim has_references_of(result, old pieces)
+  claim have_cells(result)
   claim if agree(old pieces) { are_apart(result) }
   claim every extent: Extent {
     if lie_in(old pieces, extent) { lie_in(result, extent) }
@@ -136,11 +149,18 @@ pub fn rejoined(take pieces: List<Piece>) -> List<Piece> {
 
 // Returns the rectangles that the region would have if its references were the same everywhere.
 pub fn outline(pieces: [Piece]) -> List<Area> {
+  claim every cell: Cell { is_in_any(result, cell) == covers(pieces, cell) }
+  claim every extent: Extent {
+    if lie_in(pieces, extent) {
+      every area in result { extent.encloses(area) }
+    }
+  }
+
   rejoined(pieces.map(piece => Piece { area: piece.area, references: [] })).map(piece => piece.area)
 }
 
 // What's true of the pieces' cells is true of the pieces, so long as each has a cell.
-proof fn is_within(part: [Piece], whole: [Piece]) {
+pub proof fn is_within(part: [Piece], whole: [Piece]) {
   require have_cells(part)
   require every cell: Cell, references: List<Link> {
     if gives(part, cell, references) { gives(whole, cell, references) }

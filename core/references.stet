@@ -73,3 +73,28 @@ pub fn Link.repaired(self, written: Link, axis: Axis) -> Link {
   coordinate = written.coordinate(axis)
   if coordinate is some(:relative(_)) { @with_coordinate(axis, coordinate) } else { self }
 }
+
+// Whether each link is whole or has nothing left, as those of a rule that's written are.
+pub spec fn are_written(links: [Link]) -> Bool {
+  every link in links { link == lost_link or not link.is_lost() }
+}
+
+// What stays true of a cell's links, whatever the edits: they have the fixed lines of the rule's
+// written ones, and any two that are written alike are alike.
+pub spec fn stem_from(links: [Link], written: [Link]) -> Bool {
+  opaque
+  links.size == written.size and every i, link in links {
+    link.stems_from(written[i]) and every j, other in links {
+      if written[j] == written[i] { other == link }
+    }
+  }
+}
+
+pub spec fn Link.stems_from(self, written: Link) -> Bool {
+  if written.is_lost() { return self == lost_link and written == lost_link }
+  is_same_kind(@row, written.row) and is_same_kind(@column, written.column)
+}
+
+spec fn is_same_kind(coordinate: Coordinate?, written: Coordinate?) -> Bool {
+  if written is some(:fixed(_)) { coordinate == written } else { coordinate is not some(:fixed(_)) }
+}

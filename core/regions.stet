@@ -1,11 +1,21 @@
 // The parts of a rule's region that are inside some rectangles, or outside them.
-import ./grid { Area, Index, Span, max_lines }
-import ./pieces { Halvings, Piece, max_halvings, outline, rejoined }
+import ./grid { Area, Cell, Extent, Index, Span, is_in_any, max_lines }
+import ./pieces {
+  Halvings, Piece, agree, are_apart, covers, gives, gives_if_covers, have_cells, lie_in,
+  max_halvings, outline, rejoined,
+}
 import ./references { Link }
 import ./shadows { Shadow }
 
 // Returns the parts of the pieces that are in `area`.
 pub fn inside(pieces: [Piece], area: Area) -> List<Piece> {
+  claim every cell: Cell, references: List<Link> {
+    gives(result, cell, references) == (gives(pieces, cell, references) and area.has(cell))
+  }
+
+  claim are_parts_of(result, pieces)
+  claim every part in result { area.encloses(part.area) }
+
   pieces.filter_map(piece => Piece {
     area: try piece.area.overlap(area),
     references: piece.references,
@@ -14,23 +24,138 @@ pub fn inside(pieces: [Piece], area: Area) -> List<Piece> {
 
 // Returns the parts of the pieces that aren't in `hole`.
 pub fn outside(pieces: [Piece], hole: Area) -> List<Piece> {
+  claim every cell: Cell, references: List<Link> {
+    gives(result, cell, references) == (gives(pieces, cell, references) and not hole.has(cell))
+  }
+
+  claim are_parts_of(result, pieces)
+
   pieces.flat_map(piece => piece.area.without(hole).map(area => Piece { ..piece, area }))
+}
+
+pub spec fn are_parts_of(parts: [Piece], pieces: [Piece]) -> Bool {
+  every part in parts {
+    any piece in pieces {
+      piece.area.encloses(part.area) and piece.references == part.references
+    }
+  }
 }
 
 // Returns the region that has the cells of `areas`. Those that are in `pieces` keep their
 // references, and the others get `gained`.
 pub fn reshaped(take pieces: List<Piece>, areas: [Area], gained: [Link]) -> List<Piece> {
+  proved require agree(pieces)
+
+  claim is_reshaped(result, old pieces, areas, gained)
+  claim are_apart(result)
+  claim every piece in result {
+    piece.references == gained or any source in old pieces { source.references == piece.references }
+  }
+
+  claim every extent: Extent {
+    if every area in areas { extent.encloses(area) } { lie_in(result, extent) }
+  }
+
   wanted = rejoined(areas.map(area => Piece { area, references: gained }))
   wanted_areas = wanted.map(piece => piece.area)
 
   // The work below grows with the places where a piece crosses a wanted area. So it's skipped if
   // the cells are the same, and for the pieces that a gained cell couldn't be told from.
-  if wanted_areas == outline(pieces) { return rejoined(pieces) }
+  if wanted_areas == outline(pieces) {
+    same = rejoined(pieces)
+    proof stays_within(same, old pieces, areas, gained)
+    return same
+  }
+
   distinct = rejoined(pieces.filter(piece => piece.references != gained))
 
   dropped = outside_all(distinct, wanted_areas)
   kept = outside_all(distinct, dropped.map(piece => piece.area))
-  rejoined(kept + outside_all(wanted, distinct.map(piece => piece.area)))
+  rest = outside_all(wanted, distinct.map(piece => piece.area))
+  prove every cell: Cell, references: List<Link> {
+    gives(wanted, cell, references) == (is_in_any(areas, cell) and references == gained)
+  }
+
+  prove every cell: Cell, references: List<Link> {
+    gives(distinct, cell, references) == (gives(pieces, cell, references) and references != gained)
+  }
+
+  prove every cell: Cell {
+    covers(dropped, cell) == (covers(distinct, cell) and not is_in_any(areas, cell))
+  } by {
+    prove is_in_any(wanted_areas, cell) == is_in_any(areas, cell)
+    gives_if_covers(dropped, cell)
+    gives_if_covers(distinct, cell)
+  }
+
+  prove every cell: Cell, references: List<Link> {
+    gives(kept, cell, references) == (gives(distinct, cell, references) and is_in_any(areas, cell))
+  }
+
+  prove every cell: Cell, references: List<Link> {
+    gives(rest, cell, references)
+      == (gives(wanted, cell, references) and not covers(distinct, cell))
+  }
+
+  prove is_reshaped(kept + rest, pieces, areas, gained)
+  proof still_agree(kept + rest, pieces, areas, gained)
+  joined = rejoined(kept + rest)
+  proof stays_within(joined, pieces, areas, gained)
+  joined
+}
+
+proof fn still_agree(after: [Piece], before: [Piece], areas: [Area], gained: [Link]) {
+  require agree(before), is_reshaped(after, before, areas, gained)
+
+  claim agree(after)
+
+  prove every a in after {
+    every b in after {
+      every cell: Cell {
+        if a.area.has(cell) and b.area.has(cell) { a.references == b.references }
+      }
+    }
+  } by {
+    prove gives(after, cell, a.references) and gives(after, cell, b.references)
+  }
+}
+
+// What's true of a piece's last cell is true of the piece.
+proof fn stays_within(after: [Piece], before: [Piece], areas: [Area], gained: [Link]) {
+  require have_cells(after), is_reshaped(after, before, areas, gained)
+
+  claim every piece in after {
+    piece.references == gained or any source in before { source.references == piece.references }
+  }
+
+  claim every extent: Extent {
+    if every area in areas { extent.encloses(area) } { lie_in(after, extent) }
+  }
+
+  prove every piece in after {
+    last = Cell { row: piece.area.rows.end - 1, column: piece.area.columns.end - 1 }
+    gives(after, last, piece.references) and is_in_any(areas, last)
+  }
+}
+
+pub spec fn is_reshaped(after: [Piece], before: [Piece], areas: [Area], gained: [Link]) -> Bool {
+  every cell: Cell, references: List<Link> {
+    gives(after, cell, references)
+      == (is_in_any(areas, cell)
+        and if covers(before, cell) {
+          gives(before, cell, references)
+        } else {
+          references == gained
+        })
+  }
+}
+
+// Whether `left` is what the holes leave of the pieces.
+spec fn is_left(left: [Piece], pieces: [Piece], holes: [Area]) -> Bool {
+  every cell: Cell, references: List<Link> {
+    gives(left, cell, references)
+      == (gives(pieces, cell, references) and not is_in_any(holes, cell))
+  }
 }
 
 const every_line = Span(0, max_lines)
@@ -38,7 +163,7 @@ const every_line = Span(0, max_lines)
 // This many holes are quicker to take out one at a time. Only the speed depends on it.
 const few_holes = 4
 
-// Returns the parts of the pieces that are in none of `holes`. The pieces have to be in `rows`.
+// Returns the parts of the pieces that are in none of `holes`.
 //
 // Taking the holes out one at a time would try each on every piece. So those that reach through all
 // the rows are taken out together, and the rest are dealt with half of the rows at a time. A piece
@@ -49,7 +174,13 @@ fn outside_all(
   rows: Span = every_line,
   halvings: Halvings = max_halvings,
 ) -> List<Piece> {
+  proved require every cell: Cell {
+    if covers(pieces, cell) { rows.has(cell.row) }
+  }
+
   decreases halvings
+
+  claim is_left(result, pieces, holes)
 
   if pieces.is_empty() { return [] }
   tall = holes.filter(hole => hole.rows.start <= rows.start and rows.end <= hole.rows.end)
@@ -67,17 +198,33 @@ fn outside_all(
 }
 
 fn outside_each(take pieces: List<Piece>, holes: [Area]) -> List<Piece> {
-  for hole in holes { pieces = outside(pieces, hole) }
+  claim is_left(result, old pieces, holes)
+
+  for at, hole in holes {
+    invariant is_left(pieces, old pieces, holes[..at])
+
+    pieces = outside(pieces, hole)
+  }
+
   pieces
 }
 
 fn outside_columns(pieces: [Piece], spans: [Span]) -> List<Piece> {
+  claim every cell: Cell, references: List<Link> {
+    gives(result, cell, references)
+      == (gives(pieces, cell, references) and not any span in spans { span.has(cell.column) })
+  }
+
   shadow = Shadow.of(spans)
   pieces.flat_map(piece => shadow.gaps(piece.area.columns)
     .map(columns => Piece { ..piece, area: Area { ..piece.area, columns } }))
 }
 
 fn in_rows(pieces: [Piece], rows: Span) -> List<Piece> {
+  claim every cell: Cell, references: List<Link> {
+    gives(result, cell, references) == (gives(pieces, cell, references) and rows.has(cell.row))
+  }
+
   inside(pieces, Area { rows, columns: every_line })
 }
 
@@ -86,6 +233,8 @@ fn halves(rows: Span, holes: [Area]) -> (Span, Span) {
   proved require any hole in holes {
     is_inner(hole.rows.start, rows) or is_inner(hole.rows.end, rows)
   }
+
+  claim result.0.start == rows.start and result.0.end == result.1.start and result.1.end == rows.end
 
   var edges = List<Index>()
   for hole in holes {

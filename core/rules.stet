@@ -1,8 +1,10 @@
 // Rules, and what they do to the cells of a window.
 import ./conditions { Condition, Needs, Test, are_met }
-import ./grid { Area, Axis, Cell, Extent }
-import ./pieces { Piece, are_apart, covers, lie_in, outline, rejoined }
-import ./references { Link, lost_link }
+import ./grid { Area, Axis, Cell, Extent, is_in_any }
+import ./pieces {
+  Piece, agree, all_stem_from, are_apart, covers, gives, is_within, lie_in, outline, rejoined,
+}
+import ./references { Link, are_written, lost_link, stem_from }
 import ./regions { inside, outside, reshaped }
 import ./values { Value }
 
@@ -55,7 +57,13 @@ pub fn PlacedRule.as_written(self) -> Rule {
 
 // Returns `rule` as this one's replacement, with what the edits have made of the kept references.
 pub fn PlacedRule.changed_to(self, take rule: Rule, like: Cell?) -> PlacedRule {
-  proved require @has_every_reference()
+  proved require @is_consistent()
+
+  claim result.name == old rule.name
+  claim result.is_consistent()
+  claim every extent: Extent {
+    if every area in old rule.areas { extent.encloses(area) } { lie_in(result.pieces, extent) }
+  }
 
   Rule { name, priority, areas, conditions, needs, sets, stops } = take rule
   (condition, written) = Test.of(conditions, needs)
@@ -71,43 +79,95 @@ pub fn PlacedRule.changed_to(self, take rule: Rule, like: Cell?) -> PlacedRule {
     written
   }
 
+  prove all_stem_from(rewritten, written)
+  prove stem_from(gained, written) and gained.size == written.size
+  prove every piece in rewritten { piece.references.size == written.size }
   pieces = reshaped(rewritten, areas, gained)
+  prove every piece in pieces {
+    stem_from(piece.references, written) and piece.references.size == written.size
+  }
+
   PlacedRule { name, priority, condition, written, sets, stops, pieces }
 }
 
 // Returns a cell's references after a change. Each that's kept has the slot where it used to be. If
 // it was in several, any will do, since the edits treat equal references alike.
 fn carried_over(before: [Link], written: [Link], old_slots: [Int?]) -> List<Link> {
+  proved require old_slots.size == written.size
+  proved require every found in old_slots {
+    if found is some(old_slot) { 0 <= old_slot < before.size }
+  }
+
   List.filled_by(written.size, slot => {
     if old_slots[slot] is some(old_slot) { before[old_slot] } else { written[slot] }
   })
 }
 
-pub fn PlacedRule.clear(edit self, area: Area) { @pieces = rejoined(outside(@pieces, area)) }
+pub fn PlacedRule.clear(edit self, area: Area) {
+  claim differ_only_in_region(old self, self)
+  claim every extent: Extent {
+    if (old self).is_valid(extent) { @is_valid(extent) }
+  }
+
+  @pieces = rejoined(outside(@pieces, area))
+}
 
 pub fn PlacedRule.repair(edit self, area: Area, axis: Axis) {
-  proved require @has_every_reference()
+  proved require @is_consistent()
 
-  repaired = inside(@pieces, area).map(piece => Piece {
+  claim differ_only_in_region(old self, self)
+  claim every extent: Extent {
+    if (old self).is_valid(extent) { @is_valid(extent) }
+  }
+
+  spec before = @pieces
+  parts = inside(@pieces, area)
+  repaired = parts.map(piece => Piece {
     area: piece.area,
-    references: List.filled_by(
-      @written.size,
-      slot => piece.references[slot].repaired(@written[slot], axis),
-    ),
+    references: all_repaired(piece.references, @written, axis),
   })
 
-  @pieces = rejoined(outside(@pieces, area) + repaired)
+  rest = outside(@pieces, area)
+  prove agree(parts) and agree(rest)
+  prove agree(repaired)
+  prove every piece in rest {
+    every other in repaired { not piece.area.meets(other.area) }
+  }
+
+  prove agree(rest + repaired)
+  prove all_stem_from(repaired, @written) and all_stem_from(rest, @written)
+  @pieces = rejoined(rest + repaired)
+}
+
+fn all_repaired(links: [Link], written: [Link], axis: Axis) -> List<Link> {
+  proved require links.size == written.size
+
+  claim result.size == written.size
+  claim if stem_from(links, written) { stem_from(result, written) }
+
+  List.filled_by(written.size, slot => links[slot].repaired(written[slot], axis))
 }
 
 // What's true of every rule in a grid of that size.
 pub spec fn PlacedRule.is_valid(self, extent: Extent) -> Bool {
-  are_apart(@pieces) and lie_in(@pieces, extent) and @has_every_reference()
+  lie_in(@pieces, extent) and @is_consistent()
+}
+
+pub spec fn PlacedRule.is_consistent(self) -> Bool {
+  are_apart(@pieces)
+    and @has_every_reference()
+    and are_written(@written)
+    and all_stem_from(@pieces, @written)
 }
 
 pub spec fn PlacedRule.has_every_reference(self) -> Bool {
   @condition.fits(@written) and every piece in @pieces {
     @condition.fits(piece.references) and piece.references.size == @written.size
   }
+}
+
+pub spec fn differ_only_in_region(a: PlacedRule, b: PlacedRule) -> Bool {
+  identical(a, PlacedRule { ..b, pieces: a.pieces })
 }
 
 // Whether this is `rule` as it was given.

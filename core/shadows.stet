@@ -1,5 +1,5 @@
 // Says quickly whether a span touches any of many others, and what they leave of it.
-import ./grid { Span }
+import ./grid { Index, Span }
 
 // The spans in order of their starts, each stretched to the furthest end of those before it.
 pub type Shadow { reaches: List<Span> }
@@ -11,6 +11,9 @@ pub type Shadow { reaches: List<Span> }
 
 pub fn Shadow.of(take spans: List<Span>) -> Shadow {
   claim every span in old spans { result.hides(span) }
+  claim every line: Index {
+    result.has(line) == any span in old spans { span.has(line) }
+  }
 
   spans.sort_by(span => span.start)
   var reaches = List<Span>(), furthest = 0
@@ -34,9 +37,18 @@ pub fn Shadow.touches(self, lines: Span) -> Bool {
 
 // Returns the parts of `lines` that are in none of the spans.
 pub fn Shadow.gaps(self, lines: Span) -> List<Span> {
+  claim every line: Index {
+    (any gap in result { gap.has(line) }) == (lines.has(line) and not @has(line))
+  }
+
   var gaps = List<Span>(), start = lines.start
   first = @reaches.partition_point(reach => reach.end <= lines.start)
   for at in first..@reaches.size {
+    invariant lines.start <= start and every i in 0..at { @reaches[i].end <= start }
+    invariant every line: Index {
+      (any gap in gaps { gap.has(line) }) == (lines.has(line) and line < start and not @has(line))
+    }
+
     reach = @reaches[at]
     if reach.start >= lines.end { break }
     if start < reach.start { gaps.push(Span(start, reach.start)) }
@@ -49,4 +61,8 @@ pub fn Shadow.gaps(self, lines: Span) -> List<Span> {
 
 pub spec fn Shadow.hides(self, span: Span) -> Bool {
   any reach in @reaches { reach.encloses(span) }
+}
+
+pub spec fn Shadow.has(self, line: Int) -> Bool {
+  any reach in @reaches { reach.has(line) }
 }

@@ -1,10 +1,10 @@
 // Inserting and removing lines, so that each cell's test keeps the cells that it refers to.
 import ./grid { Area, Axis, Cell, Index, Span, max_lines }
 import ./pieces {
-  Piece, agree, are_apart, covers, gives, has_line, has_lost, leads, meet_only_themselves,
-  points_to, refers,
+  Piece, agree, all_stem_from, are_apart, covers, gives, has_line, has_lost, leads,
+  meet_only_themselves, points_to, refers,
 }
-import ./references { Coordinate, Link, Offset, lost_link }
+import ./references { Coordinate, Link, Offset, are_written, lost_link, stem_from }
 
 // Where an edit sends each line of one axis. Lines before `start` stay, those from `end` on move by
 // `shift`, and those between are removed. That includes the lines outside the grid, since a
@@ -69,6 +69,20 @@ pub spec fn Splice.keeps_losses(self, before: [Piece], after: [Piece]) -> Bool {
   }
 }
 
+// Whether the pieces keep up with the written references that they stem from.
+pub spec fn Splice.keeps_stems(self, before: [Piece], after: [Piece]) -> Bool {
+  every written: List<Link>, moved: List<Link> {
+    if all_stem_from(before, written) and @moves_fixed_lines(written, moved) {
+      all_stem_from(after, moved)
+    }
+  }
+}
+
+pub spec fn Splice.moves_fixed_lines(self, before: [Link], after: [Link]) -> Bool {
+  after.size == before.size
+    and every slot, link in before { after[slot] == @with_fixed_line_moved(link) }
+}
+
 // The line that's sent to `cell`'s, or none if no line is.
 spec fn Splice.origin(self, cell: Cell) -> Int? {
   line = cell.line(@axis)
@@ -97,6 +111,7 @@ pub fn Splice.apply(self, pieces: [Piece]) -> List<Piece> {
   claim @keeps(pieces, result)
   claim @adds_no_target(pieces, result)
   claim @keeps_losses(pieces, result)
+  claim @keeps_stems(pieces, result)
   claim if are_apart(pieces) { agree(result) }
   claim every piece in result {
     any source in pieces {
@@ -134,6 +149,7 @@ fn Splice.moved_parts(self, parts: [Piece]) -> List<Piece> {
   claim @keeps(parts, result)
   claim @adds_no_target(parts, result)
   claim @keeps_losses(parts, result)
+  claim @keeps_stems(parts, result)
   claim every piece in result {
     any part in parts { @moved_part(part) == piece }
   }
@@ -214,6 +230,14 @@ fn Splice.moved_part(self, part: Piece) -> Piece? {
     }
   }
 
+  claim every written: List<Link>, moved: List<Link> {
+    if result is some(after)
+        and stem_from(part.references, written)
+        and @moves_fixed_lines(written, moved) {
+      stem_from(after.references, moved)
+    }
+  }
+
   lines = part.area.span(@axis)
   start = try @moved(lines.start)
   Piece {
@@ -225,11 +249,15 @@ fn Splice.moved_part(self, part: Piece) -> Piece? {
 // Returns a rule's written references after the edit. They belong to no cell, so their offsets
 // stay.
 pub fn Splice.with_fixed_lines_moved(self, take written: List<Link>) -> List<Link> {
-  for edit link in written {
-    if link.coordinate(@axis) is some(:fixed(_)) { link = @rewritten(link, 0, 0) }
-  }
+  claim @moves_fixed_lines(old written, result)
+  claim if are_written(old written) { are_written(result) }
 
+  for edit link in written { link = @with_fixed_line_moved(link) }
   written
+}
+
+fn Splice.with_fixed_line_moved(self, link: Link) -> Link {
+  if link.coordinate(@axis) is some(:fixed(_)) { @rewritten(link, 0, 0) } else { link }
 }
 
 // Rewrites a link for a cell that moves from line `from` to line `to`. No new line gets a fixed
@@ -266,6 +294,12 @@ pub fn Splice.inherited(
     inherits(pieces, result, written, @axis, model, lines.start, lines.end)
   }
 
+  claim every moved: List<Link> {
+    if all_stem_from(pieces, written) and @moves_fixed_lines(written, moved) {
+      all_stem_from(result, moved)
+    }
+  }
+
   claim every piece in result { piece.area.span(@axis) == lines }
   claim if are_apart(pieces) { agree(result) }
   claim every piece in result {
@@ -277,10 +311,27 @@ pub fn Splice.inherited(
 
   pieces.filter(piece => piece.area.span(@axis).has(model)).map(piece => Piece {
     area: piece.area.with_span(@axis, lines),
-    references: List.filled_by(written.size, slot => {
-      @renewed(piece.references[slot], written[slot], model, lines.start)
-    }),
+    references: @all_renewed(piece.references, written, model, lines.start),
   })
+}
+
+fn Splice.all_renewed(self, links: [Link], written: [Link], from: Index, to: Index) -> List<Link> {
+  proved require links.size == written.size
+
+  claim are_as_written(result, links, written, @axis)
+  claim every moved: List<Link> {
+    if stem_from(links, written) and @moves_fixed_lines(written, moved) { stem_from(result, moved) }
+  } by {
+    prove every i, link in links { link.stems_from(written[i]) }
+    prove every i, link in result { link.stems_from(moved[i]) }
+    prove every i, link in moved {
+      every j, other in moved {
+        if other == link { link == lost_link or written[i] == written[j] }
+      }
+    }
+  }
+
+  List.filled_by(written.size, slot => @renewed(links[slot], written[slot], from, to))
 }
 
 // Returns what the new line `to` makes of a link of line `from`. Along the axis, a relative
@@ -288,7 +339,11 @@ pub fn Splice.inherited(
 fn Splice.renewed(self, link: Link, written: Link, from: Index, to: Index) -> Link {
   claim is_as_written(result, link, written, @axis)
 
-  @rewritten(link, from, to).repaired(written, @axis)
+  if written.coordinate(@axis) is some(:relative(_)) {
+    link.repaired(written, @axis)
+  } else {
+    @rewritten(link, from, to)
+  }
 }
 
 // Whether each cell of the lines from `start` up to `end` is covered just if its neighbor in line
