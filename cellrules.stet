@@ -129,6 +129,15 @@ pub fn Sheet.set_priority(edit self, name: Str, priority: Int) fails Problem {
 // those in the cells that the rule gains. But if `like` is a cell of the old rule, gained cells get
 // its kept references, as a copy of it would.
 pub fn Sheet.change_rule(edit self, name: Str, take rule: Rule, like: Cell? = none) fails Problem {
+  claim succeeds == (old self).accepts_change(name, old rule, like)
+  claim if succeeds {
+    @is_with_change(old self, name, old rule, like)
+  } else {
+    identical(self, old self)
+  }
+
+  claim @extent == old @extent
+
   at = @position(name)
   if rule.name != name and @rules.any(other => other.name == rule.name) {
     fail :name_in_use(rule.name)
@@ -148,6 +157,14 @@ pub fn Sheet.change_rule(edit self, name: Str, take rule: Rule, like: Cell? = no
 
 // Takes the cells of `area` out of one rule, which stays in the sheet even if it has no others.
 pub fn Sheet.clear_rule(edit self, name: Str, area: Area) fails Problem {
+  claim succeeds == ((old self).has_rule(name) and @extent.encloses(area))
+  claim if fails { identical(self, old self) }
+  claim if succeeds {
+    @is_same_but_for(old self, name) and every i, rule in old @rules {
+      if rule.name == name { @rules[i].is_cleared(rule, area) }
+    }
+  }
+
   at = @position(name)
   if not @extent.encloses(area) { fail :outside_grid }
   @rules[at].clear(area)
@@ -155,6 +172,13 @@ pub fn Sheet.clear_rule(edit self, name: Str, area: Area) fails Problem {
 
 // Takes the cells of `area` out of every rule.
 pub fn Sheet.clear(edit self, area: Area) fails Problem {
+  claim succeeds == @extent.encloses(area)
+  claim if fails { identical(self, old self) }
+  claim @extent == old @extent and @rules.size == (old @rules).size
+  claim if succeeds {
+    every i, rule in old @rules { @rules[i].is_cleared(rule, area) }
+  }
+
   if not @extent.encloses(area) { fail :outside_grid }
   for edit rule in @rules { rule.clear(area) }
 }
@@ -162,6 +186,14 @@ pub fn Sheet.clear(edit self, area: Area) fails Problem {
 // Gives each of a rule's cells in `area` the references that a new row would inherit from it, or a
 // new column. So a relative coordinate along `axis` is as written again, even if it was lost.
 pub fn Sheet.repair_rule(edit self, name: Str, area: Area, axis: Axis) fails Problem {
+  claim succeeds == ((old self).has_rule(name) and @extent.encloses(area))
+  claim if fails { identical(self, old self) }
+  claim if succeeds {
+    @is_same_but_for(old self, name) and every i, rule in old @rules {
+      if rule.name == name { @rules[i].is_repaired(rule, area, axis) }
+    }
+  }
+
   at = @position(name)
   if not @extent.encloses(area) { fail :outside_grid }
   @rules[at].repair(area, axis)
@@ -172,13 +204,28 @@ pub fn Sheet.rule_names(self) -> List<Text> { @rules.map(rule => rule.name) }
 
 // Lists the rules that cover any cell of `area`, in the same order. It may reach past the grid.
 pub fn Sheet.rule_names_in(self, area: Area) -> List<Text> {
+  claim every name: Text {
+    result.has(name) == any rule in @rules {
+      rule.name == name and any cell: Cell { area.has(cell) and covers(rule.pieces, cell) }
+    }
+  }
+
   @rules.filter_map(rule => if rule.covers_any_of(area) { copy rule.name } else { none })
 }
 
 // Returns a rule in the form in which rules are added. Its offsets are as written, whatever the
 // edits have made of them in its cells. Its fixed lines have followed the edits, and a side whose
 // fixed line is gone is `:lost`.
-pub fn Sheet.rule(self, name: Str) -> Rule fails Problem { @rules[@position(name)].as_written() }
+pub fn Sheet.rule(self, name: Str) -> Rule fails Problem {
+  claim succeeds == @has_rule(name)
+  claim if succeeds {
+    result.name == name
+      and (any rule in @rules { rule.reads_as(result) })
+      and every area in result.areas { @extent.encloses(area) }
+  }
+
+  @rules[@position(name)].as_written()
+}
 
 // Returns a rule's region and conditions as the edits so far have left them. No two fragments have
 // the same conditions, and no two areas overlap. A rule whose cells are all gone has no fragments.
@@ -397,6 +444,35 @@ pub spec fn Sheet.is_with_rule(self, before: Sheet, rule: Rule) -> Bool {
   any placed in @rules {
     placed.stands_for(rule) and identical(@rules, with_rule(before.rules, placed))
   }
+}
+
+pub spec fn Sheet.accepts_change(self, name: Str, rule: Rule, like: Cell?) -> Bool {
+  at = @index_of(name) else return false
+  (rule.name == name or not @has_rule(rule.name))
+    and (every area in rule.areas { @extent.encloses(area) })
+    and if like is some(cell) { covers(@rules[at].pieces, cell) }
+}
+
+// Whether this sheet is `before` with `rule` in place of the one called `name`.
+pub spec fn Sheet.is_with_change(self, before: Sheet, name: Str, rule: Rule, like: Cell?) -> Bool {
+  at = before.index_of(name) else return false
+  replaced = before.rules[at]
+  any changed in @rules {
+    changed.reads_as(rule)
+      and changed.carries_on(replaced, like)
+      and if rule.priority == replaced.priority {
+        identical(@rules, before.rules[..at] + [changed] + before.rules[at + 1..])
+      } else {
+        identical(@rules, with_rule(before.rules.without(at), changed))
+      }
+  }
+}
+
+// Whether the grid's size and every rule but the one called `name` are as they were.
+pub spec fn Sheet.is_same_but_for(self, before: Sheet, name: Str) -> Bool {
+  @extent == before.extent
+    and @rules.size == before.rules.size
+    and every i, rule in before.rules { rule.name == name or identical(@rules[i], rule) }
 }
 
 // Puts `rule` after those of its own priority or higher.

@@ -53,6 +53,8 @@ fn to_term(operand: Operand, edit references: List<Link>) -> Term {
 pub fn Test.conditions(self, references: [Link]) -> List<Condition> {
   proved require @fits(references)
 
+  claim if are_written(references) { @stands_for(result, @needs, references) }
+
   @checks.map(check => Condition {
     subject: check.subject.operand(references),
     comparison: check.comparison,

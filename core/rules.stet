@@ -2,7 +2,7 @@
 import ./conditions { Condition, Needs, Test, are_met }
 import ./grid { Area, Axis, Cell, Extent, is_in_any }
 import ./pieces {
-  Piece, agree, all_stem_from, are_apart, covers, gives, is_within, lie_in, outline, rejoined,
+  Piece, agree, all_stem_from, are_apart, covers, gives, gives_if_covers, lie_in, outline, rejoined,
 }
 import ./references { Link, are_written, lost_link, stem_from }
 import ./regions { inside, outside, reshaped }
@@ -42,7 +42,14 @@ pub fn PlacedRule.of(take rule: Rule) -> PlacedRule {
 }
 
 pub fn PlacedRule.as_written(self) -> Rule {
-  proved require @condition.fits(@written)
+  proved require @is_consistent()
+
+  claim @reads_as(result)
+  claim every extent: Extent {
+    if lie_in(@pieces, extent) {
+      every area in result.areas { extent.encloses(area) }
+    }
+  }
 
   Rule {
     name: @name,
@@ -59,7 +66,7 @@ pub fn PlacedRule.as_written(self) -> Rule {
 pub fn PlacedRule.changed_to(self, take rule: Rule, like: Cell?) -> PlacedRule {
   proved require @is_consistent()
 
-  claim result.name == old rule.name
+  claim result.reads_as(old rule) and result.carries_on(self, like)
   claim result.is_consistent()
   claim every extent: Extent {
     if every area in old rule.areas { extent.encloses(area) } { lie_in(result.pieces, extent) }
@@ -104,7 +111,7 @@ fn carried_over(before: [Link], written: [Link], old_slots: [Int?]) -> List<Link
 }
 
 pub fn PlacedRule.clear(edit self, area: Area) {
-  claim differ_only_in_region(old self, self)
+  claim @is_cleared(old self, area)
   claim every extent: Extent {
     if (old self).is_valid(extent) { @is_valid(extent) }
   }
@@ -115,7 +122,7 @@ pub fn PlacedRule.clear(edit self, area: Area) {
 pub fn PlacedRule.repair(edit self, area: Area, axis: Axis) {
   proved require @is_consistent()
 
-  claim differ_only_in_region(old self, self)
+  claim @is_repaired(old self, area, axis)
   claim every extent: Extent {
     if (old self).is_valid(extent) { @is_valid(extent) }
   }
@@ -136,13 +143,57 @@ pub fn PlacedRule.repair(edit self, area: Area, axis: Axis) {
 
   prove agree(rest + repaired)
   prove all_stem_from(repaired, @written) and all_stem_from(rest, @written)
+  prove every piece in repaired {
+    piece.references.size == @written.size and @condition.fits(piece.references)
+  }
+
+  prove every cell: Cell { covers(rest + repaired, cell) == covers(before, cell) } by {
+    gives_if_covers(before, cell)
+    gives_if_covers(parts, cell)
+    gives_if_covers(rest, cell)
+    prove covers(repaired, cell) == covers(parts, cell)
+  }
+
+  prove every extent: Extent {
+    if lie_in(before, extent) { lie_in(rest + repaired, extent) }
+  }
+
+  prove every cell: Cell, links: List<Link>, old_links: List<Link> {
+    if gives(rest + repaired, cell, links) and gives(before, cell, old_links) {
+      if area.has(cell) {
+        are_repaired(links, old_links, @written, axis)
+      } else {
+        links == old_links
+      }
+    }
+  } by {
+    prove every piece in before {
+      if piece.area.has(cell) { piece.references == old_links }
+    }
+
+    prove every piece in parts {
+      if piece.area.has(cell) { piece.references == old_links }
+    }
+
+    prove every piece in rest {
+      if piece.area.has(cell) { piece.references == old_links and not area.has(cell) }
+    }
+
+    prove every piece in repaired {
+      if piece.area.has(cell) {
+        area.has(cell) and are_repaired(piece.references, old_links, @written, axis)
+      }
+    }
+  }
+
   @pieces = rejoined(rest + repaired)
+  prove all_stem_from(@pieces, @written) and @has_every_reference()
 }
 
 fn all_repaired(links: [Link], written: [Link], axis: Axis) -> List<Link> {
   proved require links.size == written.size
 
-  claim result.size == written.size
+  claim are_repaired(result, links, written, axis)
   claim if stem_from(links, written) { stem_from(result, written) }
 
   List.filled_by(written.size, slot => links[slot].repaired(written[slot], axis))
@@ -172,17 +223,90 @@ pub spec fn differ_only_in_region(a: PlacedRule, b: PlacedRule) -> Bool {
 
 // Whether this is `rule` as it was given.
 pub spec fn PlacedRule.stands_for(self, rule: Rule) -> Bool {
+  @reads_as(rule) and every piece in @pieces {
+    @condition.stands_for(rule.conditions, rule.needs, piece.references)
+  }
+}
+
+// The same, whatever the edits have made of the references in its cells.
+pub spec fn PlacedRule.reads_as(self, rule: Rule) -> Bool {
   @name == rule.name
     and @priority == rule.priority
     and @stops == rule.stops
     and identical(@sets, rule.sets)
     and @condition.stands_for(rule.conditions, rule.needs, @written)
-    and (every piece in @pieces {
-      @condition.stands_for(rule.conditions, rule.needs, piece.references)
-    })
     and every cell: Cell {
       covers(@pieces, cell) == any area in rule.areas { area.has(cell) }
     }
+}
+
+// Whether each cell has the references that it should, if this rule replaced `before`. A cell takes
+// after itself if it was in that rule, and otherwise after `like`, if there is one.
+pub spec fn PlacedRule.carries_on(self, before: PlacedRule, like: Cell?) -> Bool {
+  every cell: Cell, links: List<Link> {
+    if gives(@pieces, cell, links) {
+      model = if covers(before.pieces, cell) { some(cell) } else { like }
+      if model is some(origin) {
+        every old_links: List<Link> {
+          if gives(before.pieces, origin, old_links) {
+            are_carried_over(links, @written, old_links, before.written)
+          }
+        }
+      } else {
+        links == @written
+      }
+    }
+  }
+}
+
+// Whether each reference that's written as it was before is what it was, and any other is as
+// written.
+pub spec fn are_carried_over(
+  links: [Link],
+  written: [Link],
+  old_links: [Link],
+  old_written: [Link],
+) -> Bool {
+  links.size == written.size and old_links.size == old_written.size and every slot, link in links {
+    (old_written.has(written[slot]) or link == written[slot])
+      and every old_slot, old_link in old_links {
+        if old_written[old_slot] == written[slot] { link == old_link }
+      }
+  }
+}
+
+pub spec fn PlacedRule.is_cleared(self, before: PlacedRule, area: Area) -> Bool {
+  differ_only_in_region(before, self) and every cell: Cell, links: List<Link> {
+    gives(@pieces, cell, links) == (gives(before.pieces, cell, links) and not area.has(cell))
+  }
+}
+
+pub spec fn PlacedRule.is_repaired(self, before: PlacedRule, area: Area, axis: Axis) -> Bool {
+  differ_only_in_region(before, self)
+    and (every cell: Cell { covers(@pieces, cell) == covers(before.pieces, cell) })
+    and every cell: Cell, links: List<Link>, old_links: List<Link> {
+      if gives(@pieces, cell, links) and gives(before.pieces, cell, old_links) {
+        if area.has(cell) {
+          are_repaired(links, old_links, @written, axis)
+        } else {
+          links == old_links
+        }
+      }
+    }
+}
+
+// For rows, whether each row that was written as relative is as written, and all else is as it was.
+spec fn are_repaired(links: [Link], old_links: [Link], written: [Link], axis: Axis) -> Bool {
+  links.size == written.size and old_links.size == written.size and every slot, link in links {
+    source = if written[slot].coordinate(axis) is some(:relative(_)) {
+      written[slot]
+    } else {
+      old_links[slot]
+    }
+
+    link.coordinate(axis) == source.coordinate(axis)
+      and link.coordinate(axis.other()) == old_links[slot].coordinate(axis.other())
+  }
 }
 
 // Whether the rule, as a caller wrote it, covers `cell` and has its conditions met there.
@@ -208,6 +332,12 @@ pub proof fn PlacedRule.matches_as_written(
 }
 
 pub fn PlacedRule.covers_any_of(self, area: Area) -> Bool {
+  claim result == any cell: Cell { area.has(cell) and covers(@pieces, cell) }
+
+  prove every piece in @pieces {
+    (piece.area.overlap(area) is not none) == piece.area.meets(area)
+  }
+
   @pieces.any(piece => piece.area.overlap(area) is not none)
 }
 
