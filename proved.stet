@@ -2,6 +2,7 @@
 import ./cellrules { Area, Axis, Cell, Extent, Index, Inherit, Outcome, Rule, Sheet, Value }
 import ./core/pieces { rejoined }
 import ./core/rules { PlacedRule }
+import ./laws/changing
 import ./laws/moving { Resolved }
 import ./laws/written
 
@@ -89,6 +90,15 @@ pub fn removal_keeps_outcomes(
     cell => old_values.get(cell) else :blank,
     cell => new_values.get(cell) else :blank,
   )
+}
+
+pub fn giving_back_keeps_outcomes(
+  sheet: Sheet,
+  name: Str,
+  window: Area,
+  values: Map<Cell, Value>,
+) -> Resolved {
+  changing.giving_back_keeps_outcomes(sheet, name, window, cell => values.get(cell) else :blank)
 }
 
 // A rule matches if any of its pieces does, so a cell in two of them would get two chances.

@@ -110,7 +110,7 @@ spec fn looks_into(
 }
 
 // Whether two outcomes have the same properties from the same rules, and the same rule that stops.
-spec fn are_alike(a: Outcome?, b: Outcome?) -> Bool {
+pub spec fn are_alike(a: Outcome?, b: Outcome?) -> Bool {
   first = a else return b is none
   b is some(second) and first.stopped_by == second.stopped_by and every property: Text {
     if first.properties.get(property) is some(setting) {
