@@ -83,9 +83,7 @@ pub fn reshaped(take pieces: List<Piece>, areas: [Area], gained: [Link]) -> List
   prove every cell: Cell {
     covers(dropped, cell) == (covers(distinct, cell) and not is_in_any(areas, cell))
   } by {
-    prove is_in_any(wanted_areas, cell) == is_in_any(areas, cell)
     gives_if_covers(dropped, cell)
-    gives_if_covers(distinct, cell)
   }
 
   prove every cell: Cell, references: List<Link> {
@@ -97,7 +95,6 @@ pub fn reshaped(take pieces: List<Piece>, areas: [Area], gained: [Link]) -> List
       == (gives(wanted, cell, references) and not covers(distinct, cell))
   }
 
-  prove is_reshaped(kept + rest, pieces, areas, gained)
   proof still_agree(kept + rest, pieces, areas, gained)
   joined = rejoined(kept + rest)
   proof stays_within(joined, pieces, areas, gained)
@@ -108,16 +105,6 @@ proof fn still_agree(after: [Piece], before: [Piece], areas: [Area], gained: [Li
   require agree(before), is_reshaped(after, before, areas, gained)
 
   claim agree(after)
-
-  prove every a in after {
-    every b in after {
-      every cell: Cell {
-        if a.area.has(cell) and b.area.has(cell) { a.references == b.references }
-      }
-    }
-  } by {
-    prove gives(after, cell, a.references) and gives(after, cell, b.references)
-  }
 }
 
 // What's true of a piece's last cell is true of the piece.
@@ -200,11 +187,7 @@ fn outside_all(
 fn outside_each(take pieces: List<Piece>, holes: [Area]) -> List<Piece> {
   claim is_left(result, old pieces, holes)
 
-  for at, hole in holes {
-    invariant is_left(pieces, old pieces, holes[..at])
-
-    pieces = outside(pieces, hole)
-  }
+  for hole in holes { pieces = outside(pieces, hole) }
 
   pieces
 }

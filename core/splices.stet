@@ -321,14 +321,6 @@ fn Splice.all_renewed(self, links: [Link], written: [Link], from: Index, to: Ind
   claim are_as_written(result, links, written, @axis)
   claim every moved: List<Link> {
     if stem_from(links, written) and @moves_fixed_lines(written, moved) { stem_from(result, moved) }
-  } by {
-    prove every i, link in links { link.stems_from(written[i]) }
-    prove every i, link in result { link.stems_from(moved[i]) }
-    prove every i, link in moved {
-      every j, other in moved {
-        if other == link { link == lost_link or written[i] == written[j] }
-      }
-    }
   }
 
   List.filled_by(written.size, slot => @renewed(links[slot], written[slot], from, to))

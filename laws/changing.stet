@@ -19,7 +19,6 @@ pub proof fn kept_references_keep_their_cells(
       if old_rule.name == name and new_rule.name == rule.name { keeps_targets(old_rule, new_rule) }
     }
   } by {
-    prove new_rule.carries_on(old_rule, like)
     carrying_on_keeps_targets(old_rule, new_rule, like)
   }
 }
@@ -53,9 +52,7 @@ pub fn giving_back_keeps_outcomes(
   changed.change_rule(name, copy rule)
   before = sheet.resolve(window, value_at)
   after = changed.resolve(window, value_at)
-  prove is_given_back(sheet.placed(), changed.placed(), rule) by {
-    given_back(sheet, changed, rule)
-  }
+  prove is_given_back(sheet.placed(), changed.placed(), rule)
 
   prove every cell: Cell {
     if window.has(cell) { are_alike(before.get(cell), after.get(cell)) }
@@ -99,8 +96,6 @@ proof fn carrying_on_keeps_targets(before: PlacedRule, after: PlacedRule, like: 
         }
       }
     }
-  } by {
-    prove gives(before.pieces, cell, a.references) and gives(after.pieces, cell, b.references)
   }
 }
 
@@ -112,13 +107,6 @@ spec fn is_given_back(before: [PlacedRule], after: [PlacedRule], rule: Rule) -> 
       identical(after[i], old_rule)
     }
   }
-}
-
-proof fn given_back(before: Sheet, after: Sheet, rule: Rule) {
-  require any old_rule in before.placed() { old_rule.reads_as(rule) }
-  require after.is_with_change(before, rule.name, rule, none)
-
-  claim is_given_back(before.placed(), after.placed(), rule)
 }
 
 proof fn same_match(
