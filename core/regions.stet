@@ -13,6 +13,10 @@ pub fn inside(pieces: [Piece], area: Area) -> List<Piece> {
     gives(result, cell, references) == (gives(pieces, cell, references) and area.has(cell))
   }
 
+  claim every cell: Cell {
+    covers(result, cell) == (covers(pieces, cell) and area.has(cell))
+  }
+
   claim are_parts_of(result, pieces)
   claim every part in result { area.encloses(part.area) }
 
@@ -26,6 +30,10 @@ pub fn inside(pieces: [Piece], area: Area) -> List<Piece> {
 pub fn outside(pieces: [Piece], hole: Area) -> List<Piece> {
   claim every cell: Cell, references: List<Link> {
     gives(result, cell, references) == (gives(pieces, cell, references) and not hole.has(cell))
+  }
+
+  claim every cell: Cell {
+    covers(result, cell) == (covers(pieces, cell) and not hole.has(cell))
   }
 
   claim are_parts_of(result, pieces)
@@ -188,7 +196,6 @@ fn outside_each(take pieces: List<Piece>, holes: [Area]) -> List<Piece> {
   claim is_left(result, old pieces, holes)
 
   for hole in holes { pieces = outside(pieces, hole) }
-
   pieces
 }
 

@@ -1,9 +1,7 @@
 // Rules, and what they do to the cells of a window.
 import ./conditions { Condition, Needs, Test, are_met }
 import ./grid { Area, Axis, Cell, Extent, is_in_any }
-import ./pieces {
-  Piece, agree, all_stem_from, are_apart, covers, gives, gives_if_covers, lie_in, outline, rejoined,
-}
+import ./pieces { Piece, agree, all_stem_from, are_apart, covers, gives, lie_in, outline, rejoined }
 import ./references { Link, are_written, lost_link, stem_from }
 import ./regions { inside, outside, reshaped }
 import ./values { Value }
@@ -127,67 +125,34 @@ pub fn PlacedRule.repair(edit self, area: Area, axis: Axis) {
     if (old self).is_valid(extent) { @is_valid(extent) }
   }
 
-  spec before = @pieces
-  parts = inside(@pieces, area)
-  repaired = parts.map(piece => Piece {
+  @pieces = rejoined(outside(@pieces, area) + repaired_parts(@pieces, @written, area, axis))
+}
+
+// Returns the parts of the pieces that are in `area`, with their references repaired.
+fn repaired_parts(pieces: [Piece], written: [Link], area: Area, axis: Axis) -> List<Piece> {
+  proved require agree(pieces), all_stem_from(pieces, written)
+
+  claim agree(result) and all_stem_from(result, written)
+  claim every part in result {
+    area.encloses(part.area)
+      and part.references.size == written.size
+      and any piece in pieces { piece.area.encloses(part.area) }
+  }
+
+  claim every cell: Cell {
+    covers(result, cell) == (covers(pieces, cell) and area.has(cell))
+  }
+
+  claim every cell: Cell, links: List<Link>, old_links: List<Link> {
+    if gives(result, cell, links) and gives(pieces, cell, old_links) {
+      are_repaired(links, old_links, written, axis)
+    }
+  }
+
+  inside(pieces, area).map(piece => Piece {
     area: piece.area,
-    references: all_repaired(piece.references, @written, axis),
+    references: all_repaired(piece.references, written, axis),
   })
-
-  rest = outside(@pieces, area)
-  prove agree(parts) and agree(rest)
-  prove agree(repaired)
-  prove every piece in rest {
-    every other in repaired { not piece.area.meets(other.area) }
-  }
-
-  prove agree(rest + repaired)
-  prove all_stem_from(repaired, @written) and all_stem_from(rest, @written)
-  prove every piece in repaired {
-    piece.references.size == @written.size and @condition.fits(piece.references)
-  }
-
-  prove every cell: Cell { covers(rest + repaired, cell) == covers(before, cell) } by {
-    gives_if_covers(before, cell)
-    gives_if_covers(parts, cell)
-    gives_if_covers(rest, cell)
-    prove covers(repaired, cell) == covers(parts, cell)
-  }
-
-  prove every extent: Extent {
-    if lie_in(before, extent) { lie_in(rest + repaired, extent) }
-  }
-
-  prove every cell: Cell, links: List<Link>, old_links: List<Link> {
-    if gives(rest + repaired, cell, links) and gives(before, cell, old_links) {
-      if area.has(cell) {
-        are_repaired(links, old_links, @written, axis)
-      } else {
-        links == old_links
-      }
-    }
-  } by {
-    prove every piece in before {
-      if piece.area.has(cell) { piece.references == old_links }
-    }
-
-    prove every piece in parts {
-      if piece.area.has(cell) { piece.references == old_links }
-    }
-
-    prove every piece in rest {
-      if piece.area.has(cell) { piece.references == old_links and not area.has(cell) }
-    }
-
-    prove every piece in repaired {
-      if piece.area.has(cell) {
-        area.has(cell) and are_repaired(piece.references, old_links, @written, axis)
-      }
-    }
-  }
-
-  @pieces = rejoined(rest + repaired)
-  prove all_stem_from(@pieces, @written) and @has_every_reference()
 }
 
 fn all_repaired(links: [Link], written: [Link], axis: Axis) -> List<Link> {
