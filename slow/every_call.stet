@@ -1,5 +1,5 @@
 // A program that makes each of a Sheet's calls, for user.sh to release as a user would.
-import cellrules { Cell, Condition, Reference, Rule, Sheet, Value }
+import cellrules { Area, Cell, Condition, Reference, Rule, Sheet, Span, Value }
 
 fn main() {
   var sheet = Sheet.new(rows: 3, columns: 2)
@@ -9,6 +9,10 @@ fn main() {
   }
 
   sheet.set_priority("kept", 1)
+  sheet.change_rule("kept", sheet.rule("kept"), like: Cell { row: 0, column: 0 })
+  sheet.repair_rule("kept", sheet.extent.area(), :rows)
+  sheet.clear_rule("dropped", sheet.extent.area())
+  sheet.clear(Area { rows: Span(0, 0), columns: Span(0, 2) })
   sheet.remove_rule("dropped")
   sheet.insert(:rows, at: 1, count: 2)
   sheet.remove(:rows, at: 1, count: 1)
@@ -21,6 +25,7 @@ fn main() {
     cache.get_or_insert(cell, :number(F64(cell.row) + F64(Random.below(2)) / 2.0))
   })
 
+  if sheet.rule_names_in(sheet.extent.area()) != sheet.rule_names() { panic("a rule has no cells") }
   for name in sheet.rule_names() {
     Console.print("{name}: {sheet.fragments(name).size} fragments, {outcomes.size} matches")
   }
