@@ -56,6 +56,10 @@ Values are never converted: those of different kinds are just unequal, and a bla
 |-|-|
 | `Sheet(rows, columns)` | Makes a sheet with no rules. A copy of a Sheet is independent, so keep one for undo. |
 | `add_rule(rule)`, `remove_rule(name)`, `set_priority(name, priority)` | Change the rules. `rule_names()` lists them in the order in which they apply. |
+| `rule_names_in(area)` | Lists the rules that cover any cell of a rectangle, in that order. Like a window, it may reach past the grid. |
+| `rule(name)`, `change_rule(name, rule, like)` | Read a rule back, and replace it. See Managing rules, below. |
+| `clear_rule(name, area)`, `clear(area)` | Take a rectangle's cells out of one rule, or out of all. An emptied rule stays in the sheet. |
+| `repair_rule(name, area, axis)` | Gives the rule's cells in a rectangle their written offsets again, in `:rows` or in `:columns`. |
 | `resolve(window, value_at)` | Returns a Map with an `Outcome` for each cell of the window that a rule matches: each property's value and rule, and the rule that stopped the rest. `value_at` may be asked about any cell of the grid. |
 | `insert(axis, at, count, inherit)` | Inserts `:rows` or `:columns`. They get the rules of the `:previous` line (the default), the `:next` one, or `:nothing`. |
 | `remove(axis, at, count)` | Removes lines. A reference to one of their cells becomes `:lost`. |
@@ -64,11 +68,11 @@ Values are never converted: those of different kinds are just unequal, and a bla
 
 An edit can split a rule into fragments. In the example, the 7 now looks two rows up, and the other cells one. Every edit ends by rejoining the fragments whose conditions have become the same, so removing that row makes the rule one rectangle again.
 
-A call fails with a `Problem` if it edits outside the grid, makes the grid too large, or names a rule wrongly. A negative position or a backward `Span` is the caller's bug, and panics where it's made.
+A call fails with a `Problem` if it edits outside the grid, makes the grid too large, or names a rule or one of its cells wrongly. A negative position or a backward `Span` is the caller's bug, and panics where it's made.
 
 ## What a new row's tests refer to
 A new row gets its rules from its neighbor. In each reference, on either side of a condition:
-- A relative row is the offset that the rule was added with, even if the neighbor's has been stretched, shortened or lost.
+- A relative row is the offset that the rule was written with, when it was added or last changed, even if the neighbor's has been stretched, shortened or lost.
 - A fixed row follows its row. If that row was removed, the reference is lost in the new row too.
 - The column, fixed or relative, is the neighbor's, as the edits have left it. If that column was removed, the reference is lost in the new row too.
 - If the neighbor's reference was lost only by its row, the new row gets the column that the neighbor would have had by now, after any column edits and copies since. The neighbor's own reference stays lost.
@@ -77,18 +81,45 @@ For a new column, swap "row" and "column".
 
 This can't suit every layout. If a rule compares two blocks of rows, and they've since been pushed apart, a new row gets the distance as first written. To give it its neighbor's offsets instead, copy the neighbor onto it with `copy_lines`.
 
+## Managing rules
+`rule(name)` returns a `Rule` with all its fields. Its `areas` are those that one fragment of all its cells would have. Its offsets are as written, whatever the edits have made of them in the cells. Its fixed lines have followed the edits, even while it had no cells, and a side whose fixed line is gone is `:lost`.
+
+To change a rule, read it, alter any fields, even the name, and give it back:
+
+    var rule = sheet.rule("rising")
+    rule.sets["fill"] = :text("red")
+    sheet.change_rule("rising", rule)
+
+- It keeps its place unless its priority differs. Then it comes last among its new priority.
+- A reference is *kept* if it equals one that `rule(name)` has, in any condition and on either side. In each cell that stays in the rule, a kept reference remains what the edits made of it there, stretched or lost. So giving a rule back unchanged makes no difference.
+- Any other reference is as given, in every cell.
+- A cell that the rule gains gets the references as given. If you pass a cell of the old rule as `like`, gained cells get its kept references instead, as a copy of it would.
+- From then on, the given offsets are the ones that the rule was written with.
+
+There's a limit. Once columns have been pushed apart, a gained cell only gets the wider distance if you name a cell as `like`, and likewise for rows.
+
+`repair_rule(name, area, :rows)` gives each of the rule's cells in the rectangle the references that a new row would inherit from it. So a relative row is as written again, even if it was lost, and the column stays as the edits have left it. For `:columns`, swap the words. No cell joins or leaves the rule. A removed fixed line can't be repaired, so change the rule to refer to another.
+
+These calls are refused for the first of these that applies:
+1. `:no_such_rule`: no rule has that name.
+2. `:name_in_use`: the new name is another rule's.
+3. `:outside_grid`: a rectangle to cover, clear or repair isn't inside the grid.
+4. `:not_in_rule`: `like` isn't a cell of the old rule.
+
 ## Speed
 `resolve` glances at each rectangle, and then only works on the visible cells. An edit rewrites all the rectangles. These times are from bench/main.stet, on one core.
 
-| Sheet | A window of 60 by 30 | An edit |
-|-|-:|-:|
-| 10,000 rules | 0.9 ms | 2 ms |
-| One rule, split by 5,000 insertions | 0.1 ms | 2 ms |
-| One rule, on 100,000 scattered cells | 0.2 ms | 50 ms |
-| One rule, on 500 tall bars that all end on different rows | 0.1 ms | 6 ms |
-| One rule, on 499 whole columns and 10,000 cells | 0.1 ms | 13 ms |
+| Sheet | A window of 60 by 30 | An edit | Reading a rule and giving it back |
+|-|-:|-:|-:|
+| 10,000 rules | 0.9 ms | 2 ms | 0.002 ms |
+| One rule, split by 5,000 insertions | 0.1 ms | 2 ms | 7 ms |
+| One rule, on 100,000 scattered cells | 0.2 ms | 50 ms | 220 ms |
+| One rule, on 500 tall bars that all end on different rows | 0.1 ms | 6 ms | 9 ms |
+| One rule, on 499 whole columns and 10,000 cells | 0.1 ms | 13 ms | 20 ms |
 
 An edit's time and memory grow a little faster than the number of rectangles, whatever their shape. `add_rule` also pays for each place where two of the given areas cross, so 2,000 tall ones across 2,000 wide ones take 0.4 s. And it looks through the other rules, so adding 10,000 takes 0.1 s in all, and 40,000 take 4 s.
+
+Clearing and repairing cost no more than an edit. `change_rule` pays for the given areas as `add_rule` does. If it changes the rule's cells, it also pays for each place where the new region's rectangles cross old ones whose references differ from a gained cell's. So 1,000 wide ones across 1,000 tall, stretched ones take about a second and 500 MB.
 
 A reference that has lost only a relative row still follows its column, for new rows to inherit, and the reverse. So edits cost what they would without that loss, even where `fragments` shows one rectangle. `fragments` then has to rejoin that rule's lost rectangles, which can take as long as an edit.
 
@@ -109,20 +140,32 @@ These hold for every call that returns, given a `value_at` that only looks value
 - A new row that inherits has just its neighbor's rules. Each of its references whose row was written as relative has that offset, and the column that's kept for the neighbor, unless that column is lost. The same goes for a new column.
 - After a copy, each destination cell has just the rules and references that its original had, and every other cell keeps its own.
 - Rejoining changes no cell's references, and so no rule's matches.
-- A change is refused exactly for the reasons above, and then changes nothing.
+- An insertion or a removal leaves a rule's written offsets alone. Each written fixed line follows its line, or is lost with it.
+- A call is refused exactly for the reasons above, and then changes nothing.
+
+**Managing rules**
+- `rule_names_in` lists just the rules that cover a cell of the rectangle.
+- A rule reads with its fields, its written references and just its cells.
+- A changed rule has the given fields, references and cells, and takes the place that's said above. In each cell, a kept reference is what it was there, or in the `like` cell if the cell is gained and one is named. Every other reference is as given.
+- So a kept reference leads to the same cell as before, from each cell that stays in the rule (laws/changing.stet).
+- A rule that's read can always be given back, and each cell then gets the same properties from the same rules. That later edits can't tell the difference is only tested.
+- Clearing takes out just the rectangle's cells. Repairing puts back just the written relative rows, or columns, in just the rule's cells in the rectangle. Neither changes anything else about the rule.
+- Changing, clearing or repairing one rule leaves every other rule, and the grid's size, as they were.
 
 **Panics**
 - No index, range or sum in the package can fail, at any size, and it never calls `panic`. That doesn't cover your `value_at`, a bad `Span` or position of yours, or running out of memory, as `resolve` would if rules covered billions of cells of one window.
-- Your program's first release repeats the proofs that this needs, which takes about a minute. A program with `must not panic` can't use them, and is refused if it calls `insert` or `resolve`.
+- Your program's first release repeats the proofs that this needs, which takes a minute or two, as does `stet add`. A program with `must not panic` can't use them, and is refused if it calls `insert` or `resolve`.
 
 The proofs take a few one-line definitions as given, such as which cells an `Area` has. Those are tested.
 
 ## What's only tested
-Random histories of edits on small grids are compared with a cell-by-cell model after each step. On grids of up to the largest size, random edits are checked at cells near the rectangles' edges. That's what checks:
+Random histories of edits and of changes to rules, on small grids, are compared with a cell-by-cell model after each step. On grids of up to the largest size, random insertions, removals and copies are checked at cells near the rectangles' edges. That's what checks:
 - which neighbor a new row inherits from, if any, and its references to fixed rows, and likewise for columns
 - that the column that's kept for a reference that has lost its row, or the reverse, follows later insertions and removals
 - that a reference stays fixed or relative, becomes `:lost` when it should, and where it points while that's outside the grid
 - that rejoining is complete, so that cells whose conditions read the same are one fragment, and what `fragments` and `rule_names` return
+- the order of `rule_names_in`, and that a rule reads with the rectangles of one fragment
+- that giving a rule back leaves the sheet equal to what it was, even in what it hides, so that no later edit can tell
 - that `value_at` is only asked about cells in the grid
 
-Drawn rules of 2,400 rectangles are edited under a limit on memory, and test/largest.stet edits rules of 50,000 under one on time too. Examples check which `Problem` a refused call fails with. slow/user.sh adds the package to a new program, and releases the example above and a program that makes every call. `stet test` doesn't run it, so run it after a change to the code.
+Drawn rules of 2,400 rectangles are edited under a limit on memory, and test/largest.stet edits and changes rules of up to 100,000 under one on time too. Examples check which `Problem` a refused call fails with. slow/user.sh adds the package to a new program, and releases the example above and a program that makes every call. `stet test` doesn't run it, so run it after a change to the code.
