@@ -19,6 +19,9 @@ None.
 13. Changing a rule never changes which cell a kept reference leads to, from a cell that stays in the rule.
 14. Changing, clearing or repairing one rule leaves every other rule as it was. Clearing and repairing change no cell outside the rectangle.
 15. Repairing never makes a cell join or leave a rule, and never brings back a removed fixed line.
+16. Asking for one property gives each cell just what resolving them all gives it for that property.
+17. Asking for one property fetches no value for a test that couldn't change the answer.
+18. Asking for one property only works on cells that are covered by a rule that sets it, however many others the window has.
 
 ## Other rules that a user would notice
 - Inserted lines get the rules of the previous line, unless the caller asks for the next one or for none.
@@ -38,3 +41,5 @@ None.
 - Only numbers and texts have an order. Texts are compared by their bytes, so case matters. NaN is unequal to everything.
 - A property that's set to a blank is still set, and hides lower rules' values.
 - `resolve` may ask for a cell's value more than once, and for a rule that turns out to be stopped.
+- When one property is asked for, a cell's rules are tested in the order in which they apply. So a rule that stops others is tested before the rule that it could stop, even if that one wouldn't have matched.
+- Whether a test could change that answer is judged from the earlier rules' results, and from what needs no value: a rule with no conditions, two constants, or a reference that's lost or outside the grid. Any other condition is taken to be able to go either way, so "above 5 and below 3" is still tested.
