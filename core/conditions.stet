@@ -157,6 +157,66 @@ fn target_of(references: [Link], slot: Size, cell: Cell, extent: Extent) -> Cell
   (try references[slot].reference()).target(cell, extent)
 }
 
+// The same as `passes`, but it asks for no value if the answer is known without one, and none for a
+// condition that can't hold.
+pub fn Test.passes_sparingly(
+  self,
+  cell: Cell,
+  references: [Link],
+  extent: Extent,
+  value_at: fn(Cell) -> Value,
+) -> Bool {
+  proved require @fits(references)
+
+  match @needs {
+    :all => @can_pass(cell, references, extent) and @passes(cell, references, extent, value_at)
+    :any => @must_pass() or @checks.any(check => {
+      check.can_hold(cell, references, extent) and check.holds(cell, references, extent, value_at)
+    })
+  }
+}
+
+// Whether `cell` might pass, as far as can be told without any cell's value.
+pub fn Test.can_pass(self, cell: Cell, references: [Link], extent: Extent) -> Bool {
+  proved require @fits(references)
+
+  match @needs {
+    :all => @checks.all(check => check.can_hold(cell, references, extent))
+    :any => @checks.any(check => check.can_hold(cell, references, extent))
+  }
+}
+
+// Whether the constants alone make every cell pass.
+pub fn Test.must_pass(self) -> Bool {
+  match @needs {
+    :all => @checks.all(check => check.constant_answer() is some(true))
+    :any => @checks.any(check => check.constant_answer() is some(true))
+  }
+}
+
+fn Check.can_hold(self, cell: Cell, references: [Link], extent: Extent) -> Bool {
+  proved require @subject.fits(references), @operand.fits(references)
+
+  if @constant_answer() is some(answer) { return answer }
+  @subject.has_value(cell, references, extent) and @operand.has_value(cell, references, extent)
+}
+
+// Returns none unless both sides are constants.
+fn Check.constant_answer(self) -> Bool? {
+  :constant(subject) = @subject else return none
+  :constant(operand) = @operand else return none
+  @comparison.holds(subject, operand)
+}
+
+fn Term.has_value(self, cell: Cell, references: [Link], extent: Extent) -> Bool {
+  proved require @fits(references)
+
+  match self {
+    :constant(_) => true
+    :slot(slot) => target_of(references, slot, cell, extent) is not none
+  }
+}
+
 // Whether there's a reference, or a lost one, for each of the test's slots.
 pub spec fn Test.fits(self, references: [Link]) -> Bool {
   every check in @checks {

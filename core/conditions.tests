@@ -38,6 +38,37 @@ test "a condition on a cell that's lost or outside the grid is false" {
   expect passing_rows([Condition { comparison, operand: missing }, small], :any) == [0, 1]
 }
 
+// Tests a row of a column of 3s sparingly. Returns whether it passes, and the rows that were
+// fetched.
+fn spared(conditions: [Condition], needs: Needs, row: Int) -> (Bool, List<Int>) {
+  (whole, references) = Test.of(conditions, needs)
+  var fetched = List<Int>()
+  extent = Extent { rows: 4, columns: 1 }
+  passed = whole.passes_sparingly(Cell { row, column: 0 }, references, extent, cell => {
+    fetched.push(cell.row)
+    :number(3.0)
+  })
+
+  (passed, fetched)
+}
+
+test "a sparing test fetches nothing for a condition that can't hold" {
+  impossible = each(
+    rising,  // The first row has none above it.
+    Condition { comparison: :not_equal, operand: :lost },
+    Condition { ..small, subject: :constant(:number(6.0)) },
+  )
+
+  expect spared([small, impossible], :all, row: 0) == (false, [])
+  expect spared([impossible, small], :any, row: 0) == (true, [0])
+}
+
+test "a sparing test fetches nothing if a constant makes it pass" {
+  certain = Condition { ..small, subject: :constant(:number(4.0)) }
+  expect spared([rising, certain], :any, row: 2) == (true, [])
+  expect spared([certain, rising], :all, row: 2) == (false, [2, 1])
+}
+
 test "conditions come back as they went in" (conditions: List<Condition>) {
   (whole, references) = Test.of(conditions, :all)
   expect "{whole.conditions(references)}" == "{conditions}"  // As text, since NaN != NaN.
