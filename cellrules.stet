@@ -12,6 +12,7 @@ import ./core/conditions
 import ./core/grid
 import ./core/pastes { Paste, is_pasted }
 import ./core/pieces { Piece, agree, covers, has_lost, lie_in, looks_past, refers, rejoined }
+import ./core/properties
 import ./core/references { Link }
 import ./core/rules { PlacedRule, differ_only_in_region }
 import ./core/splices { Splice, inherits }
@@ -246,6 +247,18 @@ pub fn Sheet.resolve(self, window: Area, value_at: fn(Cell) -> Value) -> Map<Cel
   }
 
   rules.outcomes(@rules, window, @extent, value_at)
+}
+
+// Returns the value and responsible rule of each cell in `window` that has `property`, as `resolve`
+// would. It only works on the cells that are covered by a rule that sets the property, and only
+// asks `value_at` for a test that could change a cell's answer.
+pub fn Sheet.resolve_property(
+  self,
+  window: Area,
+  property: Str,
+  value_at: fn(Cell) -> Value,
+) -> Map<Cell, Setting> {
+  properties.settings(@rules, window, property, @extent, value_at)
 }
 
 // Inserts `count` rows or columns, the first of which is then at `at`. Every existing cell keeps
