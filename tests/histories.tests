@@ -225,6 +225,37 @@ fn expect_same_outcomes(edit rng: Rng, sheet: Sheet, model: Model) {
     .filter_map(cell => (cell, try model.outcome(cell, other => values[other])))
 
   expect sheet.resolve(window, cell => values[cell]) == Map.of_pairs(expected)
+
+  property = pick(edit rng, ["fill", "bold", "lock"])
+  settings =
+    expected.filter_map(((cell, outcome)) => (cell, copy try outcome.properties.get(property)))
+  expect sheet.resolve_property(window, property, cell => values[cell]) == Map.of_pairs(settings)
+}
+
+// Returns how often each cell is fetched when "lock" is asked for in each of `windows`.
+fn fetch_counts(sheet: Sheet, windows: [Area], values: Map<Cell, Value>) -> Map<Cell, Int> {
+  var counts = Map<Cell, Int>()
+  for window in windows {
+    _ = sheet.resolve_property(window, "lock", cell => {
+      counts.increment(cell)
+      values[cell]
+    })
+  }
+
+  counts
+}
+
+// Each cell is asked about alone, so that another's tests can't excuse a fetch. The whole grid then
+// has to cost just what its cells did.
+fn expect_sparing(edit rng: Rng, sheet: Sheet, model: Model) {
+  values = Map.of(model.cells(), cell => (cell, random_value(edit rng)))
+  windows = model.cells().map(cell => area(cell.row, cell.row + 1, cell.column, cell.column + 1))
+  for at, cell in model.cells() {
+    worth = model.worth_fetching(cell, "lock", other => values[other])
+    expect fetch_counts(sheet, [windows[at]], values).all((other, _) => worth.has(other))
+  }
+
+  expect fetch_counts(sheet, [sheet.extent.area()], values) == fetch_counts(sheet, windows, values)
 }
 
 fn expect_same(edit rng: Rng, sheet: Sheet, model: Model) {
@@ -299,5 +330,24 @@ test "rules that are managed between edits agree with the model after every call
     }
 
     expect_same(edit rng, sheet, model)
+  }
+}
+
+// The rules overlap and stop others far more often than in the tests above.
+test "asking for one property only fetches what could change its answer" (seed: u64) {
+  set_time_limit(120s)
+  var rng = random.new(seed), sheet = Sheet(4, 4), model = Model(4, 4)
+  for n in 0..6 {
+    var rule = random_rule(edit rng, "rule {n}", sheet)
+    rule.stops = rng.below(4) > 0
+    if rng.below(2) == 0 { rule.areas = [sheet.extent.area()] }
+    sheet.add_rule(rule)
+    model.add_rule(rule)
+  }
+
+  for _ in 0..4 {
+    expect_sparing(edit rng, sheet, model)
+    expect_same_outcomes(edit rng, sheet, model)
+    edit_grid(edit rng, edit sheet, edit model)
   }
 }

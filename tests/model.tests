@@ -2,8 +2,8 @@
 // column has an identity, and each cell has its own conditions, pinned to those identities. So
 // inserting and removing lines rewrites nothing.
 import cellrules {
-  Area, Axis, Cell, Comparison, Condition, Coordinate, Extent, Inherit, Operand, Outcome, Reference,
-  Rule, Setting, Span, Value,
+  Area, Axis, Cell, Comparison, Condition, Coordinate, Extent, Inherit, Needs, Operand, Outcome,
+  Reference, Rule, Setting, Span, Value,
 }
 
 // How many lines beyond each edge have an identity, for references that point outside the grid.
@@ -337,11 +337,84 @@ fn Model.matches(self, rule: ModelRule, cell: Cell, value_at: fn(Cell) -> Value)
 
 fn Model.value(self, side: Side, value_at: fn(Cell) -> Value) -> Value? {
   if side is :constant(value) { return value }
+  value_at(try @target(side))
+}
+
+fn Model.target(self, side: Side) -> Cell? {
   :pinned(row_pin, column_pin) = side else return none
   row = try @rows.line(row_pin.id)
   column = try @columns.line(column_pin.id)
   if not (0 <= row < @rows.size() and 0 <= column < @columns.size()) { return none }
-  value_at(Cell { row, column })
+  Cell { row, column }
+}
+
+// The cells that may be fetched to find one property of `cell`. A rule's are among them if, with
+// the earlier rules' real results, some results for it and the later ones make it decide the
+// answer.
+pub fn Model.worth_fetching(
+  self,
+  cell: Cell,
+  property: Str,
+  value_at: fn(Cell) -> Value,
+) -> Set<Cell> {
+  id = @id(cell)
+  rules = @rules.filter(rule => rule.cells.has(id)).sorted_by(rule => -rule.given.priority)
+  real = rules.map(rule => @matches(rule, cell, value_at))
+  possible = combinations(rules.map(rule => @possible_matches(rule.cells[id], rule.given.needs)))
+  var worth = Set<Cell>()
+  for at, rule in rules {
+    matters = possible.any(results => {
+      flipped = results[..at] + [not results[at]] + results[at + 1..]
+      results[..at] == real[..at]
+        and possible.has(flipped)
+        and responsible(rules, results, property) != responsible(rules, flipped, property)
+    })
+
+    for condition in rule.cells[id] {
+      if matters and @possible_results(condition).has(true) {
+        worth.extend([condition.subject, condition.operand].filter_map(side => @target(side)))
+      }
+    }
+  }
+
+  worth
+}
+
+// Which rule gives `property`, if `results` says which ones match.
+fn responsible(rules: [ModelRule], results: [Bool], property: Str) -> Int? {
+  for at, rule in rules {
+    if results[at] and rule.given.sets.has(property) { return at }
+    if results[at] and rule.given.stops { return none }
+  }
+
+  none
+}
+
+fn Model.possible_matches(self, conditions: [PinnedCondition], needs: Needs) -> List<Bool> {
+  results = combinations(conditions.map(condition => @possible_results(condition)))
+  Set.of(results.map(held => if needs is :all { not held.has(false) } else { held.has(true) }))
+    .keys()
+}
+
+// A condition on a cell's value could go either way.
+fn Model.possible_results(self, condition: PinnedCondition) -> List<Bool> {
+  a = @value(condition.subject, _ => :blank) else return [false]
+  b = @value(condition.operand, _ => :blank) else return [false]
+  if condition.subject is :pinned(_, _) or condition.operand is :pinned(_, _) {
+    return [false, true]
+  }
+
+  [true_comparisons(a, b).has(condition.comparison)]
+}
+
+// Lists every way to take one item from each of `choices`.
+fn combinations(choices: [List<Bool>]) -> List<List<Bool>> {
+  var ways: List<List<Bool>> = [[]]
+  for choice in choices {
+    ways = ways.flat_map(way => choice.map(item => way + [item]))
+  }
+
+  ways
 }
 
 // Lists the comparisons that hold, in the order in which they're declared.
