@@ -81,6 +81,10 @@ fn measure(title: Str, take sheet: Sheet) {
     matched = sheet.resolve(window, cell => :number(F64(cell.row % 7))).size
   })
 
+  timed("resolve one property of 60 x 30", 20, () => {
+    _ = sheet.resolve_property(window, "fill", cell => :number(F64(cell.row % 7)))
+  })
+
   timed("insert a row", 20, () => sheet.insert(:rows, at: 520, count: 1))
   timed("remove a row", 20, () => sheet.remove(:rows, at: 520, count: 1))
   timed("copy the window", 20, () => sheet.copy_cells(window, Cell { row: 700, column: 5 }))
@@ -98,7 +102,36 @@ fn measure(title: Str, take sheet: Sheet) {
   Console.print("  ({matched} cells matched)")
 }
 
+// 10,000 rows of 20 columns, with 30 color rules and a lock on one column.
+fn measure_paste() {
+  Console.print("The check before a paste")
+  var sheet = Sheet(rows: 10_000, columns: 20)
+  all = sheet.extent.area()
+  for n in 0..30 { sheet.add_rule(rising("color {n}", [all])) }
+  sheet.add_rule(Rule {
+    name: "closed",
+    areas: [Area { ..all, columns: Span(3, 4) }],
+    conditions: [Condition { comparison: :at_least, operand: :constant(:number(3.0)) }],
+    sets: Map.of_pairs([("locked", Value.boolean(true))]),
+  })
+
+  var fetches = 0
+  timed("resolve", 1, () => { _ = sheet.resolve(all, cell => counted(cell, edit fetches)) })
+  Console.print("  ({replace(edit fetches, 0)} fetches)")
+  timed("resolve the lock", 1, () => {
+    _ = sheet.resolve_property(all, "locked", cell => counted(cell, edit fetches))
+  })
+
+  Console.print("  ({fetches} fetches)")
+}
+
+fn counted(cell: Cell, edit fetches: Int) -> Value {
+  fetches += 1
+  :number(F64(cell.row % 7))
+}
+
 fn main() {
+  measure_paste()
   measure("10,000 rules", many_rules())
   measure("One rule, split by 5,000 insertions", many_insertions())
   measure("One rule, on 100,000 scattered cells", scattered_cells())

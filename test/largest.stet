@@ -1,6 +1,6 @@
-// Adds, edits and changes rules of 50,000 rectangles in the built package. Work in the square of
-// that number would take minutes, and tests/scale.tests is too small to notice it.
-import cellrules { Area, Condition, Fragment, Reference, Rule, Sheet, Span }
+// Adds, edits, changes and asks about rules of 50,000 rectangles in the built package. Work in the
+// square of that number would take minutes, and tests/scale.tests is too small to notice it.
+import cellrules { Area, Condition, Fragment, Reference, Rule, Sheet, Span, Value, max_lines }
 import random
 import tasks
 
@@ -107,6 +107,44 @@ fn give_back(sheet: Sheet) {
   if after.fragments("a") != sheet.fragments("a") { panic("giving a rule back changed it") }
 }
 
+// Asks for the locks on the whole of the largest grid, behind a rule that stops them where it
+// covers them. Each locked cell costs one fetch, and each stopped one too.
+fn expect_locks(title: Str, locks: [Area], stops: [Area], locked: Int, stopped: Int) {
+  var sheet = Sheet(rows: max_lines, columns: max_lines)
+  conditions = [Condition { comparison: :equal, operand: :constant(:blank) }]
+  sets: Map<Text, Value> = Map.of_pairs([("locked", Value.boolean(true))])
+  sheet.add_rule(Rule { name: "stop", areas: stops, conditions, stops: true })
+  sheet.add_rule(Rule { name: "lock", areas: locks, conditions, sets })
+  counts = tasks.isolated(limits: tasks.Limits { ..limits, cpu: :total(4s) }, () => {
+    var fetches = 0
+    found = sheet.resolve_property(sheet.extent.area(), "locked", _ => {
+      fetches += 1
+      :blank
+    })
+
+    (Int(found.size), fetches)
+  })
+
+  if counts != (locked, locked + stopped) { panic("wrong locks or fetches with {title}") }
+}
+
+fn ask_for_locks() {
+  diagonal = List.filled_by(2 * count, n => area(n, n + 1, n, n + 1))
+  rows = List.filled_by(count, n => area(2 * n, 2 * n + 1, 0, max_lines))
+  columns = List.filled_by(count, n => area(0, max_lines, 2 * n, 2 * n + 1))
+  expect_locks("stopping rows", diagonal, rows, locked: count, stopped: count)
+  expect_locks("stopping columns", diagonal, columns, locked: count, stopped: count)
+  expect_locks(
+    "one locked column",
+    [area(0, 2 * count, 1, 2)],
+    columns,
+    locked: 2 * count,
+    stopped: 0,
+  )
+  spots = List.filled_by(count, n => area(n / 125, n / 125 + 1, n % 125 * 2, n % 125 * 2 + 1))
+  expect_locks("a spotted block", [area(0, 400, 0, 250)], spots, locked: count, stopped: count)
+}
+
 fn main() {
   bars = List.filled_by(count, n => area(n, count + n, 2 * n, 2 * n + 1))
   if edited(bars) != bars { panic("the staggered bars changed") }
@@ -136,4 +174,5 @@ fn main() {
   expect_moved("rows to columns", rows, columns, is_stretched: false)
   give_back_ragged_rows()
   give_back_scattered_cells()
+  ask_for_locks()
 }
