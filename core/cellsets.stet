@@ -1,24 +1,31 @@
 // Finds which of many cells are in a rectangle, however large the rectangle is.
 import ./grid { Area, Axis, Cell, Span }
 
-// The same cells twice, in order of their rows and of their columns.
-pub type CellSet { by_row: List<Cell>, by_column: List<Cell> }
+// The lists have the same cells, in order of their rows and of their columns.
+pub type CellSet { members: Set<Cell>, by_row: List<Cell>, by_column: List<Cell> }
 
-pub fn CellSet.of(cells: [Cell]) -> CellSet {
-  CellSet { by_row: sorted_along(cells, :rows), by_column: sorted_along(cells, :columns) }
+pub fn CellSet.of(take members: Set<Cell>) -> CellSet {
+  by_row = sorted_along(members, :rows)
+  by_column = sorted_along(members, :columns)
+  CellSet { members, by_row, by_column }
 }
 
-// Lists the cells that are in `area`. It looks through those in the area's rows or those in its
-// columns, whichever are fewer. So n areas that don't overlap take at most √n looks for each cell.
+// Lists the members that are in `area`. It looks through the area's own cells, the members in its
+// rows or the members in its columns, whichever are fewest. So n areas that don't overlap take no
+// more than √n looks for each member.
 pub fn CellSet.inside(self, area: Area) -> List<Cell> {
   in_rows = between(@by_row, :rows, area.rows)
   in_columns = between(@by_column, :columns, area.columns)
   fewer = if in_rows.size <= in_columns.size { in_rows } else { in_columns }
-  fewer.filter(cell => area.has(cell))
+  if area.rows.size().checked_mul(area.columns.size()) is some(count) and count < fewer.size {
+    area.cells().filter(cell => @members.has(cell))
+  } else {
+    fewer.filter(cell => area.has(cell))
+  }
 }
 
-fn sorted_along(cells: [Cell], axis: Axis) -> List<Cell> {
-  var sorted = copy cells
+fn sorted_along(cells: Set<Cell>, axis: Axis) -> List<Cell> {
+  var sorted = cells.keys()
   sorted.sort_by_int(cell => cell.line(axis))
   sorted
 }

@@ -70,7 +70,7 @@ fn Candidates.of(rules: [PlacedRule], window: Area, property: Str) -> Candidates
     }
   }
 
-  Candidates { window, cells: CellSet.of(cells.keys()) }
+  Candidates { window, cells: CellSet.of(cells) }
 }
 
 // An area that's outside the window costs one comparison, and no search.
