@@ -258,6 +258,14 @@ pub fn Sheet.resolve_property(
   property: Str,
   value_at: fn(Cell) -> Value,
 ) -> Map<Cell, Setting> {
+  claim every cell: Cell {
+    if window.has(cell) {
+      properties.is_setting(result.get(cell), @rules, property, cell, @extent, value_at)
+    } else {
+      not result.has(cell)
+    }
+  }
+
   properties.settings(@rules, window, property, @extent, value_at)
 }
 

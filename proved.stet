@@ -1,7 +1,10 @@
 // This file is only here for its proofs, and the package's users can't import it.
-import ./cellrules { Area, Axis, Cell, Extent, Index, Inherit, Outcome, Rule, Sheet, Value }
+import ./cellrules {
+  Area, Axis, Cell, Extent, Index, Inherit, Outcome, Rule, Setting, Sheet, Value,
+}
 import ./core/pieces { rejoined }
 import ./core/rules { PlacedRule }
+import ./laws/asking
 import ./laws/changing
 import ./laws/moving { Resolved }
 import ./laws/written
@@ -44,6 +47,24 @@ pub fn rules_resolve_as_written(
   values: Map<Cell, Value>,
 ) -> Map<Cell, Outcome> {
   written.rules_resolve_as_written(extent, rules, window, cell => values.get(cell) else :blank)
+}
+
+pub fn one_property_is_as_resolved(
+  sheet: Sheet,
+  window: Area,
+  property: Text,
+  values: Map<Cell, Value>,
+) -> (Map<Cell, Setting>, Map<Cell, Outcome>) {
+  asking.one_property_is_as_resolved(sheet, window, property, cell => values.get(cell) else :blank)
+}
+
+pub fn no_test_is_wasted(
+  sheet: Sheet,
+  window: Area,
+  property: Text,
+  values: Map<Cell, Value>,
+) -> Map<Cell, Setting> {
+  asking.no_test_is_wasted(sheet, window, property, cell => values.get(cell) else :blank)
 }
 
 pub fn insertion_keeps_outcomes(

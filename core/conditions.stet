@@ -168,6 +168,11 @@ pub fn Test.passes_sparingly(
 ) -> Bool {
   proved require @fits(references)
 
+  claim result == @is_met(cell, references, extent, value_at)
+  claim before Term.value(term, _, _, _, _) {
+    term is :constant(_) or (@is_possible(cell, references, extent) and not @is_certain())
+  } except [value_at]
+
   match @needs {
     :all => @can_pass(cell, references, extent) and @passes(cell, references, extent, value_at)
     :any => @must_pass() or @checks.any(check => {
@@ -180,6 +185,8 @@ pub fn Test.passes_sparingly(
 pub fn Test.can_pass(self, cell: Cell, references: [Link], extent: Extent) -> Bool {
   proved require @fits(references)
 
+  claim result == @is_possible(cell, references, extent)
+
   match @needs {
     :all => @checks.all(check => check.can_hold(cell, references, extent))
     :any => @checks.any(check => check.can_hold(cell, references, extent))
@@ -188,6 +195,8 @@ pub fn Test.can_pass(self, cell: Cell, references: [Link], extent: Extent) -> Bo
 
 // Whether the constants alone make every cell pass.
 pub fn Test.must_pass(self) -> Bool {
+  claim result == @is_certain()
+
   match @needs {
     :all => @checks.all(check => check.constant_answer() is some(true))
     :any => @checks.any(check => check.constant_answer() is some(true))
@@ -296,6 +305,34 @@ pub spec fn Test.is_met(
     :all => every check in @checks { check.is_met(cell, references, extent, value_at) }
     :any => any check in @checks { check.is_met(cell, references, extent, value_at) }
   }
+}
+
+// What `can_pass` means, for claims.
+pub spec fn Test.is_possible(self, cell: Cell, references: [Link], extent: Extent) -> Bool {
+  match @needs {
+    :all => every check in @checks { check.is_possible(cell, references, extent) }
+    :any => any check in @checks { check.is_possible(cell, references, extent) }
+  }
+}
+
+spec fn Check.is_possible(self, cell: Cell, references: [Link], extent: Extent) -> Bool {
+  if @subject is :constant(_) and @operand is :constant(_) { return @is_certain() }
+  (if @subject is :slot(slot) { slot_target(references, slot, cell, extent) is not none })
+    and if @operand is :slot(slot) { slot_target(references, slot, cell, extent) is not none }
+}
+
+// What `must_pass` means, for claims.
+pub spec fn Test.is_certain(self) -> Bool {
+  match @needs {
+    :all => every check in @checks { check.is_certain() }
+    :any => any check in @checks { check.is_certain() }
+  }
+}
+
+spec fn Check.is_certain(self) -> Bool {
+  @subject is :constant(subject)
+    and @operand is :constant(operand)
+    and @comparison.is_true_of(subject, operand)
 }
 
 spec fn Check.is_met(
