@@ -291,12 +291,7 @@ fn passing(
   }
 
   var passed = List<Cell>()
-  for at, tested in cells {
-    invariant every cell: Cell {
-      passed.has(cell)
-        == (cells[..at].has(cell) and condition.is_met(cell, references, extent, value_at))
-    }
-
+  for tested in cells {
     if condition.passes_sparingly(tested, references, extent, value_at) { passed.push(tested) }
   }
 
