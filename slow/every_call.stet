@@ -5,7 +5,12 @@ fn main() {
   var sheet = Sheet.new(rows: 3, columns: 2)
   rising = Condition { comparison: :greater, operand: :cell(Reference { row: :relative(-1) }) }
   for name in ["kept", "dropped"] {
-    sheet.add_rule(Rule { name, areas: [sheet.extent.area()], conditions: [rising] })
+    sheet.add_rule(Rule {
+      name,
+      areas: [sheet.extent.area()],
+      conditions: [rising],
+      sets: Map.of_pairs([("locked", Value.boolean(true))]),
+    })
   }
 
   sheet.set_priority("kept", 1)
@@ -25,6 +30,14 @@ fn main() {
     cache.get_or_insert(cell, :number(F64(cell.row) + F64(Random.below(2)) / 2.0))
   })
 
+  // It may even ask about a sheet itself.
+  locks = sheet.resolve_property(sheet.extent.area(), "locked", cell => {
+    inner = sheet.resolve(sheet.extent.area(), _ => :blank).size
+      + sheet.resolve_property(sheet.extent.area(), "locked", _ => :blank).size
+    cache.get_or_insert(cell, :number(F64(inner + Random.below(2))))
+  })
+
+  if locks.size != outcomes.size { panic("a match isn't locked") }
   if sheet.rule_names_in(sheet.extent.area()) != sheet.rule_names() { panic("a rule has no cells") }
   for name in sheet.rule_names() {
     Console.print("{name}: {sheet.fragments(name).size} fragments, {outcomes.size} matches")
