@@ -61,6 +61,7 @@ Values are never converted: those of different kinds are just unequal, and a bla
 | `clear_rule(name, area)`, `clear(area)` | Take a rectangle's cells out of one rule, or out of all. An emptied rule stays in the sheet. |
 | `repair_rule(name, area, axis)` | Gives the rule's cells in a rectangle their written offsets again, in `:rows` or in `:columns`. |
 | `resolve(window, value_at)` | Returns a Map with an `Outcome` for each cell of the window that a rule matches: each property's value and rule, and the rule that stopped the rest. `value_at` may be asked about any cell of the grid. |
+| `resolve_property(window, property, value_at)` | Returns a Map with a `Setting`, which is a value and its rule, for each cell of the window that has that property. See Asking for one property, below. |
 | `insert(axis, at, count, inherit)` | Inserts `:rows` or `:columns`. They get the rules of the `:previous` line (the default), the `:next` one, or `:nothing`. |
 | `remove(axis, at, count)` | Removes lines. A reference to one of their cells becomes `:lost`. |
 | `copy_lines(axis, from, count, to)`, `copy_cells(source, to)` | Replace the destination's rules with the source's. Relative references keep their offsets, and fixed ones their cells. To duplicate a row, insert one and copy onto it. |
@@ -69,6 +70,49 @@ Values are never converted: those of different kinds are just unequal, and a bla
 An edit can split a rule into fragments. In the example, the 7 now looks two rows up, and the other cells one. Every edit ends by rejoining the fragments whose conditions have become the same, so removing that row makes the rule one rectangle again.
 
 A call fails with a `Problem` if it edits outside the grid, makes the grid too large, or names a rule or one of its cells wrongly. A negative position or a backward `Span` is the caller's bug, and panics where it's made.
+
+## Asking for one property
+Before a paste, you only need to know whether a cell under it is locked.
+
+```stet
+import grids/cellrules { Area, Condition, Reference, Rule, Sheet, Span, Value }
+
+fn main() {
+  sales = [5.0, 7.0, 6.0]
+  var sheet = Sheet(rows: sales.size, columns: 2)
+
+  // A cell of column 1 is locked if the one to its left is at least 6.
+  left = Reference { column: :relative(-1) }
+  sheet.add_rule(Rule {
+    name: "closed",
+    areas: [Area { rows: Span(0, 3), columns: Span(1, 2) }],
+    conditions: [
+      Condition { subject: :cell(left), comparison: :at_least, operand: :constant(:number(6.0)) },
+    ],
+    sets: Map.of_pairs([("locked", Value.boolean(true))]),
+  })
+
+  paste = Area { rows: Span(0, 2), columns: Span(0, 2) }
+  for cell, lock in sheet.resolve_property(paste, "locked", cell => :number(sales[cell.row])) {
+    // Look at the value, since a rule may also set "locked" to false.
+    if lock.value is :boolean(true) {
+      Console.print("Row {cell.row} is locked by {lock.rule}")  // This prints row 1.
+      return
+    }
+  }
+
+  Console.print("The paste can go ahead")
+}
+```
+
+Each cell gets what `resolve` would give it for that property, even if that's false or a blank, and cells without it are left out. The Map is in no particular order. Names match exactly, and one that no rule sets gives an empty Map. The window may be empty, or reach past the grid. `value_at` is only asked about cells in the grid, which may be outside the window, and it may be asked about one twice.
+
+A cell's rules are tested in the order in which they apply, and only while that could change its answer:
+- Nothing more is tested once the cell has the property, or has been stopped.
+- A rule that doesn't set the property is only tested if it `stops`, and a later rule might still give that cell the property.
+- Nothing is fetched for a test whose result is known without values, as when it needs a reference that's lost or outside the grid.
+
+Only the cells that are covered by a rule that sets the property are worked on. So the window can be the whole of the largest grid, even if other rules cover all of it and stop.
 
 ## What a new row's tests refer to
 A new row gets its rules from its neighbor. In each reference, on either side of a condition:
@@ -117,6 +161,8 @@ These calls are refused for the first of these that applies:
 | One rule, on 500 tall bars that all end on different rows | 0.1 ms | 6 ms | 9 ms |
 | One rule, on 499 whole columns and 10,000 cells | 0.1 ms | 13 ms | 20 ms |
 
+On 10,000 rows of 20 columns, with 30 color rules and a lock on one column, `resolve` fetches 12 million values in 0.5 s, and `resolve_property` fetches 10,000 for the lock in 2 ms. It spares fetches by planning first, so where every rule sets the property it's the slower call, by two to seven times on the sheets above.
+
 An edit's time and memory grow a little faster than the number of rectangles, whatever their shape. `add_rule` also pays for each place where two of the given areas cross, so 2,000 tall ones across 2,000 wide ones take 0.4 s. And it looks through the other rules, so adding 10,000 takes 0.1 s in all, and 40,000 take 4 s.
 
 Clearing and repairing cost no more than an edit. `change_rule` pays for the given areas as `add_rule` does. If it changes the rule's cells, it also pays for each place where the new region's rectangles cross old ones whose references differ from a gained cell's. So 1,000 wide ones across 1,000 tall, stretched ones take about a second and 500 MB.
@@ -131,6 +177,11 @@ These hold for every call that returns, given a `value_at` that only looks value
 - That holds of the rules as you wrote them, with their rectangles, conditions and `needs`, and with a tie going to the rule that was added first (laws/written.stet).
 - Each comparison means what's said above. Numbers are ordered by size, texts by the first byte that differs, and `:contains` finds a text anywhere in another.
 - No cell is in two of a rule's rectangles, and each rectangle is inside the grid.
+
+**Asking for one property**
+- Each cell gets just the value and rule that `resolve` gives it for that property, or is left out if there's none (laws/asking.stet).
+- A rule is only put to the test in a cell of the window that no earlier rule has given the property or stopped. And it has to be a rule that might give the property there, or one that would stop a later rule that might. "Might" leaves out a rule whose constants or missing references keep it from matching, and one that's behind a rule that always stops.
+- That test fetches nothing if constants or missing references settle it. That nothing is fetched in any other way is only tested.
 
 **Editing**
 - Adding, removing or reprioritizing a rule leaves the other rules, and the grid's size, as they were.
@@ -153,8 +204,8 @@ These hold for every call that returns, given a `value_at` that only looks value
 - Changing, clearing or repairing one rule leaves every other rule, and the grid's size, as they were.
 
 **Panics**
-- No index, range or sum in the package can fail, at any size, and it never calls `panic`. That doesn't cover your `value_at`, a bad `Span` or position of yours, or running out of memory, as `resolve` would if rules covered billions of cells of one window.
-- Your program's first release repeats the proofs that this needs, which takes a minute or two, as does `stet add`. A program with `must not panic` can't use them, and is refused if it calls `insert` or `resolve`.
+- No index, range or sum in the package can fail, at any size, and it never calls `panic`. That doesn't cover your `value_at`, a bad `Span` or position of yours, or running out of memory, as `resolve` would if rules covered billions of cells of one window, and `resolve_property` if the rules that set its property did.
+- Your program's first release repeats the proofs that this needs, which takes a minute or two, as does `stet add`. A program with `must not panic` can't use them, and is refused if it calls `insert`, `resolve` or `resolve_property`.
 
 The proofs take a few one-line definitions as given, such as which cells an `Area` has. Those are tested.
 
@@ -167,5 +218,6 @@ Random histories of edits and of changes to rules, on small grids, are compared 
 - the order of `rule_names_in`, and that a rule reads with the rectangles of one fragment
 - that giving a rule back leaves the sheet equal to what it was, even in what it hides, so that no later edit can tell
 - that `value_at` is only asked about cells in the grid
+- that each value that `resolve_property` fetches is for a test that could change a cell's answer, which the model finds by trying every result that the rules could have
 
-Drawn rules of 2,400 rectangles are edited under a limit on memory, and test/largest.stet edits and changes rules of up to 100,000 under one on time too. Examples check which `Problem` a refused call fails with. slow/user.sh adds the package to a new program, and releases the example above and a program that makes every call. `stet test` doesn't run it, so run it after a change to the code.
+Drawn rules of 2,400 rectangles are edited under a limit on memory, and test/largest.stet edits and changes rules of up to 100,000 under one on time too. That script and examples on the largest grid check that `resolve_property` doesn't work on other rules' cells. Examples check which `Problem` a refused call fails with. slow/user.sh adds the package to a new program, and releases the examples above and a program that makes every call. `stet test` doesn't run it, so run it after a change to the code.

@@ -1,6 +1,6 @@
 #!/bin/sh
-# Adds the package to a new program, as a user would, and releases the README's example and then a
-# program that makes every call. A user's release proves the package's guards again, for the calls
+# Adds the package to a new program, as a user would, and releases the README's examples and then
+# a program that makes every call. A user's release proves the package's guards again, for the calls
 # that it makes and its own `value_at`, so it can fail where the package's own proofs pass. It takes
 # over a minute.
 set -eu
@@ -13,10 +13,18 @@ stet new . tool empty >/dev/null
 added=$(stet add "$package" grids/cellrules 2>&1)
 if echo "$added" | grep -i -e panic -e 'not proved'; then exit 1; fi
 
-sed -n '/^```stet/,/^```$/p' "$package/README.md" | grep -v '^```' >src/main.stet
-stet release
+release_example() {
+  awk -v wanted="$1" '/^```/ { inside = /stet/ && ++seen == wanted; next } inside' \
+    "$package/README.md" >src/main.stet
+  stet release
+}
+
+release_example 1
 test "$(out/main)" = "9 is filled by rising
 7 is filled by rising"
+
+release_example 2
+test "$(out/main)" = "Row 1 is locked by closed"
 
 for call in $(sed -n 's/^pub fn Sheet\.\([a-z_]*\).*/\1/p' "$package/cellrules.stet"); do
   if ! grep -q -F ".$call(" "$package/slow/every_call.stet"; then
