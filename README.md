@@ -170,33 +170,36 @@ Clearing and repairing cost no more than an edit. `change_rule` pays for the giv
 A reference that has lost only a relative row still follows its column, for new rows to inherit, and the reverse. So edits cost what they would without that loss, even where `fragments` shows one rectangle. `fragments` then has to rejoin that rule's lost rectangles, which can take as long as an edit.
 
 ## What's proved
-These hold for every call that returns, given a `value_at` that only looks values up.
+These hold for every call that returns, given a `value_at` that only looks values up. Nothing is proved about the answer of `fragments`, which is only tested.
 
 **Resolving**
 - Each property of a cell in the window comes from the highest-priority matching rule that sets it and hasn't been stopped, and names that rule. No such property is left out.
-- That holds of the rules as you wrote them, with their rectangles, conditions and `needs`, and with a tie going to the rule that was added first (laws/written.stet).
+- Until a sheet is edited, its rules match just as you wrote them, and a tie goes to the rule that was added first (laws/written.stet). What edits do is below.
 - Each comparison means what's said above. Numbers are ordered by size, texts by the first byte that differs, and `:contains` finds a text anywhere in another.
-- No cell is in two of a rule's rectangles, and each rectangle is inside the grid.
+- The rectangles that a sheet keeps for a rule are inside the grid, and never overlap. That the ones `rule` returns don't overlap is only tested.
 
 **Asking for one property**
 - Each cell gets just the value and rule that `resolve` gives it for that property, or is left out if there's none (laws/asking.stet).
-- A rule is only put to the test in a cell of the window that no earlier rule has given the property or stopped. And it has to be a rule that might give the property there, or one that would stop a later rule that might. "Might" leaves out a rule whose constants or missing references keep it from matching, and one that's behind a rule that always stops.
-- That test fetches nothing if constants or missing references settle it. That nothing is fetched in any other way is only tested.
+- No rule is tried in a cell that's outside the window, already has the property, or has been stopped.
+- Values are only fetched for a rule that might give the cell the property, or would stop a later rule that might. That leaves out a rule that's behind one that always stops, or that can't match because of its constants or missing references.
+- Nothing is fetched for a rule whose constants make it sure to match.
+
+The last three are proved of the one place where the call tries rules. That it fetches nothing anywhere else, and spends no time on other rules' cells, is only tested.
 
 **Editing**
 - Adding, removing or reprioritizing a rule leaves the other rules, and the grid's size, as they were.
-- After an insertion or a removal, each cell that was there and still is has the same rules, and each of its references leads to the same one of those cells. So a reference to a removed cell doesn't land on another.
+- After an insertion or a removal, each surviving cell has the same rules, and refers to the same surviving cells. So a reference to a removed cell doesn't land on another.
 - An insertion never revives an existing cell's lost reference.
-- If you move the values with their cells, each of those cells gets the same properties from the same rules as before (laws/moving.stet). There are two exceptions: one of the cell's tests referred to a removed cell, or it looked past the edge at which the lines were inserted.
-- A new row that inherits has just its neighbor's rules. Each of its references whose row was written as relative has that offset, and the column that's kept for the neighbor, unless that column is lost. The same goes for a new column.
+- If you move the values with their cells, each surviving cell gets the same properties from the same rules as before (laws/moving.stet). There are two exceptions: one of the cell's tests referred to a removed cell, or it looked past the edge at which the lines were inserted.
+- A new row that inherits has just its neighbor's rules. A reference that was written with a relative row gets that offset and the neighbor's column, unless that column is lost. The same goes for a new column. Which line is the neighbor is only tested.
 - After a copy, each destination cell has just the rules and references that its original had, and every other cell keeps its own.
 - Rejoining changes no cell's references, and so no rule's matches.
 - An insertion or a removal leaves a rule's written offsets alone. Each written fixed line follows its line, or is lost with it.
-- A call is refused exactly for the reasons above, and then changes nothing.
+- A call that changes the sheet is refused exactly for the reasons above, and then changes nothing. Which `Problem` it fails with is only tested.
 
 **Managing rules**
 - `rule_names_in` lists just the rules that cover a cell of the rectangle.
-- A rule reads with its fields, its written references and just its cells.
+- `rule` returns a rule's fields, its written references and just its cells.
 - A changed rule has the given fields, references and cells, and takes the place that's said above. In each cell, a kept reference is what it was there, or in the `like` cell if the cell is gained and one is named. Every other reference is as given.
 - So a kept reference leads to the same cell as before, from each cell that stays in the rule (laws/changing.stet).
 - A rule that's read can always be given back, and each cell then gets the same properties from the same rules. That later edits can't tell the difference is only tested.
@@ -204,8 +207,9 @@ These hold for every call that returns, given a `value_at` that only looks value
 - Changing, clearing or repairing one rule leaves every other rule, and the grid's size, as they were.
 
 **Panics**
-- No index, range or sum in the package can fail, at any size, and it never calls `panic`. That doesn't cover your `value_at`, a bad `Span` or position of yours, or running out of memory, as `resolve` would if rules covered billions of cells of one window, and `resolve_property` if the rules that set its property did.
-- Your program's first release repeats the proofs that this needs, which takes a minute or two, as does `stet add`. A program with `must not panic` can't use them, and is refused if it calls `insert`, `resolve` or `resolve_property`.
+- No index, range or sum in the package can fail, at any size, and it never calls `panic`. That doesn't cover your `value_at`, a bad `Span` or position of yours, or running out of memory.
+- Tens of millions of cells in one window can use up the memory. `resolve` takes about 5 GB for 20 million cells that get one property each. `resolve_property` takes about 3 GB for 20 million that are covered by a rule that sets its property, even if none matches.
+- Your program's first release repeats the proofs that nothing can fail, which takes a minute or two, as does `stet add`. A program with `must not panic` can't use those proofs, and is refused if it calls `insert`, `remove`, `resolve`, `resolve_property`, `rule`, `change_rule`, `repair_rule` or `fragments`.
 
 The proofs take a few one-line definitions as given, such as which cells an `Area` has. Those are tested.
 
