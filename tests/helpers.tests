@@ -71,3 +71,18 @@ pub fn grid_testing(rows: Int, columns: Int, covered: Area, operand: Operand) ->
 pub fn greater_than(operands: [Operand]) -> List<Condition> {
   operands.map(operand => Condition { comparison: :greater, operand })
 }
+
+// The rows that some rule matches, in a sheet each of whose columns holds `values`.
+pub fn matching_rows(sheet: Sheet, values: [Int]) -> List<Int> {
+  found = sheet.resolve(sheet.extent.area(), cell => :number(F64(values[cell.row])))
+  found.keys().map(cell => cell.row).sorted()
+}
+
+// The sheet that a user has after closing their document and opening it again.
+pub fn reopened(sheet: Sheet) -> Sheet {
+  sheet_of(
+    sheet.extent.rows,
+    sheet.extent.columns,
+    sheet.rule_names().map(name => sheet.rule(name)),
+  )
+}

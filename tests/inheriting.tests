@@ -1,12 +1,8 @@
 // The references that new lines get, when their neighbor's have been stretched or lost.
 import cellrules { Sheet }
 import ./helpers {
-  area, cell_at, column_testing, fixed_row, fragment, greater, grid_testing, rows_away,
-}
-
-fn matching_rows(sheet: Sheet, values: [Int]) -> List<Int> {
-  found = sheet.resolve(sheet.extent.area(), cell => :number(F64(values[cell.row])))
-  found.keys().map(cell => cell.row).sorted()
+  area, cell_at, column_testing, fixed_row, fragment, greater, grid_testing, matching_rows,
+  rows_away,
 }
 
 test "rows that are appended after a lost reference, or a copy of one, look at the row below" {
