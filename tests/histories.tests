@@ -4,7 +4,7 @@ import cellrules {
   Sheet, Span, Value,
 }
 import random { Rng }
-import ./helpers { area, pick, setter, sheet_of }
+import ./helpers { area, pick, reopened, setter, sheet_of }
 import ./model { Model, is_in }
 
 fn random_span(edit rng: Rng, size: Int) -> Span {
@@ -260,6 +260,7 @@ fn expect_sparing(edit rng: Rng, sheet: Sheet, model: Model) {
 
 fn expect_same(edit rng: Rng, sheet: Sheet, model: Model) {
   expect sheet.extent == model.extent() and sheet.rule_names() == model.rule_names()
+  expect reopened(sheet) == sheet
   for name in sheet.rule_names() {
     expect_same_fragments(sheet, model, name)
     expect_same_rule(sheet, model, name)

@@ -6,7 +6,7 @@ import cellrules {
   max_lines,
 }
 import random { Rng }
-import ./helpers { area, pick, sheet_of }
+import ./helpers { area, pick, reopened, sheet_of }
 import ./model { is_in }
 
 // A number from 0 to `limit`, which is often at or near an end, or the middle.
@@ -271,6 +271,7 @@ test "edits of a huge grid give each cell that's looked at the right conditions"
     change.make(edit sheet)
     history = :edited(history, before.extent, change)
     expect_rejoined(sheet)
+    expect reopened(sheet) == sheet
 
     extent = sheet.extent
     if extent.area().is_empty() { continue }

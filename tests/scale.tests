@@ -2,7 +2,7 @@
 import cellrules { Area, Axis, Cell, Condition, Fragment, Inherit, Rule }
 import random { Rng }
 import tasks
-import ./helpers { area, pick, rows_away, sheet_of }
+import ./helpers { area, pick, reopened, rows_away, sheet_of }
 import ./model { is_in }
 
 const limits = tasks.Limits { cpu: :total(20s), memory: 64 << 20 }
@@ -64,6 +64,7 @@ test "no shape of rule takes far more memory than its rectangles do" (seed: u64)
     at = 1 + rng.below(block)
     sheet.insert(axis, at, 2, pick(edit rng, Inherit.all))
     sheet.copy_lines(axis, from: rng.below(block), count: 2, to: at)
+    expect reopened(sheet) == sheet
     sheet.remove(axis, at, 2)
     expect sheet.fragments("a") == added
   })
