@@ -22,6 +22,8 @@ None.
 16. Asking for one property gives each cell just what resolving them all gives it for that property.
 17. Asking for one property fetches no value for a test that couldn't change the answer.
 18. Asking for one property only works on cells that are covered by a rule that sets it, however many others the window has.
+19. A sheet that's saved and loaded can't be told from the original, then or after any later calls.
+20. Data that's cut short, or breaks a rule that every sheet keeps, is refused. No data causes a panic.
 
 ## Other rules that a user would notice
 - Inserted lines get the rules of the previous line, unless the caller asks for the next one or for none.
@@ -43,3 +45,4 @@ None.
 - `resolve` may ask for a cell's value more than once, and for a rule that turns out to be stopped.
 - When one property is asked for, a cell's rules are tested in the order in which they apply. So a rule that stops others is tested before the rule that it could stop, even if that one wouldn't have matched.
 - Whether a test could change that answer is judged from the earlier rules' results, and from what needs no value: a rule with no conditions, two constants, or a reference that's lost or outside the grid. Any other condition is taken to be able to go either way, so "above 5 and below 3" is still tested.
+- Loading mends nothing. It refuses rectangles that are empty or could be rejoined, and a cell's reference that no edits could have made of the written one.

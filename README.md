@@ -55,6 +55,7 @@ Values are never converted: those of different kinds are just unequal, and a bla
 | Call | What it does |
 |-|-|
 | `Sheet(rows, columns)` | Makes a sheet with no rules. A copy of a Sheet is independent, so keep one for undo. |
+| `save()`, `Sheet.load(data)` | Turn the whole sheet into bytes, and back. See Saving, below. |
 | `add_rule(rule)`, `remove_rule(name)`, `set_priority(name, priority)` | Change the rules. `rule_names()` lists them in the order in which they apply. |
 | `rule_names_in(area)` | Lists the rules that cover any cell of a rectangle, in that order. Like a window, it may reach past the grid. |
 | `rule(name)`, `change_rule(name, rule, like)` | Read a rule back, and replace it. See Managing rules, below. |
@@ -69,7 +70,7 @@ Values are never converted: those of different kinds are just unequal, and a bla
 
 An edit can split a rule into fragments. In the example, the 7 now looks two rows up, and the other cells one. Every edit ends by rejoining the fragments whose conditions have become the same, so removing that row makes the rule one rectangle again.
 
-A call fails with a `Problem` if it edits outside the grid, makes the grid too large, or names a rule or one of its cells wrongly. A negative position or a backward `Span` is the caller's bug, and panics where it's made.
+A call fails with a `Problem` if it edits outside the grid, makes the grid too large, names a rule or one of its cells wrongly, or is given data that isn't a saved sheet. A negative position or a backward `Span` is the caller's bug, and panics where it's made.
 
 ## Asking for one property
 Before a paste, you only need to know whether a cell under it is locked.
@@ -113,6 +114,31 @@ A cell's rules are tested in the order in which they apply, and only while that 
 - Nothing is fetched for a test whose result is known without values, as when it needs a reference that's lost or outside the grid.
 
 Only the cells that are covered by a rule that sets the property are worked on. So the window can be the whole of the largest grid, even if other rules cover all of it and stop.
+
+## Saving
+`save` returns the whole sheet as bytes, to keep beside your values. `Sheet.load` gives it back, in any later run, and no call can tell it from the original.
+
+```stet
+import grids/cellrules { Condition, Reference, Rule, Sheet }
+import io
+
+fn main() {
+  var sheet = Sheet(rows: 3, columns: 1)
+  above = Reference { row: :relative(-1) }
+  conditions = [Condition { comparison: :greater, operand: :cell(above) }]
+  sheet.add_rule(Rule { name: "rising", areas: [sheet.extent.area()], conditions })
+  sheet.insert(:rows, at: 1, count: 1)
+  io.save("plan.rules", sheet.save())
+
+  // Row 2 still looks two rows up, so this prints 2.
+  loaded = Sheet.load(io.read("plan.rules"))
+  Console.print("{loaded.fragments("rising").size} fragments")
+}
+```
+
+**Reading the rules isn't a substitute.** `rule(name)` has the offsets as written, and not what the edits have made of them in each cell. If you add it to a new sheet, cells can be compared with others than before, and lose their locks with no warning. `fragments` leaves out what later edits need.
+
+`load` fails with `:not_a_sheet` if the data is cut short, or breaks a rule that every sheet keeps, as two rules of one name or a rectangle outside the grid would. There's no checksum, so damage that leaves some other valid sheet isn't noticed.
 
 ## What a new row's tests refer to
 A new row gets its rules from its neighbor. In each reference, on either side of a condition:
@@ -206,6 +232,10 @@ The last three are proved of the one place where the call tries rules. That it f
 - Clearing takes out just the rectangle's cells. Repairing puts back just the written relative rows, or columns, in just the rule's cells in the rectangle. Neither changes anything else about the rule.
 - Changing, clearing or repairing one rule leaves every other rule, and the grid's size, as they were.
 
+**Saving**
+- If what `save` returned is loaded, the result is the same sheet, in all that it hides too. That such data is never refused is only tested.
+- Whatever the data, a sheet that loads has its rules in order of priority, with no name used twice. Its rectangles are inside the grid, and those of one rule don't overlap. So the rest of this section holds of it.
+
 **Panics**
 - No index, range or sum in the package can fail, at any size, and it never calls `panic`. That doesn't cover your `value_at`, a bad `Span` or position of yours, or running out of memory.
 - Tens of millions of cells in one window can use up the memory. `resolve` takes about 5 GB for 20 million cells that get one property each. `resolve_property` takes about 3 GB for 20 million that are covered by a rule that sets its property, even if none matches.
@@ -221,7 +251,8 @@ Random histories of edits and of changes to rules, on small grids, are compared 
 - that rejoining is complete, so that cells whose conditions read the same are one fragment, and what `fragments` and `rule_names` return
 - the order of `rule_names_in`, and that a rule reads with the rectangles of one fragment
 - that giving a rule back leaves the sheet equal to what it was, even in what it hides, so that no later edit can tell
+- that a sheet that's saved can always be loaded
 - that `value_at` is only asked about cells in the grid
 - that each value that `resolve_property` fetches is for a test that could change a cell's answer, which the model finds by trying every result that the rules could have
 
-Drawn rules of 2,400 rectangles are edited under a limit on memory, and test/largest.stet edits and changes rules of up to 100,000 under one on time too. That script and examples on the largest grid check that `resolve_property` doesn't work on other rules' cells. Examples check which `Problem` a refused call fails with. slow/user.sh adds the package to a new program, and releases the examples above and a program that makes every call. `stet test` doesn't run it, so run it after a change to the code.
+Drawn rules of 2,400 rectangles are edited under a limit on memory, and test/largest.stet edits and changes rules of up to 100,000 under one on time too. That script and examples on the largest grid check that `resolve_property` doesn't work on other rules' cells. Examples check which `Problem` a refused call fails with, that data which is cut short or forged is refused, and that what the first version saved still loads. slow/user.sh adds the package to a new program, and releases the examples above and a program that makes every call. `stet test` doesn't run it, so run it after a change to the code.

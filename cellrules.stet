@@ -8,6 +8,7 @@ pub module
 // The stricter `must not panic` would also ask for a proof of each caller's `value_at`.
 must only panic explicitly
 
+import bytes
 import ./core/conditions
 import ./core/grid
 import ./core/pastes { Paste, is_pasted }
@@ -15,6 +16,7 @@ import ./core/pieces { Piece, agree, covers, has_lost, lie_in, looks_past, refer
 import ./core/properties
 import ./core/references { Link }
 import ./core/rules { PlacedRule, differ_only_in_region }
+import ./core/saving { Saved }
 import ./core/splices { Splice, inherits }
 import ./core/values
 
@@ -49,6 +51,7 @@ pub type Inherit = previous | next | nothing
 pub type Problem =
   | name_in_use(Text)
   | no_such_rule(Text)
+  | not_a_sheet
   | not_in_rule(Cell)
   | outside_grid
   | too_many_lines
@@ -58,6 +61,7 @@ Problem is Shown {
     match self {
       :name_in_use(name) => "there's already a rule called {name}"
       :no_such_rule(name) => "there's no rule called {name}"
+      :not_a_sheet => "that data isn't a saved sheet, or has been damaged"
       :not_in_rule(cell) => "the cell at row {cell.row}, column {cell.column} isn't in the rule"
       :outside_grid => "those rows or columns aren't all inside the grid"
       :too_many_lines => "a grid can have at most {max_lines} rows, and as many columns"
@@ -76,6 +80,18 @@ pub type Sheet { pub readonly extent: Extent, rules: List<PlacedRule> }
 
 pub fn Sheet.new(rows: Index, columns: Index) -> Sheet {
   Sheet { extent: Extent { rows, columns }, rules: [] }
+}
+
+// Returns the whole sheet as bytes, for `Sheet.load`. Saving what `rule` returns isn't a
+// substitute, since that leaves out what the edits have made of each cell's references.
+pub fn Sheet.save(self) -> List<u8> { bytes.encode(Saved { extent: @extent, rules: copy @rules }) }
+
+// Returns the sheet that `save` made `data` of. Data that's cut short is refused, and so is any
+// that breaks a rule that every sheet keeps.
+pub fn Sheet.load(data: [u8]) -> Sheet fails Problem {
+  saved = bytes.try_decode<Saved>(data) else fail :not_a_sheet
+  if not saved.is_sheet() { fail :not_a_sheet }
+  Sheet { extent: saved.extent, rules: take saved.rules }
 }
 
 // Adds a rule. Among rules of the same priority, it comes last.
@@ -216,7 +232,7 @@ pub fn Sheet.rule_names_in(self, area: Area) -> List<Text> {
 
 // Returns a rule in the form in which rules are added. Its offsets are as written, whatever the
 // edits have made of them in its cells. Its fixed lines have followed the edits, and a side whose
-// fixed line is gone is `:lost`.
+// fixed line is gone is `:lost`. So it's no way to save a sheet, which is what `save` is for.
 pub fn Sheet.rule(self, name: Str) -> Rule fails Problem {
   claim succeeds == @has_rule(name)
   claim if succeeds {

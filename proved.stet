@@ -132,3 +132,24 @@ pub proof fn no_cell_is_in_two_pieces(sheet: Sheet, cell: Cell) {
     }
   }
 }
+
+// A sheet that's loaded is the one that was saved, in all that it hides too.
+pub proof fn loading_gives_what_was_saved(sheet: Sheet) {
+  claim if Sheet.load(sheet.save()) returns loaded { identical(loaded, sheet) }
+
+  maps_go_by_entries()
+  if Sheet.load(sheet.save()) returns loaded {
+    prove loaded.placed().size == sheet.placed().size
+    prove every i, rule in sheet.placed() { identical(loaded.placed()[i].pieces, rule.pieces) }
+    prove every i, rule in sheet.placed() {
+      identical(loaded.placed()[i].condition, rule.condition)
+    }
+
+    prove every i, rule in sheet.placed() {
+      identical(loaded.placed()[i].sets.entry_list(), rule.sets.entry_list())
+    }
+
+    prove every i, rule in sheet.placed() { identical(loaded.placed()[i].sets, rule.sets) }
+    prove every i, rule in sheet.placed() { identical(loaded.placed()[i], rule) }
+  }
+}

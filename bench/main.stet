@@ -97,6 +97,9 @@ fn measure(title: Str, take sheet: Sheet) {
     changed.change_rule(name, rule)
   })
 
+  var data = List<u8>()
+  timed("save", 5, () => { data = sheet.save() })
+  timed("load {data.size} bytes", 5, () => { _ = Sheet.load(data) })
   timed("repair the window", 20, () => sheet.repair_rule(name, window, :rows))
   timed("clear the window", 20, () => sheet.clear(window))
   Console.print("  ({matched} cells matched)")

@@ -1,4 +1,5 @@
 // The test that a rule makes of a cell.
+import bytes { Bytes }
 import ./grid { Area, Cell, Extent }
 import ./references { Link, Reference, are_written, lost_link }
 import ./values { Comparison, Value }
@@ -20,8 +21,9 @@ pub type Needs = all | any
 // A rule's conditions with their references taken out. Edits only change references, so all the
 // fragments of a rule share one Test, and each has its own list of references to go in its slots.
 pub type Test { pub readonly needs: Needs, checks: List<Check> }
+pub Test is Bytes
 
-type Check { subject: Term, comparison: Comparison, operand: Term }
+data Check { subject: Term, comparison: Comparison, operand: Term }
 type Term = constant(Value) | slot(Size)
 
 // Splits conditions into a Test and the references for its slots.
@@ -47,6 +49,19 @@ fn to_term(operand: Operand, edit references: List<Link>) -> Term {
   }
 
   :slot(references.size - 1)
+}
+
+// Whether the slots are numbered as `Test.of` does it, with just one for each of `references`.
+pub fn Test.has_slots_for(self, references: [Link]) -> Bool {
+  claim if result { @fits(references) }
+
+  slots =
+    @checks.flat_map(check => [check.subject, check.operand].filter_map(term => term.slot_number()))
+  slots == List.filled_by(references.size, slot => slot)
+}
+
+fn Term.slot_number(self) -> Size? {
+  if self is :slot(slot) { slot } else { none }
 }
 
 // Puts references back in the slots, which undoes `Test.of`.

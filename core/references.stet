@@ -74,13 +74,30 @@ pub fn Link.repaired(self, written: Link, axis: Axis) -> Link {
   if coordinate is some(:relative(_)) { @with_coordinate(axis, coordinate) } else { self }
 }
 
+// Whether edits could have made this link of the `written` one.
+pub fn Link.could_stem_from(self, written: Link) -> Bool {
+  claim result == @stems_from(written)
+
+  reference = written.reference() else return self == lost_link and written == lost_link
+  reference.row.could_become(@row) and reference.column.could_become(@column)
+}
+
+fn Coordinate.could_become(self, edited: Coordinate?) -> Bool {
+  match (self, edited) {
+    (:fixed(_) | :relative(0), _) => edited == self
+    (:relative(written), some(:relative(offset))) => offset.sign() == written.sign()
+    (:relative(_), _) => edited is none
+  }
+}
+
 // Whether each link is whole or has nothing left, as those of a rule that's written are.
 pub spec fn are_written(links: [Link]) -> Bool {
   every link in links { link == lost_link or not link.is_lost() }
 }
 
 // What stays true of a cell's links, whatever the edits: they have the fixed lines of the rule's
-// written ones, and any two that are written alike are alike.
+// written ones, look the same way unless they're lost, and any two that are written alike are
+// alike.
 pub spec fn stem_from(links: [Link], written: [Link]) -> Bool {
   opaque
   links.size == written.size and every i, link in links {
@@ -96,5 +113,7 @@ pub spec fn Link.stems_from(self, written: Link) -> Bool {
 }
 
 spec fn is_same_kind(coordinate: Coordinate?, written: Coordinate?) -> Bool {
-  if written is some(:fixed(_)) { coordinate == written } else { coordinate is not some(:fixed(_)) }
+  some(:relative(offset)) = written else return coordinate == written
+  if coordinate is none { return offset != 0 }
+  coordinate is some(:relative(now)) and (now < 0) == (offset < 0) and (now > 0) == (offset > 0)
 }

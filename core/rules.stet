@@ -1,4 +1,5 @@
 // Rules, and what they do to the cells of a window.
+import bytes { Bytes }
 import ./conditions { Condition, Needs, Test, are_met }
 import ./grid { Area, Axis, Cell, Extent, is_in_any }
 import ./pieces { Piece, agree, all_stem_from, are_apart, covers, gives, lie_in, outline, rejoined }
@@ -26,6 +27,9 @@ pub data PlacedRule {
   stops: Bool,
   pieces: List<Piece>,
 }
+
+// Bytes have a hash of each field's name, and those of `name` and `pieces` are the same.
+pub PlacedRule is Bytes { pieces as "region" }
 
 pub fn PlacedRule.of(take rule: Rule) -> PlacedRule {
   claim result.stands_for(old rule)

@@ -23,6 +23,7 @@ fn main() {
   sheet.remove(:rows, at: 1, count: 1)
   sheet.copy_lines(:columns, from: 0, count: 1, to: 1)
   sheet.copy_cells(sheet.extent.area(), to: Cell { row: 0, column: 0 })
+  sheet = Sheet.load(sheet.save())
 
   // A real `value_at` may keep state, or use a port.
   var cache = Map<Cell, Value>()

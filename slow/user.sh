@@ -13,18 +13,26 @@ stet new . tool empty >/dev/null
 added=$(stet add "$package" grids/cellrules 2>&1)
 if echo "$added" | grep -i -e panic -e 'not proved'; then exit 1; fi
 
-release_example() {
+copy_example() {
   awk -v wanted="$1" '/^```/ { inside = /stet/ && ++seen == wanted; next } inside' \
     "$package/README.md" >src/main.stet
-  stet release
 }
 
-release_example 1
+copy_example 1
+stet release
 test "$(out/main)" = "9 is filled by rising
 7 is filled by rising"
 
-release_example 2
+copy_example 2
+stet release
 test "$(out/main)" = "Row 1 is locked by closed"
+
+# A program that saves has to allow its file, and record the types that are saved.
+copy_example 3
+stet needs src/main.stet --fix
+stet accept
+stet release
+test "$(out/main)" = "2 fragments"
 
 for call in $(sed -n 's/^pub fn Sheet\.\([a-z_]*\).*/\1/p' "$package/cellrules.stet"); do
   if ! grep -q -F ".$call(" "$package/slow/every_call.stet"; then

@@ -1,5 +1,5 @@
-// Adds, edits, changes and asks about rules of 50,000 rectangles in the built package. Work in the
-// square of that number would take minutes, and tests/scale.tests is too small to notice it.
+// Adds, edits, changes, saves and asks about rules of 50,000 rectangles in the built package. Work
+// in the square of that number would take minutes, and tests/scale.tests is too small to notice it.
 import cellrules { Area, Condition, Fragment, Reference, Rule, Sheet, Span, Value, max_lines }
 import random
 import tasks
@@ -89,6 +89,18 @@ fn give_back_ragged_rows() {
 
 // This should take about a second at most. The limit leaves room for a script's slower build.
 fn give_back_scattered_cells() {
+  sheet = scattered_cells()
+  tasks.isolated(limits: tasks.Limits { ..limits, cpu: :total(4s) }, () => give_back(sheet))
+}
+
+fn reopen_scattered_cells() {
+  sheet = scattered_cells()
+  tasks.isolated(limits: tasks.Limits { ..limits, cpu: :total(4s) }, () => {
+    if Sheet.load(sheet.save()) != sheet { panic("saving a sheet changed it") }
+  })
+}
+
+fn scattered_cells() -> Sheet {
   var sheet = Sheet(rows: 10_000, columns: 1_000), rng = random.new(1)
   areas = List.filled_by(100_000, _ => {
     row = rng.below(10_000)
@@ -98,7 +110,7 @@ fn give_back_scattered_cells() {
 
   sheet.add_rule(Rule { name: "a", areas, conditions: looking_left(1) })
   sheet.insert(:columns, at: 500, count: 1)
-  tasks.isolated(limits: tasks.Limits { ..limits, cpu: :total(4s) }, () => give_back(sheet))
+  sheet
 }
 
 fn give_back(sheet: Sheet) {
@@ -174,5 +186,6 @@ fn main() {
   expect_moved("rows to columns", rows, columns, is_stretched: false)
   give_back_ragged_rows()
   give_back_scattered_cells()
+  reopen_scattered_cells()
   ask_for_locks()
 }

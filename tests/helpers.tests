@@ -79,10 +79,4 @@ pub fn matching_rows(sheet: Sheet, values: [Int]) -> List<Int> {
 }
 
 // The sheet that a user has after closing their document and opening it again.
-pub fn reopened(sheet: Sheet) -> Sheet {
-  sheet_of(
-    sheet.extent.rows,
-    sheet.extent.columns,
-    sheet.rule_names().map(name => sheet.rule(name)),
-  )
-}
+pub fn reopened(sheet: Sheet) -> Sheet { Sheet.load(sheet.save()) }

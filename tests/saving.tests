@@ -1,5 +1,5 @@
 // Closing a document and opening it again.
-import cellrules { Rule, Value, max_lines }
+import cellrules { Rule, Sheet, Value, max_lines }
 import ./helpers {
   area, cell_at, column_testing, fragment, greater, greater_than, matching_rows, reopened,
   rows_away, sheet_of,
@@ -70,4 +70,7 @@ test "it can be the largest grid, and have any values" {
   expect sets["nan"] is :number(nan) and nan.is_nan()
   expect sets["zero"] is :number(zero) and zero.bits() == 1 << 63
   expect sets["infinity"] == :number(F64.infinity()) and sets["text"] == text
+
+  data = saved.save()
+  expect Sheet.load(data[..each(data.size / 2, 0)]) fails :not_a_sheet
 }
