@@ -4,7 +4,7 @@ import cellrules {
   Sheet, Span, Value,
 }
 import random { Rng }
-import ./helpers { area, pick, reopened, setter, sheet_of }
+import ./helpers { area, duplicate, pick, reopened, setter, sheet_of }
 import ./model { Model, is_in }
 
 fn random_span(edit rng: Rng, size: Int) -> Span {
@@ -67,7 +67,7 @@ fn edit_grid(edit rng: Rng, edit sheet: Sheet, edit model: Model) {
   axis = pick(edit rng, Axis.all)
   size = sheet.extent.lines(axis)
   at = rng.below(size + 1)
-  match rng.below(8) {
+  match rng.below(9) {
     0..=2 if size < 8 => {
       count = rng.below(3)
       inherit = pick(edit rng, Inherit.all)
@@ -85,6 +85,11 @@ fn edit_grid(edit rng: Rng, edit sheet: Sheet, edit model: Model) {
       sheet.copy_lines(axis, lines.start, lines.size(), to)
       corner = if axis is :rows { Cell { row: to, column: 0 } } else { Cell { row: 0, column: to } }
       model.copy_cells(sheet.extent.area().with_span(axis, lines), corner)
+    }
+    6 if 0 < size < 8 => {
+      from = rng.below(size)
+      duplicate(edit sheet, axis, from, at)
+      model.duplicate(axis, from, at)
     }
     else => {
       source = random_area(edit rng, sheet.extent.rows, sheet.extent.columns)

@@ -233,6 +233,20 @@ pub fn Model.insert(edit self, axis: Axis, at: Int, count: Int, inherit: Inherit
   }
 }
 
+// A duplicate has its original's rules, and looks as far along the axis as each was written to.
+pub fn Model.duplicate(edit self, axis: Axis, from: Int, at: Int) {
+  @insert(axis, at, 1, :nothing)
+  all = @extent().area()
+  original = if from < at { from } else { from + 1 }
+  added = all.with_span(axis, Span(at, at + 1))
+  @copy_cells(all.with_span(axis, Span(original, original + 1)), Cell {
+    row: added.rows.start,
+    column: added.columns.start,
+  })
+
+  for name in @rule_names() { @repair_rule(name, added, axis) }
+}
+
 pub fn Model.repair_rule(edit self, name: Str, area: Area, axis: Axis) {
   for cell in @cells().filter(cell => is_in(cell, area)) {
     @renew_cell(@position(name), cell, axis)
