@@ -24,6 +24,7 @@ None.
 18. Asking for one property only works on cells that are covered by a rule that sets it, however many others the window has.
 19. A sheet that's saved and loaded can't be told from the original, then or after any later calls.
 20. Data that's cut short, or breaks a rule that every sheet keeps, is refused. No data causes a panic.
+21. A duplicated row has just its original's rules, and looks as many rows away as each was written to, like any new row. The same goes for a column.
 
 ## Other rules that a user would notice
 - Inserted lines get the rules of the previous line, unless the caller asks for the next one or for none.

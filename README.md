@@ -64,8 +64,9 @@ Values are never converted: those of different kinds are just unequal, and a bla
 | `resolve(window, value_at)` | Returns a Map with an `Outcome` for each cell of the window that a rule matches: each property's value and rule, and the rule that stopped the rest. `value_at` may be asked about any cell of the grid. |
 | `resolve_property(window, property, value_at)` | Returns a Map with a `Setting`, which is a value and its rule, for each cell of the window that has that property. See Asking for one property, below. |
 | `insert(axis, at, count, inherit)` | Inserts `:rows` or `:columns`. They get the rules of the `:previous` line (the default), the `:next` one, or `:nothing`. |
+| `duplicate(axis, from, at)` | Inserts one line at `at`, with the rules of the line that's at `from` before the call. It looks as many lines away as each rule was written to, like any new line. |
 | `remove(axis, at, count)` | Removes lines. A reference to one of their cells becomes `:lost`. |
-| `copy_lines(axis, from, count, to)`, `copy_cells(source, to)` | Replace the destination's rules with the source's. Relative references keep their offsets, and fixed ones their cells. To duplicate a row, insert one and copy onto it. |
+| `copy_lines(axis, from, count, to)`, `copy_cells(source, to)` | Replace the destination's rules with the source's. Relative references keep their offsets, and fixed ones their cells. To duplicate a row, call `duplicate` instead. |
 | `fragments(name)` | Returns the rule's rectangles and conditions as they are now. |
 
 An edit can split a rule into fragments. In the example, the 7 now looks two rows up, and the other cells one. Every edit ends by rejoining the fragments whose conditions have become the same, so removing that row makes the rule one rectangle again.
@@ -141,7 +142,7 @@ fn main() {
 `load` fails with `:not_a_sheet` if the data is cut short, or breaks a rule that every sheet keeps, as two rules of one name or a rectangle outside the grid would. There's no checksum, so damage that leaves some other valid sheet isn't noticed.
 
 ## What a new row's tests refer to
-A new row gets its rules from its neighbor. In each reference, on either side of a condition:
+A new row gets its rules from its neighbor. For `duplicate`, read "original" for "neighbor". In each reference, on either side of a condition:
 - A relative row is the offset that the rule was written with, when it was added or last changed, even if the neighbor's has been stretched, shortened or lost.
 - A fixed row follows its row. If that row was removed, the reference is lost in the new row too.
 - The column, fixed or relative, is the neighbor's, as the edits have left it. If that column was removed, the reference is lost in the new row too.
@@ -149,7 +150,7 @@ A new row gets its rules from its neighbor. In each reference, on either side of
 
 For a new column, swap "row" and "column".
 
-This can't suit every layout. If a rule compares two blocks of rows, and they've since been pushed apart, a new row gets the distance as first written. To give it its neighbor's offsets instead, copy the neighbor onto it with `copy_lines`.
+This can't suit every layout. If a rule compares two blocks of rows, and they've since been pushed apart, a new row gets the distance as first written. To give it its neighbor's offsets instead, copy the neighbor onto it with `copy_lines`. That also copies any stretch from the insertion itself, so a test of the row below would skip a row. It's no way to duplicate one.
 
 ## Managing rules
 `rule(name)` returns a `Rule` with all its fields. Its `areas` are those that one fragment of all its cells would have. Its offsets are as written, whatever the edits have made of them in the cells. Its fixed lines have followed the edits, even while it had no cells, and a side whose fixed line is gone is `:lost`.
@@ -218,6 +219,7 @@ The last three are proved of the one place where the call tries rules. That it f
 - An insertion never revives an existing cell's lost reference.
 - If you move the values with their cells, each surviving cell gets the same properties from the same rules as before (laws/moving.stet). There are two exceptions: one of the cell's tests referred to a removed cell, or it looked past the edge at which the lines were inserted.
 - A new row that inherits has just its neighbor's rules. A reference that was written with a relative row gets that offset and the neighbor's column, unless that column is lost. The same goes for a new column. Which line is the neighbor is only tested.
+- `duplicate` is such an insertion, with the original in the neighbor's place.
 - After a copy, each destination cell has just the rules and references that its original had, and every other cell keeps its own.
 - Rejoining changes no cell's references, and so no rule's matches.
 - An insertion or a removal leaves a rule's written offsets alone. Each written fixed line follows its line, or is lost with it.

@@ -293,30 +293,37 @@ pub fn Sheet.insert(edit self, axis: Axis, at: Index, count: Index, inherit: Inh
     fails Problem {
   claim succeeds == (at <= old @extent.lines(axis) and old @extent.lines(axis) + count <= max_lines)
   claim if succeeds {
-    @is_with_more_lines(old self, axis, at, count)
+    @is_with_insertion(old self, axis, at, count, inherit.line(at, old @extent.lines(axis)))
   } else {
     identical(self, old self)
   }
 
+  @insert_like(axis, at, count, inherit.line(at, @extent.lines(axis)))
+}
+
+// Inserts one row or column, which is then at `at`, with the rules of the one that's at `from`
+// before the call. Its references are those that a new line would inherit from that one.
+pub fn Sheet.duplicate(edit self, axis: Axis, from: Index, at: Index) fails Problem {
+  spec size = old @extent.lines(axis)
+
+  claim succeeds == (from < size and at <= size and size < max_lines)
   claim if succeeds {
-    every i, rule in old @rules {
-      sees_only_past_edge(rule.pieces, @rules[i].pieces, old @extent, axis, at, count)
-        and revives_nothing(rule.pieces, @rules[i].pieces, axis, at, count)
-    }
+    @is_with_insertion(old self, axis, at, 1, from)
+  } else {
+    identical(self, old self)
   }
 
-  claim if succeeds and inherit.line(at, old @extent.lines(axis)) is some(line) {
-    every i, rule in old @rules {
-      inherits(rule.pieces, @rules[i].pieces, rule.written, axis, line, at, at + count)
-    }
-  }
+  if from >= @extent.lines(axis) { fail :outside_grid }
+  @insert_like(axis, at, 1, from)
+}
 
-  // A fixed line that's past the end stays put when lines are added there.
+// The new lines inherit from the one that's at `model` before the call, if there is one.
+fn Sheet.insert_like(edit self, axis: Axis, at: Index, count: Index, model: Index?) fails Problem {
+  claim succeeds == (at <= old @extent.lines(axis) and old @extent.lines(axis) + count <= max_lines)
   claim if succeeds {
-    added = if at == old @extent.lines(axis) { 0 } else { count }
-    every i, rule in old @rules {
-      are_followed(rule.written, @rules[i].written, axis, at, 0, added)
-    }
+    @is_with_insertion(old self, axis, at, count, model)
+  } else {
+    identical(self, old self)
   }
 
   size = @extent.lines(axis)
@@ -325,7 +332,6 @@ pub fn Sheet.insert(edit self, axis: Axis, at: Index, count: Index, inherit: Inh
 
   lines = Span(at, at + count)
   splice = Splice.insertion(axis, lines, size)
-  model = inherit.line(at, size)
   extent = @extent.with_lines(axis, size + count)
   for edit rule in @rules {
     spec before = rule.pieces
@@ -396,7 +402,8 @@ pub fn Sheet.remove(edit self, axis: Axis, at: Index, count: Index) fails Proble
 }
 
 // Replaces the rules of `count` rows or columns, starting at `to`, with those of the ones starting
-// at `from`. To duplicate a row, insert one and then copy onto it.
+// at `from`. Don't insert a row and copy onto it to duplicate one, since the insertion can stretch
+// the offsets that are then copied. Call `duplicate`.
 pub fn Sheet.copy_lines(edit self, axis: Axis, from: Index, count: Index, to: Index) fails Problem {
   claim succeeds == (max(from, to) + count <= @extent.lines(axis))
   claim if fails { identical(self, old self) }
@@ -553,6 +560,27 @@ pub spec fn Sheet.is_with_more_lines(
       differ_only_in_region(rule, PlacedRule { ..@rules[i], written: rule.written })
         and have_same_tests(rule.pieces, @rules[i].pieces, smaller.extent, axis, at, count)
     }
+}
+
+// The same, where those lines were inserted, and inherit from the one that was at `model`.
+pub spec fn Sheet.is_with_insertion(
+  self,
+  before: Sheet,
+  axis: Axis,
+  at: Int,
+  count: Int,
+  model: Index?,
+) -> Bool {
+  // A fixed line that's past the end stays put when lines are added there.
+  added = if at == before.extent.lines(axis) { 0 } else { count }
+  @is_with_more_lines(before, axis, at, count) and every i, rule in before.rules {
+    sees_only_past_edge(rule.pieces, @rules[i].pieces, before.extent, axis, at, count)
+      and revives_nothing(rule.pieces, @rules[i].pieces, axis, at, count)
+      and are_followed(rule.written, @rules[i].written, axis, at, 0, added)
+      and if model is some(line) {
+        inherits(rule.pieces, @rules[i].pieces, rule.written, axis, line, at, at + count)
+      }
+  }
 }
 
 // Whether this sheet is `before` with the rules of `source` copied to `corner`.

@@ -1,5 +1,5 @@
 import cellrules {
-  Area, Axis, Cell, Condition, Coordinate, Fragment, Operand, Reference, Rule, Sheet, Span, Value,
+  Area, Cell, Condition, Coordinate, Fragment, Operand, Reference, Rule, Sheet, Span, Value,
 }
 import random { Rng }
 
@@ -80,10 +80,3 @@ pub fn matching_rows(sheet: Sheet, values: [Int]) -> List<Int> {
 
 // The sheet that a user has after closing their document and opening it again.
 pub fn reopened(sheet: Sheet) -> Sheet { Sheet.load(sheet.save()) }
-
-// Duplicates a line as README.md says. `from` is where it is before, and `at` where the new one
-// goes.
-pub fn duplicate(edit sheet: Sheet, axis: Axis, from: Int, at: Int) {
-  sheet.insert(axis, at, count: 1)
-  sheet.copy_lines(axis, from: if from < at { from } else { from + 1 }, count: 1, to: at)
-}

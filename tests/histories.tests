@@ -4,7 +4,7 @@ import cellrules {
   Sheet, Span, Value,
 }
 import random { Rng }
-import ./helpers { area, duplicate, pick, reopened, setter, sheet_of }
+import ./helpers { area, pick, reopened, setter, sheet_of }
 import ./model { Model, is_in }
 
 fn random_span(edit rng: Rng, size: Int) -> Span {
@@ -88,7 +88,7 @@ fn edit_grid(edit rng: Rng, edit sheet: Sheet, edit model: Model) {
     }
     6 if 0 < size < 8 => {
       from = rng.below(size)
-      duplicate(edit sheet, axis, from, at)
+      sheet.duplicate(axis, from, at)
       model.duplicate(axis, from, at)
     }
     else => {
