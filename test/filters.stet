@@ -45,4 +45,59 @@ fn filter_rising_columns() {
   }
 }
 
-fn main() { filter_rising_columns() }
+// The lines from `start` up to `end` along `axis`, on one line across it.
+fn bar(axis: Axis, start: Int, end: Int, across: Int) -> Area {
+  Area { rows: Span(across, across + 1), columns: Span(across, across + 1) }.with_span(
+    axis,
+    Span(start, end),
+  )
+}
+
+// Filters a sheet that has a rule for each of `regions`, which looks `offset` lines along `axis`.
+fn expect_quick(title: Str, axis: Axis, regions: [List<Area>], offset: Int) {
+  reference = if axis is :rows {
+    Reference { row: :relative(offset) }
+  } else {
+    Reference { column: :relative(offset) }
+  }
+
+  var sheet = Sheet(rows: lines, columns: lines)
+  for n, areas in regions {
+    sheet.add_rule(Rule { name: "{n}", areas, conditions: greater_than(:cell(reference)) })
+  }
+
+  after = filtered(sheet, axis)
+  left = after.rule_names().sum(
+    name => after.rule(name).areas
+      .sum(area => area.span(axis).size() * area.span(axis.other()).size())
+  )
+  if left != regions.sum(areas => areas.sum(area => lines_left(area.span(axis)))) {
+    panic("the wrong number of cells is left of {title}")
+  }
+}
+
+fn lines_left(span: Span) -> Int {
+  span.size() - (min((span.end + 1) / 3, results.size) - min((span.start + 1) / 3, results.size))
+}
+
+// Each of these would take minutes, or gigabytes, if every rectangle paid for every range.
+fn filter_other_shapes(axis: Axis) {
+  expect_quick(
+    "many rules",
+    axis,
+    List.filled_by(5_000, n => [bar(axis, 6 * n, 6 * n + 20, 0)]),
+    -1,
+  )
+  cells = List.filled_by(50_000, n => bar(axis, n, n + 1, 7_919 * n % lines))
+  expect_quick("scattered cells", axis, [cells], 1_000)
+
+  // These stay whole, since each of their cells comes to look as far as the next.
+  bars = List.filled_by(50_000, n => bar(axis, 0, lines, 2 * n))
+  expect_quick("bars that test their own lines", axis, [bars], 0)
+  expect_quick("bars that look from one range to the next", axis, [bars[..50]], -3)
+}
+
+fn main() {
+  filter_rising_columns()
+  for axis in Axis.all { filter_other_shapes(axis) }
+}
