@@ -3,6 +3,9 @@ import ./grid { Axis, Cell, Extent, Index, max_lines }
 
 pub type Offset = Int where -max_lines <= it <= max_lines
 
+// A line that a reference can point to, from anywhere in any grid.
+pub type Reach = Int where -max_lines <= it <= 2 * max_lines
+
 // A fixed coordinate names the same line for every cell. A relative one counts from the cell that's
 // being tested.
 pub type Coordinate = fixed(Index) | relative(Offset)

@@ -4,7 +4,7 @@ import ./pieces {
   Piece, agree, all_stem_from, are_apart, covers, gives, has_line, has_lost, leads,
   meet_only_themselves, points_to, refers,
 }
-import ./references { Coordinate, Link, Offset, are_written, lost_link, stem_from }
+import ./references { Coordinate, Link, Offset, Reach, are_written, lost_link, stem_from }
 
 // Where an edit sends each line of one axis. Lines before `start` stay, those from `end` on move by
 // `shift`, and those between are removed. That includes the lines outside the grid, since a
@@ -23,9 +23,6 @@ pub fn Splice.insertion(axis: Axis, lines: Span, old_size: Index) -> Splice {
 pub fn Splice.removal(axis: Axis, lines: Span) -> Splice {
   Splice { axis, start: lines.start, end: lines.end, shift: -lines.size() }
 }
-
-// A line that a reference can point to, from anywhere in any grid.
-type Reach = Int where -max_lines <= it <= 2 * max_lines
 
 // Returns where a line goes, or none if it's removed.
 fn Splice.moved(self, line: Reach) -> Int? {
