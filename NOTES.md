@@ -25,6 +25,7 @@ None.
 19. A sheet that's saved and loaded can't be told from the original, then or after any later calls.
 20. Data that's cut short, or breaks a rule that every sheet keeps, is refused. No data causes a panic.
 21. A duplicated row has just its original's rules, and looks as many rows away as each was written to, like any new row. The same goes for a column.
+22. Removing several ranges at once leaves just the sheet that removing those lines one at a time would.
 
 ## Other rules that a user would notice
 - Inserted lines get the rules of the previous line, unless the caller asks for the next one or for none.
@@ -37,7 +38,7 @@ None.
 - Two rules are never joined, however alike they are.
 - A copy replaces the rules at its destination.
 - A rule whose cells have all been removed or copied over stays in the sheet, with no fragments. It doesn't come back when the grid is refilled.
-- A rectangle with no cells lists no rules. One that's given to cover, clear or repair still has to be inside the grid.
+- A rectangle with no cells lists no rules. One that's given to cover, clear or repair still has to be inside the grid, and so does an empty range to remove.
 - A cell that's named in a change has to be in the old rule even if no cell is gained. One that's outside the grid is refused as not in the rule.
 - A change that gives a rule the priority that it has keeps its place, but `set_priority` puts it last among that priority.
 - A rule with no conditions always matches if it needs all of them, and never if it needs any.

@@ -66,6 +66,7 @@ Values are never converted: those of different kinds are just unequal, and a bla
 | `insert(axis, at, count, inherit)` | Inserts `:rows` or `:columns`. They get the rules of the `:previous` line (the default), the `:next` one, or `:nothing`. |
 | `duplicate(axis, from, at)` | Inserts one line at `at`, with the rules of the line that's at `from` before the call. It looks as many lines away as each rule was written to, like any new line. |
 | `remove(axis, at, count)` | Removes lines. A reference to one of their cells becomes `:lost`. |
+| `remove_ranges(axis, ranges)` | Removes the lines of many `Span`s at once, such as a filter's results, and leaves what removing them one at a time would. They're positions from before the call, in any order, and may touch, overlap or be empty. If any isn't inside the grid, nothing is removed. |
 | `copy_lines(axis, from, count, to)`, `copy_cells(source, to)` | Replace the destination's rules with the source's. Relative references keep their offsets, and fixed ones their cells. To duplicate a row, call `duplicate` instead. |
 | `fragments(name)` | Returns the rule's rectangles and conditions as they are now. |
 
@@ -192,6 +193,8 @@ On 10,000 rows of 20 columns, with 30 color rules and a lock on one column, `res
 
 An edit's time and memory grow a little faster than the number of rectangles, whatever their shape. `add_rule` also pays for each place where two of the given areas cross, so 2,000 tall ones across 2,000 wide ones take 0.4 s. And it looks through the other rules, so adding 10,000 takes 0.1 s in all, and 40,000 take 4 s.
 
+`remove_ranges` rewrites the rectangles once, where a loop of `remove` would do it for each range. A rectangle that looks at other rows also pays for each range in its own rows or those. Removing 10,000 scattered rows of 100,000, under 10 rules that each look one row up, takes 0.2 s.
+
 Clearing and repairing cost no more than an edit. `change_rule` pays for the given areas as `add_rule` does. If it changes the rule's cells, it also pays for each place where the new region's rectangles cross old ones whose references differ from a gained cell's. So 1,000 wide ones across 1,000 tall, stretched ones take about a second and 500 MB.
 
 A reference that has lost only a relative row still follows its column, for new rows to inherit, and the reverse. So edits cost what they would without that loss, even where `fragments` shows one rectangle. `fragments` then has to rejoin that rule's lost rectangles, which can take as long as an edit.
@@ -216,6 +219,7 @@ The last three are proved of the one place where the call tries rules. That it f
 **Editing**
 - Adding, removing or reprioritizing a rule leaves the other rules, and the grid's size, as they were.
 - After an insertion or a removal, each surviving cell has the same rules, and refers to the same surviving cells. So a reference to a removed cell doesn't land on another.
+- So it is after `remove_ranges`, which moves each line up by the number of removed ones before it. That it leaves just the sheet that single removals would is only tested.
 - An insertion never revives an existing cell's lost reference.
 - If you move the values with their cells, each surviving cell gets the same properties from the same rules as before (laws/moving.stet). There are two exceptions: one of the cell's tests referred to a removed cell, or it looked past the edge at which the lines were inserted.
 - A new row that inherits has just its neighbor's rules. A reference that was written with a relative row gets that offset and the neighbor's column, unless that column is lost. The same goes for a new column. Which line is the neighbor is only tested.
@@ -253,8 +257,9 @@ Random histories of edits and of changes to rules, on small grids, are compared 
 - that rejoining is complete, so that cells whose conditions read the same are one fragment, and what `fragments` and `rule_names` return
 - the order of `rule_names_in`, and that a rule reads with the rectangles of one fragment
 - that giving a rule back leaves the sheet equal to what it was, even in what it hides, so that no later edit can tell
+- that `remove_ranges` leaves a sheet equal to one whose lines were removed singly, even in what it hides
 - that a sheet that's saved can always be loaded
 - that `value_at` is only asked about cells in the grid
 - that each value that `resolve_property` fetches is for a test that could change a cell's answer, which the model finds by trying every result that the rules could have
 
-Drawn rules of 2,400 rectangles are edited under a limit on memory, and test/largest.stet edits and changes rules of up to 100,000 under one on time too. That script and examples on the largest grid check that `resolve_property` doesn't work on other rules' cells. Examples check which `Problem` a refused call fails with, that data which is cut short or forged is refused, and that what the first version saved still loads. slow/user.sh adds the package to a new program, and releases the examples above and a program that makes every call. `stet test` doesn't run it, so run it after a change to the code.
+Drawn rules of 2,400 rectangles are edited under a limit on memory, and test/largest.stet edits and changes rules of up to 100,000 under one on time too. test/filters.stet removes 10,000 ranges in the same way. The first script and examples on the largest grid check that `resolve_property` doesn't work on other rules' cells. Examples check which `Problem` a refused call fails with, that data which is cut short or forged is refused, and that what the first version saved still loads. slow/user.sh adds the package to a new program, and releases the examples above and a program that makes every call. `stet test` doesn't run it, so run it after a change to the code.

@@ -10,11 +10,13 @@ must only panic explicitly
 
 import bytes
 import ./core/conditions
+import ./core/gaps { Gaps, place_of }
 import ./core/grid
 import ./core/pastes { Paste, is_pasted }
 import ./core/pieces { Piece, agree, covers, has_lost, lie_in, looks_past, refers, rejoined }
 import ./core/properties
 import ./core/references { Link }
+import ./core/removals { Removal }
 import ./core/rules { PlacedRule, differ_only_in_region }
 import ./core/saving { Saved }
 import ./core/splices { Splice, inherits }
@@ -401,6 +403,31 @@ pub fn Sheet.remove(edit self, axis: Axis, at: Index, count: Index) fails Proble
   @extent = extent
 }
 
+// Removes all the rows or columns that are in any of `ranges`, and leaves the sheet that removing
+// them one at a time would. The ranges are positions from before the call. They may be in any
+// order, and may touch, overlap or be empty.
+pub fn Sheet.remove_ranges(edit self, axis: Axis, ranges: [Span]) fails Problem {
+  claim succeeds == every range in ranges { range.end <= old @extent.lines(axis) }
+  claim if succeeds { @is_without_lines(old self, axis, ranges) } else { identical(self, old self) }
+
+  size = @extent.lines(axis)
+  if ranges.any(range => range.end > size) { fail :outside_grid }
+
+  removal = Removal { axis, gaps: Gaps.of(ranges) }
+  extent = @extent.with_lines(axis, removal.gaps.moved(size))
+  for edit rule in @rules {
+    spec before = rule.pieces
+    after = removal.apply(rule.pieces)
+    prove lie_in(after, extent)
+    rule.pieces = rejoined(after)
+    rule.written = removal.with_fixed_lines_moved(rule.written)
+    prove removals.keeps(before, rule.pieces, axis, ranges)
+    prove rule.is_valid(extent)
+  }
+
+  @extent = extent
+}
+
 // Replaces the rules of `count` rows or columns, starting at `to`, with those of the ones starting
 // at `from`. Don't insert a row and copy onto it to duplicate one, since the insertion can stretch
 // the offsets that are then copied. Call `duplicate`.
@@ -581,6 +608,18 @@ pub spec fn Sheet.is_with_insertion(
         inherits(rule.pieces, @rules[i].pieces, rule.written, axis, line, at, at + count)
       }
   }
+}
+
+// Whether this sheet is `before` without the lines of `ranges`.
+pub spec fn Sheet.is_without_lines(self, before: Sheet, axis: Axis, ranges: [Span]) -> Bool {
+  @extent.lines(axis) == place_of(ranges, before.extent.lines(axis))
+    and @extent.lines(axis.other()) == before.extent.lines(axis.other())
+    and @rules.size == before.rules.size
+    and every i, rule in before.rules {
+      differ_only_in_region(rule, PlacedRule { ..@rules[i], written: rule.written })
+        and removals.keeps(rule.pieces, @rules[i].pieces, axis, ranges)
+        and removals.have_followed(rule.written, @rules[i].written, axis, ranges)
+    }
 }
 
 // Whether this sheet is `before` with the rules of `source` copied to `corner`.

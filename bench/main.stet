@@ -128,6 +128,18 @@ fn measure_paste() {
   Console.print("  ({fetches} fetches)")
 }
 
+// Removes every third of the first 30,000 rows, where each of 10 columns has its own rule.
+fn measure_filter() {
+  Console.print("Deleting a filter's results")
+  var sheet = Sheet(rows: 100_000, columns: 10)
+  for n in 0..10 {
+    sheet.add_rule(rising("rule {n}", [Area { rows: Span(0, 100_000), columns: Span(n, n + 1) }]))
+  }
+
+  results = List.filled_by(10_000, n => Span(3 * n + 1, 3 * n + 2))
+  timed("remove 10,000 ranges", 1, () => sheet.remove_ranges(:rows, results))
+}
+
 fn counted(cell: Cell, edit fetches: Int) -> Value {
   fetches += 1
   :number(F64(cell.row % 7))
@@ -135,6 +147,7 @@ fn counted(cell: Cell, edit fetches: Int) -> Value {
 
 fn main() {
   measure_paste()
+  measure_filter()
   measure("10,000 rules", many_rules())
   measure("One rule, split by 5,000 insertions", many_insertions())
   measure("One rule, on 100,000 scattered cells", scattered_cells())

@@ -120,6 +120,29 @@ pub proof fn places_differ(ranges: [Span], start: Int, end: Int) {
   if start < end { places_differ(ranges, start, end - 1) }
 }
 
+// Lines stay in order, and one that survives has its place to itself.
+pub proof fn order_is_kept(ranges: [Span], earlier: Int, later: Int) {
+  about place_of(ranges, earlier), place_of(ranges, later)
+  spec distance = place_of(ranges, later) - place_of(ranges, earlier)
+
+  claim if earlier < later {
+    0 <= distance <= later - earlier and (is_removed(ranges, earlier) or distance > 0)
+  }
+
+  if earlier < later { places_differ(ranges, earlier, later) }
+}
+
+// Of lines that move as one, any that survives keeps its distance from the first.
+pub proof fn distance_is_kept(ranges: [Span], start: Int, end: Int, line: Int) {
+  require move_as_one(ranges, start, end), start <= line < end
+
+  claim is_removed(ranges, line) == is_removed(ranges, start)
+  claim place_of(ranges, line) - place_of(ranges, start)
+    == if is_removed(ranges, line) { 0 } else { line - start }
+
+  places_differ(ranges, start, line)
+}
+
 spec fn is_in_gap(gaps: [Gap], line: Int) -> Bool {
   any gap in gaps { gap.lines.has(line) }
 }

@@ -22,7 +22,7 @@ fn main() {
   sheet.insert(:rows, at: 1, count: 2)
   sheet.remove(:rows, at: 1, count: 1)
   sheet.duplicate(:rows, from: 0, at: 4)
-  sheet.remove(:rows, at: 4, count: 1)
+  sheet.remove_ranges(:rows, [Span(4, 5)])
   sheet.copy_lines(:columns, from: 0, count: 1, to: 1)
   sheet.copy_cells(sheet.extent.area(), to: Cell { row: 0, column: 0 })
   sheet = Sheet.load(sheet.save())

@@ -11,7 +11,7 @@ const results = List.filled_by(10_000, n => Span(3 * n + 1, 3 * n + 2))
 fn filtered(sheet: Sheet, axis: Axis) -> Sheet {
   tasks.isolated(limits: limits, () => {
     var after = copy sheet
-    for range in reverse results { after.remove(axis, range.start, range.size()) }
+    after.remove_ranges(axis, results)
     after
   })
 }

@@ -67,7 +67,7 @@ fn edit_grid(edit rng: Rng, edit sheet: Sheet, edit model: Model) {
   axis = pick(edit rng, Axis.all)
   size = sheet.extent.lines(axis)
   at = rng.below(size + 1)
-  match rng.below(9) {
+  match rng.below(10) {
     0..=2 if size < 8 => {
       count = rng.below(3)
       inherit = pick(edit rng, Inherit.all)
@@ -91,6 +91,7 @@ fn edit_grid(edit rng: Rng, edit sheet: Sheet, edit model: Model) {
       sheet.duplicate(axis, from, at)
       model.duplicate(axis, from, at)
     }
+    7 => remove_ranges(edit rng, axis, edit sheet, edit model)
     else => {
       source = random_area(edit rng, sheet.extent.rows, sheet.extent.columns)
       to = Cell {
@@ -102,6 +103,26 @@ fn edit_grid(edit rng: Rng, edit sheet: Sheet, edit model: Model) {
       model.copy_cells(source, to)
     }
   }
+}
+
+// The sheet has to equal one whose lines were removed one at a time, in what it hides too.
+fn remove_ranges(edit rng: Rng, axis: Axis, edit sheet: Sheet, edit model: Model) {
+  size = sheet.extent.lines(axis)
+  ranges = List.filled_by(rng.below(4), _ => {
+    start = rng.below(size + 1)
+    Span(start, min(start + rng.below(3), size))
+  })
+
+  var singly = copy sheet
+  for line in reverse 0..size {
+    if ranges.any(range => range.has(line)) {
+      singly.remove(axis, line, 1)
+      model.remove(axis, line, 1)
+    }
+  }
+
+  sheet.remove_ranges(axis, ranges)
+  expect sheet == singly
 }
 
 // There are only five names, so a removed rule's is often used again.

@@ -258,6 +258,27 @@ fn expect_rejoined(sheet: Sheet) {
   }
 }
 
+// The lines between two neighboring ends of the ranges are removed together, from the first on.
+fn expect_ranges_removed_as_singly(edit rng: Rng, sheet: Sheet) {
+  axis = pick(edit rng, Axis.all)
+  ends = List.filled_by(8, _ => random_line(edit rng, sheet.extent.lines(axis))).sorted()
+  ranges = List.filled_by(4, _ => {
+    first = rng.below(7)
+    Span(ends[first], ends[min(first + rng.below(3), 7)])
+  })
+
+  var singly = copy sheet, together = copy sheet, removed = 0
+  for n in 0..7 {
+    if ranges.any(range => range.has(ends[n])) {
+      singly.remove(axis, ends[n] - removed, ends[n + 1] - ends[n])
+      removed += ends[n + 1] - ends[n]
+    }
+  }
+
+  together.remove_ranges(axis, ranges)
+  expect together == singly
+}
+
 test "edits of a huge grid give each cell that's looked at the right conditions" (seed: u64) {
   set_time_limit(120s)
   var rng = random.new(seed)
@@ -272,6 +293,7 @@ test "edits of a huge grid give each cell that's looked at the right conditions"
     history = :edited(history, before.extent, change)
     expect_rejoined(sheet)
     expect reopened(sheet) == sheet
+    expect_ranges_removed_as_singly(edit rng, sheet)
 
     extent = sheet.extent
     if extent.area().is_empty() { continue }

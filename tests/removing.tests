@@ -1,5 +1,8 @@
-import cellrules { Condition, Fragment, Reference, Rule }
-import ./helpers { area, column_testing, fixed_row, fragment, picture, rows_away, setter, sheet_of }
+import cellrules { Condition, Fragment, Reference, Rule, Span }
+import ./helpers {
+  area, cell_at, column_testing, fixed_row, fragment, greater, grid_testing, picture, rows_away,
+  setter, sheet_of,
+}
 
 test "a reference to a removed row is lost, and one across it is shortened" {
   var sheet = column_testing(10, rows_away(-3))
@@ -70,4 +73,26 @@ test "a refused removal, or one of no rows, changes nothing" {
   ) fails :outside_grid
   sheet.remove(:rows, at: 1, count: 0)
   expect sheet.extent.rows == 3 and sheet.fragments("a") == [fragment([(0, 3)], rows_away(-1))]
+}
+
+test "several ranges are positions from before the call, in any order, and may overlap" {
+  var sheet = column_testing(8, rows_away(-1))
+  sheet.remove_ranges(:rows, [Span(5, 6), Span(1, 3), Span(2, 3)])
+  expect sheet.extent.rows == 5
+  expect sheet.fragments("a")
+    == [fragment([(0, 1), (2, 3), (4, 5)], rows_away(-1)), fragment([(1, 2), (3, 4)], :lost)]
+}
+
+test "a fixed column moves by just the ranges that are before it" {
+  var sheet = grid_testing(1, 8, area(0, 1, 6, 8), cell_at(:relative(0), :fixed(4)))
+  sheet.remove_ranges(:columns, [Span(5, 6), Span(1, 3)])
+  expect sheet.fragments("a") == [greater([area(0, 1, 3, 5)], cell_at(:relative(0), :fixed(2)))]
+}
+
+test "nothing is removed if any range is outside the grid, or if none has a line" {
+  var sheet = column_testing(8, rows_away(-1))
+  expect sheet.remove_ranges(:rows, [Span(1, 3), each(Span(7, 9), Span(9, 9))]) fails :outside_grid
+  sheet.remove_ranges(:rows, [])
+  sheet.remove_ranges(:rows, [Span(3, 3), Span(8, 8)])
+  expect sheet == column_testing(8, rows_away(-1))
 }
