@@ -1,5 +1,5 @@
 // Times the check before a paste in the built package, where it finds nothing locked.
-import cellrules { Area, Cell, Condition, Rule, Sheet, Value }
+import cellrules { Area, Cell, Condition, Reference, Rule, Sheet, Span, Value }
 import tasks
 
 // `resolve` takes 16 bytes for each cell of a rectangle, and these have millions.
@@ -49,4 +49,40 @@ fn ask_about_one_lock() {
   if found.keys() != [last] { panic("the last cell isn't the only one that's locked") }
 }
 
-fn main() { ask_about_one_lock() }
+const rows = 100_000
+const block = area(0, rows, 0, 20)
+
+fn area(top: Int, bottom: Int, left: Int, right: Int) -> Area {
+  Area { rows: Span(top, bottom), columns: Span(left, right) }
+}
+
+fn stopper(areas: [Area], conditions: [Condition]) -> Rule {
+  Rule { name: "stop", areas, conditions, stops: true }
+}
+
+fn sheet_of(rules: [Rule]) -> Sheet {
+  var sheet = Sheet(rows: 20 * rows, columns: 20)
+  for rule in rules { sheet.add_rule(rule) }
+  sheet
+}
+
+fn ask_about_other_shapes() {
+  is_blank = Condition { comparison: :equal, operand: :constant(:blank) }
+  rises = Condition { comparison: :greater, operand: :cell(Reference { row: :relative(-1) }) }
+  spots = List.filled_by(1_000, n => area(100 * n, 100 * n + 1, n % 20, n % 20 + 1))
+  columns = List.filled_by(20, n => lock("column {n}", [area(0, rows, n, n + 1)]))
+  whole = lock("done", [block])
+  expect_cheap("one column", sheet_of([lock("done", [area(0, 20 * rows, 3, 4)])]))
+  expect_cheap("tied locks", sheet_of(List.filled_by(4, n => lock("{n}", [block]))))
+  expect_cheap("either of two tests", sheet_of([
+    Rule { ..whole, conditions: [rises, is_done], needs: :any },
+  ]))
+  expect_cheap("a rule that stops nothing", sheet_of([stopper([block], [rises])] + columns))
+  expect_cheap("a rule that stops some cells", sheet_of([stopper(spots, [is_blank]), whole]))
+  expect_cheap("a rule that always stops", sheet_of([stopper(spots, []), whole]))
+}
+
+fn main() {
+  ask_about_one_lock()
+  ask_about_other_shapes()
+}

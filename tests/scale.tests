@@ -2,7 +2,7 @@
 import cellrules { Area, Axis, Cell, Condition, Fragment, Inherit, Rule }
 import random { Rng }
 import tasks
-import ./helpers { area, pick, reopened, rows_away, sheet_of }
+import ./helpers { area, pick, reopened, rows_away, setter, sheet_of }
 import ./model { is_in }
 
 const limits = tasks.Limits { cpu: :total(20s), memory: 64 << 20 }
@@ -68,4 +68,28 @@ test "no shape of rule takes far more memory than its rectangles do" (seed: u64)
     sheet.remove(axis, at, 2)
     expect sheet.fragments("a") == added
   })
+}
+
+// A rule on most of a grid of 200 by 200. It doesn't match a blank, unless it's sure to stop
+// others.
+fn random_wide_rule(edit rng: Rng, name: Str) -> Rule {
+  covered = area(rng.below(50), 200 - rng.below(50), rng.below(50), 200 - rng.below(50))
+  conditions = [Condition { comparison: :greater, operand: rows_away(rng.below(100) - 50) }]
+  match rng.below(6) {
+    0 => Rule { name, areas: [covered], stops: true }
+    1 | 2 => Rule { name, areas: [covered], conditions, stops: true }
+    else => Rule { ..setter(name, ["lock"], [covered]), conditions }
+  }
+}
+
+test "finding nothing locked takes no memory for each cell, whatever the rules" (seed: u64) {
+  set_time_limit(120s)
+  var rng = random.new(seed)
+  sheet =
+    sheet_of(200, 200, List.filled_by(1 + rng.below(5), n => random_wide_rule(edit rng, "{n}")))
+  found = tasks.isolated(limits: tasks.Limits { memory: 256 << 10 }, () => {
+    sheet.resolve_property(sheet.extent.area(), "lock", _ => :blank)
+  })
+
+  expect found.is_empty()
 }
