@@ -1,6 +1,7 @@
 // The test that a rule makes of a cell.
 import bytes { Bytes }
-import ./grid { Area, Cell, Extent }
+import ./grid { Area, Cell, Extent, is_in_any }
+import ./pieces { Piece, covers, outline }
 import ./references { Link, Reference, are_written, lost_link }
 import ./values { Comparison, Value }
 
@@ -206,6 +207,63 @@ pub fn Test.can_pass(self, cell: Cell, references: [Link], extent: Extent) -> Bo
     :all => @checks.all(check => check.can_hold(cell, references, extent))
     :any => @checks.any(check => check.can_hold(cell, references, extent))
   }
+}
+
+// Returns the cells of `area` that might pass, as rectangles that don't overlap.
+pub fn Test.possible_parts(self, area: Area, references: [Link], extent: Extent) -> List<Area> {
+  proved require @fits(references)
+
+  claim every cell: Cell {
+    is_in_any(result, cell) == (area.has(cell) and @is_possible(cell, references, extent))
+  }
+
+  if @needs is :any {
+    parts = @checks.filter_map(check => check.possible_part(area, references, extent))
+    prove every cell: Cell {
+      is_in_any(parts, cell) == (area.has(cell) and @is_possible(cell, references, extent))
+    }
+
+    if parts.has(area) { return [area] }
+    pieces = parts.map(part => Piece { area: part, references: [] })
+    prove every cell: Cell { covers(pieces, cell) == is_in_any(parts, cell) }
+    return outline(pieces)
+  }
+
+  var part = area
+  for at, check in @checks {
+    invariant every cell: Cell {
+      part.has(cell)
+        == (area.has(cell)
+          and every done in @checks[..at] { done.is_possible(cell, references, extent) })
+    }
+
+    part = check.possible_part(part, references, extent) else return []
+  }
+
+  [part]
+}
+
+fn Check.possible_part(self, area: Area, references: [Link], extent: Extent) -> Area? {
+  proved require @subject.fits(references), @operand.fits(references)
+
+  claim every cell: Cell {
+    (result is some(part) and part.has(cell))
+      == (area.has(cell) and @is_possible(cell, references, extent))
+  }
+
+  if @constant_answer() is some(false) { return none }
+  @operand.part_with_value(
+    try @subject.part_with_value(area, references, extent),
+    references,
+    extent,
+  )
+}
+
+fn Term.part_with_value(self, area: Area, references: [Link], extent: Extent) -> Area? {
+  proved require @fits(references)
+
+  :slot(slot) = self else return area
+  (try references[slot].reference()).sources(area, extent)
 }
 
 // Whether the constants alone make every cell pass.

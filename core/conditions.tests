@@ -1,3 +1,5 @@
+import ./grid { Span }
+
 const above = Operand.cell(Reference { row: :relative(-1) })
 const rising = Condition { comparison: :greater, operand: above }
 const small = Condition { comparison: :less, operand: :constant(:number(5.0)) }
@@ -72,4 +74,26 @@ test "a sparing test fetches nothing if a constant makes it pass" {
 test "conditions come back as they went in" (conditions: List<Condition>) {
   (whole, references) = Test.of(conditions, :all)
   expect "{whole.conditions(references)}" == "{conditions}"  // As text, since NaN != NaN.
+}
+
+type Distance = Int where -4 <= it <= 4
+
+test "the parts that might pass have each cell that might, once" (
+  offsets: List<(Distance, Distance)>,
+  others: List<Condition>,
+  needs: Needs,
+) {
+  near = offsets.first_items(3).map(((rows, columns)) => Condition {
+    ..rising,
+    operand: :cell(Reference { row: :relative(rows), column: :relative(columns) }),
+  })
+
+  (whole, references) = Test.of(near + others.first_items(1), needs)
+  extent = Extent { rows: 6, columns: 5 }
+  area = Area { rows: Span(1, 6), columns: Span(0, 4) }
+  parts = whole.possible_parts(area, references, extent)
+  for cell in extent.area().cells() {
+    expect parts.count(part => part.has(cell))
+      == Int(area.has(cell) and whole.can_pass(cell, references, extent))
+  }
 }

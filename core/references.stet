@@ -1,5 +1,5 @@
 // How a test names another cell.
-import ./grid { Axis, Cell, Extent, Index, max_lines }
+import ./grid { Area, Axis, Cell, Extent, Index, Span, max_lines }
 
 pub type Offset = Int where -max_lines <= it <= max_lines
 
@@ -34,6 +34,29 @@ pub fn Reference.target(self, from: Cell, extent: Extent) -> Cell? {
   row = @row.line(from.row)
   column = @column.line(from.column)
   if 0 <= row < extent.rows and 0 <= column < extent.columns { Cell { row, column } } else { none }
+}
+
+// Returns the cells of `area` whose targets are inside the grid, or none if there are none.
+pub fn Reference.sources(self, area: Area, extent: Extent) -> Area? {
+  claim every cell: Cell {
+    (result is some(part) and part.has(cell)) == (area.has(cell) and @target(cell, extent) is not none)
+  }
+
+  Area {
+    rows: try @row.sources(area.rows, extent.rows),
+    columns: try @column.sources(area.columns, extent.columns),
+  }
+}
+
+fn Coordinate.sources(self, lines: Span, size: Index) -> Span? {
+  match self {
+    :fixed(line) => if line < size { lines } else { none }
+    :relative(offset) => {
+      start = max(lines.start, -offset)
+      end = min(lines.end, size - offset)
+      if start < end { Span(start, end) } else { none }
+    }
+  }
 }
 
 // Whether the reference means `target` when `from` is tested, in a grid that's large enough.
