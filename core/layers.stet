@@ -1,0 +1,275 @@
+// Finds where each rule could matter to one property, by rectangles and not cell by cell.
+import ./grid { Area, Axis, Cell, Index, Span, max_lines }
+
+// What a rule does to the property where it matches. One that `bars` is sure to match, and stops.
+pub type Role = sets | stops | bars
+
+// A rectangle in which a rule might match. It has the positions of the rule, and of its piece
+// there.
+pub data Layer { area: Area, role: Role, position: Size, piece: Size }
+
+// A rectangle, and the layers that may be due somewhere in it.
+pub data Block { area: Area, layers: List<Layer> }
+
+// Divides the grid into blocks that are plain: each of their layers is due wherever it's in them.
+// They are found one at a time, since a layer may be in very many.
+pub type Plan { pub readonly layers: ProofOnly<List<Layer>>, pending: List<Block> }
+  claim every block in @pending { block.stands_for(@layers) }
+
+pub fn Plan.of(take layers: List<Layer>) -> Plan {
+  proved require are_in_order(layers)
+
+  claim result.layers == old layers
+  claim every cell: Cell { result.has(cell) or not is_any_due(old layers, cell) }
+
+  all = Span(0, max_lines)
+  Plan {
+    layers: proof_only(layers),
+    pending: [Block { area: Area { rows: all, columns: all }, layers }],
+  }
+}
+
+pub fn Plan.next(edit self) -> Block? {
+  claim @layers == old @layers
+  claim if result is some(block) { block.stands_for(@layers) and block.is_plain() }
+  claim every cell: Cell {
+    if (old self).has(cell) and is_any_due(@layers, cell) {
+      result is some(block) and (block.area.has(cell) or @has(cell))
+    }
+  }
+
+  while @pending.pop() is some(wide) {
+    invariant @layers == old @layers
+    invariant every block in @pending { block.stands_for(@layers) }
+    invariant every cell: Cell {
+      if (old self).has(cell) and is_any_due(@layers, cell) { @has(cell) }
+    }
+
+    spec area = wide.area
+    prove wide.stands_for(@layers)
+    prove every cell: Cell {
+      if area.has(cell) and is_any_due(@layers, cell) { is_any_due(wide.layers, cell) }
+    }
+
+    block = wide.narrowed() else continue
+    prove block.stands_for(@layers)
+    (first, second) = block.halves() else return block
+    @pending.push(Block { area: second, layers: block.layers })
+    @pending.push(Block { area: first, layers: block.layers })
+  }
+
+  none
+}
+
+// Leaves out the cells around those that might get the property, and the layers that plainly can't
+// matter. Returns none if nothing is left.
+fn Block.narrowed(take self) -> Block? {
+  proved require are_in_order(@layers)
+
+  claim if result is some(block) {
+    block.stands_for(old @layers) and (old @area).encloses(block.area) and block.is_narrow()
+  }
+
+  claim every cell: Cell {
+    if (old @area).has(cell) and is_any_due(old @layers, cell) {
+      result is some(block) and block.area.has(cell)
+    }
+  }
+
+  var block = Block { area: try @bounds(), layers: take @layers }
+  block.drop_outside()
+  block.drop_barred()
+  block.drop_after_last_setter()
+  if block.layers.is_empty() { none } else { block }
+}
+
+fn Block.drop_outside(edit self) {
+  proved require are_in_order(@layers)
+
+  claim @area == old @area and @stands_for(old @layers)
+  claim every layer in @layers { layer.area.meets(@area) }
+
+  @layers.retain(layer => layer.area.overlap(@area) is not none)
+}
+
+fn Block.drop_barred(edit self) {
+  proved require are_in_order(@layers)
+
+  claim @area == old @area and @stands_for(old @layers)
+  claim every layer in @layers { not (layer.role is :bars and fills(layer, @area)) }
+
+  @layers.truncate(
+    @layers.find_where(layer => layer.role is :bars and fills(layer, @area)) else return
+  )
+}
+
+fn Block.drop_after_last_setter(edit self) {
+  proved require are_in_order(@layers)
+
+  claim @area == old @area and @stands_for(old @layers)
+  claim if @layers.last() is some(last) { last.role is :sets }
+
+  @layers.truncate((@layers.find_last_where(layer => layer.role is :sets) else -1) + 1)
+}
+
+// The smallest rectangle around the cells in which a layer sets the property.
+fn Block.bounds(self) -> Area? {
+  claim if result is some(area) { @area.encloses(area) }
+  claim every layer in @layers {
+    every cell: Cell {
+      if layer.role is :sets and layer.area.has(cell) and @area.has(cell) {
+        result is some(area) and area.has(cell)
+      }
+    }
+  }
+
+  var found: Area? = none
+  for layer in @layers {
+    if layer.role is not :sets { continue }
+    part = layer.area.overlap(@area) else continue
+    area = found else part
+    found = Area { rows: around(area.rows, part.rows), columns: around(area.columns, part.columns) }
+  }
+
+  found
+}
+
+fn around(a: Span, b: Span) -> Span { Span(min(a.start, b.start), max(a.end, b.end)) }
+
+fn fills(layer: Layer, area: Area) -> Bool {
+  layer.area.rows.start <= area.rows.start
+    and area.rows.end <= layer.area.rows.end
+    and layer.area.columns.start <= area.columns.start
+    and area.columns.end <= layer.area.columns.end
+}
+
+// Returns none if the block is plain already, as it always is without a rule that stops others.
+fn Block.halves(self) -> (Area, Area)? {
+  proved require @is_narrow(), are_in_order(@layers)
+
+  claim if result is some((first, second)) {
+    every cell: Cell { @area.has(cell) == (first.has(cell) or second.has(cell)) }
+  } else {
+    @is_plain()
+  }
+
+  last_stop = try @layers.find_last_where(layer => layer.role is not :sets)
+  if @layers.all(layer => layer.role is not :bars)
+      and @layers[last_stop..].any(layer => layer.role is :sets and fills(layer, @area)) {
+    return none
+  }
+
+  by_rows = @halves_along(:rows) else return @halves_along(:columns)
+  by_columns = @halves_along(:columns) else return by_rows
+  if @crossings(by_rows) <= @crossings(by_columns) { by_rows } else { by_columns }
+}
+
+// Cuts midway between the outermost edges that are inside the block, so that no block is cut more
+// than 61 times each way. Where a layer that only stops ends makes no difference to the others.
+fn Block.halves_along(self, axis: Axis) -> (Area, Area)? {
+  claim if result is some((first, second)) {
+    every cell: Cell { @area.has(cell) == (first.has(cell) or second.has(cell)) }
+  } else {
+    every layer in @layers {
+      layer.role is :stops or not has_edge_in(layer.area.span(axis), @area.span(axis))
+    }
+  }
+
+  lines = @area.span(axis)
+  var low = lines.end, high = lines.start
+  for at, layer in @layers {
+    invariant lines.start <= high <= lines.end and lines.start <= low <= lines.end
+    invariant low <= high or every done in @layers[..at] {
+      done.role is :stops or not has_edge_in(done.area.span(axis), lines)
+    }
+
+    if layer.role is :stops { continue }
+    span = layer.area.span(axis)
+    if lines.start < span.start < lines.end {
+      low = min(low, span.start)
+      high = max(high, span.start)
+    }
+
+    if lines.start < span.end < lines.end {
+      low = min(low, span.end)
+      high = max(high, span.end)
+    }
+  }
+
+  if low > high { return none }
+  middle = (low + high) / 2
+  (@area.with_span(axis, Span(lines.start, middle)), @area.with_span(axis, Span(middle, lines.end)))
+}
+
+// How many layers both halves would have. Only the speed depends on it.
+fn Block.crossings(self, halves: (Area, Area)) -> Int {
+  @layers.count(
+    layer => layer.area.overlap(halves.0) is not none and layer.area.overlap(halves.1) is not none
+  )
+}
+
+// The rest of this file defines the words that the claims use.
+
+// Whether `layer` is one of `layers`, and could matter to `cell`: it sets the property there, or
+// comes before one that does, and that one isn't behind a bar.
+pub spec fn is_due(layers: [Layer], layer: Layer, cell: Cell) -> Bool {
+  layers.has(layer) and layer.area.has(cell) and any setter in layers {
+    setter.role is :sets
+      and setter.area.has(cell)
+      and layer.position <= setter.position
+      and not is_behind_bar(layers, setter.position, cell)
+  }
+}
+
+pub spec fn is_behind_bar(layers: [Layer], position: Int, cell: Cell) -> Bool {
+  any bar in layers {
+    bar.role is :bars and bar.area.has(cell) and bar.position < position
+  }
+}
+
+pub spec fn is_any_due(layers: [Layer], cell: Cell) -> Bool {
+  any layer in layers { is_due(layers, layer, cell) }
+}
+
+// Whether the layers are in the order of their rules, and those of one rule have one role.
+pub spec fn are_in_order(layers: [Layer]) -> Bool {
+  every i, later in layers {
+    every j in 0..i {
+      layers[j].position < later.position
+        or (layers[j].position == later.position and layers[j].role == later.role)
+    }
+  }
+}
+
+// Whether the block has some of `all`, in order, and the same ones are due in each of its cells.
+pub spec fn Block.stands_for(self, all: [Layer]) -> Bool {
+  are_in_order(@layers)
+    and (every layer in @layers { all.has(layer) })
+    and every cell: Cell, layer: Layer {
+      if @area.has(cell) { is_due(@layers, layer, cell) == is_due(all, layer, cell) }
+    }
+}
+
+pub spec fn Block.is_plain(self) -> Bool {
+  every layer in @layers {
+    every cell: Cell {
+      if @area.has(cell) and layer.area.has(cell) { is_due(@layers, layer, cell) }
+    }
+  }
+}
+
+// Whether the last layer sets the property, each has a cell of the block, and no bar has them all.
+spec fn Block.is_narrow(self) -> Bool {
+  @layers.last() is some(last) and last.role is :sets and every layer in @layers {
+    layer.area.meets(@area) and not (layer.role is :bars and layer.area.encloses(@area))
+  }
+}
+
+spec fn has_edge_in(span: Span, lines: Span) -> Bool {
+  lines.start < span.start < lines.end or lines.start < span.end < lines.end
+}
+
+// Whether the cell is in a block that's still to come.
+pub spec fn Plan.has(self, cell: Cell) -> Bool {
+  any block in @pending { block.area.has(cell) }
+}

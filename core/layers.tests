@@ -1,0 +1,53 @@
+import random { Rng }
+
+const size = 8
+
+fn random_span(edit rng: Rng) -> Span {
+  start = rng.below(size)
+  if rng.below(3) == 0 { Span(0, size) } else { Span(start, min(start + rng.below(5), size)) }
+}
+
+fn random_layers(edit rng: Rng) -> List<Layer> {
+  var layers = List<Layer>()
+  for position in 0..rng.below(8) {
+    role = rng.choice([Role.sets, :sets, :stops, :bars]) else panic("no choices")
+    for piece in 0..rng.below(3) {
+      area = Area { rows: random_span(edit rng), columns: random_span(edit rng) }
+      layers.push(Layer { area, role, position, piece })
+    }
+  }
+
+  layers
+}
+
+fn blocks_of(layers: [Layer]) -> List<Block> {
+  var plan = Plan.of(layers), blocks = List<Block>()
+  while plan.next() is some(block) { blocks.push(block) }
+  blocks
+}
+
+test "a cell is in one block, with its layers up to the last that sets, before any bar" (
+  seed: u64,
+) {
+  var rng = random.new(seed)
+  layers = random_layers(edit rng)
+  blocks = blocks_of(layers)
+  for cell in (Area { rows: Span(0, size), columns: Span(0, size) }).cells() {
+    var due = layers.filter(layer => layer.area.has(cell))
+    due.truncate(due.find_where(layer => layer.role is :bars) else due.size)
+    while due.last() is some(last) and last.role is :stops { _ = due.pop() }
+
+    own = blocks.filter(block => block.area.has(cell))
+    expect own.size <= 1
+    expect own.flat_map(block => block.layers.filter(layer => layer.area.has(cell))) == due
+  }
+}
+
+test "the largest grid is only cut around the layers' edges" {
+  all = Area { rows: Span(0, max_lines), columns: Span(0, max_lines) }
+  below = Area { ..all, rows: Span(1, max_lines) }
+  stop = Layer { area: all, role: :stops, position: 0, piece: 0 }
+  header = Layer { area: Area { ..all, rows: Span(0, 1) }, role: :bars, position: 1, piece: 0 }
+  lock = Layer { area: all, role: :sets, position: 2, piece: 0 }
+  expect blocks_of([stop, header, lock]) == [Block { area: below, layers: [stop, lock] }]
+}
