@@ -189,7 +189,7 @@ These calls are refused for the first of these that applies:
 | One rule, on 500 tall bars that all end on different rows | 0.1 ms | 6 ms | 9 ms |
 | One rule, on 499 whole columns and 10,000 cells | 0.1 ms | 13 ms | 20 ms |
 
-On 10,000 rows of 20 columns, with 30 color rules and a lock on one column, `resolve` fetches 12 million values in 0.5 s, and `resolve_property` fetches 10,000 for the lock in 2 ms. It spares fetches by planning first, so where every rule sets the property it's the slower call, by two to seven times on the sheets above.
+On 10,000 rows of 20 columns, with 30 color rules and a lock on one column, `resolve` fetches 12 million values in 0.5 s, and `resolve_property` fetches 10,000 for the lock in 2 ms. It plans by rectangles, and keeps nothing for a cell that no rule matches. So with a lock on 20 million cells that matches none, it takes no longer than `resolve`'s 0.2 s, and next to no memory. Behind a rule that stops others, the plan costs about 2 µs for each rectangle of the rules that set the property, and more for each place where two of those cross. So with 100,000 single cells in both rules, it takes 0.2 s where `resolve` takes 0.02 s.
 
 An edit's time and memory grow a little faster than the number of rectangles, whatever their shape. `add_rule` also pays for each place where two of the given areas cross, so 2,000 tall ones across 2,000 wide ones take 0.4 s. And it looks through the other rules, so adding 10,000 takes 0.1 s in all, and 40,000 take 4 s.
 
@@ -244,7 +244,7 @@ The last three are proved of the one place where the call tries rules. That it f
 
 **Panics**
 - No index, range or sum in the package can fail, at any size, and it never calls `panic`. That doesn't cover your `value_at`, a bad `Span` or position of yours, or running out of memory.
-- Tens of millions of cells in one window can use up the memory. `resolve` takes about 5 GB for 20 million cells that get one property each. `resolve_property` takes about 3 GB for 20 million that are covered by a rule that sets its property, even if none matches.
+- Tens of millions of cells in one window can use up the memory. `resolve` takes about 5 GB for 20 million cells that get one property each. `resolve_property` only takes memory for the cells that get its property or are stopped.
 - Your program's first release repeats the proofs that nothing can fail, which takes a minute or two, as does `stet add`. A program with `must not panic` can't use those proofs, and is refused if it calls `insert`, `remove`, `resolve`, `resolve_property`, `rule`, `change_rule`, `repair_rule` or `fragments`.
 
 The proofs take a few one-line definitions as given, such as which cells an `Area` has. Those are tested.
@@ -260,6 +260,7 @@ Random histories of edits and of changes to rules, on small grids, are compared 
 - that `remove_ranges` leaves a sheet equal to one whose lines were removed singly, even in what it hides
 - that a sheet that's saved can always be loaded
 - that `value_at` is only asked about cells in the grid
+- that `resolve_property` keeps nothing for each cell where it finds nothing. test/locks.stet also holds it to three times `resolve`'s time, on eight sheets
 - that each value that `resolve_property` fetches is for a test that could change a cell's answer, which the model finds by trying every result that the rules could have
 
 Drawn rules of 2,400 rectangles are edited under a limit on memory, and test/largest.stet edits and changes rules of up to 100,000 under one on time too. test/filters.stet removes 10,000 ranges in the same way. The first script and examples on the largest grid check that `resolve_property` doesn't work on other rules' cells. Examples check which `Problem` a refused call fails with, that data which is cut short or forged is refused, and that what the first version saved still loads. slow/user.sh adds the package to a new program, and releases the examples above and a program that makes every call. `stet test` doesn't run it, so run it after a change to the code.

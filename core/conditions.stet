@@ -173,8 +173,8 @@ fn target_of(references: [Link], slot: Size, cell: Cell, extent: Extent) -> Cell
   (try references[slot].reference()).target(cell, extent)
 }
 
-// The same as `passes`, but it asks for no value if the answer is known without one, and none for a
-// condition that can't hold.
+// The same as `passes`, for a cell that might pass. It asks for no value if the answer is known
+// without one, and none for a condition that can't hold.
 pub fn Test.passes_sparingly(
   self,
   cell: Cell,
@@ -182,7 +182,7 @@ pub fn Test.passes_sparingly(
   extent: Extent,
   value_at: fn(Cell) -> Value,
 ) -> Bool {
-  proved require @fits(references)
+  proved require @fits(references), @is_possible(cell, references, extent)
 
   claim result == @is_met(cell, references, extent, value_at)
   claim before Term.value(term, _, _, _, _) {
@@ -190,26 +190,15 @@ pub fn Test.passes_sparingly(
   } except [value_at]
 
   match @needs {
-    :all => @can_pass(cell, references, extent) and @passes(cell, references, extent, value_at)
+    :all => @passes(cell, references, extent, value_at)
     :any => @must_pass() or @checks.any(check => {
       check.can_hold(cell, references, extent) and check.holds(cell, references, extent, value_at)
     })
   }
 }
 
-// Whether `cell` might pass, as far as can be told without any cell's value.
-pub fn Test.can_pass(self, cell: Cell, references: [Link], extent: Extent) -> Bool {
-  proved require @fits(references)
-
-  claim result == @is_possible(cell, references, extent)
-
-  match @needs {
-    :all => @checks.all(check => check.can_hold(cell, references, extent))
-    :any => @checks.any(check => check.can_hold(cell, references, extent))
-  }
-}
-
-// Returns the cells of `area` that might pass, as rectangles that don't overlap.
+// Returns the cells of `area` that might pass, as far as can be told without any cell's value. The
+// rectangles don't overlap.
 pub fn Test.possible_parts(self, area: Area, references: [Link], extent: Extent) -> List<Area> {
   proved require @fits(references)
 
@@ -380,7 +369,7 @@ pub spec fn Test.is_met(
   }
 }
 
-// What `can_pass` means, for claims.
+// Whether `cell` might pass, as far as can be told without any cell's value.
 pub spec fn Test.is_possible(self, cell: Cell, references: [Link], extent: Extent) -> Bool {
   match @needs {
     :all => every check in @checks { check.is_possible(cell, references, extent) }

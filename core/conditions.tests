@@ -46,6 +46,8 @@ fn spared(conditions: [Condition], needs: Needs, row: Int) -> (Bool, List<Int>) 
   (whole, references) = Test.of(conditions, needs)
   var fetched = List<Int>()
   extent = Extent { rows: 4, columns: 1 }
+  area = Area { rows: Span(row, row + 1), columns: Span(0, 1) }
+  if whole.possible_parts(area, references, extent).is_empty() { return (false, []) }
   passed = whole.passes_sparingly(Cell { row, column: 0 }, references, extent, cell => {
     fetched.push(cell.row)
     :number(3.0)
@@ -78,22 +80,25 @@ test "conditions come back as they went in" (conditions: List<Condition>) {
 
 type Distance = Int where -4 <= it <= 4
 
+// Every cell is blank and every comparison is `:equal`, so a cell passes just if it might.
 test "the parts that might pass have each cell that might, once" (
   offsets: List<(Distance, Distance)>,
-  others: List<Condition>,
+  others: List<Operand>,
   needs: Needs,
 ) {
   near = offsets.first_items(3).map(((rows, columns)) => Condition {
-    ..rising,
+    comparison: :equal,
     operand: :cell(Reference { row: :relative(rows), column: :relative(columns) }),
   })
 
-  (whole, references) = Test.of(near + others.first_items(1), needs)
+  odd = others.first_items(1)
+    .map(operand => Condition { subject: :constant(:blank), comparison: :equal, operand })
+  (whole, references) = Test.of(near + odd, needs)
   extent = Extent { rows: 6, columns: 5 }
   area = Area { rows: Span(1, 6), columns: Span(0, 4) }
   parts = whole.possible_parts(area, references, extent)
   for cell in extent.area().cells() {
     expect parts.count(part => part.has(cell))
-      == Int(area.has(cell) and whole.can_pass(cell, references, extent))
+      == Int(area.has(cell) and whole.passes(cell, references, extent, _ => :blank))
   }
 }

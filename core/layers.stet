@@ -159,53 +159,60 @@ fn Block.halves(self) -> (Area, Area)? {
     return none
   }
 
-  by_rows = @halves_along(:rows) else return @halves_along(:columns)
-  by_columns = @halves_along(:columns) else return by_rows
-  if @crossings(by_rows) <= @crossings(by_columns) { by_rows } else { by_columns }
+  row = @cut_along(:rows) else return @cut_at(:columns, try @cut_along(:columns))
+  if @cut_along(:columns) is some(column)
+      and @crossings(:columns, column) < @crossings(:rows, row) {
+    return @cut_at(:columns, column)
+  }
+
+  @cut_at(:rows, row)
 }
 
-// Cuts midway between the outermost edges that are inside the block, so that no block is cut more
-// than 61 times each way. Where a layer that only stops ends makes no difference to the others.
-fn Block.halves_along(self, axis: Axis) -> (Area, Area)? {
-  claim if result is some((first, second)) {
-    every cell: Cell { @area.has(cell) == (first.has(cell) or second.has(cell)) }
+// Returns the line midway between the outermost edges that are inside the block, so that no block
+// is cut more than 61 times each way. Where a layer that `stops` ends makes no difference to the
+// others.
+fn Block.cut_along(self, axis: Axis) -> Index? {
+  spec lines = @area.span(axis)
+
+  claim if result is some(cut) {
+    lines.start <= cut <= lines.end
   } else {
     every layer in @layers {
-      layer.role is :stops or not has_edge_in(layer.area.span(axis), @area.span(axis))
+      layer.role is :stops or not has_edge_in(layer.area.span(axis), lines)
     }
   }
 
-  lines = @area.span(axis)
-  var low = lines.end, high = lines.start
+  Span { start, end } = @area.span(axis)
+  var low = end, high = start
   for at, layer in @layers {
-    invariant lines.start <= high <= lines.end and lines.start <= low <= lines.end
+    invariant start <= high <= end and start <= low <= end
     invariant low <= high or every done in @layers[..at] {
       done.role is :stops or not has_edge_in(done.area.span(axis), lines)
     }
 
     if layer.role is :stops { continue }
     span = layer.area.span(axis)
-    if lines.start < span.start < lines.end {
-      low = min(low, span.start)
-      high = max(high, span.start)
-    }
-
-    if lines.start < span.end < lines.end {
-      low = min(low, span.end)
-      high = max(high, span.end)
+    for edge in [span.start, span.end] {
+      if start < edge < end {
+        low = min(low, edge)
+        high = max(high, edge)
+      }
     }
   }
 
-  if low > high { return none }
-  middle = (low + high) / 2
-  (@area.with_span(axis, Span(lines.start, middle)), @area.with_span(axis, Span(middle, lines.end)))
+  if low <= high { (low + high) / 2 } else { none }
 }
 
 // How many layers both halves would have. Only the speed depends on it.
-fn Block.crossings(self, halves: (Area, Area)) -> Int {
-  @layers.count(
-    layer => layer.area.overlap(halves.0) is not none and layer.area.overlap(halves.1) is not none
-  )
+fn Block.crossings(self, axis: Axis, cut: Index) -> Int {
+  @layers.count(layer => layer.area.span(axis).start < cut < layer.area.span(axis).end)
+}
+
+fn Block.cut_at(self, axis: Axis, cut: Index) -> (Area, Area) {
+  require @area.span(axis).start <= cut <= @area.span(axis).end
+
+  Span { start, end } = @area.span(axis)
+  (@area.with_span(axis, Span(start, cut)), @area.with_span(axis, Span(cut, end)))
 }
 
 // The rest of this file defines the words that the claims use.

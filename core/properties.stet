@@ -1,15 +1,13 @@
 // What the rules give a window's cells for one property, from as few of their values as will do.
-import ./cellsets { CellSet }
 import ./conditions { Test }
-import ./grid { Area, Cell, Extent }
-import ./pieces { Piece, covers }
+import ./grid { Area, Cell, Extent, is_in_any }
+import ./layers { Block, Layer, Plan, Role, are_in_order, is_any_due, is_behind_bar, is_due }
 import ./references { Link }
-import ./regions
 import ./rules { PlacedRule, Setting }
 import ./values { Value }
 
-// Returns the setting of each cell in the window that has `property`. It goes a rule at a time, and
-// a cell is open until a rule sets the property there or stops.
+// Returns the setting of each cell in the window that has `property`. Where each rule could matter
+// is worked out by rectangles, so a cell that no rule matches costs nothing but its tests.
 pub fn settings(
   rules: [PlacedRule],
   window: Area,
@@ -27,67 +25,176 @@ pub fn settings(
     }
   }
 
-  candidates = Candidates.of(rules, window, property)
-  var open = last_chances(rules, property, candidates, extent), found = Map<Cell, Setting>()
-  spec chances = open
-  for at, rule in rules {
+  var plan = Plan.of(layers_of(rules, window, property, extent)), found = Map<Cell, Setting>()
+  spec all = plan.layers
+  prove every cell: Cell {
+    if window.has(cell) {
+      is_any_due(all, cell) or is_setting(none, rules, property, cell, extent, value_at)
+    }
+  } by {
+    due_is_a_chance(all, cell, rules, window, property, extent)
+    setter_had_a_chance(cell, rules, property, extent, value_at)
+  }
+
+  while plan.next() is some(block) {
+    invariant plan.layers == all
     invariant every cell: Cell {
       if window.has(cell) {
-        is_progress(
-          found.get(cell),
-          open.get(cell),
-          chances.get(cell),
-          rules,
-          at,
-          property,
-          cell,
-          extent,
-          value_at,
-        )
+        is_setting(found.get(cell), rules, property, cell, extent, value_at)
+          or (not found.has(cell) and plan.has(cell) and is_any_due(all, cell))
       } else {
-        not found.has(cell) and not open.has(cell)
+        not found.has(cell)
       }
     }
 
-    spec was_open = open
-    spec was_found = found
-    if rule.sets.has(property) or rule.stops {
-      matched = candidates.matching(rule, at, open, extent, value_at)
-      close(matched, rule, property, edit open, edit found)
-    }
-
-    prove every cell: Cell {
-      if window.has(cell) {
-        is_progress(
-          found.get(cell),
-          open.get(cell),
-          chances.get(cell),
-          rules,
-          at + 1,
-          property,
-          cell,
-          extent,
-          value_at,
-        )
-      }
-    } by {
-      one_more_rule(
-        was_found.get(cell),
-        found.get(cell),
-        was_open.get(cell),
-        open.get(cell),
-        chances.get(cell),
-        rules,
-        at,
-        property,
-        cell,
-        extent,
-        value_at,
-      )
-    }
+    proof is_planned(block, all, rules, window, property, extent)
+    settle(block, rules, window, property, extent, value_at, edit found)
   }
 
   found
+}
+
+// Lists where in the window each rule that sets the property, or stops, might match.
+fn layers_of(rules: [PlacedRule], window: Area, property: Str, extent: Extent) -> List<Layer> {
+  proved require every rule in rules { rule.has_every_reference() }
+
+  claim are_in_order(result)
+  claim every layer in result { is_layer_of(layer, rules, window, property, extent) }
+  claim leave_nothing_out(result, rules, window, property, extent)
+
+  var found = List<Layer>()
+  for position, rule in rules {
+    invariant are_in_order(found) and every layer in found { layer.position < position }
+    invariant every layer in found { is_layer_of(layer, rules, window, property, extent) }
+    invariant leave_nothing_out(found, rules[..position], window, property, extent)
+
+    role = role_of(rule, property) else continue
+    found.append(rule_layers(rule, role, position, window, extent))
+  }
+
+  found
+}
+
+fn role_of(rule: PlacedRule, property: Str) -> Role? {
+  if rule.sets.has(property) { return :sets }
+  if not rule.stops { return none }
+  if rule.condition.must_pass() { :bars } else { :stops }
+}
+
+fn rule_layers(
+  rule: PlacedRule,
+  role: Role,
+  position: Size,
+  window: Area,
+  extent: Extent,
+) -> List<Layer> {
+  proved require rule.has_every_reference()
+
+  claim every layer in result {
+    layer.role == role and layer.position == position and layer.piece < rule.pieces.size
+  }
+
+  claim every piece: Size, cell: Cell {
+    (any layer in result { layer.piece == piece and layer.area.has(cell) })
+      == (window.has(cell) and might_match_in(rule, piece, cell, extent))
+  }
+
+  var found = List<Layer>()
+  for at, part in rule.pieces {
+    invariant every layer in found {
+      layer.role == role and layer.position == position and layer.piece < at
+    }
+
+    invariant every piece: Size, cell: Cell {
+      (any layer in found { layer.piece == piece and layer.area.has(cell) })
+        == (piece < at and window.has(cell) and might_match_in(rule, piece, cell, extent))
+    }
+
+    visible = part.area.overlap(window) else continue
+    areas = rule.condition.possible_parts(visible, part.references, extent)
+    added = areas.map(area => Layer { area, role, position, piece: at })
+    prove every cell: Cell {
+      (any layer in added { layer.area.has(cell) }) == is_in_any(areas, cell)
+    }
+
+    found.append(added)
+  }
+
+  found
+}
+
+// Finds the settings of a block's cells. It goes a layer at a time, and a cell is closed once a
+// rule sets the property there or stops.
+fn settle(
+  block: Block,
+  rules: [PlacedRule],
+  window: Area,
+  property: Str,
+  extent: Extent,
+  value_at: fn(Cell) -> Value,
+  edit found: Map<Cell, Setting>,
+) {
+  proved require every rule in rules { rule.has_every_reference() }
+  proved require is_plan(block, rules, window, property, extent)
+
+  claim every cell: Cell {
+    if window.has(cell) and block.area.has(cell) {
+      if not (old found).has(cell)
+          or is_setting((old found).get(cell), rules, property, cell, extent, value_at) {
+        is_setting(found.get(cell), rules, property, cell, extent, value_at)
+      }
+    } else {
+      identical(found.get(cell), (old found).get(cell))
+    }
+  }
+
+  var closed = Set<Cell>()
+  for at, layer in block.layers {
+    invariant every cell: Cell {
+      closed.has(cell)
+        == (block.area.has(cell)
+          and any done in block.layers[..at] { hits(done, cell, rules, extent, value_at) })
+    }
+
+    invariant every cell: Cell {
+      if closed.has(cell) {
+        if not (old found).has(cell)
+            or is_setting((old found).get(cell), rules, property, cell, extent, value_at) {
+          is_setting(found.get(cell), rules, property, cell, extent, value_at)
+        }
+      } else {
+        identical(found.get(cell), (old found).get(cell))
+      }
+    }
+
+    rule = rule_of(layer, rules)
+    area = layer.area.overlap(block.area) else continue
+    prove every cell: Cell {
+      if area.has(cell) and not closed.has(cell) {
+        is_worth_testing(rules, layer.position, property, cell, extent, value_at)
+      }
+    } by {
+      prove window.has(cell) and is_plan_at(block.layers, cell, rules, property, extent)
+      deciders_hit(block.layers, cell, rules, property, extent, value_at)
+      prove has_chance(rules, layer.position, property, cell, extent)
+    }
+
+    matched = matching(rule, layer, area, closed, extent, value_at)
+    prove every cell in matched {
+      rules.find_where(one => decides(one, property, cell, extent, value_at)) == layer.position
+    }
+
+    close(matched, rule, property, edit closed, edit found)
+  }
+
+  prove every cell: Cell {
+    if window.has(cell) and block.area.has(cell) and not closed.has(cell) {
+      is_setting(none, rules, property, cell, extent, value_at)
+    }
+  } by {
+    deciders_hit(block.layers, cell, rules, property, extent, value_at)
+    setter_had_a_chance(cell, rules, property, extent, value_at)
+  }
 }
 
 // Closes the cells that `rule` matched, and gives them its setting, if it has one.
@@ -95,216 +202,98 @@ fn close(
   matched: [Cell],
   rule: PlacedRule,
   property: Str,
-  edit open: Map<Cell, Size>,
+  edit closed: Set<Cell>,
   edit found: Map<Cell, Setting>,
 ) {
   claim every cell: Cell {
-    is_step(
-      (old found).get(cell),
-      found.get(cell),
-      (old open).get(cell),
-      open.get(cell),
-      rule,
-      property,
-      matched.has(cell),
-    )
+    closed.has(cell) == ((old closed).has(cell) or matched.has(cell))
   }
 
-  for at, closed in matched {
+  claim every cell: Cell {
+    is_step((old found).get(cell), found.get(cell), rule, property, matched.has(cell))
+  }
+
+  closed.extend(matched)
+  for at, given in matched {
     invariant every cell: Cell {
-      is_step(
-        (old found).get(cell),
-        found.get(cell),
-        (old open).get(cell),
-        open.get(cell),
-        rule,
-        property,
-        matched[..at].has(cell),
-      )
+      is_step((old found).get(cell), found.get(cell), rule, property, matched[..at].has(cell))
     }
 
-    open.swap_remove(closed)
-    if rule.sets.get(property) is some(value) { found[closed] = Setting { value, rule: rule.name } }
+    if rule.sets.get(property) is some(value) { found[given] = Setting { value, rule: rule.name } }
   }
 }
 
-// Returns, for each cell that might get the property, the position of the last rule that might give
-// it. After that rule there's nothing left to stop. No value is needed to find it.
-fn last_chances(
-  rules: [PlacedRule],
-  property: Str,
-  candidates: Candidates,
-  extent: Extent,
-) -> Map<Cell, Size> {
-  proved require every rule in rules { rule.has_every_reference() }
-
-  claim every cell: Cell {
-    if candidates.has(cell) {
-      is_last_chance(result.get(cell), rules, rules.size, property, cell, extent)
-    } else {
-      not result.has(cell)
-    }
-  }
-
-  var last = Map<Cell, Size>(), barred = Set<Cell>()
-  for at, rule in rules {
-    invariant every cell: Cell {
-      if candidates.has(cell) {
-        is_last_chance(last.get(cell), rules, at, property, cell, extent)
-          and barred.has(cell) == is_barred(rules, at, property, cell, extent)
-      } else {
-        not last.has(cell)
-      }
-    }
-
-    if rule.sets.has(property) {
-      put_all(
-        candidates.able_to_match(rule, extent).filter(cell => not barred.has(cell)),
-        at,
-        edit last,
-      )
-    } else if rule.stops and rule.condition.must_pass() {
-      barred.extend(candidates.able_to_match(rule, extent))
-    }
-  }
-
-  last
-}
-
-fn put_all(cells: [Cell], position: Size, edit last: Map<Cell, Size>) {
-  claim every cell: Cell {
-    last.get(cell) == if cells.has(cell) { some(position) } else { (old last).get(cell) }
-  }
-
-  for cell in cells { last[cell] = position }
-}
-
-// Whether the cell is open, and the rule at `at` isn't past its last chance.
-pub fn is_due(open: Map<Cell, Size>, cell: Cell, at: Size) -> Bool {
-  open.get(cell) is some(last) and at <= last
-}
-
-// The cells of a window that are covered by a rule that sets the property. Other rules' cells are
-// only ever looked for among these, since they may be far too many to list.
-type Candidates { window: Area, cells: CellSet }
-
-fn Candidates.of(rules: [PlacedRule], window: Area, property: Str) -> Candidates {
-  claim result.window == window
-  claim every cell: Cell {
-    result.cells.has(cell) == (window.has(cell) and has_setter(rules, property, cell))
-  }
-
-  var cells = Set<Cell>()
-  for at, rule in rules {
-    invariant every cell: Cell {
-      cells.has(cell) == (window.has(cell) and has_setter(rules[..at], property, cell))
-    }
-
-    if rule.sets.has(property) { cells.extend(visible_cells(rule.pieces, window)) }
-  }
-
-  Candidates { window, cells: CellSet.of(cells) }
-}
-
-fn visible_cells(pieces: [Piece], window: Area) -> List<Cell> {
-  claim every cell: Cell {
-    result.has(cell) == (window.has(cell) and covers(pieces, cell))
-  }
-
-  regions.inside(pieces, window).flat_map(piece => piece.area.cells())
-}
-
-// An area that's outside the window costs one comparison, and no search.
-fn Candidates.inside(self, area: Area) -> List<Cell> {
-  claim every cell: Cell { result.has(cell) == (@has(cell) and area.has(cell)) }
-
-  @cells.inside(area.overlap(@window) else return [])
-}
-
-fn Candidates.able_to_match(self, rule: PlacedRule, extent: Extent) -> List<Cell> {
-  proved require rule.has_every_reference()
-
-  claim every cell: Cell {
-    result.has(cell) == (@has(cell) and might_match(rule, cell, extent))
-  }
-
-  rule.pieces.flat_map(piece => {
-    able_to_pass(@inside(piece.area), rule.condition, piece.references, extent)
-  })
-}
-
-fn able_to_pass(cells: [Cell], condition: Test, references: [Link], extent: Extent) -> List<Cell> {
-  proved require condition.fits(references)
-
-  claim every cell: Cell {
-    result.has(cell) == (cells.has(cell) and condition.is_possible(cell, references, extent))
-  }
-
-  cells.filter(cell => condition.can_pass(cell, references, extent))
-}
-
-// Tests `rule`, whose position is `at`, in the cells where it's due. Lists those that it matches.
-fn Candidates.matching(
-  self,
+// Tests a layer's rule in the cells of `area` that aren't closed. Lists those that it matches.
+fn matching(
   rule: PlacedRule,
-  at: Size,
-  open: Map<Cell, Size>,
+  layer: Layer,
+  area: Area,
+  closed: Set<Cell>,
   extent: Extent,
   value_at: fn(Cell) -> Value,
 ) -> List<Cell> {
-  proved require rule.has_every_reference()
+  proved require rule.has_every_reference(), layer.piece < rule.pieces.size
+  proved require every cell: Cell {
+    if area.has(cell) { might_match_in(rule, layer.piece, cell, extent) }
+  }
 
   claim every cell: Cell {
     result.has(cell)
-      == (@has(cell) and is_due(open, cell, at) and rule.matches(cell, extent, value_at))
+      == (area.has(cell)
+        and not closed.has(cell)
+        and rule.condition.is_met(cell, rule.pieces[layer.piece].references, extent, value_at))
   }
 
-  claim before Test.passes_sparingly(_, cell, _, _, _) { is_due(open, cell, at) } except [value_at]
+  claim before Test.passes_sparingly(_, cell, _, _, _) {
+    area.has(cell) and not closed.has(cell)
+  } except [value_at]
 
+  references = references_of(layer, rule)
   var matched = List<Cell>()
-  for index, piece in rule.pieces {
+  for row in area.rows.start..area.rows.end {
     invariant every cell: Cell {
       matched.has(cell)
-        == (@has(cell) and is_due(open, cell, at) and any done in rule.pieces[..index] {
-          done.area.has(cell) and rule.condition.is_met(cell, done.references, extent, value_at)
-        })
+        == (area.has(cell)
+          and cell.row < row
+          and not closed.has(cell)
+          and rule.condition.is_met(cell, references, extent, value_at))
     }
 
-    due = @inside(piece.area).filter(cell => is_due(open, cell, at))
-    matched.append(passing(due, rule.condition, piece.references, extent, value_at))
+    for column in area.columns.start..area.columns.end {
+      invariant every cell: Cell {
+        matched.has(cell)
+          == (area.has(cell)
+            and (cell.row < row or (cell.row == row and cell.column < column))
+            and not closed.has(cell)
+            and rule.condition.is_met(cell, references, extent, value_at))
+      }
+
+      tested = Cell { row, column }
+      if not closed.has(tested)
+          and rule.condition.passes_sparingly(tested, references, extent, value_at) {
+        matched.push(tested)
+      }
+    }
   }
 
   matched
 }
 
-fn passing(
-  cells: [Cell],
-  condition: Test,
-  references: [Link],
-  extent: Extent,
-  value_at: fn(Cell) -> Value,
-) -> List<Cell> {
-  proved require condition.fits(references)
+// These two take no closure, so that each index is proved once, and not for each caller's
+// `value_at`.
+fn rule_of(layer: Layer, rules: [PlacedRule]) -> read PlacedRule {
+  proved require layer.position < rules.size
 
-  claim every cell: Cell {
-    result.has(cell) == (cells.has(cell) and condition.is_met(cell, references, extent, value_at))
-  }
+  rules[layer.position]
+}
 
-  var passed = List<Cell>()
-  for tested in cells {
-    if condition.passes_sparingly(tested, references, extent, value_at) { passed.push(tested) }
-  }
+fn references_of(layer: Layer, rule: PlacedRule) -> [Link] {
+  proved require layer.piece < rule.pieces.size
 
-  passed
+  rule.pieces[layer.piece].references
 }
 
 // The rest of this file defines the words that the claims use, and proves them.
-
-spec fn Candidates.has(self, cell: Cell) -> Bool { @window.has(cell) and @cells.has(cell) }
-
-spec fn has_setter(rules: [PlacedRule], property: Str, cell: Cell) -> Bool {
-  any rule in rules { rule.sets.has(property) and covers(rule.pieces, cell) }
-}
 
 // Whether `found` is from the first rule that matches `cell` and either sets `property` or stops.
 pub spec fn is_setting(
@@ -346,7 +335,18 @@ pub spec fn is_worth_testing(
   at < rules.size
     and (rules[at].sets.has(property) or rules[at].stops)
     and (every i in 0..at { not decides(rules[i], property, cell, extent, value_at) })
-    and any i in at..rules.size { might_give(rules, i, property, cell, extent) }
+    and has_chance(rules, at, property, cell, extent)
+}
+
+// Whether the rule at `at`, or a later one, might give `cell` the property.
+spec fn has_chance(
+  rules: [PlacedRule],
+  at: Int,
+  property: Str,
+  cell: Cell,
+  extent: Extent,
+) -> Bool {
+  any i in at..rules.size { might_give(rules, i, property, cell, extent) }
 }
 
 spec fn might_match(rule: PlacedRule, cell: Cell, extent: Extent) -> Bool {
@@ -385,85 +385,244 @@ spec fn might_give(
     and not is_barred(rules, at, property, cell, extent)
 }
 
-// Whether `last` is the last of the first `count` rules that might give `cell` the property.
-spec fn is_last_chance(
-  last: Size?,
-  rules: [PlacedRule],
-  count: Int,
-  property: Str,
-  cell: Cell,
-  extent: Extent,
-) -> Bool {
-  (if last is some(at) { at < count and might_give(rules, at, property, cell, extent) })
-    and every i in 0..count {
-      if might_give(rules, i, property, cell, extent) { last is some(at) and i <= at }
-    }
-}
-
-// What's true of a cell once the first `count` rules are done.
-spec fn is_progress(
-  found: Setting?,
-  open: Size?,
-  chance: Size?,
-  rules: [PlacedRule],
-  count: Int,
-  property: Str,
-  cell: Cell,
-  extent: Extent,
-  value_at: fn(Cell) -> Value,
-) -> Bool {
-  if open is some(last) {
-    chance == open and found is none and every i, rule in rules {
-      if i < count and i <= last { not decides(rule, property, cell, extent, value_at) }
-    }
-  } else if chance is none {
-    found is none
-  } else {
-    is_setting(found, rules, property, cell, extent, value_at)
-  }
-}
-
 spec fn is_step(
-  was_found: Setting?,
-  found: Setting?,
-  was_open: Size?,
-  open: Size?,
+  before: Setting?,
+  after: Setting?,
   rule: PlacedRule,
   property: Str,
   is_match: Bool,
 ) -> Bool {
-  open == (if is_match { none } else { was_open })
-    and if is_match and rule.sets.has(property) {
-      found is some(setting) and rule.is_source_of(property, setting)
-    } else {
-      identical(found, was_found)
+  if is_match and rule.sets.has(property) {
+    after is some(setting) and rule.is_source_of(property, setting)
+  } else {
+    identical(after, before)
+  }
+}
+
+spec fn might_match_in(rule: PlacedRule, piece: Size, cell: Cell, extent: Extent) -> Bool {
+  piece < rule.pieces.size
+    and rule.pieces[piece].area.has(cell)
+    and rule.condition.is_possible(cell, rule.pieces[piece].references, extent)
+}
+
+// Whether the layer has its rule's role, and only cells of the window in which that might match.
+spec fn is_layer_of(
+  layer: Layer,
+  rules: [PlacedRule],
+  window: Area,
+  property: Str,
+  extent: Extent,
+) -> Bool {
+  layer.position < rules.size
+    and layer.piece < rules[layer.position].pieces.size
+    and role_of(rules[layer.position], property) == layer.role
+    and every cell: Cell {
+      if layer.area.has(cell) {
+        window.has(cell) and might_match_in(rules[layer.position], layer.piece, cell, extent)
+      }
     }
 }
 
-proof fn one_more_rule(
-  was_found: Setting?,
-  found: Setting?,
-  was_open: Size?,
-  open: Size?,
-  chance: Size?,
+spec fn has_layer(all: [Layer], position: Int, piece: Int, cell: Cell) -> Bool {
+  any layer in all {
+    layer.position == position and layer.piece == piece and layer.area.has(cell)
+  }
+}
+
+// Whether there's a layer wherever in the window a rule that sets the property, or stops, might
+// match.
+spec fn leave_nothing_out(
+  all: [Layer],
   rules: [PlacedRule],
-  at: Size,
+  window: Area,
   property: Str,
+  extent: Extent,
+) -> Bool {
+  every position, rule in rules {
+    every piece: Size, cell: Cell {
+      if (rule.sets.has(property) or rule.stops)
+          and window.has(cell)
+          and might_match_in(rule, piece, cell, extent) {
+        has_layer(all, position, piece, cell)
+      }
+    }
+  }
+}
+
+// Whether the block has a layer in just those cells where its rule might match, and has a chance to
+// matter.
+spec fn is_plan(
+  block: Block,
+  rules: [PlacedRule],
+  window: Area,
+  property: Str,
+  extent: Extent,
+) -> Bool {
+  are_in_order(block.layers)
+    and (every layer in block.layers { is_layer_of(layer, rules, window, property, extent) })
+    and every cell: Cell {
+      if window.has(cell) and block.area.has(cell) {
+        is_plan_at(block.layers, cell, rules, property, extent)
+      }
+    }
+}
+
+spec fn is_plan_at(
+  own: [Layer],
   cell: Cell,
+  rules: [PlacedRule],
+  property: Str,
+  extent: Extent,
+) -> Bool {
+  (every layer in own {
+    if layer.area.has(cell) { has_chance(rules, layer.position, property, cell, extent) }
+  })
+    and every position, rule in rules {
+      every piece: Size {
+        if (rule.sets.has(property) or rule.stops)
+            and might_match_in(rule, piece, cell, extent)
+            and has_chance(rules, position, property, cell, extent) {
+          has_layer(own, position, piece, cell)
+        }
+      }
+    }
+}
+
+spec fn are_layers_of(
+  all: [Layer],
+  rules: [PlacedRule],
+  window: Area,
+  property: Str,
+  extent: Extent,
+) -> Bool {
+  (every layer in all { is_layer_of(layer, rules, window, property, extent) })
+    and leave_nothing_out(all, rules, window, property, extent)
+}
+
+proof fn is_planned(
+  block: Block,
+  all: [Layer],
+  rules: [PlacedRule],
+  window: Area,
+  property: Str,
+  extent: Extent,
+) {
+  require are_layers_of(all, rules, window, property, extent),
+    block.stands_for(all),
+    block.is_plain()
+
+  claim is_plan(block, rules, window, property, extent)
+
+  prove every cell: Cell {
+    if window.has(cell) and block.area.has(cell) {
+      is_plan_at(block.layers, cell, rules, property, extent)
+    }
+  } by {
+    due_is_a_chance(all, cell, rules, window, property, extent)
+    prove every layer in all {
+      if layer.area.has(cell) { block.layers.has(layer) == is_due(all, layer, cell) }
+    }
+  }
+}
+
+proof fn due_is_a_chance(
+  all: [Layer],
+  cell: Cell,
+  rules: [PlacedRule],
+  window: Area,
+  property: Str,
+  extent: Extent,
+) {
+  require are_layers_of(all, rules, window, property, extent), window.has(cell)
+
+  claim every layer in all {
+    if layer.area.has(cell) {
+      is_due(all, layer, cell) == has_chance(rules, layer.position, property, cell, extent)
+    }
+  }
+
+  claim if has_chance(rules, 0, property, cell, extent) { is_any_due(all, cell) }
+
+  prove every position, rule in rules {
+    if rule.sets.has(property) or rule.stops {
+      might_match(rule, cell, extent)
+        == any layer in all { layer.position == position and layer.area.has(cell) }
+    }
+  } by {
+    if rule.pieces.find_where(
+      part => part.area.has(cell) and rule.condition.is_possible(cell, part.references, extent)
+    ) is some(piece) {
+      prove might_match_in(rule, piece, cell, extent)
+    }
+  }
+
+  prove every position: Int {
+    is_behind_bar(all, position, cell) == is_barred(rules, position, property, cell, extent)
+  }
+}
+
+// Whether the layer has `cell`, and its rule's test is met there.
+spec fn hits(
+  layer: Layer,
+  cell: Cell,
+  rules: [PlacedRule],
+  extent: Extent,
+  value_at: fn(Cell) -> Value,
+) -> Bool {
+  rule = rules.get(layer.position) else return false
+  part = rule.pieces.get(layer.piece) else return false
+  layer.area.has(cell) and rule.condition.is_met(cell, part.references, extent, value_at)
+}
+
+// A rule that decides a cell, and has a chance to matter there, has a layer that hits it.
+proof fn deciders_hit(
+  own: [Layer],
+  cell: Cell,
+  rules: [PlacedRule],
+  property: Str,
   extent: Extent,
   value_at: fn(Cell) -> Value,
 ) {
-  require at < rules.size
-  require is_progress(was_found, was_open, chance, rules, at, property, cell, extent, value_at)
-  require is_step(
-    was_found,
-    found,
-    was_open,
-    open,
-    rules[at],
-    property,
-    was_open is some(last) and at <= last and decides(rules[at], property, cell, extent, value_at),
-  )
+  require is_plan_at(own, cell, rules, property, extent)
 
-  claim is_progress(found, open, chance, rules, at + 1, property, cell, extent, value_at)
+  claim every position, rule in rules {
+    if decides(rule, property, cell, extent, value_at)
+        and has_chance(rules, position, property, cell, extent) {
+      any layer in own {
+        layer.position == position and hits(layer, cell, rules, extent, value_at)
+      }
+    }
+  } by {
+    if rule.pieces.find_where(
+      part => part.area.has(cell) and rule.condition.is_met(cell, part.references, extent, value_at)
+    ) is some(piece) {
+      prove might_match_in(rule, piece, cell, extent)
+      prove has_layer(own, position, piece, cell)
+    }
+  }
+}
+
+// If a cell has the property, the rule that gave it had a chance to.
+proof fn setter_had_a_chance(
+  cell: Cell,
+  rules: [PlacedRule],
+  property: Str,
+  extent: Extent,
+  value_at: fn(Cell) -> Value,
+) {
+  claim is_setting(none, rules, property, cell, extent, value_at) or any at, rule in rules {
+    decides(rule, property, cell, extent, value_at)
+      and might_give(rules, at, property, cell, extent)
+  }
+
+  if rules.find_where(rule => decides(rule, property, cell, extent, value_at)) is some(first) {
+    prove might_match(rules[first], cell, extent)
+    prove every i, rule in rules {
+      if rule.condition.is_certain() and might_match(rule, cell, extent) {
+        rule.matches(cell, extent, value_at)
+      }
+    }
+
+    prove not is_barred(rules, first, property, cell, extent)
+  }
 }

@@ -39,7 +39,8 @@ pub fn Reference.target(self, from: Cell, extent: Extent) -> Cell? {
 // Returns the cells of `area` whose targets are inside the grid, or none if there are none.
 pub fn Reference.sources(self, area: Area, extent: Extent) -> Area? {
   claim every cell: Cell {
-    (result is some(part) and part.has(cell)) == (area.has(cell) and @target(cell, extent) is not none)
+    (result is some(part) and part.has(cell))
+      == (area.has(cell) and @target(cell, extent) is not none)
   }
 
   Area {

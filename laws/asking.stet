@@ -1,6 +1,6 @@
 // Joins asking for one property to resolving them all.
 import ../cellrules { Area, Cell, Extent, Outcome, Setting, Sheet, Value }
-import ../core/properties { is_due, is_setting, is_worth_testing }
+import ../core/properties { is_setting, is_worth_testing }
 import ../core/rules { PlacedRule, is_outcome }
 
 // Asks for one property of a window, and then for all of them.
@@ -42,9 +42,10 @@ pub fn no_test_is_wasted(
   property: Text,
   value_at: fn(Cell) -> Value,
 ) -> Map<Cell, Setting> {
-  claim before properties.Candidates.matching(_, rule, at, open, _, _) {
+  claim before properties.matching(rule, layer, area, closed, _, _) {
+    at = layer.position
     at < sheet.placed().size and identical(rule, sheet.placed()[at]) and every cell: Cell {
-      if is_due(open, cell, at) {
+      if area.has(cell) and not closed.has(cell) {
         window.has(cell)
           and is_worth_testing(sheet.placed(), at, property, cell, sheet.extent, value_at)
       }

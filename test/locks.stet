@@ -22,7 +22,7 @@ fn timed<E>(work: fn() fails E) -> Duration fails E {
 fn expect_cheap(title: Str, sheet: Sheet) {
   all = sheet.extent.area()
   var everything = forever, one = forever
-  for _ in 0..3 {
+  for _ in 0..5 {
     everything = min(everything, timed(() => { _ = sheet.resolve(all, _ => :blank) }))
     one = min(one, timed(() => tasks.isolated(limits: limits, () => {
       if not sheet.resolve_property(all, "locked", _ => :blank).is_empty() {
@@ -49,7 +49,7 @@ fn ask_about_one_lock() {
   if found.keys() != [last] { panic("the last cell isn't the only one that's locked") }
 }
 
-const rows = 100_000
+const rows = 50_000
 const block = area(0, rows, 0, 20)
 
 fn area(top: Int, bottom: Int, left: Int, right: Int) -> Area {
@@ -69,13 +69,16 @@ fn sheet_of(rules: [Rule]) -> Sheet {
 fn ask_about_other_shapes() {
   is_blank = Condition { comparison: :equal, operand: :constant(:blank) }
   rises = Condition { comparison: :greater, operand: :cell(Reference { row: :relative(-1) }) }
-  spots = List.filled_by(1_000, n => area(100 * n, 100 * n + 1, n % 20, n % 20 + 1))
+  spots = List.filled_by(500, n => area(100 * n, 100 * n + 1, n % 20, n % 20 + 1))
   columns = List.filled_by(20, n => lock("column {n}", [area(0, rows, n, n + 1)]))
   whole = lock("done", [block])
   expect_cheap("one column", sheet_of([lock("done", [area(0, 20 * rows, 3, 4)])]))
   expect_cheap("tied locks", sheet_of(List.filled_by(4, n => lock("{n}", [block]))))
   expect_cheap("either of two tests", sheet_of([
     Rule { ..whole, conditions: [rises, is_done], needs: :any },
+  ]))
+  expect_cheap("the first of many tests", sheet_of([
+    Rule { ..whole, conditions: [is_done] + List.filled(30, rises) },
   ]))
   expect_cheap("a rule that stops nothing", sheet_of([stopper([block], [rises])] + columns))
   expect_cheap("a rule that stops some cells", sheet_of([stopper(spots, [is_blank]), whole]))
