@@ -80,3 +80,22 @@ pub fn matching_rows(sheet: Sheet, values: [Int]) -> List<Int> {
 
 // The sheet that a user has after closing their document and opening it again.
 pub fn reopened(sheet: Sheet) -> Sheet { Sheet.load(sheet.save()) }
+
+// Lists the cells that get `property`, by asking for just that or by resolving everything. A fetch
+// isn't allowed to fail, so one that does has to give a blank.
+pub fn cells_with<E>(
+  sheet: Sheet,
+  window: Area,
+  property: Str,
+  is_asked: Bool,
+  fetch: fn(Cell) -> Value fails E,
+) -> List<Cell> fails E {
+  if is_asked {
+    return sheet.resolve_property(window, property, cell => fetch(cell) catch _ { :blank }).keys()
+  }
+
+  sheet
+    .resolve(window, cell => fetch(cell) catch _ { :blank })
+    .filter((_, outcome) => outcome.properties.has(property))
+    .keys()
+}
