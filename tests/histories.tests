@@ -4,7 +4,7 @@ import cellrules {
   Sheet, Span, Value,
 }
 import random { Rng }
-import ./helpers { area, pick, reopened, setter, sheet_of }
+import ./helpers { area, cells_with, pick, reopened, setter, sheet_of }
 import ./model { Model, is_in }
 
 fn random_span(edit rng: Rng, size: Int) -> Span {
@@ -284,6 +284,38 @@ fn expect_sparing(edit rng: Rng, sheet: Sheet, model: Model) {
   expect fetch_counts(sheet, [sheet.extent.area()], values) == fetch_counts(sheet, windows, values)
 }
 
+type Unreadable { attempt: Int }
+
+// Lists the locked cells, with a store that goes down after `working` fetches.
+fn locks_until(
+  sheet: Sheet,
+  is_asked: Bool,
+  values: Map<Cell, Value>,
+  working: Int,
+  edit attempts: Int,
+) -> List<Cell> {
+  attempts = 0
+  cells_with(sheet, sheet.extent.area(), "lock", is_asked, cell => {
+    attempts += 1
+    if attempts > working { fail Unreadable { attempt: attempts } }
+    values[cell]
+  })
+}
+
+// Whichever fetch is the first to fail, the call fails with it, and makes no other.
+fn expect_failure_passed_on(edit rng: Rng, sheet: Sheet, model: Model) {
+  values = Map.of(model.cells(), cell => (cell, random_value(edit rng)))
+  for is_asked in [true, false] {
+    var attempts = 0
+    _ = locks_until(sheet, is_asked, values, Int.max_value(), edit attempts)
+    if attempts == 0 { continue }
+    working = rng.below(attempts)
+    expect locks_until(sheet, is_asked, values, working, edit attempts) fails Unreadable { attempt }
+      and attempt == working + 1
+    expect attempts == working + 1
+  }
+}
+
 fn expect_same(edit rng: Rng, sheet: Sheet, model: Model) {
   expect sheet.extent == model.extent() and sheet.rule_names() == model.rule_names()
   expect reopened(sheet) == sheet
@@ -374,6 +406,7 @@ test "asking for one property only fetches what could change its answer" (seed: 
 
   for _ in 0..4 {
     expect_sparing(edit rng, sheet, model)
+    expect_failure_passed_on(edit rng, sheet, model)
     expect_same_outcomes(edit rng, sheet, model)
     edit_grid(edit rng, edit sheet, edit model)
   }
