@@ -27,6 +27,7 @@ None.
 21. A duplicated row has just its original's rules, and looks as many rows away as each was written to, like any new row. The same goes for a column.
 22. Removing several ranges at once leaves just the sheet that removing those lines one at a time would.
 23. Finding that no cell of a large rectangle has a property takes no more than about three times the time and memory of resolving everything there.
+24. A call in which a fetch failed never gives an answer. It fails with that first failure, and fetches nothing more.
 
 ## Other rules that a user would notice
 - Inserted lines get the rules of the previous line, unless the caller asks for the next one or for none.

@@ -61,7 +61,7 @@ Values are never converted: those of different kinds are just unequal, and a bla
 | `rule(name)`, `change_rule(name, rule, like)` | Read a rule back, and replace it. See Managing rules, below. |
 | `clear_rule(name, area)`, `clear(area)` | Take a rectangle's cells out of one rule, or out of all. An emptied rule stays in the sheet. |
 | `repair_rule(name, area, axis)` | Gives the rule's cells in a rectangle their written offsets again, in `:rows` or in `:columns`. |
-| `resolve(window, value_at)` | Returns a Map with an `Outcome` for each cell of the window that a rule matches: each property's value and rule, and the rule that stopped the rest. `value_at` may be asked about any cell of the grid. |
+| `resolve(window, value_at)` | Returns a Map with an `Outcome` for each cell of the window that a rule matches: each property's value and rule, and the rule that stopped the rest. `value_at` may be asked about any cell of the grid, and may fail. |
 | `resolve_property(window, property, value_at)` | Returns a Map with a `Setting`, which is a value and its rule, for each cell of the window that has that property. See Asking for one property, below. |
 | `insert(axis, at, count, inherit)` | Inserts `:rows` or `:columns`. They get the rules of the `:previous` line (the default), the `:next` one, or `:nothing`. |
 | `duplicate(axis, from, at)` | Inserts one line at `at`, with the rules of the line that's at `from` before the call. It looks as many lines away as each rule was written to, like any new line. |
@@ -109,6 +109,8 @@ fn main() {
 ```
 
 Each cell gets what `resolve` would give it for that property, even if that's false or a blank, and cells without it are left out. The Map is in no particular order. Names match exactly, and one that no rule sets gives an empty Map. The window may be empty, or reach past the grid. `value_at` is only asked about cells in the grid, which may be outside the window, and it may be asked about one twice.
+
+If you can't read a value, let `value_at` fail. Don't return a blank, which may match no lock and let the paste through. `resolve_property` or `resolve` then fails with that first failure, and fetches nothing more. If your `value_at` can't fail, neither can they.
 
 A cell's rules are tested in the order in which they apply, and only while that could change its answer:
 - Nothing more is tested once the cell has the property, or has been stopped.
@@ -215,6 +217,10 @@ These hold for every call that returns, given a `value_at` that only looks value
 - Nothing is fetched for a rule whose constants make it sure to match.
 
 The last three are proved of the one place where the call tries rules. That it fetches nothing anywhere else, and spends no time on other rules' cells, is only tested.
+
+**A fetch that fails** (laws/fetching.stet)
+- `resolve` fails just when a fetch does, with that failure, and fetches nothing after it.
+- `resolve_property` gives no answer once the one function that fetches for it has failed. That it passes on your first failure, and fetches nothing more, is only tested.
 
 **Editing**
 - Adding, removing or reprioritizing a rule leaves the other rules, and the grid's size, as they were.

@@ -254,13 +254,20 @@ pub fn Sheet.fragments(self, name: Str) -> List<Fragment> fails Problem {
 
 // Returns the properties and responsible rules of each cell in `window` that some rule matches. The
 // window may reach past the grid. `value_at` is asked about the cells that the tests refer to,
-// which are always in the grid but may be outside the window.
-pub fn Sheet.resolve(self, window: Area, value_at: fn(Cell) -> Value) -> Map<Cell, Outcome> {
-  claim every cell: Cell {
-    if window.has(cell) {
-      rules.is_outcome(result.get(cell), @rules, cell, @extent, value_at)
-    } else {
-      not result.has(cell)
+// which are always in the grid but may be outside the window. If it fails, so does this call, at
+// once.
+pub fn Sheet.resolve<E>(
+  self,
+  window: Area,
+  value_at: fn(Cell) -> Value fails E,
+) -> Map<Cell, Outcome> fails E {
+  claim if succeeds {
+    every cell: Cell {
+      if window.has(cell) {
+        rules.is_outcome(result.get(cell), @rules, cell, @extent, value_at)
+      } else {
+        not result.has(cell)
+      }
     }
   }
 
@@ -269,18 +276,20 @@ pub fn Sheet.resolve(self, window: Area, value_at: fn(Cell) -> Value) -> Map<Cel
 
 // Returns the value and responsible rule of each cell in `window` that has `property`, as `resolve`
 // would. It only works on the cells that are covered by a rule that sets the property, and only
-// asks `value_at` for a test that could change a cell's answer.
-pub fn Sheet.resolve_property(
+// asks `value_at` for a test that could change a cell's answer. If that fails, so does this call.
+pub fn Sheet.resolve_property<E>(
   self,
   window: Area,
   property: Str,
-  value_at: fn(Cell) -> Value,
-) -> Map<Cell, Setting> {
-  claim every cell: Cell {
-    if window.has(cell) {
-      properties.is_setting(result.get(cell), @rules, property, cell, @extent, value_at)
-    } else {
-      not result.has(cell)
+  value_at: fn(Cell) -> Value fails E,
+) -> Map<Cell, Setting> fails E {
+  claim if succeeds {
+    every cell: Cell {
+      if window.has(cell) {
+        properties.is_setting(result.get(cell), @rules, property, cell, @extent, value_at)
+      } else {
+        not result.has(cell)
+      }
     }
   }
 

@@ -6,6 +6,7 @@ import ./core/pieces { rejoined }
 import ./core/rules { PlacedRule }
 import ./laws/asking
 import ./laws/changing
+import ./laws/fetching
 import ./laws/moving { Resolved }
 import ./laws/written
 

@@ -92,17 +92,19 @@ fn Term.operand(self, references: [Link]) -> Operand {
 }
 
 // Lists the cells of `area` that pass.
-pub fn Test.passing(
+pub fn Test.passing<E>(
   self,
   area: Area,
   references: [Link],
   extent: Extent,
-  value_at: fn(Cell) -> Value,
-) -> List<Cell> {
+  value_at: fn(Cell) -> Value fails E,
+) -> List<Cell> fails E {
   proved require @fits(references)
 
-  claim every cell: Cell {
-    result.has(cell) == (area.has(cell) and @is_met(cell, references, extent, value_at))
+  claim if succeeds {
+    every cell: Cell {
+      result.has(cell) == (area.has(cell) and @is_met(cell, references, extent, value_at))
+    }
   }
 
   candidates = area.cells()
@@ -120,16 +122,16 @@ pub fn Test.passing(
 }
 
 // Whether `cell` passes. `value_at` is only asked about cells inside the grid.
-pub fn Test.passes(
+pub fn Test.passes<E>(
   self,
   cell: Cell,
   references: [Link],
   extent: Extent,
-  value_at: fn(Cell) -> Value,
-) -> Bool {
+  value_at: fn(Cell) -> Value fails E,
+) -> Bool fails E {
   proved require @fits(references)
 
-  claim result == @is_met(cell, references, extent, value_at)
+  claim if succeeds { result == @is_met(cell, references, extent, value_at) }
 
   match @needs {
     :all => @checks.all(check => check.holds(cell, references, extent, value_at))
@@ -137,13 +139,13 @@ pub fn Test.passes(
   }
 }
 
-fn Check.holds(
+fn Check.holds<E>(
   self,
   cell: Cell,
   references: [Link],
   extent: Extent,
-  value_at: fn(Cell) -> Value,
-) -> Bool {
+  value_at: fn(Cell) -> Value fails E,
+) -> Bool fails E {
   proved require @subject.fits(references), @operand.fits(references)
 
   subject = @subject.value(cell, references, extent, value_at) else return false
@@ -151,13 +153,13 @@ fn Check.holds(
   @comparison.holds(subject, operand)
 }
 
-fn Term.value(
+fn Term.value<E>(
   self,
   cell: Cell,
   references: [Link],
   extent: Extent,
-  value_at: fn(Cell) -> Value,
-) -> Value? {
+  value_at: fn(Cell) -> Value fails E,
+) -> Value? fails E {
   proved require @fits(references)
 
   match self {
@@ -175,16 +177,16 @@ fn target_of(references: [Link], slot: Size, cell: Cell, extent: Extent) -> Cell
 
 // The same as `passes`, for a cell that might pass. It asks for no value if the answer is known
 // without one, and none for a condition that can't hold.
-pub fn Test.passes_sparingly(
+pub fn Test.passes_sparingly<E>(
   self,
   cell: Cell,
   references: [Link],
   extent: Extent,
-  value_at: fn(Cell) -> Value,
-) -> Bool {
+  value_at: fn(Cell) -> Value fails E,
+) -> Bool fails E {
   proved require @fits(references), @is_possible(cell, references, extent)
 
-  claim result == @is_met(cell, references, extent, value_at)
+  claim if succeeds { result == @is_met(cell, references, extent, value_at) }
   claim before Term.value(term, _, _, _, _) {
     term is :constant(_) or (@is_possible(cell, references, extent) and not @is_certain())
   } except [value_at]
@@ -356,12 +358,12 @@ spec fn Operand.meaning(self, cell: Cell, extent: Extent, value_at: fn(Cell) -> 
 }
 
 // What `passes` means, for claims. It has an answer even if a slot is missing.
-pub spec fn Test.is_met(
+pub spec fn Test.is_met<E>(
   self,
   cell: Cell,
   references: [Link],
   extent: Extent,
-  value_at: fn(Cell) -> Value,
+  value_at: fn(Cell) -> Value fails E,
 ) -> Bool {
   match @needs {
     :all => every check in @checks { check.is_met(cell, references, extent, value_at) }
@@ -397,24 +399,24 @@ spec fn Check.is_certain(self) -> Bool {
     and @comparison.is_true_of(subject, operand)
 }
 
-spec fn Check.is_met(
+spec fn Check.is_met<E>(
   self,
   cell: Cell,
   references: [Link],
   extent: Extent,
-  value_at: fn(Cell) -> Value,
+  value_at: fn(Cell) -> Value fails E,
 ) -> Bool {
   @subject.meaning(cell, references, extent, value_at) is some(subject)
     and @operand.meaning(cell, references, extent, value_at) is some(operand)
     and @comparison.is_true_of(subject, operand)
 }
 
-spec fn Term.meaning(
+spec fn Term.meaning<E>(
   self,
   cell: Cell,
   references: [Link],
   extent: Extent,
-  value_at: fn(Cell) -> Value,
+  value_at: fn(Cell) -> Value fails E,
 ) -> Value? {
   match self {
     :constant(value) => value
@@ -422,14 +424,15 @@ spec fn Term.meaning(
   }
 }
 
-pub spec fn slot_value(
+pub spec fn slot_value<E>(
   references: [Link],
   slot: Size,
   cell: Cell,
   extent: Extent,
-  value_at: fn(Cell) -> Value,
+  value_at: fn(Cell) -> Value fails E,
 ) -> Value? {
-  value_at(try slot_target(references, slot, cell, extent))
+  target = try slot_target(references, slot, cell, extent)
+  value_at(target) catch _ { return none }
 }
 
 pub spec fn slot_target(references: [Link], slot: Size, cell: Cell, extent: Extent) -> Cell? {

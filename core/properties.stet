@@ -8,22 +8,26 @@ import ./values { Value }
 
 // Returns the setting of each cell in the window that has `property`. Where each rule could matter
 // is worked out by rectangles, so a cell that no rule matches costs nothing but its tests.
-pub fn settings(
+pub fn settings<E>(
   rules: [PlacedRule],
   window: Area,
   property: Str,
   extent: Extent,
-  value_at: fn(Cell) -> Value,
-) -> Map<Cell, Setting> {
+  value_at: fn(Cell) -> Value fails E,
+) -> Map<Cell, Setting> fails E {
   proved require every rule in rules { rule.has_every_reference() }
 
-  claim every cell: Cell {
-    if window.has(cell) {
-      is_setting(result.get(cell), rules, property, cell, extent, value_at)
-    } else {
-      not result.has(cell)
+  claim if succeeds {
+    every cell: Cell {
+      if window.has(cell) {
+        is_setting(result.get(cell), rules, property, cell, extent, value_at)
+      } else {
+        not result.has(cell)
+      }
     }
   }
+
+  claim if succeeds { conditions.Term.value never failed } except [value_at]
 
   var plan = Plan.of(layers_of(rules, window, property, extent)), found = Map<Cell, Setting>()
   spec all = plan.layers
@@ -38,6 +42,7 @@ pub fn settings(
 
   while plan.next() is some(block) {
     invariant plan.layers == all
+    invariant conditions.Term.value never failed
     invariant every cell: Cell {
       if window.has(cell) {
         is_setting(found.get(cell), rules, property, cell, extent, value_at)
@@ -125,31 +130,36 @@ fn rule_layers(
 
 // Finds the settings of a block's cells. It goes a layer at a time, and a cell is closed once a
 // rule sets the property there or stops.
-fn settle(
+fn settle<E>(
   block: Block,
   rules: [PlacedRule],
   window: Area,
   property: Str,
   extent: Extent,
-  value_at: fn(Cell) -> Value,
+  value_at: fn(Cell) -> Value fails E,
   edit found: Map<Cell, Setting>,
-) {
+) fails E {
   proved require every rule in rules { rule.has_every_reference() }
   proved require is_plan(block, rules, window, property, extent)
 
-  claim every cell: Cell {
-    if window.has(cell) and block.area.has(cell) {
-      if not (old found).has(cell)
-          or is_setting((old found).get(cell), rules, property, cell, extent, value_at) {
-        is_setting(found.get(cell), rules, property, cell, extent, value_at)
+  claim if succeeds {
+    every cell: Cell {
+      if window.has(cell) and block.area.has(cell) {
+        if not (old found).has(cell)
+            or is_setting((old found).get(cell), rules, property, cell, extent, value_at) {
+          is_setting(found.get(cell), rules, property, cell, extent, value_at)
+        }
+      } else {
+        identical(found.get(cell), (old found).get(cell))
       }
-    } else {
-      identical(found.get(cell), (old found).get(cell))
     }
   }
 
+  claim if succeeds { conditions.Term.value never failed } except [value_at]
+
   var closed = Set<Cell>()
   for at, layer in block.layers {
+    invariant conditions.Term.value never failed
     invariant every cell: Cell {
       closed.has(cell)
         == (block.area.has(cell)
@@ -181,7 +191,12 @@ fn settle(
 
     matched = matching(rule, layer, area, closed, extent, value_at)
     prove every cell in matched {
-      rules.find_where(one => decides(one, property, cell, extent, value_at)) == layer.position
+      every setting: Setting? {
+        is_setting(setting, rules, property, cell, extent, value_at)
+          == is_step(none, setting, rule, property, true)
+      }
+    } by {
+      first_decider_settles(rules, layer.position, cell, property, extent, value_at)
     }
 
     close(matched, rule, property, edit closed, edit found)
@@ -224,29 +239,33 @@ fn close(
 }
 
 // Tests a layer's rule in the cells of `area` that aren't closed. Lists those that it matches.
-fn matching(
+fn matching<E>(
   rule: PlacedRule,
   layer: Layer,
   area: Area,
   closed: Set<Cell>,
   extent: Extent,
-  value_at: fn(Cell) -> Value,
-) -> List<Cell> {
+  value_at: fn(Cell) -> Value fails E,
+) -> List<Cell> fails E {
   proved require rule.has_every_reference(), layer.piece < rule.pieces.size
   proved require every cell: Cell {
     if area.has(cell) { might_match_in(rule, layer.piece, cell, extent) }
   }
 
-  claim every cell: Cell {
-    result.has(cell)
-      == (area.has(cell)
-        and not closed.has(cell)
-        and rule.condition.is_met(cell, rule.pieces[layer.piece].references, extent, value_at))
+  claim if succeeds {
+    every cell: Cell {
+      result.has(cell)
+        == (area.has(cell)
+          and not closed.has(cell)
+          and rule.condition.is_met(cell, rule.pieces[layer.piece].references, extent, value_at))
+    }
   }
 
   claim before Test.passes_sparingly(_, cell, _, _, _) {
     area.has(cell) and not closed.has(cell)
   } except [value_at]
+
+  claim if succeeds { conditions.Term.value never failed } except [value_at]
 
   references = references_of(layer, rule)
   var matched = List<Cell>()
@@ -296,13 +315,13 @@ fn references_of(layer: Layer, rule: PlacedRule) -> [Link] {
 // The rest of this file defines the words that the claims use, and proves them.
 
 // Whether `found` is from the first rule that matches `cell` and either sets `property` or stops.
-pub spec fn is_setting(
+pub spec fn is_setting<E>(
   found: Setting?,
   rules: [PlacedRule],
   property: Str,
   cell: Cell,
   extent: Extent,
-  value_at: fn(Cell) -> Value,
+  value_at: fn(Cell) -> Value fails E,
 ) -> Bool {
   first = rules.find_where(rule => decides(rule, property, cell, extent, value_at))
   if first is some(at) and rules[at].sets.has(property) {
@@ -312,25 +331,25 @@ pub spec fn is_setting(
   }
 }
 
-spec fn decides(
+spec fn decides<E>(
   rule: PlacedRule,
   property: Str,
   cell: Cell,
   extent: Extent,
-  value_at: fn(Cell) -> Value,
+  value_at: fn(Cell) -> Value fails E,
 ) -> Bool {
   (rule.sets.has(property) or rule.stops) and rule.matches(cell, extent, value_at)
 }
 
 // Whether it could change the answer for `cell` if the rule at `at` matched there. No earlier rule
 // has decided it, and this one might give the property, or would stop a later one that might.
-pub spec fn is_worth_testing(
+pub spec fn is_worth_testing<E>(
   rules: [PlacedRule],
   at: Size,
   property: Str,
   cell: Cell,
   extent: Extent,
-  value_at: fn(Cell) -> Value,
+  value_at: fn(Cell) -> Value fails E,
 ) -> Bool {
   at < rules.size
     and (rules[at].sets.has(property) or rules[at].stops)
@@ -562,12 +581,12 @@ proof fn due_is_a_chance(
 }
 
 // Whether the layer has `cell`, and its rule's test is met there.
-spec fn hits(
+spec fn hits<E>(
   layer: Layer,
   cell: Cell,
   rules: [PlacedRule],
   extent: Extent,
-  value_at: fn(Cell) -> Value,
+  value_at: fn(Cell) -> Value fails E,
 ) -> Bool {
   rule = rules.get(layer.position) else return false
   part = rule.pieces.get(layer.piece) else return false
@@ -575,13 +594,13 @@ spec fn hits(
 }
 
 // A rule that decides a cell, and has a chance to matter there, has a layer that hits it.
-proof fn deciders_hit(
+proof fn deciders_hit<E>(
   own: [Layer],
   cell: Cell,
   rules: [PlacedRule],
   property: Str,
   extent: Extent,
-  value_at: fn(Cell) -> Value,
+  value_at: fn(Cell) -> Value fails E,
 ) {
   require is_plan_at(own, cell, rules, property, extent)
 
@@ -603,12 +622,12 @@ proof fn deciders_hit(
 }
 
 // If a cell has the property, the rule that gave it had a chance to.
-proof fn setter_had_a_chance(
+proof fn setter_had_a_chance<E>(
   cell: Cell,
   rules: [PlacedRule],
   property: Str,
   extent: Extent,
-  value_at: fn(Cell) -> Value,
+  value_at: fn(Cell) -> Value fails E,
 ) {
   claim is_setting(none, rules, property, cell, extent, value_at) or any at, rule in rules {
     decides(rule, property, cell, extent, value_at)
@@ -624,5 +643,28 @@ proof fn setter_had_a_chance(
     }
 
     prove not is_barred(rules, first, property, cell, extent)
+  }
+}
+
+proof fn first_decider_settles<E>(
+  rules: [PlacedRule],
+  at: Size,
+  cell: Cell,
+  property: Str,
+  extent: Extent,
+  value_at: fn(Cell) -> Value fails E,
+) {
+  require is_worth_testing(rules, at, property, cell, extent, value_at)
+  require decides(rules[at], property, cell, extent, value_at)
+
+  claim every setting: Setting? {
+    is_setting(setting, rules, property, cell, extent, value_at)
+      == is_step(none, setting, rules[at], property, true)
+  }
+
+  if rules.find_where(rule => decides(rule, property, cell, extent, value_at)) is some(first) {
+    prove decides(rules[first], property, cell, extent, value_at)
+    prove first >= at
+    prove first == at
   }
 }

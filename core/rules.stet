@@ -395,19 +395,21 @@ pub spec fn PlacedRule.is_source_of(self, property: Text, setting: Setting) -> B
 
 // Returns the outcome of each cell in the window that some rule matches. It goes a rule at a time,
 // so that a piece outside the window costs one comparison, and not one for each cell.
-pub fn outcomes(
+pub fn outcomes<E>(
   rules: [PlacedRule],
   window: Area,
   extent: Extent,
-  value_at: fn(Cell) -> Value,
-) -> Map<Cell, Outcome> {
+  value_at: fn(Cell) -> Value fails E,
+) -> Map<Cell, Outcome> fails E {
   proved require every rule in rules { rule.has_every_reference() }
 
-  claim every cell: Cell {
-    if window.has(cell) {
-      is_outcome(result.get(cell), rules, cell, extent, value_at)
-    } else {
-      not result.has(cell)
+  claim if succeeds {
+    every cell: Cell {
+      if window.has(cell) {
+        is_outcome(result.get(cell), rules, cell, extent, value_at)
+      } else {
+        not result.has(cell)
+      }
     }
   }
 
@@ -458,12 +460,12 @@ spec fn is_step(before: Outcome?, after: Outcome?, rule: PlacedRule, is_match: B
 }
 
 // Whether `found` is what `rules` give `cell`, if the earlier ones take precedence.
-pub spec fn is_outcome(
+pub spec fn is_outcome<E>(
   found: Outcome?,
   rules: [PlacedRule],
   cell: Cell,
   extent: Extent,
-  value_at: fn(Cell) -> Value,
+  value_at: fn(Cell) -> Value fails E,
 ) -> Bool {
   outcome = found else return every rule in rules { not rule.matches(cell, extent, value_at) }
   stopper = rules.find_where(rule => rule.matches(cell, extent, value_at) and rule.stops)
@@ -481,31 +483,47 @@ pub spec fn is_outcome(
     }
 }
 
-proof fn one_more_rule(
+proof fn one_more_rule<E>(
   before: Outcome?,
   after: Outcome?,
   rules: [PlacedRule],
   at: Size,
   cell: Cell,
   extent: Extent,
-  value_at: fn(Cell) -> Value,
+  value_at: fn(Cell) -> Value fails E,
 ) {
   require at < rules.size, is_outcome(before, rules[..at], cell, extent, value_at)
   require is_step(before, after, rules[at], rules[at].matches(cell, extent, value_at))
 
   claim is_outcome(after, rules[..at + 1], cell, extent, value_at)
+
+  is_match = rules[at].matches(cell, extent, value_at)
+  stopper = rules[..at].find_where(rule => rule.matches(cell, extent, value_at) and rule.stops)
+  prove rules[..at + 1].find_where(rule => rule.matches(cell, extent, value_at) and rule.stops)
+    == if stopper is none and is_match and rules[at].stops { some(at) } else { stopper }
+
+  prove every property: Text {
+    first = rules[..at].find_where(
+      rule => rule.matches(cell, extent, value_at) and rule.sets.has(property)
+    )
+    rules[..at + 1].find_where(
+      rule => rule.matches(cell, extent, value_at) and rule.sets.has(property)
+    ) == if first is none and is_match and rules[at].sets.has(property) { some(at) } else { first }
+  }
 }
 
-fn PlacedRule.matching_cells(
+fn PlacedRule.matching_cells<E>(
   self,
   window: Area,
   extent: Extent,
-  value_at: fn(Cell) -> Value,
-) -> List<Cell> {
+  value_at: fn(Cell) -> Value fails E,
+) -> List<Cell> fails E {
   proved require @has_every_reference()
 
-  claim every cell: Cell {
-    result.has(cell) == (window.has(cell) and @matches(cell, extent, value_at))
+  claim if succeeds {
+    every cell: Cell {
+      result.has(cell) == (window.has(cell) and @matches(cell, extent, value_at))
+    }
   }
 
   var cells = List<Cell>()
@@ -525,11 +543,11 @@ fn PlacedRule.matching_cells(
 }
 
 // Whether the rule covers `cell`, and the cell passes its test.
-pub spec fn PlacedRule.matches(
+pub spec fn PlacedRule.matches<E>(
   self,
   cell: Cell,
   extent: Extent,
-  value_at: fn(Cell) -> Value,
+  value_at: fn(Cell) -> Value fails E,
 ) -> Bool {
   any piece in @pieces {
     piece.area.has(cell) and @condition.is_met(cell, piece.references, extent, value_at)

@@ -1,6 +1,12 @@
 // A program that makes each of a Sheet's calls, for user.sh to release as a user would.
 import cellrules { Area, Cell, Condition, Reference, Rule, Sheet, Span, Value }
 
+type Missing { cell: Cell }
+
+fn stored(cache: Map<Cell, Value>, cell: Cell) -> Value {
+  cache.get(cell) else fail Missing { cell }
+}
+
 fn main() {
   var sheet = Sheet.new(rows: 3, columns: 2)
   rising = Condition { comparison: :greater, operand: :cell(Reference { row: :relative(-1) }) }
@@ -39,6 +45,11 @@ fn main() {
       + sheet.resolve_property(sheet.extent.area(), "locked", _ => :blank).size
     cache.get_or_insert(cell, :number(F64(inner + Random.below(2))))
   })
+
+  // Or it may fail.
+  again = sheet.resolve(sheet.extent.area(), cell => stored(cache, cell)).size
+    + sheet.resolve_property(sheet.extent.area(), "locked", cell => stored(cache, cell)).size
+  if again != 2 * outcomes.size { panic("the stored values gave another answer") }
 
   if locks.size != outcomes.size { panic("a match isn't locked") }
   if sheet.rule_names_in(sheet.extent.area()) != sheet.rule_names() { panic("a rule has no cells") }

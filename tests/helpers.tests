@@ -81,8 +81,7 @@ pub fn matching_rows(sheet: Sheet, values: [Int]) -> List<Int> {
 // The sheet that a user has after closing their document and opening it again.
 pub fn reopened(sheet: Sheet) -> Sheet { Sheet.load(sheet.save()) }
 
-// Lists the cells that get `property`, by asking for just that or by resolving everything. A fetch
-// isn't allowed to fail, so one that does has to give a blank.
+// Lists the cells that get `property`, by asking for just that or by resolving everything.
 pub fn cells_with<E>(
   sheet: Sheet,
   window: Area,
@@ -91,11 +90,8 @@ pub fn cells_with<E>(
   fetch: fn(Cell) -> Value fails E,
 ) -> List<Cell> fails E {
   if is_asked {
-    return sheet.resolve_property(window, property, cell => fetch(cell) catch _ { :blank }).keys()
+    return sheet.resolve_property(window, property, fetch).keys()
   }
 
-  sheet
-    .resolve(window, cell => fetch(cell) catch _ { :blank })
-    .filter((_, outcome) => outcome.properties.has(property))
-    .keys()
+  sheet.resolve(window, fetch).filter((_, outcome) => outcome.properties.has(property)).keys()
 }
