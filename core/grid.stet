@@ -48,6 +48,8 @@ pub fn Span.split(self, cuts: [Int]) -> List<Span> {
     every b in result { a == b or a.end <= b.start or b.end <= a.start }
   }
 
+  claim are_in_order(result)
+
   var parts = List<Span>(), start = @start
   first = cuts.partition_point(cut => cut <= @start)
   for at in first..cuts.size {
@@ -55,7 +57,7 @@ pub fn Span.split(self, cuts: [Int]) -> List<Span> {
       (every i in 0..at { cuts[i] <= start }) and every part in parts { part.is_uncut(cuts) }
     }
 
-    invariant @start <= start <= @end
+    invariant @start <= start <= @end and are_in_order(parts)
     invariant start == @start or cuts.has(start)
     invariant every part in parts { part.ends_at(self, cuts) and part.end <= start }
 
@@ -69,6 +71,12 @@ pub fn Span.split(self, cuts: [Int]) -> List<Span> {
 
   if start < @end { parts.push(Span(start, @end)) }
   parts
+}
+
+spec fn are_in_order(spans: [Span]) -> Bool {
+  every i, later in spans {
+    every j in 0..i { spans[j].end <= later.start }
+  }
 }
 
 pub spec fn Span.is_uncut(self, cuts: [Int]) -> Bool {

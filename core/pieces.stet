@@ -363,7 +363,7 @@ pub fn Piece.split(self, axis: Axis, cuts: [Int]) -> List<Piece> {
 
   claim every part in result { part.is_part_of(self, axis) }
   claim every part in result { part.area.span(axis).ends_at(@area.span(axis), cuts) }
-  claim meet_only_themselves(result)
+  claim meet_only_themselves(result) and are_apart(result)
   claim if cuts.is_sorted() {
     every part in result { part.area.span(axis).is_uncut(cuts) }
   }

@@ -2,7 +2,7 @@
 // to.
 import ./gaps { Gaps, distance_is_kept, is_removed, move_as_one, place_of, places_differ }
 import ./grid { Area, Axis, Cell, Index, Span }
-import ./pieces { Piece, agree, are_apart, covers, leads, meet_only_themselves, refers, rejoined }
+import ./pieces { Piece, agree, are_apart, covers, leads, refers, rejoined }
 import ./references { Link, Offset, are_written, lost_link, stem_from }
 
 pub data Removal { axis: Axis, gaps: Gaps }
@@ -52,13 +52,22 @@ fn Removal.moved_parts(self, parts: [Piece]) -> List<Piece> {
     any part in parts { @comes_from(piece, part) }
   }
 
-  claim if meet_only_themselves(parts) { agree(result) }
+  claim if are_apart(parts) { agree(result) }
 
-  moved = parts.filter_map(part => @moved_part(part))
-  prove every piece in moved {
-    any part in parts {
-      @moved_part(part) == piece and @sends_around(part.area, piece.area)
+  var moved = List<Piece>()
+  for at, part in parts {
+    invariant keeps(parts[..at], moved, @axis, @gaps.ranges)
+    invariant every piece in moved {
+      any source in parts { @comes_from(piece, source) }
     }
+
+    invariant if are_apart(parts) {
+      agree(moved) and every piece in moved {
+        any done in parts[..at] { @sends_around(done.area, piece.area) }
+      }
+    }
+
+    if @moved_part(part) is some(piece) { moved.push(piece) }
   }
 
   moved

@@ -3,6 +3,10 @@ import cellrules { Area, Cell, Condition, Reference, Rule, Sheet, Span, Value }
 
 type Missing { cell: Cell }
 
+Missing is Shown {
+  fn text(self) -> Text { "row {@cell.row} wasn't fetched before" }
+}
+
 fn stored(cache: Map<Cell, Value>, cell: Cell) -> Value {
   cache.get(cell) else fail Missing { cell }
 }
