@@ -356,8 +356,6 @@ fn Sheet.insert_like(edit self, axis: Axis, at: Index, count: Index, model: Inde
     }
 
     prove have_same_tests(before, after, @extent, axis, at, count)
-    prove sees_only_past_edge(before, after, @extent, axis, at, count)
-    prove revives_nothing(before, after, axis, at, count)
 
     // The moved pieces leave the new lines free, so the inherited ones overlap none of them.
     prove agree(after)
@@ -375,7 +373,6 @@ fn Sheet.insert_like(edit self, axis: Axis, at: Index, count: Index, model: Inde
 
     prove have_same_tests(before, rule.pieces, @extent, axis, at, count)
     prove sees_only_past_edge(before, rule.pieces, @extent, axis, at, count)
-    prove revives_nothing(before, rule.pieces, axis, at, count)
   }
 
   @extent = extent

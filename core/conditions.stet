@@ -216,7 +216,6 @@ pub fn Test.possible_parts(self, area: Area, references: [Link], extent: Extent)
 
     if parts.has(area) { return [area] }
     pieces = parts.map(part => Piece { area: part, references: [] })
-    prove every cell: Cell { covers(pieces, cell) == is_in_any(parts, cell) }
     return outline(pieces)
   }
 

@@ -16,7 +16,7 @@ pub fn Gaps.of(ranges: [Span]) -> Gaps {
 
   sorted = ranges.sorted_by(range => range.start)
   var gaps = List<Gap>(), end = 0, to = 0
-  for at, range in sorted {
+  for range in sorted {
     invariant are_placed(gaps, ranges) and 0 <= to <= end and to == place_of(ranges, end)
     invariant if gaps.last() is some(last) {
       last.lines.end == end and last.to == to
@@ -24,7 +24,6 @@ pub fn Gaps.of(ranges: [Span]) -> Gaps {
       end == 0
     }
 
-    invariant every line: Int { is_in_gap(gaps, line) == is_removed(sorted[..at], line) }
     invariant every line: Int {
       if line < end and is_removed(ranges, line) { is_in_gap(gaps, line) }
     }
@@ -32,7 +31,6 @@ pub fn Gaps.of(ranges: [Span]) -> Gaps {
     start = max(range.start, end)
     if start >= range.end { continue }
     prove every line in end..start { not is_removed(sorted, line) }
-    prove every line in end..start { not is_removed(ranges, line) }
     proof places_differ(ranges, end, start)
     prove place_of(ranges, start) == to + start - end
     proof places_differ(ranges, start, range.end)
@@ -128,8 +126,6 @@ pub proof fn order_is_kept(ranges: [Span], earlier: Int, later: Int) {
   claim if earlier < later {
     0 <= distance <= later - earlier and (is_removed(ranges, earlier) or distance > 0)
   }
-
-  if earlier < later { places_differ(ranges, earlier, later) }
 }
 
 // Of lines that move as one, any that survives keeps its distance from the first.
@@ -139,8 +135,6 @@ pub proof fn distance_is_kept(ranges: [Span], start: Int, end: Int, line: Int) {
   claim is_removed(ranges, line) == is_removed(ranges, start)
   claim place_of(ranges, line) - place_of(ranges, start)
     == if is_removed(ranges, line) { 0 } else { line - start }
-
-  places_differ(ranges, start, line)
 }
 
 spec fn is_in_gap(gaps: [Gap], line: Int) -> Bool {

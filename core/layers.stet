@@ -39,20 +39,13 @@ pub fn Plan.next(edit self) -> Block? {
   }
 
   while @pending.pop() is some(wide) {
-    invariant @layers == old @layers
-    invariant every block in @pending { block.stands_for(@layers) }
     invariant every cell: Cell {
       if (old self).has(cell) and is_any_due(@layers, cell) { @has(cell) }
     }
 
-    spec area = wide.area
     prove wide.stands_for(@layers)
-    prove every cell: Cell {
-      if area.has(cell) and is_any_due(@layers, cell) { is_any_due(wide.layers, cell) }
-    }
 
     block = wide.narrowed() else continue
-    prove block.stands_for(@layers)
     (first, second) = block.halves() else return block
     @pending.push(Block { area: second, layers: block.layers })
     @pending.push(Block { area: first, layers: block.layers })
@@ -184,11 +177,8 @@ fn Block.cut_along(self, axis: Axis) -> Index? {
 
   Span { start, end } = @area.span(axis)
   var low = end, high = start
-  for at, layer in @layers {
+  for layer in @layers {
     invariant start <= high <= end and start <= low <= end
-    invariant low <= high or every done in @layers[..at] {
-      done.role is :stops or not has_edge_in(done.area.span(axis), lines)
-    }
 
     if layer.role is :stops { continue }
     span = layer.area.span(axis)

@@ -45,8 +45,6 @@ fn have_own_columns(areas: [Area], rows: Span) -> Bool {
       earlier.columns.end <= if is_tall(earlier, rows) { tall_end } else { end }
     }
 
-    invariant tall_end <= end
-
     if area.columns.start < if is_tall(area, rows) { end } else { tall_end } { return false }
     end = max(end, area.columns.end)
     if is_tall(area, rows) { tall_end = end }

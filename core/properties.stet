@@ -106,10 +106,6 @@ fn rule_layers(
 
   var found = List<Layer>()
   for at, part in rule.pieces {
-    invariant every layer in found {
-      layer.role == role and layer.position == position and layer.piece < at
-    }
-
     invariant every piece: Size, cell: Cell {
       (any layer in found { layer.piece == piece and layer.area.has(cell) })
         == (piece < at and window.has(cell) and might_match_in(rule, piece, cell, extent))
@@ -118,9 +114,6 @@ fn rule_layers(
     visible = part.area.overlap(window) else continue
     areas = rule.condition.possible_parts(visible, part.references, extent)
     added = areas.map(area => Layer { area, role, position, piece: at })
-    prove every cell: Cell {
-      (any layer in added { layer.area.has(cell) }) == is_in_any(areas, cell)
-    }
 
     found.append(added)
   }
@@ -270,14 +263,6 @@ fn matching<E>(
   references = references_of(layer, rule)
   var matched = List<Cell>()
   for row in area.rows.start..area.rows.end {
-    invariant every cell: Cell {
-      matched.has(cell)
-        == (area.has(cell)
-          and cell.row < row
-          and not closed.has(cell)
-          and rule.condition.is_met(cell, references, extent, value_at))
-    }
-
     for column in area.columns.start..area.columns.end {
       invariant every cell: Cell {
         matched.has(cell)
@@ -567,12 +552,6 @@ proof fn due_is_a_chance(
       might_match(rule, cell, extent)
         == any layer in all { layer.position == position and layer.area.has(cell) }
     }
-  } by {
-    if rule.pieces.find_where(
-      part => part.area.has(cell) and rule.condition.is_possible(cell, part.references, extent)
-    ) is some(piece) {
-      prove might_match_in(rule, piece, cell, extent)
-    }
   }
 
   prove every position: Int {
@@ -616,7 +595,6 @@ proof fn deciders_hit<E>(
       part => part.area.has(cell) and rule.condition.is_met(cell, part.references, extent, value_at)
     ) is some(piece) {
       prove might_match_in(rule, piece, cell, extent)
-      prove has_layer(own, position, piece, cell)
     }
   }
 }

@@ -31,7 +31,6 @@ fn Removal.remains(self, piece: Piece) -> List<Piece> {
     refers(parts, cell, slot, target) == refers([piece], cell, slot, target)
   }
 
-  prove keeps([piece], moved, @axis, @gaps.ranges)
   prove every part in moved { @comes_from(part, piece) }
   spec before = moved
   joined = rejoined(moved)
@@ -57,9 +56,6 @@ fn Removal.moved_parts(self, parts: [Piece]) -> List<Piece> {
   var moved = List<Piece>()
   for at, part in parts {
     invariant keeps(parts[..at], moved, @axis, @gaps.ranges)
-    invariant every piece in moved {
-      any source in parts { @comes_from(piece, source) }
-    }
 
     invariant if are_apart(parts) {
       agree(moved) and every piece in moved {

@@ -227,7 +227,6 @@ proof fn same_match(
       prove refers(large.pieces, pushed, slot, moved)
       target = shifted(moved, axis, at, -count)
       prove is_pushed(target, moved, axis, at, count) and smaller.extent.has(target)
-      prove leads(a.references, cell, slot, target)
     }
   }
 
