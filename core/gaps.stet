@@ -87,8 +87,9 @@ pub fn Gaps.cuts(self, lines: Span, offset: Offset) -> List<Int> {
 
 // The rest of this file defines the words that the claims use, and proves them.
 
+// With `Span.has`, a user's release can't prove that every line of a proof fits in an Int.
 pub spec fn is_removed(ranges: [Span], line: Int) -> Bool {
-  any range in ranges { range.has(line) }
+  any range in ranges { range.start <= line < range.end }
 }
 
 // A line's position, less one for each removed line before it.
@@ -138,7 +139,7 @@ pub proof fn distance_is_kept(ranges: [Span], start: Int, end: Int, line: Int) {
 }
 
 spec fn is_in_gap(gaps: [Gap], line: Int) -> Bool {
-  any gap in gaps { gap.lines.has(line) }
+  any gap in gaps { gap.lines.start <= line < gap.lines.end }
 }
 
 spec fn are_placed(gaps: [Gap], ranges: [Span]) -> Bool {

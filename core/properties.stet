@@ -1,6 +1,6 @@
 // What the rules give a window's cells for one property, from as few of their values as will do.
 import ./conditions { Test }
-import ./grid { Area, Cell, Extent, is_in_any }
+import ./grid { Area, Cell, Extent }
 import ./layers { Block, Layer, Plan, Role, are_in_order, is_any_due, is_behind_bar, is_due }
 import ./references { Link }
 import ./rules { PlacedRule, Setting }
@@ -113,9 +113,7 @@ fn rule_layers(
 
     visible = part.area.overlap(window) else continue
     areas = rule.condition.possible_parts(visible, part.references, extent)
-    added = areas.map(area => Layer { area, role, position, piece: at })
-
-    found.append(added)
+    found.append(areas.map(area => Layer { area, role, position, piece: at }))
   }
 
   found
@@ -419,12 +417,18 @@ spec fn is_layer_of(
 ) -> Bool {
   layer.position < rules.size
     and layer.piece < rules[layer.position].pieces.size
-    and role_of(rules[layer.position], property) == layer.role
+    and has_role(rules[layer.position], property, layer.role)
     and every cell: Cell {
       if layer.area.has(cell) {
         window.has(cell) and might_match_in(rules[layer.position], layer.piece, cell, extent)
       }
     }
+}
+
+// This doesn't call `role_of`, since a user's release can't then prove that `property` fits it.
+spec fn has_role(rule: PlacedRule, property: Str, role: Role) -> Bool {
+  if rule.sets.has(property) { return role is :sets }
+  rule.stops and if rule.condition.is_certain() { role is :bars } else { role is :stops }
 }
 
 spec fn has_layer(all: [Layer], position: Int, piece: Int, cell: Cell) -> Bool {
@@ -639,6 +643,9 @@ proof fn first_decider_settles<E>(
     is_setting(setting, rules, property, cell, extent, value_at)
       == is_step(none, setting, rules[at], property, true)
   }
+
+  // A user's release may miss that the search finds anything.
+  prove any rule in rules { decides(rule, property, cell, extent, value_at) }
 
   if rules.find_where(rule => decides(rule, property, cell, extent, value_at)) is some(first) {
     prove decides(rules[first], property, cell, extent, value_at)
