@@ -1,7 +1,7 @@
 # Notes
 
 ## Open questions about the spec
-None.
+- Should rule 23 also hold where a rule that stops others comes before locks on very many tiny or crossing rectangles? It's taken to be about the cost for each cell. With 100,000 single cells in both rules, finding nothing locked takes 0.2 s, which is 10 to 20 times what resolving everything does.
 
 ## Rules that must always hold
 1. Each property of a cell comes from the highest-priority matching rule that sets it and hasn't been stopped, and that rule is the one that's named.

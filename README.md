@@ -142,7 +142,7 @@ fn main() {
 
 **Reading the rules isn't a substitute.** `rule(name)` has the offsets as written, and not what the edits have made of them in each cell. If you add it to a new sheet, cells can be compared with others than before, and lose their locks with no warning. `fragments` leaves out what later edits need.
 
-`load` fails with `:not_a_sheet` if the data is cut short, or breaks a rule that every sheet keeps, as two rules of one name or a rectangle outside the grid would. There's no checksum, so damage that leaves some other valid sheet isn't noticed.
+`load` fails with `:not_a_sheet` if the data is cut short, or breaks a rule that every sheet keeps, as two rules of one name or a rectangle outside the grid would. There's no checksum, so damage that leaves some other valid sheet isn't noticed. Like any program that saves Stet's bytes, yours has to run `stet accept` before it's released.
 
 ## What a new row's tests refer to
 A new row gets its rules from its neighbor. For `duplicate`, read "original" for "neighbor". In each reference, on either side of a condition:
@@ -191,11 +191,15 @@ These calls are refused for the first of these that applies:
 | One rule, on 500 tall bars that all end on different rows | 0.1 ms | 6 ms | 9 ms |
 | One rule, on 499 whole columns and 10,000 cells | 0.1 ms | 13 ms | 20 ms |
 
-On 10,000 rows of 20 columns, with 30 color rules and a lock on one column, `resolve` fetches 12 million values in 0.5 s, and `resolve_property` fetches 10,000 for the lock in 2 ms. It plans by rectangles, and keeps nothing for a cell that no rule matches. So with a lock on 20 million cells that matches none, it takes no longer than `resolve`'s 0.2 s, and next to no memory. Behind a rule that stops others, the plan costs about 2 µs for each rectangle of the rules that set the property, and more for each place where two of those cross. So with 100,000 single cells in both rules, it takes 0.2 s where `resolve` takes 0.02 s.
+On 10,000 rows of 20 columns, with 30 color rules and a lock on one column, `resolve` fetches 12 million values in 0.5 s, and `resolve_property` fetches 10,000 for the lock in 0.4 ms.
+
+`resolve_property` plans by rectangles, and keeps nothing for a cell that no rule matches. So with a lock on 20 million cells that matches none, it takes about as long as `resolve`, 0.2 s, and next to no memory. Behind a rule that stops others, the plan costs about 2 µs for each rectangle of the rules that set the property, and more for each place where two of those cross. So with 100,000 single cells in both rules, it takes 0.2 s where `resolve` takes 0.02 s.
 
 An edit's time and memory grow a little faster than the number of rectangles, whatever their shape. `add_rule` also pays for each place where two of the given areas cross, so 2,000 tall ones across 2,000 wide ones take 0.4 s. And it looks through the other rules, so adding 10,000 takes 0.1 s in all, and 40,000 take 4 s.
 
 `remove_ranges` rewrites the rectangles once, where a loop of `remove` would do it for each range. A rectangle that looks at other rows also pays for each range in its own rows or those. Removing 10,000 scattered rows of 100,000, under 10 rules that each look one row up, takes 0.2 s.
+
+Saving and loading go by the rectangles, and not the cells. The rule on 100,000 scattered cells is 5 MB, and takes 5 ms to save and 0.2 s to load.
 
 Clearing and repairing cost no more than an edit. `change_rule` pays for the given areas as `add_rule` does. If it changes the rule's cells, it also pays for each place where the new region's rectangles cross old ones whose references differ from a gained cell's. So 1,000 wide ones across 1,000 tall, stretched ones take about a second and 500 MB.
 
@@ -225,11 +229,11 @@ The last three are proved of the one place where the call tries rules. That it f
 **Editing**
 - Adding, removing or reprioritizing a rule leaves the other rules, and the grid's size, as they were.
 - After an insertion or a removal, each surviving cell has the same rules, and refers to the same surviving cells. So a reference to a removed cell doesn't land on another.
-- So it is after `remove_ranges`, which moves each line up by the number of removed ones before it. That it leaves just the sheet that single removals would is only tested.
+- The same holds of `remove_ranges`, which moves each line up by the number of removed ones before it. That it leaves just the sheet that single removals would is only tested.
 - An insertion never revives an existing cell's lost reference.
 - If you move the values with their cells, each surviving cell gets the same properties from the same rules as before (laws/moving.stet). There are two exceptions: one of the cell's tests referred to a removed cell, or it looked past the edge at which the lines were inserted.
 - A new row that inherits has just its neighbor's rules. A reference that was written with a relative row gets that offset and the neighbor's column, unless that column is lost. The same goes for a new column. Which line is the neighbor is only tested.
-- `duplicate` is such an insertion, with the original in the neighbor's place.
+- `duplicate` keeps the existing cells' rules and references as an insertion does, and its row inherits in that way from the original.
 - After a copy, each destination cell has just the rules and references that its original had, and every other cell keeps its own.
 - Rejoining changes no cell's references, and so no rule's matches.
 - An insertion or a removal leaves a rule's written offsets alone. Each written fixed line follows its line, or is lost with it.
@@ -250,8 +254,8 @@ The last three are proved of the one place where the call tries rules. That it f
 
 **Panics**
 - No index, range or sum in the package can fail, at any size, and it never calls `panic`. That doesn't cover your `value_at`, a bad `Span` or position of yours, or running out of memory.
-- Tens of millions of cells in one window can use up the memory. `resolve` takes about 5 GB for 20 million cells that get one property each. `resolve_property` only takes memory for the cells that get its property or are stopped.
-- Your program's first release repeats the proofs that nothing can fail, which takes a minute or two, as does `stet add`. A program with `must not panic` can't use those proofs, and is refused if it calls `insert`, `remove`, `resolve`, `resolve_property`, `rule`, `change_rule`, `repair_rule` or `fragments`.
+- Tens of millions of cells in one window can use up the memory. `resolve` takes about 5 GB for 20 million cells that get one property each. `resolve_property` takes memory for each cell that gets its property or is stopped, and for no other.
+- Your program's first release repeats the proofs that nothing can fail, which takes a minute or two, as does `stet add`. A program with `must not panic` can't use those proofs, and is refused if it calls `insert`, `duplicate`, `remove`, `remove_ranges`, `resolve`, `resolve_property`, `rule`, `change_rule`, `repair_rule` or `fragments`.
 
 The proofs take a few one-line definitions as given, such as which cells an `Area` has. Those are tested.
 
@@ -266,7 +270,8 @@ Random histories of edits and of changes to rules, on small grids, are compared 
 - that `remove_ranges` leaves a sheet equal to one whose lines were removed singly, even in what it hides
 - that a sheet that's saved can always be loaded
 - that `value_at` is only asked about cells in the grid
-- that `resolve_property` keeps nothing for each cell where it finds nothing. test/locks.stet also holds it to three times `resolve`'s time, on eight sheets
-- that each value that `resolve_property` fetches is for a test that could change a cell's answer, which the model finds by trying every result that the rules could have
+- that `resolve_property`'s planning ends, which `stet add` reports as two loops that may not
+- that it keeps nothing for a cell that no rule matches, and takes at most three times `resolve`'s time on the eight sheets of test/locks.stet
+- that each value that it fetches is for a test that could change a cell's answer, which the model finds by trying every result that the rules could have
 
 Drawn rules of 2,400 rectangles are edited under a limit on memory, and test/largest.stet edits and changes rules of up to 100,000 under one on time too. test/filters.stet removes 10,000 ranges in the same way. The first script and examples on the largest grid check that `resolve_property` doesn't work on other rules' cells. Examples check which `Problem` a refused call fails with, that data which is cut short or forged is refused, and that what the first version saved still loads. slow/user.sh adds the package to a new program, and releases the examples above and a program that makes every call. `stet test` doesn't run it, so run it after a change to the code.
