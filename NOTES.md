@@ -1,33 +1,20 @@
 # Notes
 
-## Open questions about the spec
-- Should rule 23 also hold where a rule that stops others comes before locks on very many tiny or crossing rectangles? It's taken to be about the cost for each cell. With 100,000 single cells in both rules, finding nothing locked takes 0.2 s, which is 10 to 20 times what resolving everything does.
-
 ## Rules that must always hold
 1. Each property of a cell comes from the highest-priority matching rule that sets it and hasn't been stopped, and that rule is the one that's named.
-2. Inserting rows or columns never changes which existing cell another cell's test refers to, or which rules an existing cell has, and never revives an existing cell's lost reference.
-3. Removing rows or columns never makes a test look at some other cell. It keeps its cell, or loses it if that cell was removed.
-4. A copied cell gets just the rules of its original, and no other cell's rules change.
-5. Rejoining fragments changes no cell's result.
-6. Cells of one rule whose conditions read the same are one fragment after every edit. Fragments and their rectangles don't depend on how a reference came to be lost.
-7. A call that's refused changes nothing.
-8. If the values move with their cells, inserting or removing lines leaves each other cell with the same properties from the same rules, unless its test referred to a removed cell, or past the edge at which lines were inserted.
-9. No cell is in two rectangles of one rule, and no rectangle reaches outside the grid.
-10. Only inserting and removing lines change the grid's size.
-11. Whatever edits came before, a relative reference in a new row looks as many rows away as the rule was written to, unless its column is gone. The same goes for a new column. A rule is written when it's added, and again whenever it's changed.
-12. Reading a rule and giving it back unchanged makes no difference, then or after any later edits.
-13. Changing a rule never changes which cell a kept reference leads to, from a cell that stays in the rule.
-14. Changing, clearing or repairing one rule leaves every other rule as it was. Clearing and repairing change no cell outside the rectangle.
-15. Repairing never makes a cell join or leave a rule, and never brings back a removed fixed line.
-16. Asking for one property gives each cell just what resolving them all gives it for that property.
-17. Asking for one property fetches no value for a test that couldn't change the answer.
-18. Asking for one property only works on cells that are covered by a rule that sets it, however many others the window has.
-19. A sheet that's saved and loaded can't be told from the original, then or after any later calls.
-20. Data that's cut short, or breaks a rule that every sheet keeps, is refused. No data causes a panic.
-21. A duplicated row has just its original's rules, and looks as many rows away as each was written to, like any new row. The same goes for a column.
-22. Removing several ranges at once leaves just the sheet that removing those lines one at a time would.
-23. Finding that no cell of a large rectangle has a property takes no more than about three times the time and memory of resolving everything there.
-24. A call in which a fetch failed never gives an answer. It fails with that first failure, and fetches nothing more.
+2. Inserting or removing lines leaves each surviving cell with the same rules, and each of its tests with the same surviving cells. A reference to a removed cell is lost, and never lands on another, and an insertion never revives an existing cell's lost reference. So if the values move with their cells, a cell keeps its properties and their rules, unless its test referred to a removed cell, or past the edge at which lines were inserted.
+3. Removing several ranges at once leaves just the sheet that removing those lines one at a time would.
+4. A new row that inherits or is duplicated has just the rules of its neighbor or original. Whatever edits came before, each of its relative references looks as many rows away as the rule was written to, unless its column is gone. The same goes for a new column. A rule is written when it's added, and again whenever it's changed.
+5. A copied cell gets just the rules of its original, and no other cell's rules change.
+6. After every edit, the cells of one rule whose conditions read the same are one fragment, and rejoining them changes no cell's result. Fragments and their rectangles don't depend on how a reference came to be lost.
+7. No cell is in two rectangles of one rule, and no rectangle reaches outside the grid, whose size is only changed by inserting and removing lines.
+8. A call that's refused changes nothing.
+9. Changing a rule never changes which cell a kept reference leads to, from a cell that stays in the rule. Reading a rule and giving it back unchanged makes no difference, then or after any later edits.
+10. Changing, clearing or repairing one rule leaves every other rule as it was. Clearing and repairing change no cell outside the rectangle. Repairing never makes a cell join or leave a rule, and never brings back a removed fixed line.
+11. Asking for one property gives each cell just what resolving them all gives it for that property. It only works on cells that are covered by a rule that sets the property, and fetches no value for a test that couldn't change the answer.
+12. Finding that no cell of a large rectangle has a property takes, for each cell, no more than about three times the time and memory of resolving everything there. That doesn't cover the cost of very many tiny or crossing rectangles behind a rule that stops others.
+13. A call in which a fetch failed never gives an answer. It fails with that first failure, and fetches nothing more.
+14. A sheet that's saved and loaded can't be told from the original, then or after any later calls. Data that's cut short, or breaks a rule that every sheet keeps, is refused, and no data causes a panic.
 
 ## Other rules that a user would notice
 - Inserted lines get the rules of the previous line, unless the caller asks for the next one or for none.
