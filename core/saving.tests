@@ -42,6 +42,10 @@ test "a sheet that the first version saved still loads" {
   expect Sheet.load(first_version) == sample()
 }
 
+test "a sheet is still saved as the first version saved it" {
+  expect sample().save() == first_version
+}
+
 test "data that's cut short anywhere, or has more after it, is refused" {
   data = sample().save()
   for size in 0..data.size { expect Sheet.load(data[..size]) fails :not_a_sheet }
