@@ -163,7 +163,7 @@ pub fn Sheet.change_rule(edit self, name: Str, take rule: Rule, like: Cell? = no
   }
 
   if not rule.areas.all(area => @extent.encloses(area)) { fail :outside_grid }
-  if like is some(cell) and @rules[at].references_at(cell) is none { fail :not_in_rule(cell) }
+  if like is some(cell) and @rules[at].links_at(cell) is none { fail :not_in_rule(cell) }
 
   changed = @rules[at].changed_to(rule, like)
   if changed.priority == @rules[at].priority {
@@ -360,7 +360,7 @@ fn Sheet.insert_like(edit self, axis: Axis, at: Index, count: Index, model: Inde
     // The moved pieces leave the new lines free, so the inherited ones overlap none of them.
     prove agree(after)
     prove lie_in(after, extent)
-    prove every piece in after { rule.condition.fits(piece.references) }
+    prove every piece in after { rule.test.fits(piece.links) }
     prove if model is some(line) {
       inherits(before, after, rule.written, axis, line, at, at + count)
     }

@@ -142,9 +142,7 @@ pub proof fn loading_gives_what_was_saved(sheet: Sheet) {
   if Sheet.load(sheet.save()) returns loaded {
     prove loaded.placed().size == sheet.placed().size
     prove every i, rule in sheet.placed() { identical(loaded.placed()[i].pieces, rule.pieces) }
-    prove every i, rule in sheet.placed() {
-      identical(loaded.placed()[i].condition, rule.condition)
-    }
+    prove every i, rule in sheet.placed() { identical(loaded.placed()[i].test, rule.test) }
 
     prove every i, rule in sheet.placed() {
       identical(loaded.placed()[i].sets.entry_list(), rule.sets.entry_list())

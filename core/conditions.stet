@@ -20,74 +20,70 @@ pub data Condition {
 pub type Needs = all | any
 
 // A rule's conditions with their references taken out. Edits only change references, so all the
-// fragments of a rule share one Test, and each has its own list of references to go in its slots.
+// fragments of a rule share one Test, and each has its own list of links to go in its slots.
 pub type Test { pub readonly needs: Needs, checks: List<Check> }
 pub Test is Bytes
 
 data Check { subject: Term, comparison: Comparison, operand: Term }
 type Term = constant(Value) | slot(Size)
 
-// Splits conditions into a Test and the references for its slots.
+// Splits conditions into a Test and the links for its slots.
 pub fn Test.of(conditions: [Condition], needs: Needs) -> (Test, List<Link>) {
   claim result.0.stands_for(conditions, needs, result.1)
   claim are_written(result.1)
 
-  var checks = List<Check>(), references = List<Link>()
+  var checks = List<Check>(), links = List<Link>()
   for condition in conditions {
-    subject = to_term(condition.subject, edit references)
-    operand = to_term(condition.operand, edit references)
+    subject = to_term(condition.subject, edit links)
+    operand = to_term(condition.operand, edit links)
     checks.push(Check { subject, comparison: condition.comparison, operand })
   }
 
-  (Test { needs, checks }, references)
+  (Test { needs, checks }, links)
 }
 
-fn to_term(operand: Operand, edit references: List<Link>) -> Term {
+fn to_term(operand: Operand, edit links: List<Link>) -> Term {
   match operand {
     :constant(value) => return :constant(value)
-    :cell(reference) => references.push(Link.of(reference))
-    :lost => references.push(lost_link)
+    :cell(reference) => links.push(Link.of(reference))
+    :lost => links.push(lost_link)
   }
 
-  :slot(references.size - 1)
+  :slot(links.size - 1)
 }
 
-// Whether the slots are numbered as `Test.of` does it, with just one for each of `references`.
-pub fn Test.has_slots_for(self, references: [Link]) -> Bool {
-  claim if result { @fits(references) }
+// Whether the slots are numbered as `Test.of` does it, with just one for each of `links`.
+pub fn Test.has_slots_for(self, links: [Link]) -> Bool {
+  claim if result { @fits(links) }
 
   slots =
     @checks.flat_map(check => [check.subject, check.operand].filter_map(term => term.slot_number()))
-  slots == List.filled_by(references.size, slot => slot)
+  slots == List.filled_by(links.size, slot => slot)
 }
 
 fn Term.slot_number(self) -> Size? {
   if self is :slot(slot) { slot } else { none }
 }
 
-// Puts references back in the slots, which undoes `Test.of`.
-pub fn Test.conditions(self, references: [Link]) -> List<Condition> {
-  proved require @fits(references)
+// Puts links back in the slots, which undoes `Test.of`.
+pub fn Test.conditions(self, links: [Link]) -> List<Condition> {
+  proved require @fits(links)
 
-  claim if are_written(references) { @stands_for(result, @needs, references) }
+  claim if are_written(links) { @stands_for(result, @needs, links) }
 
   @checks.map(check => Condition {
-    subject: check.subject.operand(references),
+    subject: check.subject.operand(links),
     comparison: check.comparison,
-    operand: check.operand.operand(references),
+    operand: check.operand.operand(links),
   })
 }
 
-fn Term.operand(self, references: [Link]) -> Operand {
-  proved require @fits(references)
+fn Term.operand(self, links: [Link]) -> Operand {
+  proved require @fits(links)
 
   match self {
     :constant(value) => :constant(value)
-    :slot(slot) => if references[slot].reference() is some(reference) {
-      :cell(reference)
-    } else {
-      :lost
-    }
+    :slot(slot) => if links[slot].reference() is some(reference) { :cell(reference) } else { :lost }
   }
 }
 
@@ -95,15 +91,15 @@ fn Term.operand(self, references: [Link]) -> Operand {
 pub fn Test.passing<E>(
   self,
   area: Area,
-  references: [Link],
+  links: [Link],
   extent: Extent,
   value_at: fn(Cell) -> Value fails E,
 ) -> List<Cell> fails E {
-  proved require @fits(references)
+  proved require @fits(links)
 
   claim if succeeds {
     every cell: Cell {
-      result.has(cell) == (area.has(cell) and @is_met(cell, references, extent, value_at))
+      result.has(cell) == (area.has(cell) and @is_met(cell, links, extent, value_at))
     }
   }
 
@@ -111,11 +107,10 @@ pub fn Test.passing<E>(
   var passed = List<Cell>()
   for at, candidate in candidates {
     invariant every cell: Cell {
-      passed.has(cell)
-        == (candidates[..at].has(cell) and @is_met(cell, references, extent, value_at))
+      passed.has(cell) == (candidates[..at].has(cell) and @is_met(cell, links, extent, value_at))
     }
 
-    if @passes(candidate, references, extent, value_at) { passed.push(candidate) }
+    if @passes(candidate, links, extent, value_at) { passed.push(candidate) }
   }
 
   passed
@@ -125,54 +120,54 @@ pub fn Test.passing<E>(
 pub fn Test.passes<E>(
   self,
   cell: Cell,
-  references: [Link],
+  links: [Link],
   extent: Extent,
   value_at: fn(Cell) -> Value fails E,
 ) -> Bool fails E {
-  proved require @fits(references)
+  proved require @fits(links)
 
-  claim if succeeds { result == @is_met(cell, references, extent, value_at) }
+  claim if succeeds { result == @is_met(cell, links, extent, value_at) }
 
   match @needs {
-    :all => @checks.all(check => check.holds(cell, references, extent, value_at))
-    :any => @checks.any(check => check.holds(cell, references, extent, value_at))
+    :all => @checks.all(check => check.holds(cell, links, extent, value_at))
+    :any => @checks.any(check => check.holds(cell, links, extent, value_at))
   }
 }
 
 fn Check.holds<E>(
   self,
   cell: Cell,
-  references: [Link],
+  links: [Link],
   extent: Extent,
   value_at: fn(Cell) -> Value fails E,
 ) -> Bool fails E {
-  proved require @subject.fits(references), @operand.fits(references)
+  proved require @subject.fits(links), @operand.fits(links)
 
-  subject = @subject.value(cell, references, extent, value_at) else return false
-  operand = @operand.value(cell, references, extent, value_at) else return false
+  subject = @subject.value(cell, links, extent, value_at) else return false
+  operand = @operand.value(cell, links, extent, value_at) else return false
   @comparison.holds(subject, operand)
 }
 
 fn Term.value<E>(
   self,
   cell: Cell,
-  references: [Link],
+  links: [Link],
   extent: Extent,
   value_at: fn(Cell) -> Value fails E,
 ) -> Value? fails E {
-  proved require @fits(references)
+  proved require @fits(links)
 
   match self {
     :constant(value) => value
-    :slot(slot) => value_at(try target_of(references, slot, cell, extent))
+    :slot(slot) => value_at(try target_of(links, slot, cell, extent))
   }
 }
 
 // This takes no closure, so that its index is proved once, and not for each caller's `value_at`.
-fn target_of(references: [Link], slot: Size, cell: Cell, extent: Extent) -> Cell? {
-  proved require slot < references.size
+fn target_of(links: [Link], slot: Size, cell: Cell, extent: Extent) -> Cell? {
+  proved require slot < links.size
 
-  (try references[slot].reference()).target(cell, extent)
+  (try links[slot].reference()).target(cell, extent)
 }
 
 // The same as `passes`, for a cell that might pass. It asks for no value if the answer is known
@@ -180,42 +175,42 @@ fn target_of(references: [Link], slot: Size, cell: Cell, extent: Extent) -> Cell
 pub fn Test.passes_sparingly<E>(
   self,
   cell: Cell,
-  references: [Link],
+  links: [Link],
   extent: Extent,
   value_at: fn(Cell) -> Value fails E,
 ) -> Bool fails E {
-  proved require @fits(references), @is_possible(cell, references, extent)
+  proved require @fits(links), @is_possible(cell, links, extent)
 
-  claim if succeeds { result == @is_met(cell, references, extent, value_at) }
+  claim if succeeds { result == @is_met(cell, links, extent, value_at) }
   claim before Term.value(term, _, _, _, _) {
-    term is :constant(_) or (@is_possible(cell, references, extent) and not @is_certain())
+    term is :constant(_) or (@is_possible(cell, links, extent) and not @is_certain())
   } except [value_at]
 
   match @needs {
-    :all => @passes(cell, references, extent, value_at)
+    :all => @passes(cell, links, extent, value_at)
     :any => @must_pass() or @checks.any(check => {
-      check.can_hold(cell, references, extent) and check.holds(cell, references, extent, value_at)
+      check.can_hold(cell, links, extent) and check.holds(cell, links, extent, value_at)
     })
   }
 }
 
 // Returns the cells of `area` that might pass, as far as can be told without any cell's value. The
 // rectangles don't overlap.
-pub fn Test.possible_parts(self, area: Area, references: [Link], extent: Extent) -> List<Area> {
-  proved require @fits(references)
+pub fn Test.possible_parts(self, area: Area, links: [Link], extent: Extent) -> List<Area> {
+  proved require @fits(links)
 
   claim every cell: Cell {
-    is_in_any(result, cell) == (area.has(cell) and @is_possible(cell, references, extent))
+    is_in_any(result, cell) == (area.has(cell) and @is_possible(cell, links, extent))
   }
 
   if @needs is :any {
-    parts = @checks.filter_map(check => check.possible_part(area, references, extent))
+    parts = @checks.filter_map(check => check.possible_part(area, links, extent))
     prove every cell: Cell {
-      is_in_any(parts, cell) == (area.has(cell) and @is_possible(cell, references, extent))
+      is_in_any(parts, cell) == (area.has(cell) and @is_possible(cell, links, extent))
     }
 
     if parts.has(area) { return [area] }
-    pieces = parts.map(part => Piece { area: part, references: [] })
+    pieces = parts.map(part => Piece { area: part, links: [] })
     return outline(pieces)
   }
 
@@ -224,36 +219,32 @@ pub fn Test.possible_parts(self, area: Area, references: [Link], extent: Extent)
     invariant every cell: Cell {
       part.has(cell)
         == (area.has(cell)
-          and every done in @checks[..at] { done.is_possible(cell, references, extent) })
+          and every done in @checks[..at] { done.is_possible(cell, links, extent) })
     }
 
-    part = check.possible_part(part, references, extent) else return []
+    part = check.possible_part(part, links, extent) else return []
   }
 
   [part]
 }
 
-fn Check.possible_part(self, area: Area, references: [Link], extent: Extent) -> Area? {
-  proved require @subject.fits(references), @operand.fits(references)
+fn Check.possible_part(self, area: Area, links: [Link], extent: Extent) -> Area? {
+  proved require @subject.fits(links), @operand.fits(links)
 
   claim every cell: Cell {
     (result is some(part) and part.has(cell))
-      == (area.has(cell) and @is_possible(cell, references, extent))
+      == (area.has(cell) and @is_possible(cell, links, extent))
   }
 
   if @constant_answer() is some(false) { return none }
-  @operand.part_with_value(
-    try @subject.part_with_value(area, references, extent),
-    references,
-    extent,
-  )
+  @operand.part_with_value(try @subject.part_with_value(area, links, extent), links, extent)
 }
 
-fn Term.part_with_value(self, area: Area, references: [Link], extent: Extent) -> Area? {
-  proved require @fits(references)
+fn Term.part_with_value(self, area: Area, links: [Link], extent: Extent) -> Area? {
+  proved require @fits(links)
 
   :slot(slot) = self else return area
-  (try references[slot].reference()).sources(area, extent)
+  (try links[slot].reference()).sources(area, extent)
 }
 
 // Whether the constants alone make every cell pass.
@@ -266,11 +257,11 @@ pub fn Test.must_pass(self) -> Bool {
   }
 }
 
-fn Check.can_hold(self, cell: Cell, references: [Link], extent: Extent) -> Bool {
-  proved require @subject.fits(references), @operand.fits(references)
+fn Check.can_hold(self, cell: Cell, links: [Link], extent: Extent) -> Bool {
+  proved require @subject.fits(links), @operand.fits(links)
 
   if @constant_answer() is some(answer) { return answer }
-  @subject.has_value(cell, references, extent) and @operand.has_value(cell, references, extent)
+  @subject.has_value(cell, links, extent) and @operand.has_value(cell, links, extent)
 }
 
 // Returns none unless both sides are constants.
@@ -280,50 +271,42 @@ fn Check.constant_answer(self) -> Bool? {
   @comparison.holds(subject, operand)
 }
 
-fn Term.has_value(self, cell: Cell, references: [Link], extent: Extent) -> Bool {
-  proved require @fits(references)
+fn Term.has_value(self, cell: Cell, links: [Link], extent: Extent) -> Bool {
+  proved require @fits(links)
 
   match self {
     :constant(_) => true
-    :slot(slot) => target_of(references, slot, cell, extent) is not none
+    :slot(slot) => target_of(links, slot, cell, extent) is not none
   }
 }
 
-// Whether there's a reference, or a lost one, for each of the test's slots.
-pub spec fn Test.fits(self, references: [Link]) -> Bool {
-  every check in @checks {
-    check.subject.fits(references) and check.operand.fits(references)
-  }
+// Whether there's a link for each of the test's slots.
+pub spec fn Test.fits(self, links: [Link]) -> Bool {
+  every check in @checks { check.subject.fits(links) and check.operand.fits(links) }
 }
 
-spec fn Term.fits(self, references: [Link]) -> Bool {
-  if self is :slot(slot) { slot < references.size } else { true }
+spec fn Term.fits(self, links: [Link]) -> Bool {
+  if self is :slot(slot) { slot < links.size } else { true }
 }
 
-// Whether this test, with `references` in its slots, reads as `conditions` do.
-pub spec fn Test.stands_for(
-  self,
-  conditions: [Condition],
-  needs: Needs,
-  references: [Link],
-) -> Bool {
+// Whether this test, with `links` in its slots, reads as `conditions` do.
+pub spec fn Test.stands_for(self, conditions: [Condition], needs: Needs, links: [Link]) -> Bool {
   @needs == needs
     and @checks.size == conditions.size
-    and every i, check in @checks { check.stands_for(conditions[i], references) }
+    and every i, check in @checks { check.stands_for(conditions[i], links) }
 }
 
-spec fn Check.stands_for(self, condition: Condition, references: [Link]) -> Bool {
+spec fn Check.stands_for(self, condition: Condition, links: [Link]) -> Bool {
   @comparison == condition.comparison
-    and @subject.stands_for(condition.subject, references)
-    and @operand.stands_for(condition.operand, references)
+    and @subject.stands_for(condition.subject, links)
+    and @operand.stands_for(condition.operand, links)
 }
 
-spec fn Term.stands_for(self, operand: Operand, references: [Link]) -> Bool {
+spec fn Term.stands_for(self, operand: Operand, links: [Link]) -> Bool {
   match (self, operand) {
     (:constant(kept), :constant(given)) => identical(kept, given)
-    (:slot(slot), :cell(reference)) =>
-      slot < references.size and references[slot] == Link.of(reference)
-    (:slot(slot), :lost) => slot < references.size and references[slot] == lost_link
+    (:slot(slot), :cell(reference)) => slot < links.size and links[slot] == Link.of(reference)
+    (:slot(slot), :lost) => slot < links.size and links[slot] == lost_link
     else => false
   }
 }
@@ -360,28 +343,28 @@ spec fn Operand.meaning(self, cell: Cell, extent: Extent, value_at: fn(Cell) -> 
 pub spec fn Test.is_met<E>(
   self,
   cell: Cell,
-  references: [Link],
+  links: [Link],
   extent: Extent,
   value_at: fn(Cell) -> Value fails E,
 ) -> Bool {
   match @needs {
-    :all => every check in @checks { check.is_met(cell, references, extent, value_at) }
-    :any => any check in @checks { check.is_met(cell, references, extent, value_at) }
+    :all => every check in @checks { check.is_met(cell, links, extent, value_at) }
+    :any => any check in @checks { check.is_met(cell, links, extent, value_at) }
   }
 }
 
 // Whether `cell` might pass, as far as can be told without any cell's value.
-pub spec fn Test.is_possible(self, cell: Cell, references: [Link], extent: Extent) -> Bool {
+pub spec fn Test.is_possible(self, cell: Cell, links: [Link], extent: Extent) -> Bool {
   match @needs {
-    :all => every check in @checks { check.is_possible(cell, references, extent) }
-    :any => any check in @checks { check.is_possible(cell, references, extent) }
+    :all => every check in @checks { check.is_possible(cell, links, extent) }
+    :any => any check in @checks { check.is_possible(cell, links, extent) }
   }
 }
 
-spec fn Check.is_possible(self, cell: Cell, references: [Link], extent: Extent) -> Bool {
+spec fn Check.is_possible(self, cell: Cell, links: [Link], extent: Extent) -> Bool {
   if @subject is :constant(_) and @operand is :constant(_) { return @is_certain() }
-  (if @subject is :slot(slot) { slot_target(references, slot, cell, extent) is not none })
-    and if @operand is :slot(slot) { slot_target(references, slot, cell, extent) is not none }
+  (if @subject is :slot(slot) { slot_target(links, slot, cell, extent) is not none })
+    and if @operand is :slot(slot) { slot_target(links, slot, cell, extent) is not none }
 }
 
 // What `must_pass` means, for claims.
@@ -401,41 +384,41 @@ spec fn Check.is_certain(self) -> Bool {
 spec fn Check.is_met<E>(
   self,
   cell: Cell,
-  references: [Link],
+  links: [Link],
   extent: Extent,
   value_at: fn(Cell) -> Value fails E,
 ) -> Bool {
-  @subject.meaning(cell, references, extent, value_at) is some(subject)
-    and @operand.meaning(cell, references, extent, value_at) is some(operand)
+  @subject.meaning(cell, links, extent, value_at) is some(subject)
+    and @operand.meaning(cell, links, extent, value_at) is some(operand)
     and @comparison.is_true_of(subject, operand)
 }
 
 spec fn Term.meaning<E>(
   self,
   cell: Cell,
-  references: [Link],
+  links: [Link],
   extent: Extent,
   value_at: fn(Cell) -> Value fails E,
 ) -> Value? {
   match self {
     :constant(value) => value
-    :slot(slot) => slot_value(references, slot, cell, extent, value_at)
+    :slot(slot) => slot_value(links, slot, cell, extent, value_at)
   }
 }
 
 pub spec fn slot_value<E>(
-  references: [Link],
+  links: [Link],
   slot: Size,
   cell: Cell,
   extent: Extent,
   value_at: fn(Cell) -> Value fails E,
 ) -> Value? {
-  target = try slot_target(references, slot, cell, extent)
+  target = try slot_target(links, slot, cell, extent)
   value_at(target) catch _ { return none }
 }
 
-pub spec fn slot_target(references: [Link], slot: Size, cell: Cell, extent: Extent) -> Cell? {
-  if slot < references.size and references[slot].reference() is some(reference) {
+pub spec fn slot_target(links: [Link], slot: Size, cell: Cell, extent: Extent) -> Cell? {
+  if slot < links.size and links[slot].reference() is some(reference) {
     reference.target(cell, extent)
   } else {
     none

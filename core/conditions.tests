@@ -8,9 +8,9 @@ const small = Condition { comparison: :less, operand: :constant(:number(5.0)) }
 fn passing_rows(conditions: [Condition], needs: Needs) -> List<Int> {
   column = [3.0, 4.0, 9.0, 7.0]
   extent = Extent { rows: 4, columns: 1 }
-  (whole, references) = Test.of(conditions, needs)
+  (whole, links) = Test.of(conditions, needs)
   [0, 1, 2, 3].filter(row => {
-    whole.passes(Cell { row, column: 0 }, references, extent, cell => :number(column[cell.row]))
+    whole.passes(Cell { row, column: 0 }, links, extent, cell => :number(column[cell.row]))
   })
 }
 
@@ -43,12 +43,12 @@ test "a condition on a cell that's lost or outside the grid is false" {
 // Tests a row of a column of 3s sparingly. Returns whether it passes, and the rows that were
 // fetched.
 fn spared(conditions: [Condition], needs: Needs, row: Int) -> (Bool, List<Int>) {
-  (whole, references) = Test.of(conditions, needs)
+  (whole, links) = Test.of(conditions, needs)
   var fetched = List<Int>()
   extent = Extent { rows: 4, columns: 1 }
   area = Area { rows: Span(row, row + 1), columns: Span(0, 1) }
-  if whole.possible_parts(area, references, extent).is_empty() { return (false, []) }
-  passed = whole.passes_sparingly(Cell { row, column: 0 }, references, extent, cell => {
+  if whole.possible_parts(area, links, extent).is_empty() { return (false, []) }
+  passed = whole.passes_sparingly(Cell { row, column: 0 }, links, extent, cell => {
     fetched.push(cell.row)
     :number(3.0)
   })
@@ -74,8 +74,8 @@ test "a sparing test fetches nothing if a constant makes it pass" {
 }
 
 test "conditions come back as they went in" (conditions: List<Condition>) {
-  (whole, references) = Test.of(conditions, :all)
-  expect "{whole.conditions(references)}" == "{conditions}"  // As text, since NaN != NaN.
+  (whole, links) = Test.of(conditions, :all)
+  expect "{whole.conditions(links)}" == "{conditions}"  // As text, since NaN != NaN.
 }
 
 type Distance = Int where -4 <= it <= 4
@@ -93,12 +93,12 @@ test "the parts that might pass have each cell that might, once" (
 
   odd = others.first_items(1)
     .map(operand => Condition { subject: :constant(:blank), comparison: :equal, operand })
-  (whole, references) = Test.of(near + odd, needs)
+  (whole, links) = Test.of(near + odd, needs)
   extent = Extent { rows: 6, columns: 5 }
   area = Area { rows: Span(1, 6), columns: Span(0, 4) }
-  parts = whole.possible_parts(area, references, extent)
+  parts = whole.possible_parts(area, links, extent)
   for cell in extent.area().cells() {
     expect parts.count(part => part.has(cell))
-      == Int(area.has(cell) and whole.passes(cell, references, extent, _ => :blank))
+      == Int(area.has(cell) and whole.passes(cell, links, extent, _ => :blank))
   }
 }

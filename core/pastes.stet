@@ -1,6 +1,6 @@
 // Copying the rules of one rectangle onto another.
 import ./grid { Area, Cell, Extent, Span }
-import ./pieces { Piece, agree, gives, has_references_of, lie_in }
+import ./pieces { Piece, agree, gives, has_links_of, lie_in }
 import ./references { Link }
 
 // The two areas are the same size, and may overlap.
@@ -34,7 +34,7 @@ pub fn Paste.apply(self, pieces: [Piece]) -> List<Piece> {
   })
 
   claim if agree(pieces) { agree(result) }
-  claim has_references_of(result, pieces)
+  claim has_links_of(result, pieces)
   claim every extent: Extent {
     if lie_in(pieces, extent) and extent.encloses(@destination) { lie_in(result, extent) }
   }
@@ -75,9 +75,9 @@ fn Paste.moved(self, part: Area) -> Area {
 
 // Whether each cell has in `after` what its origin had in `before`.
 pub spec fn is_pasted(before: [Piece], after: [Piece], source: Area, corner: Cell) -> Bool {
-  every cell: Cell, origin: Cell, references: List<Link> {
+  every cell: Cell, origin: Cell, links: List<Link> {
     if is_origin(origin, cell, source, corner) {
-      gives(after, cell, references) == gives(before, origin, references)
+      gives(after, cell, links) == gives(before, origin, links)
     }
   }
 }

@@ -1,28 +1,29 @@
 // Where a rule applies. Its region is a list of pieces, which say what its references are in each
 // part.
+import bytes { Bytes }
 import ./grid { Area, Axis, Cell, Extent, Index, Span, is_in_any }
 import ./references { Link, stem_from }
 import ./shadows { Shadow }
 
-// A rectangle in which the rule's test has the same references. There's one for each of the test's
-// slots.
-pub data Piece { area: Area, references: List<Link> }
+// A rectangle in which the rule's test has the same links, one for each of its slots.
+pub data Piece { area: Area, links: List<Link> }
 
-// Whether the region covers `cell`, with those references. That's all that a list of pieces means.
-pub spec fn gives(pieces: [Piece], cell: Cell, references: [Link]) -> Bool {
-  any piece in pieces { piece.area.has(cell) and piece.references == references }
+// Users' saved sheets have this name for `links`.
+pub Piece is Bytes { links as "references" }
+
+// Whether the region covers `cell`, with those links. That's all that a list of pieces means.
+pub spec fn gives(pieces: [Piece], cell: Cell, links: [Link]) -> Bool {
+  any piece in pieces { piece.area.has(cell) and piece.links == links }
 }
 
 pub spec fn mean_the_same(a: [Piece], b: [Piece]) -> Bool {
-  every cell: Cell, references: List<Link> {
-    gives(a, cell, references) == gives(b, cell, references)
-  }
+  every cell: Cell, links: List<Link> { gives(a, cell, links) == gives(b, cell, links) }
 }
 
-// Whether each of `pieces` has the references of one of `sources`.
-pub spec fn has_references_of(pieces: [Piece], sources: [Piece]) -> Bool {
+// Whether each of `pieces` has the links of one of `sources`.
+pub spec fn has_links_of(pieces: [Piece], sources: [Piece]) -> Bool {
   every piece in pieces {
-    any source in sources { source.references == piece.references }
+    any source in sources { source.links == piece.links }
   }
 }
 
@@ -42,11 +43,11 @@ pub spec fn meet_only_themselves(pieces: [Piece]) -> Bool {
   }
 }
 
-// Whether pieces only overlap where they have the same references.
+// Whether pieces only overlap where they have the same links.
 pub spec fn agree(pieces: [Piece]) -> Bool {
   every a in pieces {
     every b in pieces {
-      if a.area.meets(b.area) { a.references == b.references }
+      if a.area.meets(b.area) { a.links == b.links }
     }
   }
 }
@@ -60,7 +61,7 @@ pub spec fn lie_in(pieces: [Piece], extent: Extent) -> Bool {
 }
 
 pub spec fn all_stem_from(pieces: [Piece], written: [Link]) -> Bool {
-  every piece in pieces { stem_from(piece.references, written) }
+  every piece in pieces { stem_from(piece.links, written) }
 }
 
 pub spec fn covers(pieces: [Piece], cell: Cell) -> Bool {
@@ -68,30 +69,28 @@ pub spec fn covers(pieces: [Piece], cell: Cell) -> Bool {
 }
 
 pub proof fn gives_if_covers(pieces: [Piece], cell: Cell) {
-  claim covers(pieces, cell) == any references: List<Link> { gives(pieces, cell, references) }
+  claim covers(pieces, cell) == any links: List<Link> { gives(pieces, cell, links) }
 
   if pieces.first_where(piece => piece.area.has(cell)) is some(piece) {
-    prove gives(pieces, cell, piece.references)
+    prove gives(pieces, cell, piece.links)
   }
 }
 
 // Whether the region covers `cell`, and the reference in `slot` leads from there to `target`.
 pub spec fn refers(pieces: [Piece], cell: Cell, slot: Size, target: Cell) -> Bool {
   any piece in pieces {
-    piece.area.has(cell) and leads(piece.references, cell, slot, target)
+    piece.area.has(cell) and leads(piece.links, cell, slot, target)
   }
 }
 
-pub spec fn leads(references: [Link], cell: Cell, slot: Size, target: Cell) -> Bool {
-  slot < references.size
-    and references[slot].reference() is some(reference)
-    and reference.leads(cell, target)
+pub spec fn leads(links: [Link], cell: Cell, slot: Size, target: Cell) -> Bool {
+  slot < links.size and links[slot].reference() is some(reference) and reference.leads(cell, target)
 }
 
 // Whether the region covers `cell`, and the reference in `slot` is lost there.
 pub spec fn has_lost(pieces: [Piece], cell: Cell, slot: Size) -> Bool {
   any piece in pieces {
-    piece.area.has(cell) and slot < piece.references.size and piece.references[slot].is_lost()
+    piece.area.has(cell) and slot < piece.links.size and piece.links[slot].is_lost()
   }
 }
 
@@ -99,12 +98,12 @@ pub spec fn has_lost(pieces: [Piece], cell: Cell, slot: Size) -> Bool {
 // may be outside the grid.
 pub spec fn points_to(pieces: [Piece], cell: Cell, axis: Axis, line: Int) -> Bool {
   any piece in pieces {
-    piece.area.has(cell) and has_line(piece.references, cell, axis, line)
+    piece.area.has(cell) and has_line(piece.links, cell, axis, line)
   }
 }
 
-pub spec fn has_line(references: [Link], cell: Cell, axis: Axis, line: Int) -> Bool {
-  any link in references {
+pub spec fn has_line(links: [Link], cell: Cell, axis: Axis, line: Int) -> Bool {
+  any link in links {
     link.reference() is some(reference) and reference.coordinate(axis).line(cell.line(axis)) == line
   }
 }
@@ -118,12 +117,12 @@ pub spec fn looks_past(pieces: [Piece], cell: Cell, extent: Extent, axis: Axis, 
 }
 
 // Returns the same region in its one standard form: each row is divided into the widest runs that
-// have the same references, and equal runs in neighboring rows are joined. Only joining the pieces
+// have the same links, and equal runs in neighboring rows are joined. Only joining the pieces
 // as they come would get stuck on shapes such as a pinwheel, so they're cut up first.
-// Pieces may overlap if they have the same references.
+// Pieces may overlap if they have the same links.
 pub fn rejoined(take pieces: List<Piece>) -> List<Piece> {
   claim mean_the_same(result, old pieces)
-  claim has_references_of(result, old pieces)
+  claim has_links_of(result, old pieces)
   claim have_cells(result)
   claim if agree(old pieces) { are_apart(result) }
   claim every extent: Extent {
@@ -147,7 +146,7 @@ pub fn rejoined(take pieces: List<Piece>) -> List<Piece> {
   joined
 }
 
-// Returns the rectangles that the region would have if its references were the same everywhere.
+// Returns the rectangles that the region would have if its links were the same everywhere.
 pub fn outline(pieces: [Piece]) -> List<Area> {
   claim every cell: Cell { is_in_any(result, cell) == covers(pieces, cell) }
   claim every extent: Extent {
@@ -156,17 +155,17 @@ pub fn outline(pieces: [Piece]) -> List<Area> {
     }
   }
 
-  rejoined(pieces.map(piece => Piece { area: piece.area, references: [] })).map(piece => piece.area)
+  rejoined(pieces.map(piece => Piece { area: piece.area, links: [] })).map(piece => piece.area)
 }
 
 // What's true of the pieces' cells is true of the pieces, so long as each has a cell.
 pub proof fn is_within(part: [Piece], whole: [Piece]) {
   require have_cells(part)
-  require every cell: Cell, references: List<Link> {
-    if gives(part, cell, references) { gives(whole, cell, references) }
+  require every cell: Cell, links: List<Link> {
+    if gives(part, cell, links) { gives(whole, cell, links) }
   }
 
-  claim has_references_of(part, whole)
+  claim has_links_of(part, whole)
   claim if agree(whole) { agree(part) }
   claim every extent: Extent {
     if lie_in(whole, extent) { lie_in(part, extent) }
@@ -176,7 +175,7 @@ pub proof fn is_within(part: [Piece], whole: [Piece]) {
     gives(
       whole,
       Cell { row: piece.area.rows.end - 1, column: piece.area.columns.end - 1 },
-      piece.references,
+      piece.links,
     )
   }
 }
@@ -210,9 +209,8 @@ fn widest_runs(pieces: [Piece], cuts: [Index], halvings: Halvings = max_halvings
 
   spec upper = Span(cuts[0], cuts[middle])
   spec lower = Span(cuts[middle], cuts[cuts.size - 1])
-  prove every cell: Cell, references: List<Link> {
-    gives(rest, cell, references)
-      == (gives(above, cell, references) or gives(below, cell, references))
+  prove every cell: Cell, links: List<Link> {
+    gives(rest, cell, links) == (gives(above, cell, links) or gives(below, cell, links))
   }
 
   prove if agree(pieces) { meet_only_themselves(finished + above + below) } by {
@@ -246,8 +244,8 @@ spec fn never_meet(some_pieces: [Piece], others: [Piece]) -> Bool {
 
 // Whether `part` is what `whole` has in `rows`.
 spec fn is_clipped(part: [Piece], whole: [Piece], rows: Span) -> Bool {
-  every cell: Cell, references: List<Link> {
-    gives(part, cell, references) == (rows.has(cell.row) and gives(whole, cell, references))
+  every cell: Cell, links: List<Link> {
+    gives(part, cell, links) == (rows.has(cell.row) and gives(whole, cell, links))
   }
 }
 
@@ -374,7 +372,7 @@ pub fn Piece.split(self, axis: Axis, cuts: [Int]) -> List<Piece> {
 // Whether this is some of `whole`'s lines along `axis`, and not none of them.
 pub spec fn Piece.is_part_of(self, whole: Piece, axis: Axis) -> Bool {
   lines = @area.span(axis)
-  @references == whole.references
+  @links == whole.links
     and @area.span(axis.other()) == whole.area.span(axis.other())
     and whole.area.span(axis).start <= lines.start < lines.end <= whole.area.span(axis).end
 }
@@ -388,7 +386,7 @@ spec fn can_join(pieces: [Piece], axis: Axis) -> Bool {
 
 spec fn Piece.fits_with(self, other: Piece, axis: Axis) -> Bool {
   if @area.meets(other.area) {
-    @references == other.references and @area.span(axis.other()) == other.area.span(axis.other())
+    @links == other.links and @area.span(axis.other()) == other.area.span(axis.other())
   } else {
     true
   }
@@ -434,7 +432,7 @@ fn joined_along(take pieces: List<Piece>, axis: Axis) -> List<Piece> {
 // Returns the one rectangle that two pieces make, if `next` starts in this one or just after it.
 fn Piece.joined_area(self, next: Piece, axis: Axis) -> Area? {
   claim if result is some(both) {
-    @references == next.references
+    @links == next.links
       and every cell: Cell { both.has(cell) == (@area.has(cell) or next.area.has(cell)) }
   }
 
@@ -442,7 +440,7 @@ fn Piece.joined_area(self, next: Piece, axis: Axis) -> Area? {
   second = next.area.span(axis)
   lines_up = @area.span(axis.other()) == next.area.span(axis.other())
   touches = first.start <= second.start <= first.end
-  if not (lines_up and touches and @references == next.references) { return none }
+  if not (lines_up and touches and @links == next.links) { return none }
   @area.with_span(axis, Span(first.start, max(first.end, second.end)))
 }
 

@@ -3,7 +3,7 @@ import ./grid { Cell }
 import ./references { Reference, lost_link }
 
 fn piece(top: Int, bottom: Int, left: Int, right: Int) -> Piece {
-  Piece { area: Area { rows: Span(top, bottom), columns: Span(left, right) }, references: [] }
+  Piece { area: Area { rows: Span(top, bottom), columns: Span(left, right) }, links: [] }
 }
 
 test "a pinwheel becomes one square, though no two of its pieces make a rectangle" {
@@ -12,12 +12,9 @@ test "a pinwheel becomes one square, though no two of its pieces make a rectangl
 }
 
 test "neighbors with different references stay apart" {
-  other = Piece {
-    ..each(piece(1, 2, 0, 1), piece(0, 1, 1, 2)),
-    references: [Link.of(Reference {})],
-  }
+  other = Piece { ..each(piece(1, 2, 0, 1), piece(0, 1, 1, 2)), links: [Link.of(Reference {})] }
 
-  first = Piece { ..piece(0, 1, 0, 1), references: [lost_link] }
+  first = Piece { ..piece(0, 1, 0, 1), links: [lost_link] }
   expect rejoined([other, first]) == [first, other]
 }
 
@@ -53,7 +50,7 @@ fn random_bars(edit rng: Rng) -> List<Piece> {
     bottom = pick_row(edit rng)
     Piece {
       ..piece(min(top, bottom), max(top, bottom), left, right),
-      references: if left / 8 % 2 == 0 { [lost_link] } else { [Link.of(Reference {})] },
+      links: if left / 8 % 2 == 0 { [lost_link] } else { [Link.of(Reference {})] },
     }
   })
 }
@@ -67,7 +64,7 @@ test "tall pieces that are rejoined by halves get the same form as their cells" 
   single_cells = bars.flat_map(bar => {
     bar.area.cells().map(cell => Piece {
       ..piece(cell.row, cell.row + 1, cell.column, cell.column + 1),
-      references: bar.references,
+      links: bar.links,
     })
   })
 

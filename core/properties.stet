@@ -15,7 +15,7 @@ pub fn settings<E>(
   extent: Extent,
   value_at: fn(Cell) -> Value fails E,
 ) -> Map<Cell, Setting> fails E {
-  proved require every rule in rules { rule.has_every_reference() }
+  proved require every rule in rules { rule.has_every_link() }
 
   claim if succeeds {
     every cell: Cell {
@@ -61,7 +61,7 @@ pub fn settings<E>(
 
 // Lists where in the window each rule that sets the property, or stops, might match.
 fn layers_of(rules: [PlacedRule], window: Area, property: Str, extent: Extent) -> List<Layer> {
-  proved require every rule in rules { rule.has_every_reference() }
+  proved require every rule in rules { rule.has_every_link() }
 
   claim are_in_order(result)
   claim every layer in result { is_layer_of(layer, rules, window, property, extent) }
@@ -83,7 +83,7 @@ fn layers_of(rules: [PlacedRule], window: Area, property: Str, extent: Extent) -
 fn role_of(rule: PlacedRule, property: Str) -> Role? {
   if rule.sets.has(property) { return :sets }
   if not rule.stops { return none }
-  if rule.condition.must_pass() { :bars } else { :stops }
+  if rule.test.must_pass() { :bars } else { :stops }
 }
 
 fn rule_layers(
@@ -93,7 +93,7 @@ fn rule_layers(
   window: Area,
   extent: Extent,
 ) -> List<Layer> {
-  proved require rule.has_every_reference()
+  proved require rule.has_every_link()
 
   claim every layer in result {
     layer.role == role and layer.position == position and layer.piece < rule.pieces.size
@@ -112,7 +112,7 @@ fn rule_layers(
     }
 
     visible = part.area.overlap(window) else continue
-    areas = rule.condition.possible_parts(visible, part.references, extent)
+    areas = rule.test.possible_parts(visible, part.links, extent)
     found.append(areas.map(area => Layer { area, role, position, piece: at }))
   }
 
@@ -130,7 +130,7 @@ fn settle<E>(
   value_at: fn(Cell) -> Value fails E,
   edit found: Map<Cell, Setting>,
 ) fails E {
-  proved require every rule in rules { rule.has_every_reference() }
+  proved require every rule in rules { rule.has_every_link() }
   proved require is_plan(block, rules, window, property, extent)
 
   claim if succeeds {
@@ -238,7 +238,7 @@ fn matching<E>(
   extent: Extent,
   value_at: fn(Cell) -> Value fails E,
 ) -> List<Cell> fails E {
-  proved require rule.has_every_reference(), layer.piece < rule.pieces.size
+  proved require rule.has_every_link(), layer.piece < rule.pieces.size
   proved require every cell: Cell {
     if area.has(cell) { might_match_in(rule, layer.piece, cell, extent) }
   }
@@ -248,7 +248,7 @@ fn matching<E>(
       result.has(cell)
         == (area.has(cell)
           and not closed.has(cell)
-          and rule.condition.is_met(cell, rule.pieces[layer.piece].references, extent, value_at))
+          and rule.test.is_met(cell, rule.pieces[layer.piece].links, extent, value_at))
     }
   }
 
@@ -258,7 +258,7 @@ fn matching<E>(
 
   claim if succeeds { conditions.Term.value never failed } except [value_at]
 
-  references = references_of(layer, rule)
+  links = links_of(layer, rule)
   var matched = List<Cell>()
   for row in area.rows.start..area.rows.end {
     for column in area.columns.start..area.columns.end {
@@ -267,12 +267,11 @@ fn matching<E>(
           == (area.has(cell)
             and (cell.row < row or (cell.row == row and cell.column < column))
             and not closed.has(cell)
-            and rule.condition.is_met(cell, references, extent, value_at))
+            and rule.test.is_met(cell, links, extent, value_at))
       }
 
       tested = Cell { row, column }
-      if not closed.has(tested)
-          and rule.condition.passes_sparingly(tested, references, extent, value_at) {
+      if not closed.has(tested) and rule.test.passes_sparingly(tested, links, extent, value_at) {
         matched.push(tested)
       }
     }
@@ -289,10 +288,10 @@ fn rule_of(layer: Layer, rules: [PlacedRule]) -> read PlacedRule {
   rules[layer.position]
 }
 
-fn references_of(layer: Layer, rule: PlacedRule) -> [Link] {
+fn links_of(layer: Layer, rule: PlacedRule) -> [Link] {
   proved require layer.piece < rule.pieces.size
 
-  rule.pieces[layer.piece].references
+  rule.pieces[layer.piece].links
 }
 
 // The rest of this file defines the words that the claims use, and proves them.
@@ -353,7 +352,7 @@ spec fn has_chance(
 
 spec fn might_match(rule: PlacedRule, cell: Cell, extent: Extent) -> Bool {
   any piece in rule.pieces {
-    piece.area.has(cell) and rule.condition.is_possible(cell, piece.references, extent)
+    piece.area.has(cell) and rule.test.is_possible(cell, piece.links, extent)
   }
 }
 
@@ -369,7 +368,7 @@ spec fn is_barred(
     i < count
       and rule.stops
       and not rule.sets.has(property)
-      and rule.condition.is_certain()
+      and rule.test.is_certain()
       and might_match(rule, cell, extent)
   }
 }
@@ -404,7 +403,7 @@ spec fn is_step(
 spec fn might_match_in(rule: PlacedRule, piece: Size, cell: Cell, extent: Extent) -> Bool {
   piece < rule.pieces.size
     and rule.pieces[piece].area.has(cell)
-    and rule.condition.is_possible(cell, rule.pieces[piece].references, extent)
+    and rule.test.is_possible(cell, rule.pieces[piece].links, extent)
 }
 
 // Whether the layer has its rule's role, and only cells of the window in which that might match.
@@ -428,7 +427,7 @@ spec fn is_layer_of(
 // This doesn't call `role_of`, since a user's release can't then prove that `property` fits it.
 spec fn has_role(rule: PlacedRule, property: Str, role: Role) -> Bool {
   if rule.sets.has(property) { return role is :sets }
-  rule.stops and if rule.condition.is_certain() { role is :bars } else { role is :stops }
+  rule.stops and if rule.test.is_certain() { role is :bars } else { role is :stops }
 }
 
 spec fn has_layer(all: [Layer], position: Int, piece: Int, cell: Cell) -> Bool {
@@ -573,7 +572,7 @@ spec fn hits<E>(
 ) -> Bool {
   rule = rules.get(layer.position) else return false
   part = rule.pieces.get(layer.piece) else return false
-  layer.area.has(cell) and rule.condition.is_met(cell, part.references, extent, value_at)
+  layer.area.has(cell) and rule.test.is_met(cell, part.links, extent, value_at)
 }
 
 // A rule that decides a cell, and has a chance to matter there, has a layer that hits it.
@@ -596,7 +595,7 @@ proof fn deciders_hit<E>(
     }
   } by {
     if rule.pieces.find_where(
-      part => part.area.has(cell) and rule.condition.is_met(cell, part.references, extent, value_at)
+      part => part.area.has(cell) and rule.test.is_met(cell, part.links, extent, value_at)
     ) is some(piece) {
       prove might_match_in(rule, piece, cell, extent)
     }
@@ -619,7 +618,7 @@ proof fn setter_had_a_chance<E>(
   if rules.find_where(rule => decides(rule, property, cell, extent, value_at)) is some(first) {
     prove might_match(rules[first], cell, extent)
     prove every i, rule in rules {
-      if rule.condition.is_certain() and might_match(rule, cell, extent) {
+      if rule.test.is_certain() and might_match(rule, cell, extent) {
         rule.matches(cell, extent, value_at)
       }
     }

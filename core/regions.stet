@@ -9,8 +9,8 @@ import ./shadows { Shadow }
 
 // Returns the parts of the pieces that are in `area`.
 pub fn inside(pieces: [Piece], area: Area) -> List<Piece> {
-  claim every cell: Cell, references: List<Link> {
-    gives(result, cell, references) == (gives(pieces, cell, references) and area.has(cell))
+  claim every cell: Cell, links: List<Link> {
+    gives(result, cell, links) == (gives(pieces, cell, links) and area.has(cell))
   }
 
   claim every cell: Cell {
@@ -20,16 +20,13 @@ pub fn inside(pieces: [Piece], area: Area) -> List<Piece> {
   claim are_parts_of(result, pieces)
   claim every part in result { area.encloses(part.area) }
 
-  pieces.filter_map(piece => Piece {
-    area: try piece.area.overlap(area),
-    references: piece.references,
-  })
+  pieces.filter_map(piece => Piece { area: try piece.area.overlap(area), links: piece.links })
 }
 
 // Returns the parts of the pieces that aren't in `hole`.
 pub fn outside(pieces: [Piece], hole: Area) -> List<Piece> {
-  claim every cell: Cell, references: List<Link> {
-    gives(result, cell, references) == (gives(pieces, cell, references) and not hole.has(cell))
+  claim every cell: Cell, links: List<Link> {
+    gives(result, cell, links) == (gives(pieces, cell, links) and not hole.has(cell))
   }
 
   claim every cell: Cell {
@@ -43,28 +40,26 @@ pub fn outside(pieces: [Piece], hole: Area) -> List<Piece> {
 
 pub spec fn are_parts_of(parts: [Piece], pieces: [Piece]) -> Bool {
   every part in parts {
-    any piece in pieces {
-      piece.area.encloses(part.area) and piece.references == part.references
-    }
+    any piece in pieces { piece.area.encloses(part.area) and piece.links == part.links }
   }
 }
 
 // Returns the region that has the cells of `areas`. Those that are in `pieces` keep their
-// references, and the others get `gained`.
+// links, and the others get `gained`.
 pub fn reshaped(take pieces: List<Piece>, areas: [Area], gained: [Link]) -> List<Piece> {
   proved require agree(pieces)
 
   claim is_reshaped(result, old pieces, areas, gained)
   claim are_apart(result)
   claim every piece in result {
-    piece.references == gained or any source in old pieces { source.references == piece.references }
+    piece.links == gained or any source in old pieces { source.links == piece.links }
   }
 
   claim every extent: Extent {
     if every area in areas { extent.encloses(area) } { lie_in(result, extent) }
   }
 
-  wanted = rejoined(areas.map(area => Piece { area, references: gained }))
+  wanted = rejoined(areas.map(area => Piece { area, links: gained }))
   wanted_areas = wanted.map(piece => piece.area)
 
   // The work below grows with the places where a piece crosses a wanted area. So it's skipped if
@@ -75,17 +70,17 @@ pub fn reshaped(take pieces: List<Piece>, areas: [Area], gained: [Link]) -> List
     return same
   }
 
-  distinct = rejoined(pieces.filter(piece => piece.references != gained))
+  distinct = rejoined(pieces.filter(piece => piece.links != gained))
 
   dropped = outside_all(distinct, wanted_areas)
   kept = outside_all(distinct, dropped.map(piece => piece.area))
   rest = outside_all(wanted, distinct.map(piece => piece.area))
-  prove every cell: Cell, references: List<Link> {
-    gives(wanted, cell, references) == (is_in_any(areas, cell) and references == gained)
+  prove every cell: Cell, links: List<Link> {
+    gives(wanted, cell, links) == (is_in_any(areas, cell) and links == gained)
   }
 
-  prove every cell: Cell, references: List<Link> {
-    gives(distinct, cell, references) == (gives(pieces, cell, references) and references != gained)
+  prove every cell: Cell, links: List<Link> {
+    gives(distinct, cell, links) == (gives(pieces, cell, links) and links != gained)
   }
 
   prove every cell: Cell {
@@ -94,13 +89,12 @@ pub fn reshaped(take pieces: List<Piece>, areas: [Area], gained: [Link]) -> List
     gives_if_covers(dropped, cell)
   }
 
-  prove every cell: Cell, references: List<Link> {
-    gives(kept, cell, references) == (gives(distinct, cell, references) and is_in_any(areas, cell))
+  prove every cell: Cell, links: List<Link> {
+    gives(kept, cell, links) == (gives(distinct, cell, links) and is_in_any(areas, cell))
   }
 
-  prove every cell: Cell, references: List<Link> {
-    gives(rest, cell, references)
-      == (gives(wanted, cell, references) and not covers(distinct, cell))
+  prove every cell: Cell, links: List<Link> {
+    gives(rest, cell, links) == (gives(wanted, cell, links) and not covers(distinct, cell))
   }
 
   proof still_agree(kept + rest, pieces, areas, gained)
@@ -120,7 +114,7 @@ proof fn stays_within(after: [Piece], before: [Piece], areas: [Area], gained: [L
   require have_cells(after), is_reshaped(after, before, areas, gained)
 
   claim every piece in after {
-    piece.references == gained or any source in before { source.references == piece.references }
+    piece.links == gained or any source in before { source.links == piece.links }
   }
 
   claim every extent: Extent {
@@ -129,27 +123,22 @@ proof fn stays_within(after: [Piece], before: [Piece], areas: [Area], gained: [L
 
   prove every piece in after {
     last = Cell { row: piece.area.rows.end - 1, column: piece.area.columns.end - 1 }
-    gives(after, last, piece.references) and is_in_any(areas, last)
+    gives(after, last, piece.links) and is_in_any(areas, last)
   }
 }
 
 pub spec fn is_reshaped(after: [Piece], before: [Piece], areas: [Area], gained: [Link]) -> Bool {
-  every cell: Cell, references: List<Link> {
-    gives(after, cell, references)
+  every cell: Cell, links: List<Link> {
+    gives(after, cell, links)
       == (is_in_any(areas, cell)
-        and if covers(before, cell) {
-          gives(before, cell, references)
-        } else {
-          references == gained
-        })
+        and if covers(before, cell) { gives(before, cell, links) } else { links == gained })
   }
 }
 
 // Whether `left` is what the holes leave of the pieces.
 spec fn is_left(left: [Piece], pieces: [Piece], holes: [Area]) -> Bool {
-  every cell: Cell, references: List<Link> {
-    gives(left, cell, references)
-      == (gives(pieces, cell, references) and not is_in_any(holes, cell))
+  every cell: Cell, links: List<Link> {
+    gives(left, cell, links) == (gives(pieces, cell, links) and not is_in_any(holes, cell))
   }
 }
 
@@ -200,9 +189,9 @@ fn outside_each(take pieces: List<Piece>, holes: [Area]) -> List<Piece> {
 }
 
 fn outside_columns(pieces: [Piece], spans: [Span]) -> List<Piece> {
-  claim every cell: Cell, references: List<Link> {
-    gives(result, cell, references)
-      == (gives(pieces, cell, references) and not any span in spans { span.has(cell.column) })
+  claim every cell: Cell, links: List<Link> {
+    gives(result, cell, links)
+      == (gives(pieces, cell, links) and not any span in spans { span.has(cell.column) })
   }
 
   shadow = Shadow.of(spans)
@@ -211,8 +200,8 @@ fn outside_columns(pieces: [Piece], spans: [Span]) -> List<Piece> {
 }
 
 fn in_rows(pieces: [Piece], rows: Span) -> List<Piece> {
-  claim every cell: Cell, references: List<Link> {
-    gives(result, cell, references) == (gives(pieces, cell, references) and rows.has(cell.row))
+  claim every cell: Cell, links: List<Link> {
+    gives(result, cell, links) == (gives(pieces, cell, links) and rows.has(cell.row))
   }
 
   inside(pieces, Area { rows, columns: every_line })

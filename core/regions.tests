@@ -17,7 +17,7 @@ test "taking out many holes leaves just the cells that are in none of them" (see
   var rng = random.new(seed)
   pieces = List.filled_by(12, _ => Piece {
     area: random_area(edit rng),
-    references: if rng.below(2) == 0 { [lost_link] } else { [Link.of(Reference {})] },
+    links: if rng.below(2) == 0 { [lost_link] } else { [Link.of(Reference {})] },
   })
 
   holes = List.filled_by(rng.below(60), _ => random_area(edit rng))
@@ -25,9 +25,9 @@ test "taking out many holes leaves just the cells that are in none of them" (see
   expected = pieces.flat_map(piece => {
     piece.area.cells()
       .filter(cell => not holes.any(hole => hole.has(cell)))
-      .map(cell => (cell, piece.references))
+      .map(cell => (cell, piece.links))
   })
 
-  found = left.flat_map(piece => piece.area.cells().map(cell => (cell, piece.references)))
+  found = left.flat_map(piece => piece.area.cells().map(cell => (cell, piece.links)))
   expect found.size == expected.size and Set.of(found) == Set.of(expected)
 }

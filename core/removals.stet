@@ -44,7 +44,7 @@ fn Removal.remains(self, piece: Piece) -> List<Piece> {
 }
 
 fn Removal.moved_parts(self, parts: [Piece]) -> List<Piece> {
-  proved require every part in parts { @is_uniform(part.area.span(@axis), part.references) }
+  proved require every part in parts { @is_uniform(part.area.span(@axis), part.links) }
 
   claim keeps(parts, result, @axis, @gaps.ranges)
   claim every piece in result {
@@ -75,18 +75,18 @@ fn Removal.cuts(self, piece: Piece) -> List<Int> {
   claim result.is_sorted()
   claim every lines: Span {
     if piece.area.span(@axis).encloses(lines) and lines.is_uncut(result) {
-      @is_uniform(lines, piece.references)
+      @is_uniform(lines, piece.links)
     }
   }
 
-  var offsets = piece.references.filter_map(link => @offset(link))
+  var offsets = piece.links.filter_map(link => @offset(link))
   if offsets.is_empty() { return [] }
   offsets.push(0)
   offsets.sort()
   offsets.dedup()
   var cuts = offsets.flat_map(offset => @gaps.cuts(piece.area.span(@axis), offset))
   cuts.sort()
-  prove offsets.has(0) and every link in piece.references {
+  prove offsets.has(0) and every link in piece.links {
     if @offset(link) is some(offset) { offsets.has(offset) }
   }
 
@@ -112,8 +112,8 @@ fn Removal.offset(self, link: Link) -> Offset? {
 }
 
 // Whether the references come out the same in each of `lines` that survives.
-spec fn Removal.is_uniform(self, lines: Span, references: [Link]) -> Bool {
-  every link in references {
+spec fn Removal.is_uniform(self, lines: Span, links: [Link]) -> Bool {
+  every link in links {
     if @offset(link) is some(offset) {
       move_as_one(@gaps.ranges, lines.start, lines.end)
         and move_as_one(@gaps.ranges, lines.start + offset, lines.end + offset)
@@ -123,7 +123,7 @@ spec fn Removal.is_uniform(self, lines: Span, references: [Link]) -> Bool {
 
 // Moves a uniform piece, whose first line can speak for the rest.
 fn Removal.moved_part(self, part: Piece) -> Piece? {
-  proved require @is_uniform(part.area.span(@axis), part.references)
+  proved require @is_uniform(part.area.span(@axis), part.links)
 
   claim every cell: Cell, moved: Cell {
     if is_pulled(cell, moved, @axis, @gaps.ranges) {
@@ -136,11 +136,10 @@ fn Removal.moved_part(self, part: Piece) -> Piece? {
         and part.area.has(cell)
         and is_pulled(cell, moved, @axis, @gaps.ranges)
         and is_pulled(target, moved_target, @axis, @gaps.ranges) {
-      leads(after.references, moved, slot, moved_target)
-        == leads(part.references, cell, slot, target)
+      leads(after.links, moved, slot, moved_target) == leads(part.links, cell, slot, target)
     }
   } by {
-    if slot < part.references.size and @offset(part.references[slot]) is some(offset) {
+    if slot < part.links.size and @offset(part.links[slot]) is some(offset) {
       span = part.area.span(@axis)
       distance_is_kept(@gaps.ranges, span.start, span.end, cell.line(@axis))
       distance_is_kept(
@@ -161,7 +160,7 @@ fn Removal.moved_part(self, part: Piece) -> Piece? {
   proof places_differ(@gaps.ranges, lines.start, lines.end)
   Piece {
     area: part.area.with_span(@axis, Span(start, end)),
-    references: part.references.map(link => @rewritten(link, lines.start)),
+    links: part.links.map(link => @rewritten(link, lines.start)),
   }
 }
 
@@ -190,7 +189,7 @@ fn Removal.rewritten(self, link: Link, from: Index) -> Link {
 
 // Whether `piece` is within where `source` goes, and keeps up with the written references.
 pub spec fn Removal.comes_from(self, piece: Piece, source: Piece) -> Bool {
-  @sends_around(source.area, piece.area) and @keeps_stems(source.references, piece.references)
+  @sends_around(source.area, piece.area) and @keeps_stems(source.links, piece.links)
 }
 
 pub spec fn Removal.sends_around(self, before: Area, after: Area) -> Bool {

@@ -21,15 +21,19 @@ pub data Rule {
 pub data PlacedRule {
   name: Text,
   priority: Int,
-  condition: Test,
+  test: Test,
   written: List<Link>,  // The references that it was given. Edits only move their fixed lines.
   sets: Map<Text, Value>,
   stops: Bool,
   pieces: List<Piece>,
 }
 
-// Bytes have a hash of each field's name, and those of `name` and `pieces` are the same.
-pub PlacedRule is Bytes { pieces as "region" }
+// Bytes have a hash of each field's name, and those of `name` and `pieces` are the same. Users'
+// saved sheets have `condition` for `test`.
+pub PlacedRule is Bytes {
+  pieces as "region"
+  test as "condition"
+}
 
 pub fn PlacedRule.of(take rule: Rule) -> PlacedRule {
   claim result.stands_for(old rule)
@@ -38,9 +42,9 @@ pub fn PlacedRule.of(take rule: Rule) -> PlacedRule {
   }
 
   Rule { name, priority, areas, conditions, needs, sets, stops } = take rule
-  (condition, references) = Test.of(conditions, needs)
-  pieces = rejoined(areas.map(area => Piece { area, references }))
-  PlacedRule { name, priority, condition, written: references, sets, stops, pieces }
+  (test, links) = Test.of(conditions, needs)
+  pieces = rejoined(areas.map(area => Piece { area, links }))
+  PlacedRule { name, priority, test, written: links, sets, stops, pieces }
 }
 
 pub fn PlacedRule.as_written(self) -> Rule {
@@ -57,8 +61,8 @@ pub fn PlacedRule.as_written(self) -> Rule {
     name: @name,
     priority: @priority,
     areas: outline(@pieces),
-    conditions: @condition.conditions(@written),
-    needs: @condition.needs,
+    conditions: @test.conditions(@written),
+    needs: @test.needs,
     sets: @sets,
     stops: @stops,
   }
@@ -75,28 +79,28 @@ pub fn PlacedRule.changed_to(self, take rule: Rule, like: Cell?) -> PlacedRule {
   }
 
   Rule { name, priority, areas, conditions, needs, sets, stops } = take rule
-  (condition, written) = Test.of(conditions, needs)
+  (test, written) = Test.of(conditions, needs)
   old_slots = written.map(link => @written.find(link))
   rewritten = @pieces.map(piece => Piece {
     area: piece.area,
-    references: carried_over(piece.references, written, old_slots),
+    links: carried_over(piece.links, written, old_slots),
   })
 
-  gained = if like is some(cell) and @references_at(cell) is some(references) {
-    carried_over(references, written, old_slots)
+  gained = if like is some(cell) and @links_at(cell) is some(links) {
+    carried_over(links, written, old_slots)
   } else {
     written
   }
 
   prove all_stem_from(rewritten, written)
   prove stem_from(gained, written) and gained.size == written.size
-  prove every piece in rewritten { piece.references.size == written.size }
+  prove every piece in rewritten { piece.links.size == written.size }
   pieces = reshaped(rewritten, areas, gained)
   prove every piece in pieces {
-    stem_from(piece.references, written) and piece.references.size == written.size
+    stem_from(piece.links, written) and piece.links.size == written.size
   }
 
-  PlacedRule { name, priority, condition, written, sets, stops, pieces }
+  PlacedRule { name, priority, test, written, sets, stops, pieces }
 }
 
 // Returns a cell's references after a change. Each that's kept has the slot where it used to be. If
@@ -139,7 +143,7 @@ fn repaired_parts(pieces: [Piece], written: [Link], area: Area, axis: Axis) -> L
   claim agree(result) and all_stem_from(result, written)
   claim every part in result {
     area.encloses(part.area)
-      and part.references.size == written.size
+      and part.links.size == written.size
       and any piece in pieces { piece.area.encloses(part.area) }
   }
 
@@ -153,10 +157,8 @@ fn repaired_parts(pieces: [Piece], written: [Link], area: Area, axis: Axis) -> L
     }
   }
 
-  inside(pieces, area).map(piece => Piece {
-    area: piece.area,
-    references: all_repaired(piece.references, written, axis),
-  })
+  inside(pieces, area)
+    .map(piece => Piece { area: piece.area, links: all_repaired(piece.links, written, axis) })
 }
 
 fn all_repaired(links: [Link], written: [Link], axis: Axis) -> List<Link> {
@@ -175,14 +177,14 @@ pub spec fn PlacedRule.is_valid(self, extent: Extent) -> Bool {
 
 pub spec fn PlacedRule.is_consistent(self) -> Bool {
   are_apart(@pieces)
-    and @has_every_reference()
+    and @has_every_link()
     and are_written(@written)
     and all_stem_from(@pieces, @written)
 }
 
-pub spec fn PlacedRule.has_every_reference(self) -> Bool {
-  @condition.fits(@written) and every piece in @pieces {
-    @condition.fits(piece.references) and piece.references.size == @written.size
+pub spec fn PlacedRule.has_every_link(self) -> Bool {
+  @test.fits(@written) and every piece in @pieces {
+    @test.fits(piece.links) and piece.links.size == @written.size
   }
 }
 
@@ -192,9 +194,8 @@ pub spec fn differ_only_in_region(a: PlacedRule, b: PlacedRule) -> Bool {
 
 // Whether this is `rule` as it was given.
 pub spec fn PlacedRule.stands_for(self, rule: Rule) -> Bool {
-  @reads_as(rule) and every piece in @pieces {
-    @condition.stands_for(rule.conditions, rule.needs, piece.references)
-  }
+  @reads_as(rule)
+    and every piece in @pieces { @test.stands_for(rule.conditions, rule.needs, piece.links) }
 }
 
 // The same, whatever the edits have made of the references in its cells.
@@ -203,7 +204,7 @@ pub spec fn PlacedRule.reads_as(self, rule: Rule) -> Bool {
     and @priority == rule.priority
     and @stops == rule.stops
     and identical(@sets, rule.sets)
-    and @condition.stands_for(rule.conditions, rule.needs, @written)
+    and @test.stands_for(rule.conditions, rule.needs, @written)
     and every cell: Cell {
       covers(@pieces, cell) == any area in rule.areas { area.has(cell) }
     }
@@ -295,7 +296,7 @@ pub proof fn PlacedRule.matches_as_written(
   claim @matches(cell, extent, value_at) == rule.matches(cell, extent, value_at)
 
   prove every piece in @pieces {
-    @condition.is_met(cell, piece.references, extent, value_at)
+    @test.is_met(cell, piece.links, extent, value_at)
       == are_met(rule.conditions, rule.needs, cell, extent, value_at)
   }
 }
@@ -311,42 +312,41 @@ pub fn PlacedRule.covers_any_of(self, area: Area) -> Bool {
 }
 
 // Returns none if the rule doesn't cover `cell`.
-pub fn PlacedRule.references_at(self, cell: Cell) -> [Link]? {
-  (try @pieces.first_where(piece => piece.area.has(cell))).references
+pub fn PlacedRule.links_at(self, cell: Cell) -> [Link]? {
+  (try @pieces.first_where(piece => piece.area.has(cell))).links
 }
 
 // The part of a rule's region in which its conditions read the same.
 pub data Fragment { areas: List<Area>, conditions: List<Condition> }
 
 pub fn PlacedRule.fragments(self) -> List<Fragment> {
-  proved require @has_every_reference()
+  proved require @has_every_link()
 
   // What's left of a lost reference can keep pieces apart, but mustn't show in a fragment. So it's
   // dropped, and the pieces with lost references are rejoined.
-  has_remains =
-    @pieces.any(piece => piece.references.any(link => link.is_lost() and link != lost_link))
+  has_remains = @pieces.any(piece => piece.links.any(link => link.is_lost() and link != lost_link))
   var groups = Map<List<Link>, List<Area>>(), with_losses = List<Piece>()
   for piece in @pieces {
-    invariant @can_show(groups) and every other in with_losses { @condition.fits(other.references) }
+    invariant @can_show(groups) and every other in with_losses { @test.fits(other.links) }
 
-    if has_remains and piece.references.any(link => link.is_lost()) {
-      references = piece.references.map(link => if link.is_lost() { lost_link } else { link })
-      with_losses.push(Piece { area: piece.area, references })
+    if has_remains and piece.links.any(link => link.is_lost()) {
+      links = piece.links.map(link => if link.is_lost() { lost_link } else { link })
+      with_losses.push(Piece { area: piece.area, links })
     } else {
-      groups.get_or_insert(piece.references, []).push(piece.area)
+      groups.get_or_insert(piece.links, []).push(piece.area)
     }
   }
 
   for piece in rejoined(with_losses) {
     invariant @can_show(groups)
 
-    groups.get_or_insert(piece.references, []).push(piece.area)
+    groups.get_or_insert(piece.links, []).push(piece.area)
   }
 
   // With `groups.map`, a user's release can't prove that each key is the references of a piece.
   var fragments = List<Fragment>()
-  for references, areas in groups {
-    fragments.push(Fragment { areas, conditions: @condition.conditions(references) })
+  for links, areas in groups {
+    fragments.push(Fragment { areas, conditions: @test.conditions(links) })
   }
 
   // Rejoining all the pieces would give this order too, but take 20 times as long.
@@ -355,7 +355,7 @@ pub fn PlacedRule.fragments(self) -> List<Fragment> {
 }
 
 spec fn PlacedRule.can_show(self, groups: Map<List<Link>, List<Area>>) -> Bool {
-  every references, areas in groups { @condition.fits(references) and areas.size > 0 }
+  every links, areas in groups { @test.fits(links) and areas.size > 0 }
 }
 
 // A property's value, and the name of the rule that's responsible for it.
@@ -401,7 +401,7 @@ pub fn outcomes<E>(
   extent: Extent,
   value_at: fn(Cell) -> Value fails E,
 ) -> Map<Cell, Outcome> fails E {
-  proved require every rule in rules { rule.has_every_reference() }
+  proved require every rule in rules { rule.has_every_link() }
 
   claim if succeeds {
     every cell: Cell {
@@ -518,7 +518,7 @@ fn PlacedRule.matching_cells<E>(
   extent: Extent,
   value_at: fn(Cell) -> Value fails E,
 ) -> List<Cell> fails E {
-  proved require @has_every_reference()
+  proved require @has_every_link()
 
   claim if succeeds {
     every cell: Cell {
@@ -531,12 +531,12 @@ fn PlacedRule.matching_cells<E>(
     invariant every cell: Cell {
       cells.has(cell)
         == (window.has(cell) and any done in @pieces[..at] {
-          done.area.has(cell) and @condition.is_met(cell, done.references, extent, value_at)
+          done.area.has(cell) and @test.is_met(cell, done.links, extent, value_at)
         })
     }
 
     visible = piece.area.overlap(window) else continue
-    cells.append(@condition.passing(visible, piece.references, extent, value_at))
+    cells.append(@test.passing(visible, piece.links, extent, value_at))
   }
 
   cells
@@ -550,6 +550,6 @@ pub spec fn PlacedRule.matches<E>(
   value_at: fn(Cell) -> Value fails E,
 ) -> Bool {
   any piece in @pieces {
-    piece.area.has(cell) and @condition.is_met(cell, piece.references, extent, value_at)
+    piece.area.has(cell) and @test.is_met(cell, piece.links, extent, value_at)
   }
 }

@@ -46,12 +46,12 @@ fn is_sound(rule: PlacedRule, extent: Extent) -> Bool {
   claim if result { rule.is_valid(extent) }
 
   // Overlaps are ruled out before rejoining, which would pay for each place where two pieces cross.
-  rule.condition.has_slots_for(rule.written)
+  rule.test.has_slots_for(rule.written)
     and rule.written.all(link => link == lost_link or not link.is_lost())
     and rule.pieces.all(piece => {
       extent.encloses(piece.area)
         and not piece.area.is_empty()
-        and could_stem_from(piece.references, rule.written)
+        and could_stem_from(piece.links, rule.written)
     })
     and have_no_overlap(rule.pieces.map(piece => piece.area))
     and rejoined(rule.pieces) == rule.pieces

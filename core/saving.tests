@@ -76,7 +76,7 @@ test "rectangles have to be in the grid, have cells, be apart and be rejoined" {
     [area(0, 4, 0, 1), area(0, 4, 1, 2)],
   )
 
-  pieces = areas.map(one => Piece { area: one, references: [] })
+  pieces = areas.map(one => Piece { area: one, links: [] })
   expect forged(saved => saved.rules[1].pieces = pieces) fails :not_a_sheet
 }
 
@@ -87,7 +87,7 @@ test "a cell can't be in two rectangles that have different references" {
 
 // Loads the sample with `link` in some slots of its first piece.
 fn with_link(slots: [Int], link: Link) -> Sheet {
-  forged(saved => for slot in slots { saved.rules[0].pieces[0].references[slot] = link })
+  forged(saved => for slot in slots { saved.rules[0].pieces[0].links[slot] = link })
 }
 
 test "a cell's references have to be what edits could make of the written ones" {
@@ -114,9 +114,9 @@ test "a cell's references have to be what edits could make of the written ones" 
 }
 
 test "there has to be one reference for each slot, which was written whole or lost" {
-  expect forged(saved => saved.rules[0].pieces[0].references.truncate(3)) fails :not_a_sheet
-  expect forged(saved => saved.rules[1].condition = saved.rules[0].condition) fails :not_a_sheet
-  expect forged(saved => saved.rules[0].condition = Test.of([], :all).0) fails :not_a_sheet
+  expect forged(saved => saved.rules[0].pieces[0].links.truncate(3)) fails :not_a_sheet
+  expect forged(saved => saved.rules[1].test = saved.rules[0].test) fails :not_a_sheet
+  expect forged(saved => saved.rules[0].test = Test.of([], :all).0) fails :not_a_sheet
   expect forged(saved => {
     saved.rules[0].pieces = []
     saved.rules[0].written[1].row = none
@@ -128,7 +128,7 @@ test "rectangles that cross four million times are refused in little memory" {
   tall = List.filled_by(2_000, n => area(0, 4_000, 2 * n, 2 * n + 1))
   expect tasks.isolated(limits: tasks.Limits { memory: 8 << 20 }, () => forged(saved => {
     saved.extent = Extent { rows: 4_000, columns: 4_000 }
-    saved.rules[1].pieces = (wide + tall).map(one => Piece { area: one, references: [] })
+    saved.rules[1].pieces = (wide + tall).map(one => Piece { area: one, links: [] })
   })) fails :not_a_sheet
 }
 

@@ -112,7 +112,7 @@ pub fn Splice.apply(self, pieces: [Piece]) -> List<Piece> {
   claim if are_apart(pieces) { agree(result) }
   claim every piece in result {
     any source in pieces {
-      @moves(source.area, piece.area) and piece.references.size == source.references.size
+      @moves(source.area, piece.area) and piece.links.size == source.links.size
     }
   }
 
@@ -121,7 +121,7 @@ pub fn Splice.apply(self, pieces: [Piece]) -> List<Piece> {
 
 // Splitting changes no cell's test, and leaves parts that can each be moved whole.
 fn Splice.uniform_parts(self, pieces: [Piece]) -> List<Piece> {
-  claim every part in result { @is_uniform(part.area.span(@axis), part.references) }
+  claim every part in result { @is_uniform(part.area.span(@axis), part.links) }
   claim every part in result {
     any source in pieces { part.is_part_of(source, @axis) }
   }
@@ -136,11 +136,11 @@ fn Splice.uniform_parts(self, pieces: [Piece]) -> List<Piece> {
     has_lost(result, cell, slot) == has_lost(pieces, cell, slot)
   }
 
-  pieces.flat_map(piece => piece.split(@axis, @cuts(piece.references)))
+  pieces.flat_map(piece => piece.split(@axis, @cuts(piece.links)))
 }
 
 fn Splice.moved_parts(self, parts: [Piece]) -> List<Piece> {
-  proved require every part in parts { @is_uniform(part.area.span(@axis), part.references) }
+  proved require every part in parts { @is_uniform(part.area.span(@axis), part.links) }
   proved require every part in parts { @has_room_for(part.area) }
 
   claim @keeps(parts, result)
@@ -168,14 +168,14 @@ fn Splice.moved_parts(self, parts: [Piece]) -> List<Piece> {
 }
 
 // The lines at which a piece has to be cut, so that each part is uniform.
-fn Splice.cuts(self, references: [Link]) -> List<Int> {
+fn Splice.cuts(self, links: [Link]) -> List<Int> {
   claim result.is_sorted()
   claim every lines: Span {
-    if lines.is_uncut(result) { @is_uniform(lines, references) }
+    if lines.is_uncut(result) { @is_uniform(lines, links) }
   }
 
   var cuts: List<Int> = [@start, @end]
-  for link in references {
+  for link in links {
     if link.coordinate(@axis) is some(:relative(offset)) {
       cuts.extend([@start - offset, @end - offset])
     }
@@ -186,8 +186,8 @@ fn Splice.cuts(self, references: [Link]) -> List<Int> {
 }
 
 // Whether all of `lines` move alike, and so do the targets of each reference from them.
-spec fn Splice.is_uniform(self, lines: Span, references: [Link]) -> Bool {
-  @moves_as_one(lines.start, lines.end) and every link in references {
+spec fn Splice.is_uniform(self, lines: Span, links: [Link]) -> Bool {
+  @moves_as_one(lines.start, lines.end) and every link in links {
     if link.coordinate(@axis) is some(:relative(offset)) {
       @moves_as_one(lines.start + offset, lines.end + offset)
     }
@@ -200,7 +200,7 @@ spec fn Splice.moves_as_one(self, start: Int, end: Int) -> Bool {
 
 // Moves a uniform piece, whose first line can speak for the rest.
 fn Splice.moved_part(self, part: Piece) -> Piece? {
-  proved require @is_uniform(part.area.span(@axis), part.references), @has_room_for(part.area)
+  proved require @is_uniform(part.area.span(@axis), part.links), @has_room_for(part.area)
 
   claim every cell: Cell, moved: Cell {
     if @sends(cell, moved) {
@@ -213,8 +213,7 @@ fn Splice.moved_part(self, part: Piece) -> Piece? {
         and part.area.has(cell)
         and @sends(cell, moved)
         and @sends(target, moved_target) {
-      leads(after.references, moved, slot, moved_target)
-        == leads(part.references, cell, slot, target)
+      leads(after.links, moved, slot, moved_target) == leads(part.links, cell, slot, target)
     }
   }
 
@@ -222,16 +221,16 @@ fn Splice.moved_part(self, part: Piece) -> Piece? {
     if result is some(after)
         and part.area.has(cell)
         and @sends(cell, moved)
-        and leads(after.references, moved, slot, target) {
-      @origin(target) is some(line) and has_line(part.references, cell, @axis, line)
+        and leads(after.links, moved, slot, target) {
+      @origin(target) is some(line) and has_line(part.links, cell, @axis, line)
     }
   }
 
   claim every written: List<Link>, moved: List<Link> {
     if result is some(after)
-        and stem_from(part.references, written)
+        and stem_from(part.links, written)
         and @moves_fixed_lines(written, moved) {
-      stem_from(after.references, moved)
+      stem_from(after.links, moved)
     }
   }
 
@@ -239,7 +238,7 @@ fn Splice.moved_part(self, part: Piece) -> Piece? {
   start = try @moved(lines.start)
   Piece {
     area: part.area.with_span(@axis, Span(start, start + lines.size())),
-    references: part.references.map(link => @rewritten(link, lines.start, start)),
+    links: part.links.map(link => @rewritten(link, lines.start, start)),
   }
 }
 
@@ -285,7 +284,7 @@ pub fn Splice.inherited(
   model: Index,
   lines: Span,
 ) -> List<Piece> {
-  proved require every piece in pieces { piece.references.size == written.size }
+  proved require every piece in pieces { piece.links.size == written.size }
 
   claim if are_apart(pieces) {
     inherits(pieces, result, written, @axis, model, lines.start, lines.end)
@@ -302,13 +301,13 @@ pub fn Splice.inherited(
   claim every piece in result {
     any source in pieces {
       piece.area.span(@axis.other()) == source.area.span(@axis.other())
-        and piece.references.size == source.references.size
+        and piece.links.size == source.links.size
     }
   }
 
   pieces.filter(piece => piece.area.span(@axis).has(model)).map(piece => Piece {
     area: piece.area.with_span(@axis, lines),
-    references: @all_renewed(piece.references, written, model, lines.start),
+    links: @all_renewed(piece.links, written, model, lines.start),
   })
 }
 

@@ -92,7 +92,7 @@ proof fn carrying_on_keeps_targets(before: PlacedRule, after: PlacedRule, like: 
     every b in after.pieces {
       every cell: Cell {
         if a.area.has(cell) and b.area.has(cell) {
-          are_carried_over(b.references, after.written, a.references, before.written)
+          are_carried_over(b.links, after.written, a.links, before.written)
         }
       }
     }
@@ -125,13 +125,13 @@ proof fn same_match(
   prove every a in before.pieces {
     every b in after.pieces {
       if a.area.has(cell) and b.area.has(cell) {
-        before.condition.is_met(cell, a.references, extent, value_at)
-          == after.condition.is_met(cell, b.references, extent, value_at)
+        before.test.is_met(cell, a.links, extent, value_at)
+          == after.test.is_met(cell, b.links, extent, value_at)
       }
     }
   } by {
-    prove gives(before.pieces, cell, a.references) and gives(after.pieces, cell, b.references)
-    prove are_carried_over(b.references, after.written, a.references, before.written)
+    prove gives(before.pieces, cell, a.links) and gives(after.pieces, cell, b.links)
+    prove are_carried_over(b.links, after.written, a.links, before.written)
   }
 }
 

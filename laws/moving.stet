@@ -206,7 +206,7 @@ proof fn same_match(
   only_piece(large.pieces, b, pushed)
   prove every slot: Size, target: Cell, pushed_target: Cell {
     if smaller.extent.has(target) and is_pushed(target, pushed_target, axis, at, count) {
-      leads(a.references, cell, slot, target) == leads(b.references, pushed, slot, pushed_target)
+      leads(a.links, cell, slot, target) == leads(b.links, pushed, slot, pushed_target)
     }
   } by {
     prove refers(small.pieces, cell, slot, target)
@@ -215,23 +215,23 @@ proof fn same_match(
 
   prove every slot: Size {
     identical(
-      slot_value(a.references, slot, cell, smaller.extent, small_value),
-      slot_value(b.references, slot, pushed, larger.extent, large_value),
+      slot_value(a.links, slot, cell, smaller.extent, small_value),
+      slot_value(b.links, slot, pushed, larger.extent, large_value),
     )
   } by {
-    if slot_target(a.references, slot, cell, smaller.extent) is some(target) {
+    if slot_target(a.links, slot, cell, smaller.extent) is some(target) {
       moved = shifted(target, axis, at, count)
       prove is_pushed(target, moved, axis, at, count)
-      prove leads(a.references, cell, slot, target) and leads(b.references, pushed, slot, moved)
-    } else if slot_target(b.references, slot, pushed, larger.extent) is some(moved) {
+      prove leads(a.links, cell, slot, target) and leads(b.links, pushed, slot, moved)
+    } else if slot_target(b.links, slot, pushed, larger.extent) is some(moved) {
       prove refers(large.pieces, pushed, slot, moved)
       target = shifted(moved, axis, at, -count)
       prove is_pushed(target, moved, axis, at, count) and smaller.extent.has(target)
     }
   }
 
-  prove small.condition.is_met(cell, a.references, smaller.extent, small_value)
-    == small.condition.is_met(pushed, b.references, larger.extent, large_value)
+  prove small.test.is_met(cell, a.links, smaller.extent, small_value)
+    == small.test.is_met(pushed, b.links, larger.extent, large_value)
 }
 
 // Moves a cell by `distance` along `axis`, unless it's before `at`.
