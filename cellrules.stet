@@ -10,7 +10,7 @@ must only panic explicitly
 
 import bytes
 import ./core/conditions
-import ./core/gaps { Gaps, place_of }
+import ./core/removed_lines { RemovedLines, place_of }
 import ./core/grid
 import ./core/pastes { Paste, is_pasted }
 import ./core/pieces { Piece, agree, covers, has_lost, lie_in, looks_past, refers, rejoined }
@@ -419,8 +419,8 @@ pub fn Sheet.remove_ranges(edit self, axis: Axis, ranges: [Span]) fails Problem 
   size = @extent.lines(axis)
   if ranges.any(range => range.end > size) { fail :outside_grid }
 
-  removal = Removal { axis, gaps: Gaps.of(ranges) }
-  extent = @extent.with_lines(axis, removal.gaps.moved(size))
+  removal = Removal { axis, removed: RemovedLines.of(ranges) }
+  extent = @extent.with_lines(axis, removal.removed.moved(size))
   for edit rule in @rules {
     spec before = rule.pieces
     after = removal.apply(rule.pieces)

@@ -48,7 +48,7 @@ pub fn Span.split(self, cuts: [Int]) -> List<Span> {
     every b in result { a == b or a.end <= b.start or b.end <= a.start }
   }
 
-  claim are_in_order(result)
+  claim follow_each_other(result)
 
   var parts = List<Span>(), start = @start
   first = cuts.partition_point(cut => cut <= @start)
@@ -57,7 +57,7 @@ pub fn Span.split(self, cuts: [Int]) -> List<Span> {
       (every i in 0..at { cuts[i] <= start }) and every part in parts { part.is_uncut(cuts) }
     }
 
-    invariant @start <= start <= @end and are_in_order(parts)
+    invariant @start <= start <= @end and follow_each_other(parts)
     invariant start == @start or cuts.has(start)
     invariant every part in parts { part.ends_at(self, cuts) and part.end <= start }
 
@@ -73,7 +73,7 @@ pub fn Span.split(self, cuts: [Int]) -> List<Span> {
   parts
 }
 
-spec fn are_in_order(spans: [Span]) -> Bool {
+spec fn follow_each_other(spans: [Span]) -> Bool {
   every i, later in spans {
     every j in 0..i { spans[j].end <= later.start }
   }
@@ -166,11 +166,11 @@ pub fn Area.without(self, hole: Area) -> List<Area> {
 
   claim every part in result { @encloses(part) }
 
-  gap = @overlap(hole) else return [self]
-  above = Area { ..self, rows: Span(@rows.start, gap.rows.start) }
-  below = Area { ..self, rows: Span(gap.rows.end, @rows.end) }
-  left = Area { ..gap, columns: Span(@columns.start, gap.columns.start) }
-  right = Area { ..gap, columns: Span(gap.columns.end, @columns.end) }
+  common = @overlap(hole) else return [self]
+  above = Area { ..self, rows: Span(@rows.start, common.rows.start) }
+  below = Area { ..self, rows: Span(common.rows.end, @rows.end) }
+  left = Area { ..common, columns: Span(@columns.start, common.columns.start) }
+  right = Area { ..common, columns: Span(common.columns.end, @columns.end) }
   [above, below, left, right].filter(part => not part.is_empty())
 }
 

@@ -17,7 +17,7 @@ pub type Plan { pub readonly layers: ProofOnly<List<Layer>>, pending: List<Block
   claim every block in @pending { block.stands_for(@layers) }
 
 pub fn Plan.of(take layers: List<Layer>) -> Plan {
-  proved require are_in_order(layers)
+  proved require are_in_rule_order(layers)
 
   claim result.layers == old layers
   claim every cell: Cell { result.has(cell) or not is_any_due(old layers, cell) }
@@ -57,7 +57,7 @@ pub fn Plan.next(edit self) -> Block? {
 // Leaves out the cells around those that might get the property, and the layers that plainly can't
 // matter. Returns none if nothing is left.
 fn Block.narrowed(take self) -> Block? {
-  proved require are_in_order(@layers)
+  proved require are_in_rule_order(@layers)
 
   claim if result is some(block) {
     block.stands_for(old @layers) and (old @area).encloses(block.area) and block.is_narrow()
@@ -77,7 +77,7 @@ fn Block.narrowed(take self) -> Block? {
 }
 
 fn Block.drop_outside(edit self) {
-  proved require are_in_order(@layers)
+  proved require are_in_rule_order(@layers)
 
   claim @area == old @area and @stands_for(old @layers)
   claim every layer in @layers { layer.area.meets(@area) }
@@ -86,7 +86,7 @@ fn Block.drop_outside(edit self) {
 }
 
 fn Block.drop_barred(edit self) {
-  proved require are_in_order(@layers)
+  proved require are_in_rule_order(@layers)
 
   claim @area == old @area and @stands_for(old @layers)
   claim every layer in @layers { not (layer.role is :bars and fills(layer, @area)) }
@@ -97,7 +97,7 @@ fn Block.drop_barred(edit self) {
 }
 
 fn Block.drop_after_last_setter(edit self) {
-  proved require are_in_order(@layers)
+  proved require are_in_rule_order(@layers)
 
   claim @area == old @area and @stands_for(old @layers)
   claim if @layers.last() is some(last) { last.role is :sets }
@@ -138,7 +138,7 @@ fn fills(layer: Layer, area: Area) -> Bool {
 
 // Returns none if the block is plain already, as it always is without a rule that stops others.
 fn Block.halves(self) -> (Area, Area)? {
-  proved require @is_narrow(), are_in_order(@layers)
+  proved require @is_narrow(), are_in_rule_order(@layers)
 
   claim if result is some((first, second)) {
     every cell: Cell { @area.has(cell) == (first.has(cell) or second.has(cell)) }
@@ -229,7 +229,7 @@ pub spec fn is_any_due(layers: [Layer], cell: Cell) -> Bool {
 }
 
 // Whether the layers are in the order of their rules, and those of one rule have one role.
-pub spec fn are_in_order(layers: [Layer]) -> Bool {
+pub spec fn are_in_rule_order(layers: [Layer]) -> Bool {
   every i, later in layers {
     every j in 0..i {
       layers[j].position < later.position
@@ -240,7 +240,7 @@ pub spec fn are_in_order(layers: [Layer]) -> Bool {
 
 // Whether the block has some of `all`, in order, and the same ones are due in each of its cells.
 pub spec fn Block.stands_for(self, all: [Layer]) -> Bool {
-  are_in_order(@layers)
+  are_in_rule_order(@layers)
     and (every layer in @layers { all.has(layer) })
     and every cell: Cell, layer: Layer {
       if @area.has(cell) { is_due(@layers, layer, cell) == is_due(all, layer, cell) }

@@ -1,7 +1,7 @@
 // What the rules give a window's cells for one property, from as few of their values as will do.
 import ./conditions { Test }
 import ./grid { Area, Cell, Extent }
-import ./layers { Block, Layer, Plan, Role, are_in_order, is_any_due, is_behind_bar, is_due }
+import ./layers { Block, Layer, Plan, Role, are_in_rule_order, is_any_due, is_behind_bar, is_due }
 import ./references { Link }
 import ./rules { PlacedRule, Setting }
 import ./values { Value }
@@ -63,13 +63,13 @@ pub fn settings<E>(
 fn layers_of(rules: [PlacedRule], window: Area, property: Str, extent: Extent) -> List<Layer> {
   proved require every rule in rules { rule.has_every_link() }
 
-  claim are_in_order(result)
+  claim are_in_rule_order(result)
   claim every layer in result { is_layer_of(layer, rules, window, property, extent) }
   claim leave_nothing_out(result, rules, window, property, extent)
 
   var found = List<Layer>()
   for position, rule in rules {
-    invariant are_in_order(found) and every layer in found { layer.position < position }
+    invariant are_in_rule_order(found) and every layer in found { layer.position < position }
     invariant every layer in found { is_layer_of(layer, rules, window, property, extent) }
     invariant leave_nothing_out(found, rules[..position], window, property, extent)
 
@@ -184,7 +184,7 @@ fn settle<E>(
     prove every cell in matched {
       every setting: Setting? {
         is_setting(setting, rules, property, cell, extent, value_at)
-          == is_step(none, setting, rule, property, true)
+          == is_next_setting(none, setting, rule, property, true)
       }
     } by {
       first_decider_settles(rules, layer.position, cell, property, extent, value_at)
@@ -216,13 +216,19 @@ fn close(
   }
 
   claim every cell: Cell {
-    is_step((old found).get(cell), found.get(cell), rule, property, matched.has(cell))
+    is_next_setting((old found).get(cell), found.get(cell), rule, property, matched.has(cell))
   }
 
   closed.extend(matched)
   for at, given in matched {
     invariant every cell: Cell {
-      is_step((old found).get(cell), found.get(cell), rule, property, matched[..at].has(cell))
+      is_next_setting(
+        (old found).get(cell),
+        found.get(cell),
+        rule,
+        property,
+        matched[..at].has(cell),
+      )
     }
 
     if rule.sets.get(property) is some(value) { found[given] = Setting { value, rule: rule.name } }
@@ -386,7 +392,7 @@ spec fn might_give(
     and not is_barred(rules, at, property, cell, extent)
 }
 
-spec fn is_step(
+spec fn is_next_setting(
   before: Setting?,
   after: Setting?,
   rule: PlacedRule,
@@ -465,7 +471,7 @@ spec fn is_plan(
   property: Str,
   extent: Extent,
 ) -> Bool {
-  are_in_order(block.layers)
+  are_in_rule_order(block.layers)
     and (every layer in block.layers { is_layer_of(layer, rules, window, property, extent) })
     and every cell: Cell {
       if window.has(cell) and block.area.has(cell) {
@@ -640,7 +646,7 @@ proof fn first_decider_settles<E>(
 
   claim every setting: Setting? {
     is_setting(setting, rules, property, cell, extent, value_at)
-      == is_step(none, setting, rules[at], property, true)
+      == is_next_setting(none, setting, rules[at], property, true)
   }
 
   // A user's release may miss that the search finds anything.

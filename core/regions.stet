@@ -175,7 +175,7 @@ fn outside_all(
   shadow = Shadow.of(short.map(hole => hole.columns))
   finished = parts.filter(part => not shadow.touches(part.area.columns))
   rest = parts.filter(part => shadow.touches(part.area.columns))
-  (upper, lower) = halves(rows, short)
+  (upper, lower) = halved_rows(rows, short)
   above = outside_all(in_rows(rest, upper), short, upper, halvings - 1)
   below = outside_all(in_rows(rest, lower), short, lower, halvings - 1)
   finished + above + below
@@ -195,7 +195,7 @@ fn outside_columns(pieces: [Piece], spans: [Span]) -> List<Piece> {
   }
 
   shadow = Shadow.of(spans)
-  pieces.flat_map(piece => shadow.gaps(piece.area.columns)
+  pieces.flat_map(piece => shadow.uncovered(piece.area.columns)
     .map(columns => Piece { ..piece, area: Area { ..piece.area, columns } }))
 }
 
@@ -208,7 +208,7 @@ fn in_rows(pieces: [Piece], rows: Span) -> List<Piece> {
 }
 
 // Cuts `rows` in two, so that each part has half of the holes' edges.
-fn halves(rows: Span, holes: [Area]) -> (Span, Span) {
+fn halved_rows(rows: Span, holes: [Area]) -> (Span, Span) {
   proved require any hole in holes {
     is_inner(hole.rows.start, rows) or is_inner(hole.rows.end, rows)
   }

@@ -1,15 +1,17 @@
 // Removing many ranges of lines at once, so that each cell's test keeps the cells that it refers
 // to.
-import ./gaps { Gaps, distance_is_kept, is_removed, move_as_one, place_of, places_differ }
+import ./removed_lines {
+  RemovedLines, distance_is_kept, is_removed, move_as_one, place_of, places_differ,
+}
 import ./grid { Area, Axis, Cell, Index, Span }
 import ./pieces { Piece, agree, are_apart, covers, leads, refers, rejoined }
 import ./references { Link, Offset, are_written, lost_link, stem_from }
 
-pub data Removal { axis: Axis, gaps: Gaps }
+pub data Removal { axis: Axis, removed: RemovedLines }
 
 // Returns the pieces that the surviving cells have afterward.
 pub fn Removal.apply(self, pieces: [Piece]) -> List<Piece> {
-  claim keeps(pieces, result, @axis, @gaps.ranges)
+  claim keeps(pieces, result, @axis, @removed.ranges)
   claim if are_apart(pieces) { agree(result) }
   claim every piece in result {
     any source in pieces { @comes_from(piece, source) }
@@ -21,7 +23,7 @@ pub fn Removal.apply(self, pieces: [Piece]) -> List<Piece> {
 // A piece can be cut far more often than its references end up differing. So each is rejoined at
 // once, and the parts of them all are never in memory together.
 fn Removal.remains(self, piece: Piece) -> List<Piece> {
-  claim keeps([piece], result, @axis, @gaps.ranges)
+  claim keeps([piece], result, @axis, @removed.ranges)
   claim are_apart(result)
   claim every part in result { @comes_from(part, piece) }
 
@@ -46,7 +48,7 @@ fn Removal.remains(self, piece: Piece) -> List<Piece> {
 fn Removal.moved_parts(self, parts: [Piece]) -> List<Piece> {
   proved require every part in parts { @is_uniform(part.area.span(@axis), part.links) }
 
-  claim keeps(parts, result, @axis, @gaps.ranges)
+  claim keeps(parts, result, @axis, @removed.ranges)
   claim every piece in result {
     any part in parts { @comes_from(piece, part) }
   }
@@ -55,7 +57,7 @@ fn Removal.moved_parts(self, parts: [Piece]) -> List<Piece> {
 
   var moved = List<Piece>()
   for at, part in parts {
-    invariant keeps(parts[..at], moved, @axis, @gaps.ranges)
+    invariant keeps(parts[..at], moved, @axis, @removed.ranges)
 
     invariant if are_apart(parts) {
       agree(moved) and every piece in moved {
@@ -84,21 +86,21 @@ fn Removal.cuts(self, piece: Piece) -> List<Int> {
   offsets.push(0)
   offsets.sort()
   offsets.dedup()
-  var cuts = offsets.flat_map(offset => @gaps.cuts(piece.area.span(@axis), offset))
+  var cuts = offsets.flat_map(offset => @removed.cuts(piece.area.span(@axis), offset))
   cuts.sort()
   prove offsets.has(0) and every link in piece.links {
     if @offset(link) is some(offset) { offsets.has(offset) }
   }
 
   prove every offset in offsets {
-    every cut in @gaps.cuts(piece.area.span(@axis), offset) { cuts.has(cut) }
+    every cut in @removed.cuts(piece.area.span(@axis), offset) { cuts.has(cut) }
   }
 
   prove every lines: Span {
     if piece.area.span(@axis).encloses(lines) and lines.is_uncut(cuts) {
       every offset in offsets {
-        lines.is_uncut(@gaps.cuts(piece.area.span(@axis), offset))
-          and move_as_one(@gaps.ranges, lines.start + offset, lines.end + offset)
+        lines.is_uncut(@removed.cuts(piece.area.span(@axis), offset))
+          and move_as_one(@removed.ranges, lines.start + offset, lines.end + offset)
       }
     }
   }
@@ -115,8 +117,8 @@ fn Removal.offset(self, link: Link) -> Offset? {
 spec fn Removal.is_uniform(self, lines: Span, links: [Link]) -> Bool {
   every link in links {
     if @offset(link) is some(offset) {
-      move_as_one(@gaps.ranges, lines.start, lines.end)
-        and move_as_one(@gaps.ranges, lines.start + offset, lines.end + offset)
+      move_as_one(@removed.ranges, lines.start, lines.end)
+        and move_as_one(@removed.ranges, lines.start + offset, lines.end + offset)
     }
   }
 }
@@ -126,7 +128,7 @@ fn Removal.moved_part(self, part: Piece) -> Piece? {
   proved require @is_uniform(part.area.span(@axis), part.links)
 
   claim every cell: Cell, moved: Cell {
-    if is_pulled(cell, moved, @axis, @gaps.ranges) {
+    if is_pulled(cell, moved, @axis, @removed.ranges) {
       (result is some(after) and after.area.has(moved)) == part.area.has(cell)
     }
   }
@@ -134,16 +136,16 @@ fn Removal.moved_part(self, part: Piece) -> Piece? {
   claim every cell: Cell, moved: Cell, slot: Size, target: Cell, moved_target: Cell {
     if result is some(after)
         and part.area.has(cell)
-        and is_pulled(cell, moved, @axis, @gaps.ranges)
-        and is_pulled(target, moved_target, @axis, @gaps.ranges) {
+        and is_pulled(cell, moved, @axis, @removed.ranges)
+        and is_pulled(target, moved_target, @axis, @removed.ranges) {
       leads(after.links, moved, slot, moved_target) == leads(part.links, cell, slot, target)
     }
   } by {
     if slot < part.links.size and @offset(part.links[slot]) is some(offset) {
       span = part.area.span(@axis)
-      distance_is_kept(@gaps.ranges, span.start, span.end, cell.line(@axis))
+      distance_is_kept(@removed.ranges, span.start, span.end, cell.line(@axis))
       distance_is_kept(
-        @gaps.ranges,
+        @removed.ranges,
         span.start + offset,
         span.end + offset,
         cell.line(@axis) + offset,
@@ -154,10 +156,10 @@ fn Removal.moved_part(self, part: Piece) -> Piece? {
   claim if result is some(after) { @comes_from(after, part) }
 
   lines = part.area.span(@axis)
-  start = @gaps.moved(lines.start)
-  end = @gaps.moved(lines.end)
+  start = @removed.moved(lines.start)
+  end = @removed.moved(lines.end)
   if start >= end { return none }
-  proof places_differ(@gaps.ranges, lines.start, lines.end)
+  proof places_differ(@removed.ranges, lines.start, lines.end)
   Piece {
     area: part.area.with_span(@axis, Span(start, end)),
     links: part.links.map(link => @rewritten(link, lines.start)),
@@ -166,7 +168,7 @@ fn Removal.moved_part(self, part: Piece) -> Piece? {
 
 // Returns a rule's written references afterward. They belong to no cell, so their offsets stay.
 pub fn Removal.with_fixed_lines_moved(self, written: [Link]) -> List<Link> {
-  claim have_followed(written, result, @axis, @gaps.ranges)
+  claim have_followed(written, result, @axis, @removed.ranges)
   claim if are_written(written) { are_written(result) }
 
   written.map(link => if @offset(link) is none { @rewritten(link, 0) } else { link })
@@ -176,13 +178,13 @@ pub fn Removal.with_fixed_lines_moved(self, written: [Link]) -> List<Link> {
 // coordinate drops its other too.
 fn Removal.rewritten(self, link: Link, from: Index) -> Link {
   if link.coordinate(@axis) is some(:fixed(line)) {
-    if @gaps.has(line) { return lost_link }
-    return link.with_coordinate(@axis, :fixed(@gaps.moved(line)))
+    if @removed.has(line) { return lost_link }
+    return link.with_coordinate(@axis, :fixed(@removed.moved(line)))
   }
 
   target = from + (@offset(link) else return link)
-  if @gaps.has(target) { return link.with_coordinate(@axis, none) }
-  link.with_coordinate(@axis, :relative(@gaps.moved(target) - @gaps.moved(from)))
+  if @removed.has(target) { return link.with_coordinate(@axis, none) }
+  link.with_coordinate(@axis, :relative(@removed.moved(target) - @removed.moved(from)))
 }
 
 // The rest of this file defines the words that the claims use.
@@ -193,8 +195,8 @@ pub spec fn Removal.comes_from(self, piece: Piece, source: Piece) -> Bool {
 }
 
 pub spec fn Removal.sends_around(self, before: Area, after: Area) -> Bool {
-  place_of(@gaps.ranges, before.span(@axis).start) <= after.span(@axis).start
-    and after.span(@axis).end <= place_of(@gaps.ranges, before.span(@axis).end)
+  place_of(@removed.ranges, before.span(@axis).start) <= after.span(@axis).start
+    and after.span(@axis).end <= place_of(@removed.ranges, before.span(@axis).end)
     and before.span(@axis.other()).encloses(after.span(@axis.other()))
 }
 
@@ -208,7 +210,7 @@ proof fn Removal.brings_none_together(self, a: Area, moved_a: Area, b: Area, mov
 
 pub spec fn Removal.keeps_stems(self, before: [Link], after: [Link]) -> Bool {
   after.size == before.size and every written: List<Link>, moved: List<Link> {
-    if stem_from(before, written) and have_followed(written, moved, @axis, @gaps.ranges) {
+    if stem_from(before, written) and have_followed(written, moved, @axis, @removed.ranges) {
       stem_from(after, moved)
     }
   }

@@ -439,19 +439,24 @@ pub fn outcomes<E>(
 
 fn PlacedRule.apply_to(self, cells: [Cell], edit found: Map<Cell, Outcome>) {
   claim every cell: Cell {
-    is_step((old found).get(cell), found.get(cell), self, cells.has(cell))
+    is_next_outcome((old found).get(cell), found.get(cell), self, cells.has(cell))
   }
 
   for at, matched in cells {
     invariant every cell: Cell {
-      is_step((old found).get(cell), found.get(cell), self, cells[..at].has(cell))
+      is_next_outcome((old found).get(cell), found.get(cell), self, cells[..at].has(cell))
     }
 
     found.get_or_insert(matched, Outcome {}).apply(self)
   }
 }
 
-spec fn is_step(before: Outcome?, after: Outcome?, rule: PlacedRule, is_match: Bool) -> Bool {
+spec fn is_next_outcome(
+  before: Outcome?,
+  after: Outcome?,
+  rule: PlacedRule,
+  is_match: Bool,
+) -> Bool {
   if is_match {
     after is some(outcome) and outcome.follows(before else Outcome {}, rule)
   } else {
@@ -493,7 +498,7 @@ proof fn one_more_rule<E>(
   value_at: fn(Cell) -> Value fails E,
 ) {
   require at < rules.size, is_outcome(before, rules[..at], cell, extent, value_at)
-  require is_step(before, after, rules[at], rules[at].matches(cell, extent, value_at))
+  require is_next_outcome(before, after, rules[at], rules[at].matches(cell, extent, value_at))
 
   claim is_outcome(after, rules[..at + 1], cell, extent, value_at)
 

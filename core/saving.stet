@@ -13,14 +13,14 @@ pub Saved is Bytes
 // Whether this keeps every rule that a sheet does. Nothing about bytes from outside can be trusted.
 pub fn Saved.is_sheet(self) -> Bool {
   claim if result {
-    are_in_order(@rules) and every rule in @rules { rule.is_valid(@extent) }
+    are_ranked(@rules) and every rule in @rules { rule.is_valid(@extent) }
   }
 
-  has_order(@rules) and @rules.all(rule => is_sound(rule, @extent))
+  has_ranking(@rules) and @rules.all(rule => is_sound(rule, @extent))
 }
 
 // Whether the priorities never rise, and no name is used twice.
-pub spec fn are_in_order(rules: [PlacedRule]) -> Bool {
+pub spec fn are_ranked(rules: [PlacedRule]) -> Bool {
   every i, later in rules {
     every earlier in rules[..i] {
       earlier.priority >= later.priority and earlier.name != later.name
@@ -28,12 +28,12 @@ pub spec fn are_in_order(rules: [PlacedRule]) -> Bool {
   }
 }
 
-fn has_order(rules: [PlacedRule]) -> Bool {
-  claim if result { are_in_order(rules) }
+fn has_ranking(rules: [PlacedRule]) -> Bool {
+  claim if result { are_ranked(rules) }
 
   var names = Set<Text>()
   for at, rule in rules {
-    invariant are_in_order(rules[..at]) and every earlier in rules[..at] { names.has(earlier.name) }
+    invariant are_ranked(rules[..at]) and every earlier in rules[..at] { names.has(earlier.name) }
 
     if names.has(rule.name) or (at > 0 and rules[at - 1].priority < rule.priority) { return false }
     names.add(rule.name)

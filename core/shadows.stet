@@ -36,27 +36,28 @@ pub fn Shadow.touches(self, lines: Span) -> Bool {
 }
 
 // Returns the parts of `lines` that are in none of the spans.
-pub fn Shadow.gaps(self, lines: Span) -> List<Span> {
+pub fn Shadow.uncovered(self, lines: Span) -> List<Span> {
   claim every line: Index {
-    (any gap in result { gap.has(line) }) == (lines.has(line) and not @has(line))
+    (any part in result { part.has(line) }) == (lines.has(line) and not @has(line))
   }
 
-  var gaps = List<Span>(), start = lines.start
+  var uncovered = List<Span>(), start = lines.start
   first = @reaches.partition_point(reach => reach.end <= lines.start)
   for at in first..@reaches.size {
     invariant lines.start <= start and every i in 0..at { @reaches[i].end <= start }
     invariant every line: Index {
-      (any gap in gaps { gap.has(line) }) == (lines.has(line) and line < start and not @has(line))
+      (any part in uncovered { part.has(line) })
+        == (lines.has(line) and line < start and not @has(line))
     }
 
     reach = @reaches[at]
     if reach.start >= lines.end { break }
-    if start < reach.start { gaps.push(Span(start, reach.start)) }
+    if start < reach.start { uncovered.push(Span(start, reach.start)) }
     start = max(start, reach.end)
   }
 
-  if start < lines.end { gaps.push(Span(start, lines.end)) }
-  gaps
+  if start < lines.end { uncovered.push(Span(start, lines.end)) }
+  uncovered
 }
 
 pub spec fn Shadow.hides(self, span: Span) -> Bool {

@@ -13,16 +13,16 @@ test "a shadow touches just what one of its spans does" (
     == spans.any(one => max(one.start, lines.start) <= min(one.end, lines.end))
 }
 
-test "a shadow's gaps have just the lines that none of its spans does" (
+test "a shadow leaves uncovered just the lines that none of its spans has" (
   ends: List<(Line, Line)>,
   a: Line,
   b: Line,
 ) {
   spans = ends.map(((start, end)) => span(start, end))
   lines = span(a, b)
-  gaps = Shadow.of(spans).gaps(lines)
+  uncovered = Shadow.of(spans).uncovered(lines)
   for line in 0..=12 {
-    expect gaps.count(gap => gap.has(line))
+    expect uncovered.count(part => part.has(line))
       == Int(lines.has(line) and not spans.any(one => one.has(line)))
   }
 }

@@ -25,12 +25,12 @@ pub fn rules_resolve_as_written(
     invariant sheet.extent == extent and are_acceptable(written[..at], extent)
 
     // The sheet has the rules that have been added so far, by rank.
-    invariant are_placed(written, at, sheet.placed(), order)
+    invariant are_added(written, at, sheet.placed(), order)
 
     spec before = sheet.placed()
     spec place = before.find_where(other => other.priority < rule.priority) else before.size
     sheet.add_rule(rule)
-    proof one_more_placed(written, at, before, sheet.placed(), order, place)
+    proof one_more_added(written, at, before, sheet.placed(), order, place)
     spec order = order[..place] + [at] + order[place..]
   }
 
@@ -65,7 +65,14 @@ spec fn is_as_written(
   (any rule in rules { rule.matches(cell, extent, value_at) })
     and is_stopper(outcome.stopped_by, rules, cell, extent, value_at)
     and every property: Text {
-      is_setting(outcome.properties.get(property), property, rules, cell, extent, value_at)
+      is_from_highest_setter(
+        outcome.properties.get(property),
+        property,
+        rules,
+        cell,
+        extent,
+        value_at,
+      )
     }
 }
 
@@ -86,7 +93,7 @@ spec fn is_stopper(
 
 // Whether `found` is from the highest rule that applies and sets `property`, or is none because
 // there's no such rule.
-spec fn is_setting(
+spec fn is_from_highest_setter(
   found: Setting?,
   property: Text,
   rules: [Rule],
@@ -135,7 +142,7 @@ spec fn outranks(rules: [Rule], i: Int, j: Int) -> Bool {
 
 // Whether `placed` has the first `count` of the written rules, by rank. `order` says where each of
 // them is in `written`.
-spec fn are_placed(written: [Rule], count: Int, placed: [PlacedRule], order: [Int]) -> Bool {
+spec fn are_added(written: [Rule], count: Int, placed: [PlacedRule], order: [Int]) -> Bool {
   0 <= count <= written.size
     and placed.size == count
     and order.size == count
@@ -148,7 +155,7 @@ spec fn are_placed(written: [Rule], count: Int, placed: [PlacedRule], order: [In
     }
 }
 
-proof fn one_more_placed(
+proof fn one_more_added(
   written: [Rule],
   at: Int,
   before: [PlacedRule],
@@ -156,13 +163,13 @@ proof fn one_more_placed(
   order: [Int],
   place: Int,
 ) {
-  require 0 <= at < written.size, are_placed(written, at, before, order)
+  require 0 <= at < written.size, are_added(written, at, before, order)
   require place
     == (before.find_where(other => other.priority < written[at].priority) else before.size)
   require after.size == at + 1, after[place].stands_for(written[at])
   require identical(after, before[..place] + [after[place]] + before[place..])
 
-  claim are_placed(written, at + 1, after, order[..place] + [at] + order[place..])
+  claim are_added(written, at + 1, after, order[..place] + [at] + order[place..])
 }
 
 proof fn outcome_as_written(
@@ -174,7 +181,7 @@ proof fn outcome_as_written(
   extent: Extent,
   value_at: fn(Cell) -> Value,
 ) {
-  require are_placed(written, written.size, placed, order)
+  require are_added(written, written.size, placed, order)
   require is_outcome(found, placed, cell, extent, value_at)
 
   claim is_as_written(found, written, cell, extent, value_at)
@@ -201,7 +208,14 @@ proof fn outcome_as_written(
   }
 
   prove every property: Text {
-    is_setting(outcome.properties.get(property), property, written, cell, extent, value_at)
+    is_from_highest_setter(
+      outcome.properties.get(property),
+      property,
+      written,
+      cell,
+      extent,
+      value_at,
+    )
   } by {
     first =
       placed.find_where(rule => rule.matches(cell, extent, value_at) and rule.sets.has(property))

@@ -2,30 +2,30 @@
 import ./grid { Index, Span }
 import ./references { Offset, Reach }
 
-// Some removed lines, and where the line after them goes.
-data Gap { lines: Span, to: Index }
+// Some removed lines that are next to each other, and where the line after them goes.
+data Run { lines: Span, to: Index }
 
-// The gaps have the lines of the given ranges, in order.
-pub type Gaps { pub readonly ranges: ProofOnly<List<Span>>, gaps: List<Gap> }
-  claim are_placed(@gaps, @ranges)
-  claim every line: Int { is_in_gap(@gaps, line) == is_removed(@ranges, line) }
+// The runs have the lines of the given ranges, in order.
+pub type RemovedLines { pub readonly ranges: ProofOnly<List<Span>>, runs: List<Run> }
+  claim are_placed(@runs, @ranges)
+  claim every line: Int { is_in_run(@runs, line) == is_removed(@ranges, line) }
 
 // The ranges may be in any order, and may touch, overlap or be empty.
-pub fn Gaps.of(ranges: [Span]) -> Gaps {
+pub fn RemovedLines.of(ranges: [Span]) -> RemovedLines {
   claim result.ranges == ranges
 
   sorted = ranges.sorted_by(range => range.start)
-  var gaps = List<Gap>(), end = 0, to = 0
+  var runs = List<Run>(), end = 0, to = 0
   for range in sorted {
-    invariant are_placed(gaps, ranges) and 0 <= to <= end and to == place_of(ranges, end)
-    invariant if gaps.last() is some(last) {
+    invariant are_placed(runs, ranges) and 0 <= to <= end and to == place_of(ranges, end)
+    invariant if runs.last() is some(last) {
       last.lines.end == end and last.to == to
     } else {
       end == 0
     }
 
     invariant every line: Int {
-      if line < end and is_removed(ranges, line) { is_in_gap(gaps, line) }
+      if line < end and is_removed(ranges, line) { is_in_run(runs, line) }
     }
 
     start = max(range.start, end)
@@ -34,55 +34,55 @@ pub fn Gaps.of(ranges: [Span]) -> Gaps {
     proof places_differ(ranges, end, start)
     prove place_of(ranges, start) == to + start - end
     proof places_differ(ranges, start, range.end)
-    if start == end and not gaps.is_empty() {
-      gaps[gaps.size - 1].lines.end = range.end
+    if start == end and not runs.is_empty() {
+      runs[runs.size - 1].lines.end = range.end
     } else {
       to += start - end
-      gaps.push(Gap { lines: Span(start, range.end), to })
+      runs.push(Run { lines: Span(start, range.end), to })
     }
 
     end = range.end
   }
 
-  Gaps { ranges: proof_only(ranges), gaps }
+  RemovedLines { ranges: proof_only(ranges), runs }
 }
 
 // Returns where a line goes. For one that's removed, that's where the next surviving one does.
-pub fn Gaps.moved(self, line: Reach) -> Reach {
+pub fn RemovedLines.moved(self, line: Reach) -> Reach {
   claim result == place_of(@ranges, line)
 
-  count = @gaps.partition_point(gap => gap.lines.start <= line)
+  count = @runs.partition_point(run => run.lines.start <= line)
   if count == 0 {
     proof places_differ(@ranges, min(line, 0), line)
     return line
   }
 
-  gap = @gaps[count - 1]
-  proof places_differ(@ranges, gap.lines.start, min(line, gap.lines.end))
-  proof places_differ(@ranges, gap.lines.start, gap.lines.end)
-  proof places_differ(@ranges, gap.lines.end, max(line, gap.lines.end))
-  gap.to + max(line - gap.lines.end, 0)
+  run = @runs[count - 1]
+  proof places_differ(@ranges, run.lines.start, min(line, run.lines.end))
+  proof places_differ(@ranges, run.lines.start, run.lines.end)
+  proof places_differ(@ranges, run.lines.end, max(line, run.lines.end))
+  run.to + max(line - run.lines.end, 0)
 }
 
-pub fn Gaps.has(self, line: Int) -> Bool {
+pub fn RemovedLines.has(self, line: Int) -> Bool {
   claim result == is_removed(@ranges, line)
 
-  count = @gaps.partition_point(gap => gap.lines.start <= line)
-  count > 0 and line < @gaps[count - 1].lines.end
+  count = @runs.partition_point(run => run.lines.start <= line)
+  count > 0 and line < @runs[count - 1].lines.end
 }
 
 // Lists where `lines` have to be cut, so that each part's lines at `offset` are all removed, or
 // none.
-pub fn Gaps.cuts(self, lines: Span, offset: Offset) -> List<Int> {
+pub fn RemovedLines.cuts(self, lines: Span, offset: Offset) -> List<Int> {
   claim every part: Span {
     if lines.encloses(part) and part.is_uncut(result) {
       move_as_one(@ranges, part.start + offset, part.end + offset)
     }
   }
 
-  rest = @gaps[@gaps.partition_point(gap => gap.lines.end <= lines.start + offset)..]
-  near = rest[..rest.partition_point(gap => gap.lines.start < lines.end + offset)]
-  near.flat_map(gap => [gap.lines.start - offset, gap.lines.end - offset])
+  rest = @runs[@runs.partition_point(run => run.lines.end <= lines.start + offset)..]
+  near = rest[..rest.partition_point(run => run.lines.start < lines.end + offset)]
+  near.flat_map(run => [run.lines.start - offset, run.lines.end - offset])
 }
 
 // The rest of this file defines the words that the claims use, and proves them.
@@ -138,14 +138,14 @@ pub proof fn distance_is_kept(ranges: [Span], start: Int, end: Int, line: Int) {
     == if is_removed(ranges, line) { 0 } else { line - start }
 }
 
-spec fn is_in_gap(gaps: [Gap], line: Int) -> Bool {
-  any gap in gaps { gap.lines.start <= line < gap.lines.end }
+spec fn is_in_run(runs: [Run], line: Int) -> Bool {
+  any run in runs { run.lines.start <= line < run.lines.end }
 }
 
-spec fn are_placed(gaps: [Gap], ranges: [Span]) -> Bool {
-  every i, gap in gaps {
-    gap.lines.start < gap.lines.end
-      and gap.to == place_of(ranges, gap.lines.start)
-      and every j in 0..i { gaps[j].lines.end <= gap.lines.start }
+spec fn are_placed(runs: [Run], ranges: [Span]) -> Bool {
+  every i, run in runs {
+    run.lines.start < run.lines.end
+      and run.to == place_of(ranges, run.lines.start)
+      and every j in 0..i { runs[j].lines.end <= run.lines.start }
   }
 }

@@ -1,17 +1,0 @@
-type Line = Int where 0 <= it <= 12
-
-test "each line moves up by the number of removed ones before it" (ends: List<(Line, Line)>) {
-  ranges = ends.map(((a, b)) => Span(min(a, b), min(max(a, b), min(a, b) + 3)))
-  gaps = Gaps.of(ranges)
-  var removed = 0
-  for line in -2..15 {
-    is_gone = ranges.any(range => range.has(line))
-    expect gaps.has(line) == is_gone and gaps.moved(line) == line - removed
-    removed += Int(is_gone)
-  }
-}
-
-test "lines are only cut for the gaps that they look into, and ranges that touch are one gap" {
-  gaps = Gaps.of([Span(20, 21), Span(7, 9), Span(1, 2), Span(6, 7)])
-  expect gaps.cuts(Span(5, 15), offset: -2) == [8, 11]
-}
