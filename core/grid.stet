@@ -32,6 +32,13 @@ pub fn Span.size(self) -> Index { @end - @start }
 
 pub fn Span.has(self, line: Int) -> Bool { @start <= line < @end }
 
+// Whether `part` is within the span. Claims say `encloses`, which is kept apart from this code.
+internal fn Span.takes_in(self, part: Span) -> Bool {
+  claim result == @encloses(part)
+
+  @start <= part.start and part.end <= @end
+}
+
 // Cuts the span just before each line in `cuts`, which are in order. No part is empty.
 pub fn Span.split(self, cuts: [Int]) -> List<Span> {
   claim every line: Index {
@@ -110,6 +117,12 @@ pub fn Area.sort_key(self, axis: Axis) -> (Index, Index, Index) {
 pub fn Area.is_empty(self) -> Bool { @rows.size() == 0 or @columns.size() == 0 }
 
 pub fn Area.has(self, cell: Cell) -> Bool { @rows.has(cell.row) and @columns.has(cell.column) }
+
+internal fn Area.takes_in(self, part: Area) -> Bool {
+  claim result == @encloses(part)
+
+  @rows.takes_in(part.rows) and @columns.takes_in(part.columns)
+}
 
 pub spec fn Area.encloses(self, part: Area) -> Bool {
   @rows.encloses(part.rows) and @columns.encloses(part.columns)

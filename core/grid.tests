@@ -16,6 +16,11 @@ test "a grid encloses an area that reaches its edges" {
   expect not Extent { rows: 5, columns: 2 }.encloses(block)
 }
 
+test "an area takes in another just if it has all of its cells" {
+  other = Area { rows: Span(each(1, 2, 3), each(4, 5, 6)), columns: Span(each(0, 1), each(3, 4)) }
+  expect block.takes_in(other) == other.cells().all(cell => block.has(cell))
+}
+
 test "a span is split only at the cuts inside it" {
   expect Span(2, 7).split([-1, 2, 3, 3, 6, 7, 9]) == [Span(2, 3), Span(3, 6), Span(6, 7)]
   expect Span(2, 7).split([]) == [Span(2, 7)]

@@ -89,10 +89,10 @@ fn Block.drop_barred(edit self) {
   proved require are_in_rule_order(@layers)
 
   claim @area == old @area and @stands_for(old @layers)
-  claim every layer in @layers { not (layer.role is :bars and fills(layer, @area)) }
+  claim every layer in @layers { not (layer.role is :bars and layer.area.encloses(@area)) }
 
   @layers.truncate(
-    @layers.find_where(layer => layer.role is :bars and fills(layer, @area)) else return
+    @layers.find_where(layer => layer.role is :bars and layer.area.takes_in(@area)) else return
   )
 }
 
@@ -129,13 +129,6 @@ fn Block.bounds(self) -> Area? {
 
 fn around(a: Span, b: Span) -> Span { Span(min(a.start, b.start), max(a.end, b.end)) }
 
-fn fills(layer: Layer, area: Area) -> Bool {
-  layer.area.rows.start <= area.rows.start
-    and area.rows.end <= layer.area.rows.end
-    and layer.area.columns.start <= area.columns.start
-    and area.columns.end <= layer.area.columns.end
-}
-
 // Returns none if the block is plain already, as it always is without a rule that stops others.
 fn Block.halves(self) -> (Area, Area)? {
   proved require @is_narrow(), are_in_rule_order(@layers)
@@ -148,7 +141,7 @@ fn Block.halves(self) -> (Area, Area)? {
 
   last_stop = try @layers.find_last_where(layer => layer.role is not :sets)
   if @layers.all(layer => layer.role is not :bars)
-      and @layers[last_stop..].any(layer => layer.role is :sets and fills(layer, @area)) {
+      and @layers[last_stop..].any(layer => layer.role is :sets and layer.area.takes_in(@area)) {
     return none
   }
 

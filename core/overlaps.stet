@@ -29,8 +29,8 @@ fn have_no_overlap_in(areas: [Area], top: Index, level: Level) -> Bool {
   if level == 0 { return true }
 
   middle = top + (1 << (level - 1))
-  above = areas.filter(area => not is_tall(area, rows) and area.rows.start < middle)
-  below = areas.filter(area => not is_tall(area, rows) and area.rows.end > middle)
+  above = areas.filter(area => not area.rows.takes_in(rows) and area.rows.start < middle)
+  below = areas.filter(area => not area.rows.takes_in(rows) and area.rows.end > middle)
   have_no_overlap_in(above, top, level - 1) and have_no_overlap_in(below, middle, level - 1)
 }
 
@@ -42,25 +42,22 @@ fn have_own_columns(areas: [Area], rows: Span) -> Bool {
   for at, area in areas {
     invariant are_side_by_side(areas[..at], rows)
     invariant every earlier in areas[..at] {
-      earlier.columns.end <= if is_tall(earlier, rows) { tall_end } else { end }
+      earlier.columns.end <= if earlier.rows.encloses(rows) { tall_end } else { end }
     }
 
-    if area.columns.start < if is_tall(area, rows) { end } else { tall_end } { return false }
+    is_tall = area.rows.takes_in(rows)
+    if area.columns.start < if is_tall { end } else { tall_end } { return false }
     end = max(end, area.columns.end)
-    if is_tall(area, rows) { tall_end = end }
+    if is_tall { tall_end = end }
   }
 
   true
 }
 
-fn is_tall(area: Area, rows: Span) -> Bool {
-  area.rows.start <= rows.start and rows.end <= area.rows.end
-}
-
 spec fn are_side_by_side(areas: [Area], rows: Span) -> Bool {
   every i, later in areas {
     every j in 0..i {
-      if is_tall(areas[j], rows) or is_tall(later, rows) {
+      if areas[j].rows.encloses(rows) or later.rows.encloses(rows) {
         areas[j].columns.end <= later.columns.start
       }
     }

@@ -62,8 +62,7 @@ fn Paste.areas_after(self, area: Area) -> List<Area> {
 
 // Returns where a part of the source goes.
 fn Paste.moved(self, part: Area) -> Area {
-  require @source.rows.start <= part.rows.start, part.rows.end <= @source.rows.end
-  require @source.columns.start <= part.columns.start, part.columns.end <= @source.columns.end
+  require @source.takes_in(part)
 
   down = @destination.rows.start - @source.rows.start
   right = @destination.columns.start - @source.columns.start

@@ -167,7 +167,7 @@ fn outside_all(
   claim is_left(result, pieces, holes)
 
   if pieces.is_empty() { return [] }
-  tall = holes.filter(hole => hole.rows.start <= rows.start and rows.end <= hole.rows.end)
+  tall = holes.filter(hole => hole.rows.takes_in(rows))
   short = holes.filter(hole => is_inner(hole.rows.start, rows) or is_inner(hole.rows.end, rows))
   parts = outside_columns(pieces, tall.map(hole => hole.columns))
   if halvings == 0 or short.size <= few_holes { return outside_each(parts, short) }
