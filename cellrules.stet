@@ -9,18 +9,20 @@ pub module
 must only panic explicitly
 
 import bytes
-import ./core/conditions
-import ./core/removed_lines { RemovedLines, place_of }
-import ./core/grid
 import ./core/pastes { Paste, is_pasted }
-import ./core/pieces { Piece, agree, covers, has_lost, lie_in, looks_past, refers, rejoined }
+import ./core/pieces { Piece, agree, covers, lie_in }
 import ./core/properties
 import ./core/references { Link }
+import ./core/rejoining { rejoined }
 import ./core/removals { Removal }
+import ./core/removed_lines { RemovedLines, place_of }
 import ./core/rules { PlacedRule, differ_only_in_region }
 import ./core/saving { Saved }
 import ./core/splices { Splice, inherits }
+import ./core/targets { has_lost, looks_past, refers }
+import ./core/grid
 import ./core/values
+import ./core/conditions
 
 pub const max_lines = grid.max_lines
 

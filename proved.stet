@@ -2,7 +2,7 @@
 import ./cellrules {
   Area, Axis, Cell, Extent, Index, Inherit, Outcome, Rule, Setting, Sheet, Value,
 }
-import ./core/pieces { rejoined }
+import ./core/rejoining { rejoined }
 import ./core/rules { PlacedRule }
 import ./laws/asking
 import ./laws/changing

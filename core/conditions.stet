@@ -1,8 +1,9 @@
 // The test that a rule makes of a cell.
 import bytes { Bytes }
 import ./grid { Area, Cell, Extent, is_in_any }
-import ./pieces { Piece, covers, outline }
+import ./pieces { Piece }
 import ./references { Link, Reference, are_written, lost_link }
+import ./rejoining { outline }
 import ./values { Comparison, Value }
 
 // `lost` is what a reference becomes when its cell is removed, like a spreadsheet's #REF!.

@@ -1,10 +1,8 @@
 // The parts of a rule's region that are inside some rectangles, or outside them.
 import ./grid { Area, Cell, Extent, Index, Span, is_in_any, max_lines }
-import ./pieces {
-  Halvings, Piece, agree, are_apart, covers, gives, gives_if_covers, have_cells, lie_in,
-  max_halvings, outline, rejoined,
-}
+import ./pieces { Piece, agree, are_apart, covers, gives, gives_if_covers, have_cells, lie_in }
 import ./references { Link }
+import ./rejoining { Halvings, max_halvings, outline, rejoined }
 import ./shadows { Shadow }
 
 // Returns the parts of the pieces that are in `area`.

@@ -1,11 +1,13 @@
 // Removing many ranges of lines at once, so that each cell's test keeps the cells that it refers
 // to.
+import ./grid { Area, Axis, Cell, Index, Span }
+import ./pieces { Piece, agree, are_apart, covers }
+import ./references { Link, Offset, are_written, lost_link, stem_from }
+import ./rejoining { rejoined }
 import ./removed_lines {
   RemovedLines, distance_is_kept, is_removed, move_as_one, place_of, places_differ,
 }
-import ./grid { Area, Axis, Cell, Index, Span }
-import ./pieces { Piece, agree, are_apart, covers, leads, refers, rejoined }
-import ./references { Link, Offset, are_written, lost_link, stem_from }
+import ./targets { leads, refers }
 
 pub data Removal { axis: Axis, removed: RemovedLines }
 

@@ -1,10 +1,11 @@
 // Rules, and what they do to the cells of a window.
 import bytes { Bytes }
 import ./conditions { Condition, Needs, Test, are_met }
-import ./grid { Area, Axis, Cell, Extent, is_in_any }
-import ./pieces { Piece, agree, all_stem_from, are_apart, covers, gives, lie_in, outline, rejoined }
+import ./grid { Area, Axis, Cell, Extent }
+import ./pieces { Piece, agree, all_stem_from, are_apart, covers, gives, lie_in }
 import ./references { Link, are_written, lost_link, stem_from }
 import ./regions { inside, outside, reshaped }
+import ./rejoining { outline, rejoined }
 import ./values { Value }
 
 pub data Rule {

@@ -3,8 +3,8 @@
 import bytes { Bytes }
 import ./grid { Extent }
 import ./overlaps { have_no_overlap }
-import ./pieces { rejoined }
-import ./references { Link, are_written, lost_link, stem_from }
+import ./references { Link, lost_link, stem_from }
+import ./rejoining { rejoined }
 import ./rules { PlacedRule }
 
 pub data Saved { extent: Extent, rules: List<PlacedRule> }

@@ -1,10 +1,8 @@
 // Inserting and removing lines, so that each cell's test keeps the cells that it refers to.
 import ./grid { Area, Axis, Cell, Index, Span, max_lines }
-import ./pieces {
-  Piece, agree, all_stem_from, are_apart, covers, gives, has_line, has_lost, leads,
-  meet_only_themselves, points_to, refers,
-}
+import ./pieces { Piece, agree, all_stem_from, are_apart, covers, gives, meet_only_themselves }
 import ./references { Coordinate, Link, Offset, Reach, are_written, lost_link, stem_from }
+import ./targets { has_line, has_lost, leads, points_to, refers }
 
 // Where an edit sends each line of one axis. Lines before `start` stay, those from `end` on move by
 // `shift`, and those between are removed. That includes the lines outside the grid, since a

@@ -1,7 +1,8 @@
 // What changing a rule must never do to the cells that stay in it.
 import ../cellrules { Area, Cell, Extent, Outcome, Rule, Sheet, Value }
-import ../core/pieces { covers, gives, refers }
+import ../core/pieces { covers, gives }
 import ../core/rules { PlacedRule, are_carried_over, is_outcome }
+import ../core/targets { refers }
 import ./moving { Resolved, are_alike }
 
 // A kept reference leads to the same cell as before, or still to none, wherever it is in the rule.

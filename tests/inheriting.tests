@@ -1,5 +1,4 @@
 // The references that new lines get, when their neighbor's have been stretched or lost.
-import cellrules { Sheet }
 import ./helpers {
   area, cell_at, column_testing, fixed_row, fragment, greater, grid_testing, matching_rows,
   rows_away,

@@ -1,5 +1,4 @@
 import random { Rng }
-import ./grid { Cell }
 import ./references { Reference, lost_link }
 
 fn piece(top: Int, bottom: Int, left: Int, right: Int) -> Piece {
