@@ -9,6 +9,9 @@ pub module
 must only panic explicitly
 
 import bytes
+import ./core/conditions
+import ./core/grid
+import ./core/outcomes { is_source_of }
 import ./core/pastes { Paste, is_pasted }
 import ./core/pieces { Piece, agree, covers, lie_in }
 import ./core/properties
@@ -20,9 +23,7 @@ import ./core/rules { PlacedRule, differ_only_in_region }
 import ./core/saving { Saved }
 import ./core/splices { Splice, inherits }
 import ./core/targets { has_lost, looks_past, refers }
-import ./core/grid
 import ./core/values
-import ./core/conditions
 
 pub const max_lines = grid.max_lines
 
@@ -43,9 +44,9 @@ pub type Reference = references.Reference
 pub type Value = values.Value
 
 pub type Fragment = rules.Fragment
-pub type Outcome = rules.Outcome
+pub type Outcome = outcomes.Outcome
 pub type Rule = rules.Rule
-pub type Setting = rules.Setting
+pub type Setting = outcomes.Setting
 
 // Which neighbor inserted lines get their rules from. At an edge of the grid there's only one
 // neighbor, and both `previous` and `next` mean that one.
@@ -266,14 +267,14 @@ pub fn Sheet.resolve<E>(
   claim if succeeds {
     every cell: Cell {
       if window.has(cell) {
-        rules.is_outcome(result.get(cell), @rules, cell, @extent, value_at)
+        outcomes.is_outcome(result.get(cell), @rules, cell, @extent, value_at)
       } else {
         not result.has(cell)
       }
     }
   }
 
-  rules.outcomes(@rules, window, @extent, value_at)
+  outcomes.resolve(@rules, window, @extent, value_at)
 }
 
 // Returns the value and responsible rule of each cell in `window` that has `property`, as `resolve`
@@ -570,7 +571,7 @@ pub spec fn Sheet.is_rightful(
   value_at: fn(Cell) -> Value,
 ) -> Bool {
   any source in @rules {
-    source.is_source_of(property, setting)
+    is_source_of(source, property, setting)
       and source.matches(cell, @extent, value_at)
       and every other in @rules {
         if other.priority > source.priority and other.matches(cell, @extent, value_at) {

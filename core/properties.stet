@@ -2,8 +2,9 @@
 import ./conditions { Test }
 import ./grid { Area, Cell, Extent }
 import ./layers { Block, Layer, Plan, Role, are_in_rule_order, is_any_due, is_behind_bar, is_due }
+import ./outcomes { Setting, is_source_of }
 import ./references { Link }
-import ./rules { PlacedRule, Setting }
+import ./rules { PlacedRule }
 import ./values { Value }
 
 // Returns the setting of each cell in the window that has `property`. Where each rule could matter
@@ -313,7 +314,7 @@ pub spec fn is_setting<E>(
 ) -> Bool {
   first = rules.find_where(rule => decides(rule, property, cell, extent, value_at))
   if first is some(at) and rules[at].sets.has(property) {
-    found is some(setting) and rules[at].is_source_of(property, setting)
+    found is some(setting) and is_source_of(rules[at], property, setting)
   } else {
     found is none
   }
@@ -400,7 +401,7 @@ spec fn is_next_setting(
   is_match: Bool,
 ) -> Bool {
   if is_match and rule.sets.has(property) {
-    after is some(setting) and rule.is_source_of(property, setting)
+    after is some(setting) and is_source_of(rule, property, setting)
   } else {
     identical(after, before)
   }

@@ -1,7 +1,8 @@
 // Joins asking for one property to resolving them all.
 import ../cellrules { Area, Cell, Extent, Outcome, Setting, Sheet, Value }
+import ../core/outcomes { is_outcome }
 import ../core/properties { is_setting, is_worth_testing }
-import ../core/rules { PlacedRule, is_outcome }
+import ../core/rules { PlacedRule }
 
 // Asks for one property of a window, and then for all of them.
 pub fn one_property_is_as_resolved(

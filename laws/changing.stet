@@ -1,7 +1,8 @@
 // What changing a rule must never do to the cells that stay in it.
 import ../cellrules { Area, Cell, Extent, Outcome, Rule, Sheet, Value }
+import ../core/outcomes { is_outcome }
 import ../core/pieces { covers, gives }
-import ../core/rules { PlacedRule, are_carried_over, is_outcome }
+import ../core/rules { PlacedRule, are_carried_over }
 import ../core/targets { refers }
 import ./moving { Resolved, are_alike }
 

@@ -2,8 +2,9 @@
 // cells.
 import ../cellrules { Area, Axis, Cell, Extent, Index, Inherit, Outcome, Sheet, Value, is_pushed }
 import ../core/conditions { slot_target, slot_value }
+import ../core/outcomes { is_outcome }
 import ../core/pieces { Piece, are_apart, covers }
-import ../core/rules { PlacedRule, is_outcome }
+import ../core/rules { PlacedRule }
 import ../core/targets { leads, looks_past, refers }
 
 // What `resolve` returned on each side of an edit.

@@ -1,6 +1,7 @@
 // Joins the rules that a caller writes to what `resolve` returns.
 import ../cellrules { Area, Cell, Extent, Outcome, Rule, Setting, Sheet, Value }
-import ../core/rules { PlacedRule, is_outcome }
+import ../core/outcomes { is_outcome }
+import ../core/rules { PlacedRule }
 
 // Adds some rules to a new sheet, and resolves a window. The claims only speak of the rules as they
 // were written, and not of how a sheet keeps them.
