@@ -16,16 +16,14 @@ import ./core/conditions
 import ./core/grid
 import ./core/outcomes { is_source_of }
 import ./core/pastes { Paste, is_pasted }
-import ./core/pieces { Piece, agree, covers, lie_in }
+import ./core/pieces { covers }
 import ./core/properties
-import ./core/references { Link }
+import ./core/references
 import ./core/rejoining { rejoined }
-import ./core/removals { Removal }
-import ./core/removed_lines { RemovedLines, place_of }
 import ./core/rules { PlacedRule, differ_only_in_region }
 import ./core/saving { Saved }
-import ./core/splices { Splice, inherits }
-import ./core/targets { has_lost, looks_past, refers }
+import ./core/shifts { Shift, one_range_is_a_block }
+import ./core/splices { Splice }
 import ./core/values
 
 pub const max_lines = grid.max_lines
@@ -347,41 +345,8 @@ fn Sheet.insert_like(edit self, axis: Axis, at: Index, count: Index, model: Inde
   if at > size { fail :outside_grid }
   if count > max_lines - size { fail :too_many_lines }
 
-  lines = Span(at, at + count)
-  splice = Splice.insertion(axis, lines, size)
-  extent = @extent.with_lines(axis, size + count)
-  for edit rule in @rules {
-    spec before = rule.pieces
-    var after = splice.apply(rule.pieces)
-
-    prove have_same_tests(before, after, @extent, axis, at, count)
-    prove sees_only_past_edge(before, after, @extent, axis, at, count)
-    prove revives_nothing(before, after, axis, at, count)
-    if model is some(line) {
-      after.append(splice.inherited(rule.pieces, rule.written, line, lines))
-    }
-
-    prove have_same_tests(before, after, @extent, axis, at, count)
-
-    // The moved pieces leave the new lines free, so the inherited ones overlap none of them.
-    prove agree(after)
-    prove lie_in(after, extent)
-    prove every piece in after { rule.test.fits(piece.links) }
-    prove if model is some(line) {
-      inherits(before, after, rule.written, axis, line, at, at + count)
-    }
-
-    rule.pieces = rejoined(after)
-    rule.written = splice.with_fixed_lines_moved(rule.written)
-    prove if model is some(line) {
-      inherits(before, rule.pieces, rule.written, axis, line, at, at + count)
-    }
-
-    prove have_same_tests(before, rule.pieces, @extent, axis, at, count)
-    prove sees_only_past_edge(before, rule.pieces, @extent, axis, at, count)
-  }
-
-  @extent = extent
+  for edit rule in @rules { rule.insert(axis, Span(at, at + count), model, @extent) }
+  @extent = @extent.with_lines(axis, size + count)
 }
 
 // Removes `count` rows or columns, starting with the one at `at`. A reference to a removed cell is
@@ -394,25 +359,11 @@ pub fn Sheet.remove(edit self, axis: Axis, at: Index, count: Index) fails Proble
     identical(self, old self)
   }
 
-  claim if succeeds {
-    every i, rule in old @rules {
-      are_followed(rule.written, @rules[i].written, axis, at, count, 0)
-    }
-  }
+  claim if succeeds { @is_without_lines(old self, axis, [Span(at, at + count)]) }
 
-  splice = Splice.removal(axis, @lines(axis, at, count))
-  extent = @extent.with_lines(axis, @extent.lines(axis) - count)
-  for edit rule in @rules {
-    spec before = rule.pieces
-    after = splice.apply(rule.pieces)
-    prove have_same_tests(after, before, extent, axis, at, count)
-    rule.pieces = rejoined(after)
-    rule.written = splice.with_fixed_lines_moved(rule.written)
-    prove have_same_tests(rule.pieces, before, extent, axis, at, count)
-    prove rule.is_valid(extent)
-  }
-
-  @extent = extent
+  lines = @lines(axis, at, count)
+  @remove_ranges(axis, [lines])
+  proof one_range_is_a_block(axis, lines)
 }
 
 // Removes all the rows or columns that are in any of `ranges`, and leaves the sheet that removing
@@ -425,19 +376,9 @@ pub fn Sheet.remove_ranges(edit self, axis: Axis, ranges: [Span]) fails Problem 
   size = @extent.lines(axis)
   if ranges.any(range => range.end > size) { fail :outside_grid }
 
-  removal = Removal { axis, removed: RemovedLines.of(ranges) }
-  extent = @extent.with_lines(axis, removal.removed.moved(size))
-  for edit rule in @rules {
-    spec before = rule.pieces
-    after = removal.apply(rule.pieces)
-    prove lie_in(after, extent)
-    rule.pieces = rejoined(after)
-    rule.written = removal.with_fixed_lines_moved(rule.written)
-    prove removals.keeps(before, rule.pieces, axis, ranges)
-    prove rule.is_valid(extent)
-  }
-
-  @extent = extent
+  splice = Splice.removal(axis, ranges)
+  for edit rule in @rules { rule.remove(splice, @extent) }
+  @extent = @extent.with_lines(axis, splice.removed.moved(size))
 }
 
 // Replaces the rules of `count` rows or columns, starting at `to`, with those of the ones starting

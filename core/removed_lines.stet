@@ -1,4 +1,4 @@
-// Where each line goes when many ranges of lines are removed at once.
+// Where each line goes when some ranges of lines are removed.
 import ./grid { Index, Span }
 import ./references { Offset, Reach }
 
@@ -51,25 +51,35 @@ pub fn RemovedLines.of(ranges: [Span]) -> RemovedLines {
 pub fn RemovedLines.moved(self, line: Reach) -> Reach {
   claim result == place_of(@ranges, line)
 
-  count = @runs.partition_point(run => run.lines.start <= line)
-  if count == 0 {
+  @fate(line).to
+}
+
+// What becomes of one line.
+pub data Fate { is_removed: Bool, to: Reach }
+
+pub fn RemovedLines.fate(self, line: Reach) -> Fate {
+  claim result.is_removed == is_removed(@ranges, line) and result.to == place_of(@ranges, line)
+
+  if @runs.is_empty() or line < @runs[0].lines.start {
     proof places_differ(@ranges, min(line, 0), line)
-    return line
+    return Fate { is_removed: false, to: line }
   }
 
-  run = @runs[count - 1]
+  // This is asked for each link of each piece, and most edits have one run, which needs no search.
+  run = if @runs is [only] {
+    only
+  } else {
+    @runs[@runs[1..].partition_point(later => later.lines.start <= line)]
+  }
+
   proof places_differ(@ranges, run.lines.start, min(line, run.lines.end))
   proof places_differ(@ranges, run.lines.start, run.lines.end)
   proof places_differ(@ranges, run.lines.end, max(line, run.lines.end))
-  run.to + max(line - run.lines.end, 0)
+  Fate { is_removed: line < run.lines.end, to: run.to + max(line - run.lines.end, 0) }
 }
 
-pub fn RemovedLines.has(self, line: Int) -> Bool {
-  claim result == is_removed(@ranges, line)
-
-  count = @runs.partition_point(run => run.lines.start <= line)
-  count > 0 and line < @runs[count - 1].lines.end
-}
+// Whether there are surviving lines between the removed ones. Only the speed depends on it.
+pub fn RemovedLines.are_scattered(self) -> Bool { @runs.size > 1 }
 
 // Lists where `lines` have to be cut, so that each part's lines at `offset` are all removed, or
 // none.
@@ -95,9 +105,22 @@ pub spec fn is_removed(ranges: [Span], line: Int) -> Bool {
 // A line's position, less one for each removed line before it.
 pub spec fn place_of(ranges: [Span], line: Int) -> Int {
   claim min(line, 0) <= result <= line
+  claim if ranges.size == 0 { result == line }
 
   if line <= 0 { return line }
   place_of(ranges, line - 1) + if is_removed(ranges, line - 1) { 0 } else { 1 }
+}
+
+// The surviving line from `start` up to `end` that goes to `place`, if there is one.
+pub spec fn line_at(ranges: [Span], start: Int, end: Int, place: Int) -> Int {
+  decreases end - start
+
+  claim if 0 <= start <= end and place_of(ranges, start) <= place < place_of(ranges, end) {
+    start <= result < end and not is_removed(ranges, result) and place_of(ranges, result) == place
+  }
+
+  if end <= start or place_of(ranges, end - 1) <= place { return end - 1 }
+  line_at(ranges, start, end - 1, place)
 }
 
 // Whether the lines from `start` up to `end` are all removed, or none of them is.

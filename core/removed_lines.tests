@@ -6,7 +6,7 @@ test "each line moves up by the number of removed ones before it" (ends: List<(L
   var count = 0
   for line in -2..15 {
     is_gone = ranges.any(range => range.has(line))
-    expect removed.has(line) == is_gone and removed.moved(line) == line - count
+    expect removed.fate(line).is_removed == is_gone and removed.moved(line) == line - count
     count += Int(is_gone)
   }
 }

@@ -1,13 +1,17 @@
 // A rule as a user writes it, and as a sheet keeps it.
-part rules/changing, rules/fragments
+part rules/changing, rules/fragments, rules/moving
 
 import bytes { Bytes }
 import ./conditions { Condition, Needs, Test, are_met }
-import ./grid { Area, Axis, Cell, Extent }
+import ./grid { Area, Axis, Cell, Extent, Index, Span, max_lines }
 import ./pieces { Piece, agree, all_stem_from, are_apart, covers, gives, lie_in }
 import ./references { Link, are_written, lost_link, stem_from }
 import ./regions { inside, outside, reshaped }
 import ./rejoining { outline, rejoined }
+import ./shifts {
+  Shift, filling_changes_no_other_cell, have_same_tests, revives_nothing, sees_only_past_edge,
+}
+import ./splices { Splice, inherits }
 import ./values { Value }
 
 pub data Rule {

@@ -1,10 +1,11 @@
 // What inserting and removing lines do to what `resolve` returns, if the values move with their
 // cells.
-import ../cellrules { Area, Axis, Cell, Extent, Index, Inherit, Outcome, Sheet, Value, is_pushed }
+import ../cellrules { Area, Axis, Cell, Extent, Index, Inherit, Outcome, Sheet, Value }
 import ../core/conditions { slot_target, slot_value }
 import ../core/outcomes { is_outcome }
 import ../core/pieces { Piece, are_apart, covers }
 import ../core/rules { PlacedRule }
+import ../core/shifts { is_pushed }
 import ../core/targets { leads, looks_past, refers }
 
 // What `resolve` returned on each side of an edit.
