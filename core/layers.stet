@@ -1,18 +1,24 @@
-// Finds where each rule could matter to one property, by rectangles and not cell by cell.
+// Finds where each rule is needed for one property, by rectangles and not cell by cell. This is the
+// second of the steps at the top of properties.stet, which says what the words mean.
+//
+// The plan starts as one block, which is the whole grid with all the layers. Each block is trimmed
+// of what plainly isn't needed. Then it's either ready, or is cut in two, and its halves are dealt
+// with in the same way.
 import ./grid { Area, Axis, Cell, Index, Span, max_lines }
 
-// What a rule does to the property where it matches. One that `bars` is sure to match, and stops.
-pub type Role = sets | stops | bars
+// A rule either sets the property, or only matters because it stops others. One that `always_stops`
+// is sure to match.
+pub type Role = sets | may_stop | always_stops
 
 // A rectangle in which a rule might match. It has the positions of the rule, and of its piece
 // there.
 pub data Layer { area: Area, role: Role, position: Size, piece: Size }
 
-// A rectangle, and the layers that may be due somewhere in it.
+// A rectangle, and the layers that may be needed somewhere in it.
 pub data Block { area: Area, layers: List<Layer> }
 
-// Divides the grid into blocks that are plain: each of their layers is due wherever it's in them.
-// They are found one at a time, since a layer may be in very many.
+// Divides the grid into blocks that are ready. They're found one at a time, since a layer may be in
+// very many.
 pub type Plan { pub readonly layers: ProofOnly<List<Layer>>, pending: List<Block> }
   claim every block in @pending { block.stands_for(@layers) }
 
@@ -20,7 +26,7 @@ pub fn Plan.of(take layers: List<Layer>) -> Plan {
   proved require are_in_rule_order(layers)
 
   claim result.layers == old layers
-  claim every cell: Cell { result.has(cell) or not is_any_due(old layers, cell) }
+  claim every cell: Cell { result.has(cell) or not is_any_needed(old layers, cell) }
 
   all = Span(0, max_lines)
   Plan {
@@ -31,21 +37,21 @@ pub fn Plan.of(take layers: List<Layer>) -> Plan {
 
 pub fn Plan.next(edit self) -> Block? {
   claim @layers == old @layers
-  claim if result is some(block) { block.stands_for(@layers) and block.is_plain() }
+  claim if result is some(block) { block.stands_for(@layers) and block.is_ready() }
   claim every cell: Cell {
-    if (old self).has(cell) and is_any_due(@layers, cell) {
+    if (old self).has(cell) and is_any_needed(@layers, cell) {
       result is some(block) and (block.area.has(cell) or @has(cell))
     }
   }
 
   while @pending.pop() is some(wide) {
     invariant every cell: Cell {
-      if (old self).has(cell) and is_any_due(@layers, cell) { @has(cell) }
+      if (old self).has(cell) and is_any_needed(@layers, cell) { @has(cell) }
     }
 
     prove wide.stands_for(@layers)
 
-    block = wide.narrowed() else continue
+    block = wide.trimmed() else continue
     (first, second) = block.halves() else return block
     @pending.push(Block { area: second, layers: block.layers })
     @pending.push(Block { area: first, layers: block.layers })
@@ -56,22 +62,22 @@ pub fn Plan.next(edit self) -> Block? {
 
 // Leaves out the cells around those that might get the property, and the layers that plainly can't
 // matter. Returns none if nothing is left.
-fn Block.narrowed(take self) -> Block? {
+fn Block.trimmed(take self) -> Block? {
   proved require are_in_rule_order(@layers)
 
   claim if result is some(block) {
-    block.stands_for(old @layers) and (old @area).encloses(block.area) and block.is_narrow()
+    block.stands_for(old @layers) and (old @area).encloses(block.area) and block.is_trimmed()
   }
 
   claim every cell: Cell {
-    if (old @area).has(cell) and is_any_due(old @layers, cell) {
+    if (old @area).has(cell) and is_any_needed(old @layers, cell) {
       result is some(block) and block.area.has(cell)
     }
   }
 
   var block = Block { area: try @bounds(), layers: take @layers }
   block.drop_outside()
-  block.drop_barred()
+  block.drop_surely_stopped()
   block.drop_after_last_setter()
   if block.layers.is_empty() { none } else { block }
 }
@@ -85,14 +91,17 @@ fn Block.drop_outside(edit self) {
   @layers.retain(layer => layer.area.overlap(@area) is not none)
 }
 
-fn Block.drop_barred(edit self) {
+fn Block.drop_surely_stopped(edit self) {
   proved require are_in_rule_order(@layers)
 
   claim @area == old @area and @stands_for(old @layers)
-  claim every layer in @layers { not (layer.role is :bars and layer.area.encloses(@area)) }
+  claim every layer in @layers {
+    not (layer.role is :always_stops and layer.area.encloses(@area))
+  }
 
   @layers.truncate(
-    @layers.find_where(layer => layer.role is :bars and layer.area.takes_in(@area)) else return
+    @layers.find_where(layer => layer.role is :always_stops and layer.area.takes_in(@area))
+      else return
   )
 }
 
@@ -131,16 +140,16 @@ fn around(a: Span, b: Span) -> Span { Span(min(a.start, b.start), max(a.end, b.e
 
 // Returns none if the block is plain already, as it always is without a rule that stops others.
 fn Block.halves(self) -> (Area, Area)? {
-  proved require @is_narrow(), are_in_rule_order(@layers)
+  proved require @is_trimmed(), are_in_rule_order(@layers)
 
   claim if result is some((first, second)) {
     every cell: Cell { @area.has(cell) == (first.has(cell) or second.has(cell)) }
   } else {
-    @is_plain()
+    @is_ready()
   }
 
   last_stop = try @layers.find_last_where(layer => layer.role is not :sets)
-  if @layers.all(layer => layer.role is not :bars)
+  if @layers.all(layer => layer.role is not :always_stops)
       and @layers[last_stop..].any(layer => layer.role is :sets and layer.area.takes_in(@area)) {
     return none
   }
@@ -155,7 +164,7 @@ fn Block.halves(self) -> (Area, Area)? {
 }
 
 // Returns the line midway between the outermost edges that are inside the block, so that no block
-// is cut more than 61 times each way. Where a layer that `stops` ends makes no difference to the
+// is cut more than 61 times each way. Where a layer that `may_stop` ends makes no difference to the
 // others.
 fn Block.cut_along(self, axis: Axis) -> Index? {
   spec lines = @area.span(axis)
@@ -164,7 +173,7 @@ fn Block.cut_along(self, axis: Axis) -> Index? {
     lines.start <= cut <= lines.end
   } else {
     every layer in @layers {
-      layer.role is :stops or not has_edge_in(layer.area.span(axis), lines)
+      layer.role is :may_stop or not has_edge_in(layer.area.span(axis), lines)
     }
   }
 
@@ -173,7 +182,7 @@ fn Block.cut_along(self, axis: Axis) -> Index? {
   for layer in @layers {
     invariant start <= high <= end and start <= low <= end
 
-    if layer.role is :stops { continue }
+    if layer.role is :may_stop { continue }
     span = layer.area.span(axis)
     for edge in [span.start, span.end] {
       if start < edge < end {
@@ -201,24 +210,24 @@ fn Block.cut_at(self, axis: Axis, cut: Index) -> (Area, Area) {
 // The rest of this file defines the words that the claims use.
 
 // Whether `layer` is one of `layers`, and could matter to `cell`: it sets the property there, or
-// comes before one that does, and that one isn't behind a bar.
-pub spec fn is_due(layers: [Layer], layer: Layer, cell: Cell) -> Bool {
+// comes before one that does, and that one isn't behind a sure stop.
+pub spec fn is_needed(layers: [Layer], layer: Layer, cell: Cell) -> Bool {
   layers.has(layer) and layer.area.has(cell) and any setter in layers {
     setter.role is :sets
       and setter.area.has(cell)
       and layer.position <= setter.position
-      and not is_behind_bar(layers, setter.position, cell)
+      and not is_behind_sure_stop(layers, setter.position, cell)
   }
 }
 
-pub spec fn is_behind_bar(layers: [Layer], position: Int, cell: Cell) -> Bool {
-  any bar in layers {
-    bar.role is :bars and bar.area.has(cell) and bar.position < position
+pub spec fn is_behind_sure_stop(layers: [Layer], position: Int, cell: Cell) -> Bool {
+  any stop in layers {
+    stop.role is :always_stops and stop.area.has(cell) and stop.position < position
   }
 }
 
-pub spec fn is_any_due(layers: [Layer], cell: Cell) -> Bool {
-  any layer in layers { is_due(layers, layer, cell) }
+pub spec fn is_any_needed(layers: [Layer], cell: Cell) -> Bool {
+  any layer in layers { is_needed(layers, layer, cell) }
 }
 
 // Whether the layers are in the order of their rules, and those of one rule have one role.
@@ -231,27 +240,31 @@ pub spec fn are_in_rule_order(layers: [Layer]) -> Bool {
   }
 }
 
-// Whether the block has some of `all`, in order, and the same ones are due in each of its cells.
+// Whether the block has some of `all`, in order, and the same ones are needed in each of its cells.
 pub spec fn Block.stands_for(self, all: [Layer]) -> Bool {
   are_in_rule_order(@layers)
     and (every layer in @layers { all.has(layer) })
     and every cell: Cell, layer: Layer {
-      if @area.has(cell) { is_due(@layers, layer, cell) == is_due(all, layer, cell) }
+      if @area.has(cell) {
+        is_needed(@layers, layer, cell) == is_needed(all, layer, cell)
+      }
     }
 }
 
-pub spec fn Block.is_plain(self) -> Bool {
+// Whether each layer is needed in all of the block's cells that it has.
+pub spec fn Block.is_ready(self) -> Bool {
   every layer in @layers {
     every cell: Cell {
-      if @area.has(cell) and layer.area.has(cell) { is_due(@layers, layer, cell) }
+      if @area.has(cell) and layer.area.has(cell) { is_needed(@layers, layer, cell) }
     }
   }
 }
 
-// Whether the last layer sets the property, each has a cell of the block, and no bar has them all.
-spec fn Block.is_narrow(self) -> Bool {
+// Whether the last layer sets the property, each has a cell of the block, and no sure stop has
+// them all.
+spec fn Block.is_trimmed(self) -> Bool {
   @layers.last() is some(last) and last.role is :sets and every layer in @layers {
-    layer.area.meets(@area) and not (layer.role is :bars and layer.area.encloses(@area))
+    layer.area.meets(@area) and not (layer.role is :always_stops and layer.area.encloses(@area))
   }
 }
 

@@ -43,10 +43,10 @@ pub fn no_test_is_wasted(
   property: Text,
   value_at: fn(Cell) -> Value,
 ) -> Map<Cell, Setting> {
-  claim before properties.matching(rule, layer, area, closed, _, _) {
+  claim before properties.matching(rule, layer, area, decided, _, _) {
     at = layer.position
     at < sheet.placed().size and identical(rule, sheet.placed()[at]) and every cell: Cell {
-      if area.has(cell) and not closed.has(cell) {
+      if area.has(cell) and not decided.has(cell) {
         window.has(cell)
           and is_worth_testing(sheet.placed(), at, property, cell, sheet.extent, value_at)
       }
