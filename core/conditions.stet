@@ -183,9 +183,9 @@ pub fn Test.passes_sparingly<E>(
   proved require @fits(links), @is_possible(cell, links, extent)
 
   claim if succeeds { result == @is_met(cell, links, extent, value_at) }
-  claim before Term.value(term, _, _, _, _) {
-    term is :constant(_) or (@is_possible(cell, links, extent) and not @is_certain())
-  } except [value_at]
+  claim before Term.value(term, _, _, _, _) { term is :constant(_) or not @is_certain() } except [
+    value_at,
+  ]
 
   match @needs {
     :all => @passes(cell, links, extent, value_at)

@@ -52,7 +52,9 @@ pub fn Plan.next(edit self) -> Block? {
     prove wide.stands_for(@layers)
 
     block = wide.trimmed() else continue
-    (first, second) = block.halves() else return block
+    if block.needs_no_cut() { return block }
+    cut = block.best_cut() else return block
+    (first, second) = cut.halves(block.area)
     @pending.push(Block { area: second, layers: block.layers })
     @pending.push(Block { area: first, layers: block.layers })
   }
@@ -138,39 +140,42 @@ fn Block.bounds(self) -> Area? {
 
 fn around(a: Span, b: Span) -> Span { Span(min(a.start, b.start), max(a.end, b.end)) }
 
-// Returns none if the block is plain already, as it always is without a rule that stops others.
-fn Block.halves(self) -> (Area, Area)? {
-  proved require @is_trimmed(), are_in_rule_order(@layers)
+// Whether the block is ready, whatever edges it has inside it. Without a layer that stops, each one
+// sets the property, and so is needed everywhere. With only layers that may stop, the same is true
+// if a setter that comes after them all has the whole block, since it's still to come in each cell.
+fn Block.needs_no_cut(self) -> Bool {
+  proved require are_in_rule_order(@layers)
 
-  claim if result is some((first, second)) {
-    every cell: Cell { @area.has(cell) == (first.has(cell) or second.has(cell)) }
-  } else {
-    @is_ready()
-  }
+  claim if result { @is_ready() }
 
-  last_stop = try @layers.find_last_where(layer => layer.role is not :sets)
-  if @layers.all(layer => layer.role is not :always_stops)
-      and @layers[last_stop..].any(layer => layer.role is :sets and layer.area.takes_in(@area)) {
-    return none
-  }
-
-  row = @cut_along(:rows) else return @cut_at(:columns, try @cut_along(:columns))
-  if @cut_along(:columns) is some(column)
-      and @crossings(:columns, column) < @crossings(:rows, row) {
-    return @cut_at(:columns, column)
-  }
-
-  @cut_at(:rows, row)
+  last_stop = @layers.find_last_where(layer => layer.role is not :sets) else return true
+  @layers.all(layer => layer.role is not :always_stops)
+    and @layers[last_stop..].any(layer => layer.role is :sets and layer.area.takes_in(@area))
 }
 
-// Returns the line midway between the outermost edges that are inside the block, so that no block
+// A block is cut just before `line`.
+data Cut { axis: Axis, line: Index }
+
+// Returns the cut that goes through fewer layers. If there's none either way, each setter has the
+// whole block and no layer always stops, so it's ready.
+fn Block.best_cut(self) -> Cut? {
+  proved require @is_trimmed(), are_in_rule_order(@layers)
+
+  claim if result is some(cut) { cut.goes_through(@area) } else { @is_ready() }
+
+  by_rows = @cut_along(:rows) else return @cut_along(:columns)
+  by_columns = @cut_along(:columns) else return by_rows
+  if @crossings(by_columns) < @crossings(by_rows) { by_columns } else { by_rows }
+}
+
+// Returns the cut midway between the outermost edges that are inside the block, so that no block
 // is cut more than 61 times each way. Where a layer that `may_stop` ends makes no difference to the
 // others.
-fn Block.cut_along(self, axis: Axis) -> Index? {
+fn Block.cut_along(self, axis: Axis) -> Cut? {
   spec lines = @area.span(axis)
 
   claim if result is some(cut) {
-    lines.start <= cut <= lines.end
+    cut.goes_through(@area)
   } else {
     every layer in @layers {
       layer.role is :may_stop or not has_edge_in(layer.area.span(axis), lines)
@@ -180,7 +185,7 @@ fn Block.cut_along(self, axis: Axis) -> Index? {
   Span { start, end } = @area.span(axis)
   var low = end, high = start
   for layer in @layers {
-    invariant start <= high <= end and start <= low <= end
+    invariant (low == end and high == start) or start < low <= high < end
 
     if layer.role is :may_stop { continue }
     span = layer.area.span(axis)
@@ -192,19 +197,21 @@ fn Block.cut_along(self, axis: Axis) -> Index? {
     }
   }
 
-  if low <= high { (low + high) / 2 } else { none }
+  if high > start { Cut { axis, line: (low + high) / 2 } } else { none }
 }
 
 // How many layers both halves would have. Only the speed depends on it.
-fn Block.crossings(self, axis: Axis, cut: Index) -> Int {
-  @layers.count(layer => layer.area.span(axis).start < cut < layer.area.span(axis).end)
+fn Block.crossings(self, cut: Cut) -> Int { @layers.count(layer => cut.goes_through(layer.area)) }
+
+fn Cut.goes_through(self, area: Area) -> Bool {
+  area.span(@axis).start < @line < area.span(@axis).end
 }
 
-fn Block.cut_at(self, axis: Axis, cut: Index) -> (Area, Area) {
-  require @area.span(axis).start <= cut <= @area.span(axis).end
+fn Cut.halves(self, area: Area) -> (Area, Area) {
+  require @goes_through(area)
 
-  Span { start, end } = @area.span(axis)
-  (@area.with_span(axis, Span(start, cut)), @area.with_span(axis, Span(cut, end)))
+  Span { start, end } = area.span(@axis)
+  (area.with_span(@axis, Span(start, @line)), area.with_span(@axis, Span(@line, end)))
 }
 
 // The rest of this file defines the words that the claims use.
