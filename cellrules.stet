@@ -11,6 +11,9 @@ part words
 // The stricter `must not panic` would also ask for a proof of each caller's `value_at`.
 must only panic explicitly
 
+// Without this, `stet add` doesn't use the proof that planning ends, and warns of that loop.
+must terminate
+
 import bytes
 import ./core/conditions
 import ./core/grid

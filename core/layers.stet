@@ -35,30 +35,36 @@ pub fn Plan.of(take layers: List<Layer>) -> Plan {
   }
 }
 
-pub fn Plan.next(edit self) -> Block? {
+pub fn Plan.is_done(self) -> Bool {
+  claim if result {
+    every cell: Cell { not @has(cell) }
+  }
+
+  @pending.is_empty()
+}
+
+// Deals with one block, and returns it if it's ready.
+pub fn Plan.step(edit self) -> Block? {
+  claim (old self).is_done() or @steps_left() < (old self).steps_left()
   claim @layers == old @layers
   claim if result is some(block) { block.stands_for(@layers) and block.is_ready() }
   claim every cell: Cell {
     if (old self).has(cell) and is_any_needed(@layers, cell) {
-      result is some(block) and (block.area.has(cell) or @has(cell))
+      @has(cell) or (result is some(block) and block.area.has(cell))
     }
   }
 
-  while @pending.pop() is some(wide) {
-    invariant every cell: Cell {
-      if (old self).has(cell) and is_any_needed(@layers, cell) { @has(cell) }
-    }
+  wide = try @pending.pop()
+  spec whole = wide.area
+  prove wide.stands_for(@layers)
 
-    prove wide.stands_for(@layers)
-
-    block = wide.trimmed() else continue
-    if block.needs_no_cut() { return block }
-    cut = block.best_cut() else return block
-    (first, second) = cut.halves(block.area)
-    @pending.push(Block { area: second, layers: block.layers })
-    @pending.push(Block { area: first, layers: block.layers })
-  }
-
+  block = try wide.trimmed()
+  if block.needs_no_cut() { return block }
+  cut = block.best_cut() else return block
+  (first, second) = cut.halves(block.area)
+  proof smaller_takes_no_more_steps(block.area, whole)
+  @pending.push(Block { area: second, layers: block.layers })
+  @pending.push(Block { area: first, layers: block.layers })
   none
 }
 
@@ -210,11 +216,13 @@ fn Cut.goes_through(self, area: Area) -> Bool {
 fn Cut.halves(self, area: Area) -> (Area, Area) {
   require @goes_through(area)
 
+  claim area.is_empty() or most_steps(result.0) + most_steps(result.1) < most_steps(area)
+
   Span { start, end } = area.span(@axis)
   (area.with_span(@axis, Span(start, @line)), area.with_span(@axis, Span(@line, end)))
 }
 
-// The rest of this file defines the words that the claims use.
+// The rest of this file defines the words that the claims use, and proves them.
 
 // Whether `layer` is one of `layers`, and could matter to `cell`: it sets the property there, or
 // comes before one that does, and that one isn't behind a sure stop.
@@ -277,6 +285,26 @@ spec fn Block.is_trimmed(self) -> Bool {
 
 spec fn has_edge_in(span: Span, lines: Span) -> Bool {
   lines.start < span.start < lines.end or lines.start < span.end < lines.end
+}
+
+// A limit on the blocks that are still to be looked at, which shows that planning ends.
+pub spec fn Plan.steps_left(self) -> Int {
+  claim result >= 0
+
+  @pending.sum(block => most_steps(block.area))
+}
+
+// How many blocks there would be in all, if `area` were cut down to single cells.
+spec fn most_steps(area: Area) -> Int {
+  claim result >= 1
+
+  max(2 * (area.rows.end - area.rows.start) * (area.columns.end - area.columns.start) - 1, 1)
+}
+
+proof fn smaller_takes_no_more_steps(part: Area, whole: Area) {
+  require whole.encloses(part)
+
+  claim most_steps(part) <= most_steps(whole)
 }
 
 // Whether the cell is in a block that's still to come.

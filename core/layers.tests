@@ -22,7 +22,7 @@ fn random_layers(edit rng: Rng) -> List<Layer> {
 
 fn blocks_of(layers: [Layer]) -> List<Block> {
   var plan = Plan.of(layers), blocks = List<Block>()
-  while plan.next() is some(block) { blocks.push(block) }
+  while not plan.is_done() { blocks.push(plan.step() else continue) }
   blocks
 }
 

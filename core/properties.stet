@@ -60,7 +60,8 @@ pub fn settings<E>(
     the_source_might_give(cell, rules, property, extent, value_at)
   }
 
-  while plan.next() is some(block) {
+  while not plan.is_done() {
+    decreases plan.steps_left()
     invariant plan.layers == all
     invariant conditions.Term.value never failed
     invariant every cell: Cell {
@@ -72,6 +73,7 @@ pub fn settings<E>(
       }
     }
 
+    block = plan.step() else continue
     proof is_planned(block, all, rules, window, property, extent)
     settle(block, rules, window, property, extent, value_at, edit found)
   }

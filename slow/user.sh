@@ -11,7 +11,7 @@ cd "$program"
 
 stet new . tool empty >/dev/null
 added=$(stet add "$package" grids/cellrules 2>&1)
-if echo "$added" | grep -i -e panic -e 'not proved'; then exit 1; fi
+if echo "$added" | grep -i -e panic -e 'not proved' -e terminate; then exit 1; fi
 
 copy_example() {
   awk -v wanted="$1" '/^```/ { inside = /stet/ && ++seen == wanted; next } inside' \
