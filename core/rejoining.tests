@@ -1,8 +1,9 @@
 import random { Rng }
+import ../tests/builders { area }
 import ./references { Reference, lost_link }
 
 fn piece(top: Int, bottom: Int, left: Int, right: Int) -> Piece {
-  Piece { area: Area { rows: Span(top, bottom), columns: Span(left, right) }, links: [] }
+  Piece { area: area(top, bottom, left, right), links: [] }
 }
 
 test "a pinwheel becomes one square, though no two of its pieces make a rectangle" {

@@ -2,13 +2,10 @@
 import random
 import tasks
 import ../cellrules { Condition, Reference, Rule, Sheet, Value }
+import ../tests/builders { area }
 import ./conditions { Test }
-import ./grid { Area, Cell, Span }
+import ./grid { Area }
 import ./pieces { Piece }
-
-fn area(top: Int, bottom: Int, left: Int, right: Int) -> Area {
-  Area { rows: Span(top, bottom), columns: Span(left, right) }
-}
 
 const above = Reference { row: :relative(-1), column: :fixed(1) }
 

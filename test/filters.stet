@@ -1,6 +1,7 @@
 // Removes 10,000 scattered lines in the built package, as when a user deletes a filter's results.
-import cellrules { Area, Axis, Condition, Fragment, Operand, Reference, Rule, Sheet, Span }
+import cellrules { Area, Axis, Fragment, Rule, Sheet, Span }
 import tasks
+import ../tests/builders { area, columns_away, greater_than, rows_away }
 
 const lines = 100_000
 const limits = tasks.Limits { cpu: :total(5s), memory: 256 << 20 }
@@ -16,16 +17,10 @@ fn filtered(sheet: Sheet, axis: Axis) -> Sheet {
   })
 }
 
-fn in_column(column: Int, top: Int, bottom: Int) -> Area {
-  Area { rows: Span(top, bottom), columns: Span(column, column + 1) }
-}
-
-fn greater_than(operand: Operand) -> List<Condition> {
-  [Condition { comparison: :greater, operand }]
-}
+fn in_column(column: Int, top: Int, bottom: Int) -> Area { area(top, bottom, column, column + 1) }
 
 fn filter_rising_columns() {
-  rises = greater_than(:cell(Reference { row: :relative(-1) }))
+  rises = greater_than([rows_away(-1)])
   var sheet = Sheet(rows: lines, columns: 10)
   for n in 0..10 {
     sheet.add_rule(Rule { name: "{n}", areas: [in_column(n, 0, lines)], conditions: copy rises })
@@ -38,7 +33,7 @@ fn filter_rising_columns() {
     lost = List.filled_by(10_000, i => in_column(n, 2 * i + 1, 2 * i + 2))
     expected = [
       Fragment { areas: kept + [in_column(n, 20_000, 90_000)], conditions: copy rises },
-      Fragment { areas: lost, conditions: greater_than(:lost) },
+      Fragment { areas: lost, conditions: greater_than([:lost]) },
     ]
 
     if after.fragments("{n}") != expected { panic("the wrong rows are lost in column {n}") }
@@ -47,31 +42,22 @@ fn filter_rising_columns() {
 
 // The lines from `start` up to `end` along `axis`, on one line across it.
 fn bar(axis: Axis, start: Int, end: Int, across: Int) -> Area {
-  Area { rows: Span(across, across + 1), columns: Span(across, across + 1) }.with_span(
-    axis,
-    Span(start, end),
-  )
+  area(across, across + 1, across, across + 1).with_span(axis, Span(start, end))
 }
 
 // Filters a sheet that has a rule for each of `regions`, which looks `offset` lines along `axis`.
 fn expect_quick(title: Str, axis: Axis, regions: [List<Area>], offset: Int) {
-  reference = if axis is :rows {
-    Reference { row: :relative(offset) }
-  } else {
-    Reference { column: :relative(offset) }
-  }
-
+  operand = if axis is :rows { rows_away(offset) } else { columns_away(offset) }
   var sheet = Sheet(rows: lines, columns: lines)
   for n, areas in regions {
-    sheet.add_rule(Rule { name: "{n}", areas, conditions: greater_than(:cell(reference)) })
+    sheet.add_rule(Rule { name: "{n}", areas, conditions: greater_than([operand]) })
   }
 
   after = filtered(sheet, axis)
   left = after.rule_names().sum(
-    name => after.rule(name).areas
-      .sum(area => area.span(axis).size() * area.span(axis.other()).size())
+    name => after.rule(name).areas.sum(one => one.span(axis).size() * one.span(axis.other()).size())
   )
-  if left != regions.sum(areas => areas.sum(area => lines_left(area.span(axis)))) {
+  if left != regions.sum(areas => areas.sum(one => lines_left(one.span(axis)))) {
     panic("the wrong number of cells is left of {title}")
   }
 }

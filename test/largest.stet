@@ -1,15 +1,12 @@
 // Adds, edits, changes, saves and asks about rules of 50,000 rectangles in the built package. Work
 // in the square of that number would take minutes, and tests/scale.tests is too small to notice it.
-import cellrules { Area, Condition, Fragment, Reference, Rule, Sheet, Span, Value, max_lines }
+import cellrules { Area, Condition, Rule, Sheet, Span, Value, max_lines }
 import random
 import tasks
+import ../tests/builders { area, cell_at, columns_away, greater_than }
 
 const count = 50_000
 const limits = tasks.Limits { cpu: :total(20s), memory: 1 << 30 }
-
-fn area(top: Int, bottom: Int, left: Int, right: Int) -> Area {
-  Area { rows: Span(top, bottom), columns: Span(left, right) }
-}
 
 // Returns the rule's rectangles, after edits that undo each other.
 fn edited(areas: [Area]) -> List<Area> {
@@ -28,17 +25,12 @@ fn edited(areas: [Area]) -> List<Area> {
 fn grown_after_a_loss() -> List<Area> {
   tasks.isolated(limits: limits, () => {
     var sheet = Sheet(rows: count + 1, columns: 2)
-    above = Reference { row: :relative(-1), column: :fixed(1) }
-    conditions = [Condition { comparison: :greater, operand: :cell(above) }]
+    conditions = greater_than([cell_at(:relative(-1), :fixed(1))])
     sheet.add_rule(Rule { name: "a", areas: [sheet.extent.area()], conditions })
     sheet.remove(:columns, at: 1, count: 1)
     for n in 0..count { sheet.insert(:rows, at: 2 * n + 1, count: 1) }
     sheet.fragments("a").flat_map(fragment => fragment.areas)
   })
-}
-
-fn looking_left(distance: Int) -> List<Condition> {
-  [Condition { comparison: :greater, operand: :cell(Reference { column: :relative(-distance) }) }]
 }
 
 // Moves a rule from some cells to others, and returns its rectangles once it's repaired. If it's
@@ -53,7 +45,7 @@ fn moved(from: [Area], to: [Area], is_stretched: Bool) -> List<Area> {
     sheet.add_rule(Rule {
       name: "a",
       areas,
-      conditions: looking_left(if is_stretched { 7 * count } else { 0 }),
+      conditions: greater_than([columns_away(if is_stretched { -7 * count } else { 0 })]),
     })
 
     sheet.remove(:columns, at: 0, count: 3 * count)
@@ -77,7 +69,7 @@ fn give_back_ragged_rows() {
     var sheet = Sheet(rows: count, columns: 2_050)
     edge = List.filled_by(count / 2, n => area(2 * n, 2 * n + 1, 2_049, 2_050))
     areas = [area(0, count, 0, 2_049)] + edge
-    sheet.add_rule(Rule { name: "a", areas, conditions: looking_left(1) })
+    sheet.add_rule(Rule { name: "a", areas, conditions: greater_than([columns_away(-1)]) })
     sheet.insert(:columns, at: 1, count: 1)
     for n in 1..11 {
       sheet.copy_lines(:columns, from: 1, count: 1 << n, to: 1 + (1 << n))
@@ -108,7 +100,7 @@ fn scattered_cells() -> Sheet {
     area(row, row + 1, column, column + 1)
   })
 
-  sheet.add_rule(Rule { name: "a", areas, conditions: looking_left(1) })
+  sheet.add_rule(Rule { name: "a", areas, conditions: greater_than([columns_away(-1)]) })
   sheet.insert(:columns, at: 500, count: 1)
   sheet
 }

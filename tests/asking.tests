@@ -1,8 +1,6 @@
 // Asking for one property.
-import cellrules {
-  Area, Cell, Comparison, Condition, Operand, Reference, Rule, Setting, Sheet, Value, max_lines,
-}
-import ./helpers { area, cell_at, rows_away, sheet_of }
+import cellrules { Area, Cell, Comparison, Condition, Reference, Rule, Sheet, Value, max_lines }
+import ./builders { area, cell_at, rows_away, sheet_of }
 
 const locked = ("locked", Value.boolean(true))
 const unlocked = ("locked", Value.boolean(false))

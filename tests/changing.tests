@@ -1,7 +1,9 @@
 import cellrules { Cell, Condition, Fragment, Problem, Rule, Value, max_lines }
-import ./helpers { area, cell_at, greater, greater_than, grid_testing, rows_away, setter, sheet_of }
+import ./builders {
+  area, columns_away, fragment, greater_than, rows_away, setter, sheet_of, sheet_testing,
+}
 
-const left = cell_at(:relative(0), :relative(-1))
+const left = columns_away(-1)
 
 fn filling(color: Str) -> Map<Text, Value> { Map.of_pairs([("fill", Value.text(color))]) }
 
@@ -35,7 +37,7 @@ test "a rule that's renamed and recolored keeps its place, and the cells that it
 }
 
 test "a kept reference stays stretched or lost in another condition, and a new one is as given" {
-  var sheet = grid_testing(5, 2, area(0, 5, 1, 2), rows_away(-1))
+  var sheet = sheet_testing(5, 2, rows_away(-1), area(0, 5, 1, 2))
   sheet.insert(:rows, at: 2, count: 1)
   sheet.remove(:rows, at: 4, count: 1)
   sheet.change_rule("a", Rule {
@@ -56,15 +58,15 @@ test "a kept reference stays stretched or lost in another condition, and a new o
 }
 
 test "a gained cell gets the references as given, or those of the cell that's named" {
-  var sheet = grid_testing(6, 2, area(0, 3, 1, 2), left)
+  var sheet = sheet_testing(6, 2, left, area(0, 3, 1, 2))
   sheet.insert(:columns, at: 1, count: 1, inherit: :nothing)
   var named = copy sheet
   moved = Rule { ..sheet.rule("a"), areas: [area(1, 5, 2, 3)] }
-  far_left = cell_at(:relative(0), :relative(-2))
+  far_left = columns_away(-2)
 
   sheet.change_rule("a", moved)
   expect sheet.fragments("a")
-    == [greater([area(1, 3, 2, 3)], far_left), greater([area(3, 5, 2, 3)], left)]
+    == [fragment([area(1, 3, 2, 3)], far_left), fragment([area(3, 5, 2, 3)], left)]
 
   expect named.change_rule("a", moved, like: Cell { row: 3, column: 2 }) fails :not_in_rule(Cell {
     row: 3,
@@ -72,7 +74,7 @@ test "a gained cell gets the references as given, or those of the cell that's na
   })
 
   named.change_rule("a", moved, like: Cell { row: 0, column: 2 })
-  expect named.fragments("a") == [greater([area(1, 5, 2, 3)], far_left)]
+  expect named.fragments("a") == [fragment([area(1, 5, 2, 3)], far_left)]
   expect named.rule("a") == moved and moved.conditions == greater_than([left])
 }
 
@@ -92,12 +94,11 @@ expect "{Problem.not_in_rule(Cell { row: 3, column: 2 })}"
   == "the cell at row 3, column 2 isn't in the rule"
 
 test "a rule on the largest grid is changed, repaired and cleared" {
-  whole = area(0, max_lines, 0, max_lines)
-  var sheet = grid_testing(max_lines, max_lines, whole, rows_away(-1))
+  var sheet = sheet_testing(max_lines, max_lines, rows_away(-1))
   sheet.remove(:rows, at: 5, count: 1)
   fragments = [
-    greater([area(0, 5, 0, max_lines), area(6, max_lines - 1, 0, max_lines)], rows_away(-1)),
-    greater([area(5, 6, 0, max_lines)], :lost),
+    fragment([area(0, 5, 0, max_lines), area(6, max_lines - 1, 0, max_lines)], rows_away(-1)),
+    fragment([area(5, 6, 0, max_lines)], :lost),
   ]
 
   expect sheet.fragments("a") == fragments
@@ -106,5 +107,5 @@ test "a rule on the largest grid is changed, repaired and cleared" {
 
   sheet.repair_rule("a", sheet.extent.area(), :rows)
   sheet.clear(area(0, max_lines - 1, 0, 1))
-  expect sheet.fragments("a") == [greater([area(0, max_lines - 1, 1, max_lines)], rows_away(-1))]
+  expect sheet.fragments("a") == [fragment([area(0, max_lines - 1, 1, max_lines)], rows_away(-1))]
 }

@@ -1,5 +1,5 @@
 import cellrules { Rule, Sheet }
-import ./helpers { area, setter, sheet_of }
+import ./builders { area, setter, sheet_of }
 
 fn middle_over_all() -> Sheet {
   sheet_of(3, 3, [

@@ -1,6 +1,7 @@
 // Short stories in which several kinds of call follow each other.
 import cellrules { Area, Cell, Condition, Operand, Rule, Sheet, Span, Value, max_lines }
-import ./helpers { area, cell_at, fixed_row, fragment, greater_than, reopened, rows_away, sheet_of }
+import ./builders { area, columns_away, fixed_row, fragment, greater_than, rows_away, sheet_of }
+import ./helpers { reopened }
 
 fn lock(covered: Area, conditions: [Condition]) -> Rule {
   sets: Map<Text, Value> = Map.of_pairs([("locked", Value.boolean(true))])
@@ -29,13 +30,13 @@ test "the duplicate of a row whose reference is lost has the written one" {
   sheet.remove(:rows, at: 1, count: 1)
   sheet.duplicate(:rows, from: 1, at: 3)
   expect sheet.fragments("lock")
-    == [fragment([(0, 1), (2, 4)], rows_away(-1)), fragment([(1, 2)], :lost)]
+    == [fragment([area(0, 1), area(2, 4)], rows_away(-1)), fragment([area(1, 2)], :lost)]
 }
 
 test "a fixed row that's duplicated before itself is followed" {
   var sheet = locking(3, 0, 3, fixed_row(1))
   sheet.duplicate(:rows, from: 1, at: 1)
-  expect sheet.fragments("lock") == [fragment([(0, 4)], fixed_row(2))]
+  expect sheet.fragments("lock") == [fragment([area(0, 4)], fixed_row(2))]
   expect sheet.rule("lock") == lock(area(0, 4, 0, 1), greater_than([fixed_row(2)]))
 }
 
@@ -53,11 +54,11 @@ test "a grid that has lost all its rows is reopened and refilled, and its rule s
 test "a fixed row past the end moves up with removals, and finds the rows that are appended" {
   var sheet = locking(5, 0, 1, fixed_row(7))
   sheet.remove_ranges(:rows, [Span(1, 2), Span(3, 4)])
-  expect sheet.fragments("lock") == [fragment([(0, 1)], fixed_row(5))]
+  expect sheet.fragments("lock") == [fragment([area(0, 1)], fixed_row(5))]
   expect_no_lock_and_no_fetch(sheet)
 
   sheet.insert(:rows, at: 3, count: 3, inherit: :nothing)
-  expect sheet.fragments("lock") == [fragment([(0, 1)], fixed_row(5))]
+  expect sheet.fragments("lock") == [fragment([area(0, 1)], fixed_row(5))]
   expect locked_rows(sheet, [1, 9, 9, 9, 9, 0]) == [0]
 }
 
@@ -68,9 +69,9 @@ test "moving a fixed row by inserting, copying and removing loses it for good" {
   sheet.insert(:rows, at: 3, count: 1, inherit: :nothing)
   sheet.copy_lines(:rows, from: 0, count: 1, to: 3)
   sheet.remove(:rows, at: 0, count: 1)
-  expect sheet.fragments("lock") == [fragment([(0, 2)], :lost)]
+  expect sheet.fragments("lock") == [fragment([area(0, 2)], :lost)]
   sheet.repair_rule("lock", sheet.extent.area(), :rows)
-  expect sheet.fragments("lock") == [fragment([(0, 2)], :lost)]
+  expect sheet.fragments("lock") == [fragment([area(0, 2)], :lost)]
   expect locked_rows(sheet, [7, 6, 5]) == []
 }
 
@@ -88,7 +89,7 @@ test "another rule's failed fetch only fails the check for a lock once that rule
       name: "color",
       priority: 1,
       areas: [first],
-      conditions: greater_than([cell_at(:relative(0), :relative(1))]),
+      conditions: greater_than([columns_away(1)]),
       sets: Map.of_pairs([("fill", Value.text("green"))]),
     },
     lock(first, [Condition { comparison: :at_least, operand: :constant(:number(6.0)) }]),
@@ -105,7 +106,7 @@ test "another rule's failed fetch only fails the check for a lock once that rule
 
 test "a lock on the largest grid costs nothing where it's sure to be stopped, or is lost" {
   var sheet = sheet_of(max_lines, max_lines, [
-    lock(area(0, max_lines, 1, 2), greater_than([cell_at(:relative(0), :relative(-1))])),
+    lock(area(0, max_lines, 1, 2), greater_than([columns_away(-1)])),
     Rule { name: "stop", priority: 1, areas: [area(2, max_lines, 0, max_lines)], stops: true },
   ])
 

@@ -1,6 +1,6 @@
 // Checks each comparison, as `resolve` applies it, against the model's.
 import cellrules { Comparison, Condition, Rule, Value }
-import ./helpers { area, setter, sheet_of }
+import ./builders { area, setter, sheet_of }
 import ./model { true_comparisons }
 
 // Lists the comparisons by which a cell that holds `left` matches the constant `right`.

@@ -1,5 +1,6 @@
 import cellrules { Cell, Sheet }
-import ./helpers { area, column_testing, fixed_row, fragment, picture, rows_away, setter, sheet_of }
+import ./builders { area, fixed_row, fragment, rows_away, setter, sheet_of, sheet_testing }
+import ./helpers { picture }
 
 // It's drawn as "aab. aab. ..b.".
 fn two_rules() -> Sheet {
@@ -25,20 +26,22 @@ test "a copy onto its own source reads the rules from before the copy" {
 
 test "a copy inside a rule leaves it whole" {
   operand = each(rows_away(-1), fixed_row(2))
-  var sheet = column_testing(9, operand)
+  var sheet = sheet_testing(9, 1, operand)
   sheet.copy_lines(:rows, from: 1, count: 2, to: 5)
-  expect sheet.fragments("a") == [fragment([(0, 9)], operand)]
+  expect sheet.fragments("a") == [fragment([area(0, 9)], operand)]
 }
 
 test "a copy carries its cell's own offset, and can mend what an insertion split" {
-  var sheet = column_testing(5, rows_away(-1))
+  var sheet = sheet_testing(5, 1, rows_away(-1))
   sheet.insert(:rows, at: 2, count: 1)
   sheet.copy_lines(:rows, from: 3, count: 1, to: 5)
-  expect sheet.fragments("a")
-    == [fragment([(0, 3), (4, 5)], rows_away(-1)), fragment([(3, 4), (5, 6)], rows_away(-2))]
+  expect sheet.fragments("a") == [
+    fragment([area(0, 3), area(4, 5)], rows_away(-1)),
+    fragment([area(3, 4), area(5, 6)], rows_away(-2)),
+  ]
 
   sheet.copy_lines(:rows, from: 0, count: 3, to: 3)
-  expect sheet.fragments("a") == [fragment([(0, 6)], rows_away(-1))]
+  expect sheet.fragments("a") == [fragment([area(0, 6)], rows_away(-1))]
 }
 
 test "a refused copy, or one of nothing, changes nothing" {

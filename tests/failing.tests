@@ -1,6 +1,7 @@
 // Fetches that fail.
 import cellrules { Cell, Condition, Rule, Value }
-import ./helpers { area, cells_with, setter, sheet_of }
+import ./builders { area, setter, sheet_of }
+import ./helpers { Call }
 
 type Unreadable { row: Int }
 
@@ -12,18 +13,17 @@ fn fetch(cell: Cell, edit fetched: List<Int>) -> Value {
 }
 
 test "a failed fetch fails the call, and is its last, but only in a window that needs it" {
-  is_asked = each(true, false)
+  call = each(Call.all)
   conditions = [Condition { comparison: :at_least, operand: :constant(:number(6.0)) }]
   sheet = sheet_of(3, 1, [Rule { ..setter("a", ["locked"], [area(0, 3, 0, 1)]), conditions }])
   var fetched = List<Int>()
-  expect cells_with(
+  expect call.cells_with(
     sheet,
     area(0, 3, 0, 1),
     "locked",
-    is_asked,
     cell => fetch(cell, edit fetched),
   ) fails Unreadable { row: 1 }
   expect fetched == [0, 1]
-  expect cells_with(sheet, area(2, 3, 0, 1), "locked", is_asked, cell => fetch(cell, edit fetched))
+  expect call.cells_with(sheet, area(2, 3, 0, 1), "locked", cell => fetch(cell, edit fetched))
     == [Cell { row: 2, column: 0 }]
 }

@@ -4,7 +4,8 @@ import cellrules {
   Sheet, Span, Value,
 }
 import random { Rng }
-import ./helpers { area, cells_with, pick, reopened, setter, sheet_of }
+import ./builders { area, setter, sheet_of }
+import ./helpers { Call, pick, reopened }
 import ./model { Model, is_in }
 
 fn random_span(edit rng: Rng, size: Int) -> Span {
@@ -289,13 +290,13 @@ type Unreadable { attempt: Int }
 // Lists the locked cells, with a store that goes down after `working` fetches.
 fn locks_until(
   sheet: Sheet,
-  is_asked: Bool,
+  call: Call,
   values: Map<Cell, Value>,
   working: Int,
   edit attempts: Int,
 ) -> List<Cell> {
   attempts = 0
-  cells_with(sheet, sheet.extent.area(), "lock", is_asked, cell => {
+  call.cells_with(sheet, sheet.extent.area(), "lock", cell => {
     attempts += 1
     if attempts > working { fail Unreadable { attempt: attempts } }
     values[cell]
@@ -305,12 +306,12 @@ fn locks_until(
 // Whichever fetch is the first to fail, the call fails with it, and makes no other.
 fn expect_failure_passed_on(edit rng: Rng, sheet: Sheet, model: Model) {
   values = Map.of(model.cells(), cell => (cell, random_value(edit rng)))
-  for is_asked in [true, false] {
+  for call in Call.all {
     var attempts = 0
-    _ = locks_until(sheet, is_asked, values, Int.max_value(), edit attempts)
+    _ = locks_until(sheet, call, values, Int.max_value(), edit attempts)
     if attempts == 0 { continue }
     working = rng.below(attempts)
-    expect locks_until(sheet, is_asked, values, working, edit attempts) fails Unreadable { attempt }
+    expect locks_until(sheet, call, values, working, edit attempts) fails Unreadable { attempt }
       and attempt == working + 1
     expect attempts == working + 1
   }

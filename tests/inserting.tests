@@ -1,19 +1,20 @@
 import cellrules { Condition, Fragment, Inherit, Reference, Rule, Sheet, max_lines }
-import ./helpers { area, column_testing, fixed_row, fragment, picture, rows_away, setter, sheet_of }
+import ./builders { area, fixed_row, fragment, rows_away, setter, sheet_of, sheet_testing }
+import ./helpers { picture }
 
 test "only the cells that look across the new rows get new offsets" {
-  var sheet = column_testing(10, rows_away(-2))
+  var sheet = sheet_testing(10, 1, rows_away(-2))
   sheet.insert(:rows, at: 5, count: 3)
   expect sheet.extent.rows == 13
   expect sheet.fragments("a")
-    == [fragment([(0, 8), (10, 13)], rows_away(-2)), fragment([(8, 10)], rows_away(-5))]
+    == [fragment([area(0, 8), area(10, 13)], rows_away(-2)), fragment([area(8, 10)], rows_away(-5))]
 }
 
 test "a fixed reference follows its cell, in new rows too" {
-  var sheet = column_testing(10, fixed_row(5))
+  var sheet = sheet_testing(10, 1, fixed_row(5))
   sheet.insert(:rows, at: 6, count: 1)
   sheet.insert(:rows, at: 5, count: 2)
-  expect sheet.fragments("a") == [fragment([(0, 13)], fixed_row(7))]
+  expect sheet.fragments("a") == [fragment([area(0, 13)], fixed_row(7))]
 }
 
 test "a column between a rule and the cells it tests changes only the column's offset" {
@@ -61,23 +62,23 @@ test "a new row gets the previous one's rules by default" {
 
 test "a list that grows at either end stays one fragment" {
   operand = rows_away(each(-1, 1))
-  var sheet = column_testing(1, operand)
+  var sheet = sheet_testing(1, 1, operand)
   for _ in 0..5 {
     sheet.insert(:rows, at: sheet.extent.rows, count: 1)
     sheet.insert(:rows, at: 0, count: 1)
   }
 
-  expect sheet.fragments("a") == [fragment([(0, 11)], operand)]
+  expect sheet.fragments("a") == [fragment([area(0, 11)], operand)]
 }
 
 test "a reference that's pushed beyond every grid is lost, and doesn't overflow" {
-  var fixed = column_testing(2, fixed_row(max_lines))
-  var relative = column_testing(2, rows_away(max_lines))
+  var fixed = sheet_testing(2, 1, fixed_row(max_lines))
+  var relative = sheet_testing(2, 1, rows_away(max_lines))
   fixed.insert(:rows, at: 1, count: max_lines - 2)
   relative.insert(:rows, at: 1, count: max_lines - 2)
-  expect fixed.fragments("a") == [fragment([(0, max_lines)], :lost)]
+  expect fixed.fragments("a") == [fragment([area(0, max_lines)], :lost)]
   expect relative.fragments("a")
-    == [fragment([(0, 1)], :lost), fragment([(1, max_lines)], rows_away(max_lines))]
+    == [fragment([area(0, 1)], :lost), fragment([area(1, max_lines)], rows_away(max_lines))]
 }
 
 test "an empty grid can grow" {
@@ -87,9 +88,9 @@ test "an empty grid can grow" {
 }
 
 test "a refused insertion, or one of no rows, changes nothing" {
-  var sheet = column_testing(3, rows_away(-1))
+  var sheet = sheet_testing(3, 1, rows_away(-1))
   expect sheet.insert(:rows, at: 4, count: 1) fails :outside_grid
   expect sheet.insert(:rows, at: 1, count: max_lines - 2) fails :too_many_lines
   sheet.insert(:rows, at: 1, count: 0)
-  expect sheet.extent.rows == 3 and sheet.fragments("a") == [fragment([(0, 3)], rows_away(-1))]
+  expect sheet.extent.rows == 3 and sheet.fragments("a") == [fragment([area(0, 3)], rows_away(-1))]
 }

@@ -6,7 +6,8 @@ import cellrules {
   max_lines,
 }
 import random { Rng }
-import ./helpers { area, pick, reopened, sheet_of }
+import ./builders { area, sheet_of }
+import ./helpers { pick, reopened }
 import ./model { is_in }
 
 // A number from 0 to `limit`, which is often at or near an end, or the middle.

@@ -1,5 +1,5 @@
 import cellrules { Area, Axis, Cell, Index, Inherit, Offset, Problem, Sheet, max_lines }
-import ./helpers { area, column_testing, fixed_row, fragment, rows_away }
+import ./builders { area, fixed_row, fragment, rows_away, sheet_testing }
 
 type Step =
   | insert(Axis, Index, Index, Inherit)
@@ -21,7 +21,7 @@ test "edits of any size keep a rule inside the grid" (
   offset: Offset,
   steps: List<Step>,
 ) {
-  var sheet = column_testing(rows, rows_away(offset))
+  var sheet = sheet_testing(rows, 1, rows_away(offset))
   for step in steps {
     // Many are refused, which is proved to be harmless.
     step.take_on(edit sheet) catch _ { continue }
@@ -31,26 +31,28 @@ test "edits of any size keep a rule inside the grid" (
 
 test "references keep their cells across the largest grid" {
   last = max_lines - 1
-  var sheet = column_testing(2, rows_away(-1))
+  var sheet = sheet_testing(2, 1, rows_away(-1))
   sheet.insert(:rows, at: 1, count: max_lines - 2)
-  expect sheet.fragments("a")
-    == [fragment([(0, last)], rows_away(-1)), fragment([(last, max_lines)], rows_away(-last))]
+  expect sheet.fragments("a") == [
+    fragment([area(0, last)], rows_away(-1)),
+    fragment([area(last, max_lines)], rows_away(-last)),
+  ]
 
   found = sheet.resolve(area(last, max_lines, 0, max_lines), cell => :number(F64(cell.row)))
   expect found.keys() == [Cell { row: last, column: 0 }]
   sheet.remove(:rows, at: 1, count: max_lines - 2)
-  expect sheet.fragments("a") == [fragment([(0, 2)], rows_away(-1))]
+  expect sheet.fragments("a") == [fragment([area(0, 2)], rows_away(-1))]
 }
 
 test "five hundred insertions, undone in another order, leave one rectangle" {
-  var sheet = column_testing(501, fixed_row(250))
+  var sheet = sheet_testing(501, 1, fixed_row(250))
   for n in 0..500 {
     sheet.insert(:rows, at: 2 * n + 1, count: 1, inherit: :nothing)
   }
 
   expect sheet.fragments("a")[0].areas.size == 501
   for n in 0..500 { sheet.remove(:rows, at: n + 1, count: 1) }
-  expect sheet.fragments("a") == [fragment([(0, 501)], fixed_row(250))]
+  expect sheet.fragments("a") == [fragment([area(0, 501)], fixed_row(250))]
 }
 
 expect "{Problem.too_many_lines}"

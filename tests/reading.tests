@@ -1,7 +1,7 @@
 // Finding rules, and reading them back.
 import cellrules { Fragment, Rule, Value, max_lines }
-import ./helpers {
-  area, cell_at, column_testing, fixed_row, greater_than, rows_away, setter, sheet_of,
+import ./builders {
+  area, cell_at, fixed_row, greater_than, rows_away, setter, sheet_of, sheet_testing,
 }
 
 test "a rectangle lists the rules that cover any of its cells, in the order in which they apply" {
@@ -64,7 +64,7 @@ test "a rule reads with its written offsets, and follows its fixed lines even wi
 }
 
 test "a fixed line that's pushed out of reach reads as lost" {
-  var sheet = column_testing(2, fixed_row(max_lines - 1))
+  var sheet = sheet_testing(2, 1, fixed_row(max_lines - 1))
   sheet.insert(:rows, at: 1, count: 1)
   expect sheet.rule("a").conditions == greater_than([fixed_row(max_lines)])
   sheet.insert(:rows, at: 1, count: 1)

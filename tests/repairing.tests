@@ -1,36 +1,36 @@
 import cellrules { Axis, Fragment, Rule }
-import ./helpers {
-  area, cell_at, column_testing, greater, greater_than, grid_testing, rows_away, sheet_of,
+import ./builders {
+  area, cell_at, columns_away, fragment, greater_than, rows_away, sheet_of, sheet_testing,
 }
 
 test "repairing rows leaves the columns as they are, and the reverse" {
   near = cell_at(:relative(-1), :relative(-1))
   far = cell_at(:relative(-1), :relative(-2))
-  var sheet = grid_testing(4, 3, area(0, 4, 1, 3), near)
+  var sheet = sheet_testing(4, 3, near, area(0, 4, 1, 3))
   sheet.remove(:rows, at: 1, count: 1)
   sheet.insert(:columns, at: 2, count: 1)
   sheet.change_rule("a", sheet.rule("a"))
-  expect sheet.fragments("a").has(greater([area(1, 2, 1, 4)], :lost))
+  expect sheet.fragments("a").has(fragment([area(1, 2, 1, 4)], :lost))
 
   sheet.repair_rule("a", area(1, 2, 2, 4), :rows)
   expect sheet.fragments("a") == [
-    greater([area(1, 2, 1, 2)], :lost),
-    greater([area(0, 1, 1, 3), area(2, 3, 1, 3), area(1, 2, 2, 3)], near),
-    greater([area(0, 3, 3, 4)], far),
+    fragment([area(1, 2, 1, 2)], :lost),
+    fragment([area(0, 1, 1, 3), area(2, 3, 1, 3), area(1, 2, 2, 3)], near),
+    fragment([area(0, 3, 3, 4)], far),
   ]
 
   sheet.repair_rule("a", sheet.extent.area(), :columns)
   expect sheet.fragments("a") == [
-    greater([area(1, 2, 1, 2)], :lost),
-    greater([area(0, 1, 1, 4), area(2, 3, 1, 4), area(1, 2, 2, 4)], near),
+    fragment([area(1, 2, 1, 2)], :lost),
+    fragment([area(0, 1, 1, 4), area(2, 3, 1, 4), area(1, 2, 2, 4)], near),
   ]
 
   sheet.repair_rule("a", sheet.extent.area(), :rows)
-  expect sheet.fragments("a") == [greater([area(0, 3, 1, 4)], near)]
+  expect sheet.fragments("a") == [fragment([area(0, 3, 1, 4)], near)]
 }
 
 test "a lost column is only repaired by columns, and a removed fixed one never is" {
-  left = cell_at(:relative(0), :relative(-1))
+  left = columns_away(-1)
   conditions = greater_than([left, cell_at(:relative(0), :fixed(0))])
   var sheet = sheet_of(3, 3, [Rule { name: "a", areas: [area(0, 3, 2, 3)], conditions }])
   sheet.remove(:columns, at: 0, count: 2)
@@ -43,7 +43,7 @@ test "a lost column is only repaired by columns, and a removed fixed one never i
 }
 
 test "repairing is refused for the name before the rectangle, and then changes nothing" {
-  var sheet = column_testing(3, rows_away(-1))
+  var sheet = sheet_testing(3, 1, rows_away(-1))
   sheet.remove(:rows, at: 0, count: 1)
   before = copy sheet
   axis = each(Axis.all)

@@ -1,5 +1,6 @@
-import cellrules { Cell, Condition, Fragment, Outcome, Reference, Rule, Setting, Sheet }
-import ./helpers { area, picture, setter, sheet_of }
+import cellrules { Cell, Condition, Fragment, Outcome, Reference, Rule, Setting }
+import ./builders { area, setter, sheet_of }
+import ./helpers { picture }
 
 const from_row_2 = Condition { comparison: :at_least, operand: :constant(:number(2.0)) }
 

@@ -1,21 +1,19 @@
 // Closing a document and opening it again.
 import cellrules { Rule, Sheet, Value, max_lines }
-import ./helpers {
-  area, cell_at, column_testing, fragment, greater, greater_than, matching_rows, reopened,
-  rows_away, sheet_of,
-}
+import ./builders { area, cell_at, fragment, greater_than, rows_away, sheet_of, sheet_testing }
+import ./helpers { matching_rows, reopened }
 
 test "a reopened sheet has its stretched references, and the offsets that it was written with" {
-  var saved = column_testing(3, rows_away(-1))
+  var saved = sheet_testing(3, 1, rows_away(-1))
   saved.insert(:rows, at: 1, count: 1)
   var sheet = reopened(saved)
   expect matching_rows(sheet, [5, 9, 7, 6]) == [1, 2]
   expect sheet.fragments("a")
-    == [fragment([(0, 2), (3, 4)], rows_away(-1)), fragment([(2, 3)], rows_away(-2))]
+    == [fragment([area(0, 2), area(3, 4)], rows_away(-1)), fragment([area(2, 3)], rows_away(-2))]
 
   expect sheet.rule("a").conditions == greater_than([rows_away(-1)])
   sheet.remove(:rows, at: 1, count: 1)
-  expect sheet.fragments("a") == [fragment([(0, 3)], rows_away(-1))]
+  expect sheet.fragments("a") == [fragment([area(0, 3)], rows_away(-1))]
 }
 
 test "it has its size, its ties, its emptied rules and what's left of a lost reference" {
@@ -35,8 +33,8 @@ test "it has its size, its ties, its emptied rules and what's left of a lost ref
 
   sheet.insert(:rows, at: 2, count: 1)
   expect sheet.fragments("b") == [
-    greater([area(0, 1, 2, 3), area(2, 3, 2, 3)], cell_at(:relative(-1), :fixed(1))),
-    greater([area(1, 2, 2, 3)], :lost),
+    fragment([area(0, 1, 2, 3), area(2, 3, 2, 3)], cell_at(:relative(-1), :fixed(1))),
+    fragment([area(1, 2, 2, 3)], :lost),
   ]
 }
 
@@ -61,8 +59,8 @@ test "it can be the largest grid, and have any values" {
   sheet = reopened(saved)
   expect sheet.extent.area() == area(0, max_lines - 1, 0, max_lines)
   expect sheet.fragments("a") == [
-    greater([area(0, 5, 0, max_lines), area(6, max_lines - 1, 0, max_lines)], far),
-    greater([area(5, 6, 0, max_lines)], :lost),
+    fragment([area(0, 5, 0, max_lines), area(6, max_lines - 1, 0, max_lines)], far),
+    fragment([area(5, 6, 0, max_lines)], :lost),
   ]
 
   sets = sheet.rule("a").sets

@@ -2,7 +2,8 @@
 import cellrules { Area, Axis, Cell, Condition, Fragment, Inherit, Rule }
 import random { Rng }
 import tasks
-import ./helpers { area, pick, reopened, rows_away, setter, sheet_of }
+import ./builders { area, rows_away, setter, sheet_of }
+import ./helpers { pick, reopened }
 import ./model { is_in }
 
 const limits = tasks.Limits { cpu: :total(20s), memory: 64 << 20 }
