@@ -35,6 +35,17 @@ test "removing inserted rows rejoins what they split" {
   expect sheet.fragments("a") == [fragment([area(0, 10)], operand)]
 }
 
+test "five hundred insertions, undone in another order, leave one rectangle" {
+  var sheet = sheet_testing(501, 1, fixed_row(250))
+  for n in 0..500 {
+    sheet.insert(:rows, at: 2 * n + 1, count: 1, inherit: :nothing)
+  }
+
+  expect sheet.fragments("a")[0].areas.size == 501
+  for n in 0..500 { sheet.remove(:rows, at: n + 1, count: 1) }
+  expect sheet.fragments("a") == [fragment([area(0, 501)], fixed_row(250))]
+}
+
 test "removing the columns between two rectangles joins them" {
   var sheet = sheet_of(2, 6, [setter("a", ["fill"], [area(0, 2, 0, 2), area(0, 2, 4, 6)])])
   sheet.remove(:columns, at: 1, count: 3)

@@ -1,5 +1,6 @@
 // Adds, edits, changes, saves and asks about rules of 50,000 rectangles in the built package. Work
-// in the square of that number would take minutes, and tests/scale.tests is too small to notice it.
+// in the square of that number would take minutes, and tests/memory_use.tests is too small to
+// notice it.
 import cellrules { Area, Condition, Rule, Sheet, Span, Value, max_lines }
 import random
 import tasks

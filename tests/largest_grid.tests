@@ -1,5 +1,6 @@
+// Positions, counts and offsets of up to the largest that a grid allows.
 import cellrules { Area, Axis, Cell, Index, Inherit, Offset, Problem, Sheet, max_lines }
-import ./builders { area, fixed_row, fragment, rows_away, sheet_testing }
+import ./builders { area, fragment, rows_away, sheet_testing }
 
 type Step =
   | insert(Axis, Index, Index, Inherit)
@@ -42,17 +43,6 @@ test "references keep their cells across the largest grid" {
   expect found.keys() == [Cell { row: last, column: 0 }]
   sheet.remove(:rows, at: 1, count: max_lines - 2)
   expect sheet.fragments("a") == [fragment([area(0, 2)], rows_away(-1))]
-}
-
-test "five hundred insertions, undone in another order, leave one rectangle" {
-  var sheet = sheet_testing(501, 1, fixed_row(250))
-  for n in 0..500 {
-    sheet.insert(:rows, at: 2 * n + 1, count: 1, inherit: :nothing)
-  }
-
-  expect sheet.fragments("a")[0].areas.size == 501
-  for n in 0..500 { sheet.remove(:rows, at: n + 1, count: 1) }
-  expect sheet.fragments("a") == [fragment([area(0, 501)], fixed_row(250))]
 }
 
 expect "{Problem.too_many_lines}"

@@ -1,4 +1,5 @@
-// Rules with thousands of rectangles, under limits on time and memory.
+// Edits of rules with thousands of rectangles, and the check before a paste, under limits on
+// memory.
 import cellrules { Area, Axis, Cell, Condition, Fragment, Inherit, Rule }
 import random { Rng }
 import tasks
