@@ -68,6 +68,18 @@ pub fn no_test_is_wasted(
   asking.no_test_is_wasted(sheet, window, property, cell => values.get(cell) else :blank)
 }
 
+// However the rules cross, the grid is only cut into so many blocks.
+pub fn asking_ends(
+  sheet: Sheet,
+  window: Area,
+  property: Text,
+  values: Map<Cell, Value>,
+) -> Map<Cell, Setting> {
+  claim terminates
+
+  sheet.resolve_property(window, property, cell => values.get(cell) else :blank)
+}
+
 pub fn insertion_keeps_outcomes(
   sheet: Sheet,
   axis: Axis,
