@@ -17,23 +17,17 @@
 14. A sheet that's saved and loaded can't be told from the original, then or after any later calls. Data that's cut short, or breaks a rule that every sheet keeps, is refused, and no data causes a panic.
 
 ## Other rules that a user would notice
-- Inserted lines get the rules of the previous line, unless the caller asks for the next one or for none.
-- A side of a condition that was written as `:lost` is lost in new lines too, and can't be repaired.
 - At an edge of the grid, inserted lines inherit from the only neighbor, whether the caller asked for the previous one or the next.
 - A reference that points past an edge finds the new lines that are inserted at that edge, even a header. An insertion anywhere else leaves it outside the grid, and it's lost if its fixed line or its offset would then be more than 2^60. New lines, reading and repairing treat that loss as they would a removed line.
-- A condition on a removed cell is false, even a "not equal". So a rule that locks a cell can stop locking it.
-- A lost reference stays lost in its cell and in copies of that cell, even if a line is inserted where its cell was. Only repairing it, or changing the rule to another reference, ends that.
-- Fragments are the same when their conditions read the same. A fixed and a relative reference to one cell aren't, since they're copied differently. Fragments that read differently stay apart, even if neither can match.
-- Two rules are never joined, however alike they are.
-- A copy replaces the rules at its destination.
+- A lost reference stays lost in its cell and in copies of that cell, until it's repaired or the rule is changed to another reference. A side that was written as `:lost` is lost in new lines too, and can't be repaired.
+- Fragments that read differently stay apart, even if neither can match, or one has a fixed and the other a relative reference to the same cell. Two rules are never joined, however alike they are.
 - A rule whose cells have all been removed or copied over stays in the sheet, with no fragments. It doesn't come back when the grid is refilled.
 - A rectangle with no cells lists no rules. One that's given to cover, clear or repair still has to be inside the grid, and so does an empty range to remove.
 - A cell that's named in a change has to be in the old rule even if no cell is gained. One that's outside the grid is refused as not in the rule.
-- A change that gives a rule the priority that it has keeps its place, but `set_priority` puts it last among that priority.
 - A rule with no conditions always matches if it needs all of them, and never if it needs any.
-- Only numbers and texts have an order. Texts are compared by their bytes, so case matters. NaN is unequal to everything.
-- A property that's set to a blank is still set, and hides lower rules' values.
-- `resolve` may ask for a cell's value more than once, and for a rule that turns out to be stopped.
-- When one property is asked for, a cell's rules are tested in the order in which they apply. So a rule that stops others is tested before the rule that it could stop, even if that one wouldn't have matched.
+- Blanks and booleans have no order, and NaN is unequal to everything.
+- A property that's set to a blank hides lower rules' values.
+- `resolve` may fetch values for a rule that turns out to be stopped.
+- When one property is asked for, a rule that stops others is tested before the rule that it could stop, even if that one wouldn't have matched.
 - Whether a test could change that answer is judged from the earlier rules' results, and from what needs no value: a rule with no conditions, two constants, or a reference that's lost or outside the grid. Any other condition is taken to be able to go either way, so "above 5 and below 3" is still tested.
 - Loading mends nothing. It refuses rectangles that are empty or could be rejoined, and a cell's reference that no edits could have made of the written one.
