@@ -147,8 +147,8 @@ fn Block.bounds(self) -> Area? {
 fn around(a: Span, b: Span) -> Span { Span(min(a.start, b.start), max(a.end, b.end)) }
 
 // Whether the block is ready, whatever edges it has inside it. Without a layer that stops, each one
-// sets the property, and so is needed everywhere. With only layers that may stop, the same is true
-// if a setter that comes after them all has the whole block, since it's still to come in each cell.
+// sets the property, and so is needed everywhere. The same is true if none always stops, and a
+// setter after the last that may stop has the whole block, since it's still to come in each cell.
 fn Block.needs_no_cut(self) -> Bool {
   proved require are_in_rule_order(@layers)
 
