@@ -92,8 +92,6 @@ fn layers_of(rules: [PlacedRule], window: Area, property: Str, extent: Extent) -
   var found = List<Layer>()
   for position, rule in rules {
     invariant are_in_rule_order(found) and every layer in found { layer.position < position }
-    invariant every layer in found { is_layer_of(layer, rules, window, property, extent) }
-    invariant leave_nothing_out(found, rules[..position], window, property, extent)
 
     role = role_of(rule, property) else continue
     found.append(rule_layers(rule, role, position, window, extent))

@@ -30,10 +30,7 @@ pub fn RemovedLines.of(ranges: [Span]) -> RemovedLines {
 
     start = max(range.start, end)
     if start >= range.end { continue }
-    prove every line in end..start { not is_removed(sorted, line) }
     proof places_differ(ranges, end, start)
-    prove place_of(ranges, start) == to + start - end
-    proof places_differ(ranges, start, range.end)
     if start == end and not runs.is_empty() {
       runs[runs.size - 1].lines.end = range.end
     } else {
@@ -60,10 +57,7 @@ pub data Fate { is_removed: Bool, to: Reach }
 pub fn RemovedLines.fate(self, line: Reach) -> Fate {
   claim result.is_removed == is_removed(@ranges, line) and result.to == place_of(@ranges, line)
 
-  if @runs.is_empty() or line < @runs[0].lines.start {
-    proof places_differ(@ranges, min(line, 0), line)
-    return Fate { is_removed: false, to: line }
-  }
+  if @runs.is_empty() or line < @runs[0].lines.start { return Fate { is_removed: false, to: line } }
 
   // This is asked for each link of each piece, and most edits have one run, which needs no search.
   run = if @runs is [only] {
@@ -73,7 +67,6 @@ pub fn RemovedLines.fate(self, line: Reach) -> Fate {
   }
 
   proof places_differ(@ranges, run.lines.start, min(line, run.lines.end))
-  proof places_differ(@ranges, run.lines.start, run.lines.end)
   proof places_differ(@ranges, run.lines.end, max(line, run.lines.end))
   Fate { is_removed: line < run.lines.end, to: run.to + max(line - run.lines.end, 0) }
 }

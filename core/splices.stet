@@ -57,6 +57,7 @@ fn Splice.remains(self, piece: Piece) -> List<Piece> {
   spans = piece.area.span(@axis).split(@cuts(piece))
   var parts = List<Piece>()
   for at, lines in spans {
+    // The parts have no cell that they shouldn't, and leave out none so far.
     invariant every part in parts { @shift().brings_all(piece, part) }
     invariant every done in spans[..at] { @shift().drops_none(piece, done, parts) }
 
@@ -102,17 +103,10 @@ fn Splice.cuts_for(self, lines: Span, offsets: [Offset]) -> List<Int> {
         @shift().moves_as_one(part.start + offset, part.end + offset)
       }
     }
-  } by {
-    prove every offset in offsets { part.is_uncut(@removed.cuts(lines, offset)) }
   }
 
   var cuts = List<Int>()
-  for at, offset in offsets {
-    invariant every done in offsets[..at] {
-      (cuts.has(@first_pushed - done) or not lines.has(@first_pushed - done))
-        and every cut in @removed.cuts(lines, done) { cuts.has(cut) }
-    }
-
+  for offset in offsets {
     cuts.append(@removed.cuts(lines, offset))
     if lines.has(@first_pushed - offset) { cuts.push(@first_pushed - offset) }
   }

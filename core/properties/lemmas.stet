@@ -45,13 +45,6 @@ proof fn layers_are_needed_as_their_rules_are(
 
   claim if might_give_from(rules, 0, property, cell, extent) { is_any_needed(all, cell) }
 
-  prove every position, rule in rules {
-    if rule.sets.has(property) or rule.stops {
-      might_match(rule, cell, extent)
-        == any layer in all { layer.position == position and layer.area.has(cell) }
-    }
-  }
-
   prove every position: Int {
     is_behind_sure_stop(all, position, cell)
       == is_surely_stopped(rules, position, property, cell, extent)

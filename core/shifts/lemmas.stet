@@ -80,18 +80,6 @@ pub proof fn Shift.keeps_tests(self, before: [Piece], after: [Piece]) {
       @keeps_target(source.links[slot], piece.links[slot], cell, moved, target, moved_target)
     }
   }
-
-  prove every moved: Cell {
-    every a in after {
-      every b in after {
-        if a.area.has(moved) and b.area.has(moved) { a.links == b.links }
-      }
-    }
-  } by {
-    prove gives(after, moved, a.links)
-    prove a.links.size == b.links.size
-    prove every slot in 0..a.links.size { a.links[slot] == b.links[slot] }
-  }
 }
 
 proof fn Shift.keeps_target(
@@ -124,8 +112,6 @@ pub proof fn Shift.keeps_bounds(self, before: [Piece], after: [Piece], extent: E
   } by {
     last = Cell { row: piece.area.rows.end - 1, column: piece.area.columns.end - 1 }
     prove gives(after, last, piece.links)
-    prove any cell: Cell { extent.has(cell) and @sends(cell, last) }
-    prove last.line(@axis) < place_of(@removed, extent.lines(@axis)) + @added
   }
 }
 
@@ -169,35 +155,6 @@ proof fn Shift.links_keep_stems(
   require stem_from(before, written), @moves_fixed_lines(written, moved_written)
 
   claim stem_from(after, moved_written) and after.size == written.size
-
-  prove before.size == written.size
-  prove every i, link in after { link.stems_from(moved_written[i]) } by {
-    @link_keeps_stem(before[i], link, from, written[i], moved_written[i])
-  }
-
-  prove every i, link in after {
-    every j, other in after {
-      if moved_written[j] == moved_written[i] { other == link }
-    }
-  } by {
-    prove link.stems_from(moved_written[i]) and other.stems_from(moved_written[j])
-    prove moved_written[i].is_lost() or written[i] == written[j]
-    prove moved_written[i].is_lost() or before[i] == before[j]
-  }
-}
-
-proof fn Shift.link_keeps_stem(
-  self,
-  before: Link,
-  after: Link,
-  from: Index,
-  written: Link,
-  moved_written: Link,
-) {
-  require @added >= 0, not @removes(from), @moves_link(before, after, from)
-  require before.stems_from(written), @moves_fixed_line(written, moved_written)
-
-  claim after.stems_from(moved_written)
 }
 
 // Whether this is what inserting `lines` does, in a grid of size `extent`.
@@ -225,14 +182,6 @@ pub proof fn Shift.makes_room(self, before: [Piece], after: [Piece], lines: Span
 
   @keeps_tests(before, after)
   @keeps_bounds(before, after, extent)
-  prove @resizes(extent, extent.with_lines(@axis, extent.lines(@axis) + @added))
-  prove avoid(after, @axis, lines) by {
-    prove every cell: Cell {
-      if lines.has(cell.line(@axis)) { not covers(after, cell) }
-    } by {
-      gives_if_covers(after, cell)
-    }
-  }
 }
 
 // Whether `filled` has what `region` does, except in `lines`.
@@ -262,7 +211,6 @@ pub proof fn filling_changes_no_other_cell(
     }
   } by {
     gives_if_covers(filled, cell)
-    gives_if_covers(added, cell)
   }
 }
 
@@ -283,14 +231,12 @@ pub proof fn Shift.insertion_keeps_tests(
   claim revives_nothing(before, filled, @axis, lines.start, lines.size())
 
   @keeps_tests(before, moved)
-  @cells_have_one_source(before, moved)
   prove every cell: Cell, pushed: Cell {
     if extent.has(cell) and is_pushed(cell, pushed, @axis, lines.start, lines.size()) {
       @sends(cell, pushed) and not lines.has(pushed.line(@axis))
     }
   }
 
-  prove have_same_tests(before, moved, extent, @axis, lines.start, lines.size())
   prove every cell: Cell, pushed: Cell, slot: Size, target: Cell {
     if @sends(cell, pushed)
         and refers(moved, pushed, slot, target)
@@ -303,14 +249,10 @@ pub proof fn Shift.insertion_keeps_tests(
       prove slot < source.links.size
         and source.links[slot].reference() is some(reference)
         and @place(reference.coordinate(@axis).line(cell.line(@axis))) == target.line(@axis)
-      prove lines.start == 0 or lines.start == extent.lines(@axis)
       prove has_line(source.links, cell, @axis, origin)
-      prove points_to(before, cell, @axis, origin)
     }
   }
 
-  prove sees_only_past_edge(before, moved, extent, @axis, lines.start, lines.size())
-  prove revives_nothing(before, moved, @axis, lines.start, lines.size())
   prove every cell: Cell {
     if not lines.has(cell.line(@axis)) {
       covers(filled, cell) == covers(moved, cell)
@@ -334,8 +276,6 @@ pub proof fn one_range_is_a_block(axis: Axis, lines: Span) {
 
   claim every cell: Cell, pushed: Cell {
     if is_pushed(cell, pushed, axis, lines.start, lines.size()) { shift.sends(pushed, cell) }
-  } by {
-    place_around(lines, pushed.line(axis))
   }
 }
 
