@@ -137,7 +137,7 @@ To change a rule, read it with `rule`, alter it, and give it to `change_rule`.
 - From then on, the given offsets are the ones that the rule was written with.
 
 ### Saving
-`save()` returns the whole sheet as bytes, to keep beside your values. `Sheet.load(data)` gives it back in any later run, and no call can tell it from the original. Like any program that saves Stet's bytes, yours has to run `stet accept` before it's released.
+`save()` returns the whole sheet as bytes, to keep beside your values. `Sheet.load(data)` gives it back in any later run, and no call can tell it from the original.
 
 ```stet
 import grids/cellrules { Condition, Reference, Rule, Sheet }

@@ -27,10 +27,9 @@ copy_example 2
 stet release
 test "$(out/main)" = "Row 1 is locked by closed"
 
-# A program that saves has to allow its file, and record the types that are saved.
+# A program that saves has to allow its file.
 copy_example 3
 stet needs src/main.stet --fix
-stet accept
 stet release
 test "$(out/main)" = "2 fragments"
 
