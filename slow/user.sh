@@ -2,7 +2,7 @@
 # Adds the package to a new program, as a user would, and releases the README's examples and then
 # a program that makes every call. A user's release proves the package's guards again, for the calls
 # that it makes and its own `value_at`, so it can fail where the package's own proofs pass. It takes
-# from four minutes to about eight, if none of its proofs is cached.
+# about eight minutes on four cores, and less once its proofs are cached.
 set -eu
 package=$(cd "$(dirname "$0")/.." && pwd)
 program=$(mktemp -d)
